@@ -1,0 +1,3 @@
+# cull
+
+Carries an editor's deletions in a folder of previews over to the originals. See SPEC.md.

@@ -1,0 +1,27 @@
+// The record of one batch: the previews that went out, and the originals that they show.
+import json { Json }
+import system { FileTime }
+
+// Stands for a picture's contents, whatever its file is called.
+pub type Fingerprint = Text
+
+pub data Preview { path: Text, fingerprint: Fingerprint, has_arrived: Bool = false }
+
+// Originals are too large to read, so they're known by their size and time.
+pub data OriginalFile { path: Text, size: Int, modified: FileTime }
+
+// One picture. It may have several files, such as a raw file and its sidecar, and several crops.
+pub data Original { name: Text, files: List<OriginalFile>, previews: List<Preview> }
+  where not files.is_empty() and not previews.is_empty(), "needs a file and a preview"
+
+pub data Shoot { folder: Text, originals: List<Original> }
+
+pub data Batch { sent_at: Moment, shoots: List<Shoot> }
+
+pub Batch is Json { is_saved = true }
+
+pub fn Batch.encode(self) -> List<u8> { "{json.pretty(json.encode(self))}\n".into_bytes() }
+
+pub fn Shoot.previews(self) -> List<Preview> { @originals.flat_map(original => original.previews) }
+
+pub fn Batch.previews(self) -> List<Preview> { @shoots.flat_map(shoot => shoot.previews()) }

@@ -1,0 +1,38 @@
+// What a file's name says about it. A path here is relative to the top of a tree, such as
+// "harbour/IMG_1.jpg".
+
+// The name of the shoot whose files are at the top of a tree.
+pub const top = "."
+
+pub fn folder_of(path: Str) -> Str {
+  (folder, name) = path.cut_last('/')
+  if name is none { top } else { folder }
+}
+
+pub fn file_name(path: Str) -> Str { path.cut_last('/').1 else path }
+
+pub fn join(folder: Str, name: Str) -> Text {
+  if folder == top { name } else { "{folder}/{name}" }
+}
+
+// The file's name without its extension.
+pub fn stem(path: Str) -> Str { file_name(path).cut_last('.').0 }
+
+// A crop is named after its original, with a label: IMG_1@square.
+pub fn without_crop_label(name: Str) -> Str { name.cut_last('@').0 }
+
+// Whether this is a note, or a file that a desktop leaves behind, and so isn't a picture. Other
+// hidden files don't count, since a copy that's under way keeps a picture in one.
+pub fn is_clutter(path: Str) -> Bool {
+  name = file_name(path).lower_ascii()
+  name.starts_with("._")
+    or name is ".ds_store" | "thumbs.db" | "desktop.ini" | ".directory"
+    or name.cut_last('.').1 is some("txt" | "xmp" | "json")
+}
+
+expect folder_of("2027/harbour/a.jpg") == "2027/harbour" and folder_of("a.jpg") == top
+expect join(top, "a.jpg") == "a.jpg" and join("harbour", "a.jpg") == "harbour/a.jpg"
+expect stem("v1.2/st.ives.jpg") == "st.ives" and stem("v1.2/plain") == "plain"
+expect without_crop_label("a@square") == "a" and without_crop_label("a-2") == "a-2"
+expect ["x/.DS_Store", "._a.jpg", "Thumbs.db", "a.XMP", "brief.txt"].all(path => is_clutter(path))
+expect not ["a.jpg", ".a.jpg.icloud", "keepers.zip", "txt"].any(path => is_clutter(path))

@@ -1,0 +1,31 @@
+#!/bin/sh
+# Runs the built program, $PROGRAM, on a real disk. It starts in an empty folder.
+set -eu
+
+# Runs the program, saves what it prints in the file said, and checks its exit code.
+cull() {
+  expected=$1
+  shift
+  code=0
+  "$PROGRAM" "$@" > said 2>&1 || code=$?
+  [ "$code" = "$expected" ] || { echo "$*: exit code $code, not $expected"; cat said; exit 1; }
+}
+
+said() {
+  grep -qF -- "$1" said || { echo "expected '$1' in:"; cat said; exit 1; }
+}
+
+mkdir -p raw/quay out/quay
+for n in 1 2 3; do
+  echo "raw $n" > raw/quay/$n.CR2
+  echo "preview $n" > out/quay/$n.jpg
+done
+
+# A pipe is refused, and isn't waited on.
+mkfifo out/quay/4.jpg
+cull 2 send batch.json --previews out --originals raw
+said "quay/4.jpg isn't a regular file"
+rm out/quay/4.jpg
+
+cull 0 send batch.json --previews out --originals raw
+said 'recorded 3 previews of 3 originals in 1 shoot'
