@@ -1,7 +1,9 @@
 // The commands. Each one reads what it needs, asks the rules, and prints what happened.
 import io
+import json
 import system
-import ./batch { Batch, Shoot }
+import ./arrival
+import ./batch { Batch, Preview, Shoot }
 import ./names
 import ./pairing { Unusable }
 import ./survey
@@ -9,7 +11,12 @@ import ./survey
 // A reason to stop that isn't a file error, worded for the user.
 pub data Refusal { message: Text }
 
-pub fn send(record: Path, previews: Path, originals: Path) {
+pub table Outcome | exit_code: u8 {
+  done            | 0
+  needs_attention | 1
+}
+
+pub fn send(record: Path, previews: Path, originals: Path) -> Outcome {
   tree = io.Folder.open_to_read(originals)
   require_outside(originals, previews, "the originals")
   files = survey.scan(previews).filter(file => not names.is_clutter(file.path))
@@ -42,6 +49,34 @@ pub fn send(record: Path, previews: Path, originals: Path) {
       + "{original_count.with_noun("original", "originals")} in "
       + shoots.size.with_noun("shoot", "shoots")
   )
+
+  :done
+}
+
+pub fn arrive(record: Path, received: Path) -> Outcome {
+  files = survey.scan(received)
+  var previews = List<Preview>()
+  io.update(record, contents => {
+    var sent = decode(record, contents else fail io.error(record, :missing))
+    arrival.record(edit sent, files)
+    previews = sent.previews()
+    sent.encode()
+  })
+
+  present = Set.of(files.map(file => file.path))
+  absent = previews.filter(preview => not preview.has_arrived)
+  for preview in absent {
+    say("{if present.has(preview.path) { "damaged" } else { "missing" }}  {preview.path}")
+  }
+
+  say("{previews.size - absent.size} of {previews.size.with_noun("preview", "previews")} arrived")
+  if absent.is_empty() { :done } else { :needs_attention }
+}
+
+fn decode(record: Path, contents: [u8]) -> Batch {
+  json.decode_saved<Batch>(contents) catch e {
+    fail Refusal { message: "{record.display()} isn't the record of a batch: {e}" }
+  }
 }
 
 fn require_outside(path: Path, previews: Path, what: Str) {

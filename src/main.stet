@@ -4,27 +4,34 @@ import ./commands
 
 // Carries an editor's deletions of previews over to the originals.
 type Command =
-  | send(record: cli.File, Send)  // record a batch of previews as it goes out
+  | send(record: cli.File, Send)      // record a batch of previews as it goes out
+  | arrive(record: cli.File, Arrive)  // record what reached the editor, before she starts
 
 data Send {
   previews: cli.File,   // the folder that goes to the editor
   originals: cli.File,  // the tree that it mirrors
 }
 
+data Arrive {
+  received: cli.File,  // the editor's copy of the previews
+}
+
 Command is cli.Cli
 Send is cli.Cli { previews as "--previews DIR", originals as "--originals DIR" }
+Arrive is cli.Cli { received as "--received DIR" }
 
 const failed: u8 = 2
 
-fn run(command: Command) {
+fn run(command: Command) -> commands.Outcome {
   match command {
     :send(record, send) => commands.send(record.path(), send.previews.path(), send.originals.path())
+    :arrive(record, arrive) => commands.arrive(record.path(), arrive.received.path())
   }
 }
 
 fn main() -> u8 {
   command = cli.read<Command>("cull") catch e { return cli.report(e) }
-  run(command) catch e {
+  outcome = run(command) catch e {
     commands.warn(match e {
       commands.Refusal(refusal) => refusal.message
       io.Error(error) => error.unquoted()
@@ -33,5 +40,5 @@ fn main() -> u8 {
     return failed
   }
 
-  0
+  outcome.exit_code
 }

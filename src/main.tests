@@ -1,9 +1,13 @@
 // These tests run the real main on a simulated machine.
 import json
-import server/scenarios { CommandResult, read_file, remove_file, run_command, write_file }
+import server/scenarios {
+  CommandResult, check_all_or_nothing, check_concurrent, read_file, remove_file, run_command,
+  write_file,
+}
 import ./batch { Batch }
 
 const send = "send batch.json --previews out --originals raw"
+const arrive = "arrive batch.json --received laptop"
 
 fn with_tool(scene: fn()) { scenarios.run(main, autostart: false, scene) }
 
@@ -15,6 +19,14 @@ fn export(pictures: Str) {
     write_file("raw/{original}.CR2", "raw {original}")
     write_file("out/{name}.jpg", "preview {name}")
   }
+}
+
+fn copy_to_laptop(pictures: Str) {
+  for name in pictures.words() { write_file("laptop/{name}.jpg", "preview {name}") }
+}
+
+fn delete(pictures: Str) {
+  for name in pictures.words() { remove_file("laptop/{name}.jpg") }
 }
 
 // Lists each recorded original as its files and then its previews.
@@ -85,5 +97,56 @@ test "send never replaces a record, or takes originals for previews" with scenar
     write_file("batch.json", "earlier")
     expect run_command(send).exit_code == 2
     expect read_file("batch.json") == "earlier"
+  })
+}
+
+test "a preview arrives only whole and in its place, and then stays arrived" with scenarios {
+  with_tool(() => {
+    export("quay/1 quay/2 quay/3")
+    expect run_command(send).exit_code == 0
+    copy_to_laptop("quay/1")
+    write_file("laptop/quay/2.jpg", "prev")
+    write_file("laptop/quay/.3.jpg.Xq9z", "preview quay/3")
+    expect run_command(arrive) == CommandResult {
+      exit_code: 1,
+      stdout: "damaged  quay/2.jpg\nmissing  quay/3.jpg\n1 of 3 previews arrived\n",
+    }
+
+    delete("quay/1")
+    copy_to_laptop("quay/2 quay/3")
+    expect run_command(arrive) == CommandResult { stdout: "3 of 3 previews arrived\n" }
+  })
+}
+
+test "a missing or damaged record is reported and left alone" with scenarios {
+  with_tool(() => {
+    copy_to_laptop("quay/1")
+    expect run_command(arrive)
+      == CommandResult { exit_code: 2, stderr: "cull: batch.json: no such file or folder\n" }
+
+    write_file("batch.json", "\{")
+    result = run_command(arrive)
+    expect result.exit_code == 2
+    expect result.stderr.starts_with("cull: batch.json isn't the record of a batch: ")
+    expect read_file("batch.json") == "\{"
+  })
+}
+
+test "two arrivals at once are both recorded" with scenarios {
+  with_tool(() => {
+    export("quay/1 quay/2")
+    expect run_command(send).exit_code == 0
+    copy_to_laptop("quay/1")
+    write_file("stick/quay/2.jpg", "preview quay/2")
+    check_concurrent(arrive, "arrive batch.json --received stick")
+  })
+}
+
+test "whatever fails, an arrival is recorded whole or not at all" with scenarios {
+  with_tool(() => {
+    export("quay/1 quay/2")
+    expect run_command(send).exit_code == 0
+    copy_to_laptop("quay/1 quay/2")
+    check_all_or_nothing(arrive)
   })
 }

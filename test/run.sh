@@ -29,3 +29,7 @@ rm out/quay/4.jpg
 
 cull 0 send batch.json --previews out --originals raw
 said 'recorded 3 previews of 3 originals in 1 shoot'
+
+cp -r out laptop
+cull 0 arrive batch.json --received laptop
+said '3 of 3 previews arrived'
