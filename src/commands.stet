@@ -6,7 +6,10 @@ import ./arrival
 import ./batch { Batch, Preview, Shoot }
 import ./names
 import ./pairing { Unusable }
+import ./report
 import ./survey
+import ./tracing { Returned }
+import ./verdicts
 
 // A reason to stop that isn't a file error, worded for the user.
 pub data Refusal { message: Text }
@@ -66,11 +69,27 @@ pub fn arrive(record: Path, received: Path) -> Outcome {
   present = Set.of(files.map(file => file.path))
   absent = previews.filter(preview => not preview.has_arrived)
   for preview in absent {
-    say("{if present.has(preview.path) { "damaged" } else { "missing" }}  {preview.path}")
+    say(report.line(if present.has(preview.path) { "damaged" } else { "missing" }, preview.path))
   }
 
   say("{previews.size - absent.size} of {previews.size.with_noun("preview", "previews")} arrived")
   if absent.is_empty() { :done } else { :needs_attention }
+}
+
+pub fn review(record: Path, folder: Path) -> Outcome {
+  sent = read_delivered(record)
+  returned = Returned(sent, survey.scan(folder))
+  for line in report.describe(verdicts.judge(sent, returned), returned) { say(line) }
+  :done
+}
+
+fn read_delivered(record: Path) -> Batch {
+  sent = decode(record, io.read(record))
+  if not sent.previews().any(preview => preview.has_arrived) {
+    fail Refusal { message: "no preview of this batch is recorded as having reached the editor" }
+  }
+
+  sent
 }
 
 fn decode(record: Path, contents: [u8]) -> Batch {

@@ -6,6 +6,7 @@ import ./commands
 type Command =
   | send(record: cli.File, Send)      // record a batch of previews as it goes out
   | arrive(record: cli.File, Arrive)  // record what reached the editor, before she starts
+  | review(record: cli.File, Review)  // say what she rejected, and change nothing
 
 data Send {
   previews: cli.File,   // the folder that goes to the editor
@@ -16,9 +17,14 @@ data Arrive {
   received: cli.File,  // the editor's copy of the previews
 }
 
+data Review {
+  returned: cli.File,  // the folder that came back
+}
+
 Command is cli.Cli
 Send is cli.Cli { previews as "--previews DIR", originals as "--originals DIR" }
 Arrive is cli.Cli { received as "--received DIR" }
+Review is cli.Cli { returned as "--returned DIR" }
 
 const failed: u8 = 2
 
@@ -26,6 +32,7 @@ fn run(command: Command) -> commands.Outcome {
   match command {
     :send(record, send) => commands.send(record.path(), send.previews.path(), send.originals.path())
     :arrive(record, arrive) => commands.arrive(record.path(), arrive.received.path())
+    :review(record, review) => commands.review(record.path(), review.returned.path())
   }
 }
 

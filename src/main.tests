@@ -1,13 +1,15 @@
 // These tests run the real main on a simulated machine.
+import file_details
 import json
 import server/scenarios {
-  CommandResult, check_all_or_nothing, check_concurrent, read_file, remove_file, run_command,
-  write_file,
+  CommandResult, check_all_or_nothing, check_concurrent, read_file, read_file_bytes, remove_file,
+  run_command, write_file,
 }
 import ./batch { Batch }
 
 const send = "send batch.json --previews out --originals raw"
 const arrive = "arrive batch.json --received laptop"
+const review = "review batch.json --returned laptop"
 
 fn with_tool(scene: fn()) { scenarios.run(main, autostart: false, scene) }
 
@@ -23,6 +25,24 @@ fn export(pictures: Str) {
 
 fn copy_to_laptop(pictures: Str) {
   for name in pictures.words() { write_file("laptop/{name}.jpg", "preview {name}") }
+}
+
+// Sends a batch, all of which arrives.
+fn deliver(pictures: Str) {
+  export(pictures)
+  expect run_command(send).exit_code == 0
+  copy_to_laptop(pictures)
+  expect run_command(arrive).exit_code == 0
+}
+
+fn rename(from: Str, to: Str) {
+  write_file("laptop/{to}", read_file_bytes("laptop/{from}") else panic("no {from}"))
+  remove_file("laptop/{from}")
+}
+
+// A run that prints these lines.
+fn prints(lines: [Str], exit_code: Int = 0) -> CommandResult {
+  CommandResult { exit_code, stdout: "{lines.join("\n")}\n" }
 }
 
 fn delete(pictures: Str) {
@@ -109,7 +129,7 @@ test "a preview arrives only whole and in its place, and then stays arrived" wit
     write_file("laptop/quay/.3.jpg.Xq9z", "preview quay/3")
     expect run_command(arrive) == CommandResult {
       exit_code: 1,
-      stdout: "damaged  quay/2.jpg\nmissing  quay/3.jpg\n1 of 3 previews arrived\n",
+      stdout: "damaged      quay/2.jpg\nmissing      quay/3.jpg\n1 of 3 previews arrived\n",
     }
 
     delete("quay/1")
@@ -148,5 +168,70 @@ test "whatever fails, an arrival is recorded whole or not at all" with scenarios
     expect run_command(send).exit_code == 0
     copy_to_laptop("quay/1 quay/2")
     check_all_or_nothing(arrive)
+  })
+}
+
+test "an original is rejected only when all of its crops are gone" with scenarios {
+  with_tool(() => {
+    deliver("quay/1 quay/1@b quay/2 quay/2@b quay/3")
+    delete("quay/1 quay/2 quay/2@b")
+    expect run_command(review)
+      == prints(["rejected     quay/2", "2 kept, 0 undelivered, 1 rejected"])
+  })
+}
+
+test "a preview is traced to any name and any folder" with scenarios {
+  with_tool(() => {
+    deliver("quay/1 quay/2 quay/3 quay/4")
+    rename("quay/1.jpg", "picks/cover.jpg")
+    rename("quay/2.jpg", ".hidden/note.txt")
+    rename("quay/4.jpg", "quay/3.jpg")
+    expect run_command(review) == prints([
+      "traced       quay/1.jpg is now picks/cover.jpg",
+      "traced       quay/2.jpg is now .hidden/note.txt",
+      "rejected     quay/3",
+      "traced       quay/4.jpg is now quay/3.jpg",
+      "3 kept, 0 undelivered, 1 rejected",
+    ])
+  })
+}
+
+test "one of two identical previews keeps both originals" with scenarios {
+  with_tool(() => {
+    export("quay/1 quay/2")
+    write_file("out/quay/1.jpg", "preview quay/2")
+    expect run_command(send).exit_code == 0
+    expect run_command("arrive batch.json --received out").exit_code == 0
+    copy_to_laptop("quay/2")
+    expect run_command(review)
+      == prints(["traced       quay/1.jpg may be quay/2.jpg", "2 kept, 0 undelivered, 0 rejected"])
+  })
+}
+
+test "an original isn't rejected if any of its previews never arrived" with scenarios {
+  with_tool(() => {
+    export("quay/1 quay/2 quay/2@b quay/3")
+    expect run_command(send).exit_code == 0
+    copy_to_laptop("quay/2 quay/3")
+    expect run_command(review) == CommandResult {
+      exit_code: 2,
+      stderr: "cull: no preview of this batch is recorded as having reached the editor\n",
+    }
+
+    expect run_command(arrive).exit_code == 1
+    delete("quay/2")
+    expect run_command(review)
+      == prints(["undelivered  quay/1", "undelivered  quay/2", "1 kept, 2 undelivered, 0 rejected"])
+  })
+}
+
+test "a part of the returned folder that can't be read stops the review" with scenarios {
+  with_tool(() => {
+    deliver("quay/1 quay/2")
+    rename("quay/1.jpg", "picks/1.jpg")
+    denied: Path = each("laptop/picks", "laptop/picks/1.jpg")
+    scenarios.main_host().run_function(() => file_details.chmod(denied, 0))
+    expect run_command(review)
+      == CommandResult { exit_code: 2, stderr: "cull: {denied.display()}: access is denied\n" }
   })
 }

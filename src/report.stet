@@ -1,0 +1,38 @@
+// Words the rulings for a person.
+import ./batch { Preview }
+import ./names
+import ./tracing { Returned }
+import ./verdicts { Ruling }
+
+pub fn line(label: Str, detail: Str) -> Text { "{label.pad_end(12)} {detail}" }
+
+// A preview that came back as it went out gets no line.
+pub fn describe(rulings: [Ruling], returned: Returned) -> List<Text> {
+  var lines = List<Text>()
+  for ruling in rulings {
+    name = names.join(ruling.shoot, ruling.original.name)
+    lines.append(match ruling.verdict {
+      :kept => ruling.original.previews.filter_map(preview => describe_trace(preview, returned))
+      :undelivered => [line("undelivered", name)]
+      :rejected => [line("rejected", name)]
+    })
+  }
+
+  lines.push(totals(rulings))
+  lines
+}
+
+fn describe_trace(preview: Preview, returned: Returned) -> Text? {
+  match returned.trace(preview) {
+    :moved(path) => line("traced", "{preview.path} is now {path}")
+    :uncertain(path) => line("traced", "{preview.path} may be {path}")
+    :in_place | :gone => none
+  }
+}
+
+fn totals(rulings: [Ruling]) -> Text {
+  kept = rulings.count(ruling => ruling.verdict is :kept)
+  undelivered = rulings.count(ruling => ruling.verdict is :undelivered)
+  rejected = rulings.count(ruling => ruling.verdict is :rejected)
+  "{kept} kept, {undelivered} undelivered, {rejected} rejected"
+}
