@@ -9,7 +9,7 @@ import ./pairing { Unusable }
 import ./report
 import ./survey
 import ./tracing { Returned }
-import ./verdicts
+import ./verdicts { Confirmations }
 
 // A reason to stop that isn't a file error, worded for the user.
 pub data Refusal { message: Text }
@@ -76,11 +76,21 @@ pub fn arrive(record: Path, received: Path) -> Outcome {
   if absent.is_empty() { :done } else { :needs_attention }
 }
 
-pub fn review(record: Path, folder: Path) -> Outcome {
+pub fn review(record: Path, folder: Path, confirmed: Confirmations) -> Outcome {
   sent = read_delivered(record)
+  require_known_shoots(sent, confirmed.shoots)
   returned = Returned(sent, survey.scan(folder))
-  for line in report.describe(verdicts.judge(sent, returned), returned) { say(line) }
-  :done
+  rulings = verdicts.judge(sent, returned, confirmed)
+  for line in report.describe(rulings, returned) { say(line) }
+  if rulings.any(ruling => ruling.verdict is :waiting(_)) { :needs_attention } else { :done }
+}
+
+fn require_known_shoots(sent: Batch, folders: [Text]) {
+  for folder in folders {
+    if not sent.shoots.any(shoot => shoot.folder == folder) {
+      fail Refusal { message: "this batch has no shoot named {folder}" }
+    }
+  }
 }
 
 fn read_delivered(record: Path) -> Batch {

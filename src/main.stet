@@ -1,6 +1,7 @@
 import cli
 import io
 import ./commands
+import ./verdicts { Confirmations }
 
 // Carries an editor's deletions of previews over to the originals.
 type Command =
@@ -18,21 +19,28 @@ data Arrive {
 }
 
 data Review {
-  returned: cli.File,  // the folder that came back
+  returned: cli.File,         // the folder that came back
+  confirm_shoot: List<Text>,  // she did delete this whole shoot
 }
 
 Command is cli.Cli
 Send is cli.Cli { previews as "--previews DIR", originals as "--originals DIR" }
 Arrive is cli.Cli { received as "--received DIR" }
-Review is cli.Cli { returned as "--returned DIR" }
+
+Review is cli.Cli {
+  returned as "--returned DIR", confirm_shoot as "--confirm-shoot SHOOT"
+}
 
 const failed: u8 = 2
+
+fn Review.confirmations(self) -> Confirmations { Confirmations { shoots: @confirm_shoot } }
 
 fn run(command: Command) -> commands.Outcome {
   match command {
     :send(record, send) => commands.send(record.path(), send.previews.path(), send.originals.path())
     :arrive(record, arrive) => commands.arrive(record.path(), arrive.received.path())
-    :review(record, review) => commands.review(record.path(), review.returned.path())
+    :review(record, review) =>
+      commands.review(record.path(), review.returned.path(), review.confirmations())
   }
 }
 

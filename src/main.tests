@@ -176,7 +176,7 @@ test "an original is rejected only when all of its crops are gone" with scenario
     deliver("quay/1 quay/1@b quay/2 quay/2@b quay/3")
     delete("quay/1 quay/2 quay/2@b")
     expect run_command(review)
-      == prints(["rejected     quay/2", "2 kept, 0 undelivered, 1 rejected"])
+      == prints(["rejected     quay/2", "2 kept, 0 undelivered, 0 waiting, 1 rejected"])
   })
 }
 
@@ -191,7 +191,7 @@ test "a preview is traced to any name and any folder" with scenarios {
       "traced       quay/2.jpg is now .hidden/note.txt",
       "rejected     quay/3",
       "traced       quay/4.jpg is now quay/3.jpg",
-      "3 kept, 0 undelivered, 1 rejected",
+      "3 kept, 0 undelivered, 0 waiting, 1 rejected",
     ])
   })
 }
@@ -203,8 +203,10 @@ test "one of two identical previews keeps both originals" with scenarios {
     expect run_command(send).exit_code == 0
     expect run_command("arrive batch.json --received out").exit_code == 0
     copy_to_laptop("quay/2")
-    expect run_command(review)
-      == prints(["traced       quay/1.jpg may be quay/2.jpg", "2 kept, 0 undelivered, 0 rejected"])
+    expect run_command(review) == prints([
+      "traced       quay/1.jpg may be quay/2.jpg",
+      "2 kept, 0 undelivered, 0 waiting, 0 rejected",
+    ])
   })
 }
 
@@ -220,8 +222,11 @@ test "an original isn't rejected if any of its previews never arrived" with scen
 
     expect run_command(arrive).exit_code == 1
     delete("quay/2")
-    expect run_command(review)
-      == prints(["undelivered  quay/1", "undelivered  quay/2", "1 kept, 2 undelivered, 0 rejected"])
+    expect run_command(review) == prints([
+      "undelivered  quay/1",
+      "undelivered  quay/2",
+      "1 kept, 2 undelivered, 0 waiting, 0 rejected",
+    ])
   })
 }
 
@@ -233,5 +238,58 @@ test "a part of the returned folder that can't be read stops the review" with sc
     scenarios.main_host().run_function(() => file_details.chmod(denied, 0))
     expect run_command(review)
       == CommandResult { exit_code: 2, stderr: "cull: {denied.display()}: access is denied\n" }
+  })
+}
+
+test "a wholly missing shoot waits for its own confirmation" with scenarios {
+  with_tool(() => {
+    deliver("dune/1 pier/1 pier/2 quay/1 quay/2")
+    delete("dune/1 pier/1 pier/2 quay/1")
+    expect run_command("{review} --confirm-shoot dune") == prints(
+      lines: [
+        "rejected     dune/1",
+        "waiting      pier/1",
+        "waiting      pier/2",
+        "rejected     quay/1",
+        "confirm      all of pier is missing. If she deleted it, add --confirm-shoot=pier",
+        "1 kept, 0 undelivered, 2 waiting, 2 rejected",
+      ],
+      exit_code: 1,
+    )
+
+    expect run_command("{review} --confirm-shoot peir")
+      == CommandResult { exit_code: 2, stderr: "cull: this batch has no shoot named peir\n" }
+  })
+}
+
+test "a renamed shoot isn't a missing one" with scenarios {
+  with_tool(() => {
+    deliver("pier/1 pier/2")
+    delete("pier/1")
+    rename("pier/2.jpg", "done/2.jpg")
+    expect run_command(review) == prints([
+      "rejected     pier/1",
+      "traced       pier/2.jpg is now done/2.jpg",
+      "1 kept, 0 undelivered, 0 waiting, 1 rejected",
+    ])
+  })
+}
+
+test "a duplicate in another shoot doesn't hide that a shoot is missing" with scenarios {
+  with_tool(() => {
+    export("pier/1 pier/2 quay/1")
+    write_file("out/pier/2.jpg", "preview quay/1")
+    expect run_command(send).exit_code == 0
+    expect run_command("arrive batch.json --received out").exit_code == 0
+    copy_to_laptop("quay/1")
+    expect run_command(review) == prints(
+      lines: [
+        "waiting      pier/1",
+        "traced       pier/2.jpg may be quay/1.jpg",
+        "confirm      all of pier is missing. If she deleted it, add --confirm-shoot=pier",
+        "2 kept, 0 undelivered, 1 waiting, 0 rejected",
+      ],
+      exit_code: 1,
+    )
   })
 }

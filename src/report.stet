@@ -1,23 +1,28 @@
 // Words the rulings for a person.
+import shlex
 import ./batch { Preview }
 import ./names
 import ./tracing { Returned }
-import ./verdicts { Ruling }
+import ./verdicts { Doubt, Ruling }
 
 pub fn line(label: Str, detail: Str) -> Text { "{label.pad_end(12)} {detail}" }
 
 // A preview that came back as it went out gets no line.
 pub fn describe(rulings: [Ruling], returned: Returned) -> List<Text> {
-  var lines = List<Text>()
+  var lines = List<Text>(), questions = Set<Text>()
   for ruling in rulings {
     name = names.join(ruling.shoot, ruling.original.name)
     lines.append(match ruling.verdict {
       :kept => ruling.original.previews.filter_map(preview => describe_trace(preview, returned))
       :undelivered => [line("undelivered", name)]
+      :waiting(_) => [line("waiting", name)]
       :rejected => [line("rejected", name)]
     })
+
+    if ruling.verdict is :waiting(doubt) { questions.add(question(doubt, ruling.shoot)) }
   }
 
+  for text in questions { lines.push(line("confirm", text)) }
   lines.push(totals(rulings))
   lines
 }
@@ -30,9 +35,18 @@ fn describe_trace(preview: Preview, returned: Returned) -> Text? {
   }
 }
 
+fn question(doubt: Doubt, shoot: Str) -> Text {
+  match doubt {
+    :missing_shoot => "all of {shoot} is missing. If she deleted it, add {option("shoot", shoot)}"
+  }
+}
+
+fn option(what: Str, name: Str) -> Text { "--confirm-{what}={shlex.quote(name)}" }
+
 fn totals(rulings: [Ruling]) -> Text {
   kept = rulings.count(ruling => ruling.verdict is :kept)
   undelivered = rulings.count(ruling => ruling.verdict is :undelivered)
+  waiting = rulings.count(ruling => ruling.verdict is :waiting(_))
   rejected = rulings.count(ruling => ruling.verdict is :rejected)
-  "{kept} kept, {undelivered} undelivered, {rejected} rejected"
+  "{kept} kept, {undelivered} undelivered, {waiting} waiting, {rejected} rejected"
 }

@@ -35,3 +35,6 @@ pub fn Returned.trace(self, preview: Preview) -> Trace {
   path = @path_by_fingerprint.get(some(preview.fingerprint)) else return :gone
   if @times_sent.get(preview.fingerprint) == 1 { :moved(path) } else { :uncertain(path) }
 }
+
+// Whether this very preview is in the folder, beyond doubt.
+pub fn Returned.is_back(self, preview: Preview) -> Bool { @trace(preview) is :in_place | :moved(_) }
