@@ -78,7 +78,7 @@ pub fn arrive(record: Path, received: Path) -> Outcome {
 
 pub fn review(record: Path, folder: Path, confirmed: Confirmations) -> Outcome {
   sent = read_delivered(record)
-  require_known_shoots(sent, confirmed.shoots)
+  require_known_shoots(sent, confirmed.shoots + confirmed.tails)
   returned = Returned(sent, survey.scan(folder))
   rulings = verdicts.judge(sent, returned, confirmed)
   for line in report.describe(rulings, returned) { say(line) }

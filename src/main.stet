@@ -21,6 +21,7 @@ data Arrive {
 data Review {
   returned: cli.File,         // the folder that came back
   confirm_shoot: List<Text>,  // she did delete this whole shoot
+  confirm_tail: List<Text>,   // she did delete the last previews of this shoot
 }
 
 Command is cli.Cli
@@ -28,12 +29,16 @@ Send is cli.Cli { previews as "--previews DIR", originals as "--originals DIR" }
 Arrive is cli.Cli { received as "--received DIR" }
 
 Review is cli.Cli {
-  returned as "--returned DIR", confirm_shoot as "--confirm-shoot SHOOT"
+  returned as "--returned DIR",
+  confirm_shoot as "--confirm-shoot SHOOT",
+  confirm_tail as "--confirm-tail SHOOT"
 }
 
 const failed: u8 = 2
 
-fn Review.confirmations(self) -> Confirmations { Confirmations { shoots: @confirm_shoot } }
+fn Review.confirmations(self) -> Confirmations {
+  Confirmations { shoots: @confirm_shoot, tails: @confirm_tail }
+}
 
 fn run(command: Command) -> commands.Outcome {
   match command {

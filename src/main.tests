@@ -45,6 +45,12 @@ fn prints(lines: [Str], exit_code: Int = 0) -> CommandResult {
   CommandResult { exit_code, stdout: "{lines.join("\n")}\n" }
 }
 
+// The originals that a review with these options gives this verdict.
+fn judged(verdict: Str, options: Str = "") -> Text {
+  lines = run_command("{review} {options}").stdout.lines()
+  lines.filter_map(line => line.strip_prefix("{verdict} ")?.trim()).join(" ")
+}
+
 fn delete(pictures: Str) {
   for name in pictures.words() { remove_file("laptop/{name}.jpg") }
 }
@@ -291,5 +297,62 @@ test "a duplicate in another shoot doesn't hide that a shoot is missing" with sc
       ],
       exit_code: 1,
     )
+  })
+}
+
+test "a missing tail waits, while earlier deletions go ahead" with scenarios {
+  with_tool(() => {
+    deliver("pier/1 pier/2 pier/3 pier/4 pier/5 quay/1 quay/2 quay/3")
+    delete("pier/1 pier/3 pier/4 pier/5 quay/2 quay/3")
+    expect run_command(review) == prints(
+      [
+        "rejected     pier/1",
+        "waiting      pier/3",
+        "waiting      pier/4",
+        "waiting      pier/5",
+        "rejected     quay/2",
+        "rejected     quay/3",
+        "confirm      the end of pier is missing, as after a failed copy. If she deleted it, add --confirm-tail=pier",
+        "2 kept, 0 undelivered, 3 waiting, 3 rejected",
+      ],
+      exit_code: 1,
+    )
+
+    expect judged("waiting", "--confirm-shoot pier --confirm-tail quay") == "pier/3 pier/4 pier/5"
+    expect judged("rejected", "--confirm-tail pier") == "pier/1 pier/3 pier/4 pier/5 quay/2 quay/3"
+  })
+}
+
+test "the batch's tail can begin in an earlier shoot" with scenarios {
+  with_tool(() => {
+    deliver("pier/1 pier/2 quay/1 quay/2")
+    delete("pier/2 quay/1 quay/2")
+    expect judged("waiting") == "pier/2 quay/1 quay/2"
+    expect judged("rejected", "--confirm-shoot quay") == "quay/1 quay/2"
+    expect judged("rejected", "--confirm-tail pier --confirm-tail quay") == "pier/2"
+  })
+}
+
+test "a favorite that was moved out doesn't hide a missing tail" with scenarios {
+  with_tool(() => {
+    deliver("quay/1 quay/2 quay/3 quay/4 quay/5")
+    rename("quay/5.jpg", "best/5.jpg")
+    delete("quay/2 quay/3 quay/4")
+    expect judged("waiting") == "quay/2 quay/3 quay/4"
+
+    // Once the whole shoot has moved, its last preview shows that the copy finished.
+    rename("quay/1.jpg", "best/1.jpg")
+    expect judged("rejected") == "quay/2 quay/3 quay/4"
+  })
+}
+
+test "previews that never arrived don't lengthen a tail" with scenarios {
+  with_tool(() => {
+    export("quay/1 quay/2 quay/3 quay/4")
+    expect run_command(send).exit_code == 0
+    copy_to_laptop("quay/1 quay/2")
+    expect run_command(arrive).exit_code == 1
+    delete("quay/2")
+    expect judged("rejected") == "quay/2"
   })
 }

@@ -38,6 +38,8 @@ fn describe_trace(preview: Preview, returned: Returned) -> Text? {
 fn question(doubt: Doubt, shoot: Str) -> Text {
   match doubt {
     :missing_shoot => "all of {shoot} is missing. If she deleted it, add {option("shoot", shoot)}"
+    :missing_tail => "the end of {shoot} is missing, as after a failed copy. "
+      + "If she deleted it, add {option("tail", shoot)}"
   }
 }
 

@@ -1,29 +1,27 @@
 // Decides what happens to each original.
 import ./batch { Batch, Original, Shoot }
+import ./tails
 import ./tracing { Returned }
 
 pub type Verdict = kept | undelivered | waiting(Doubt) | rejected
 
 // A reason to think that previews were lost, and not deleted.
-pub type Doubt = missing_shoot
+pub type Doubt = missing_shoot | missing_tail
 
 // The doubts that a person has settled.
-pub data Confirmations { shoots: List<Text> = [] }
+pub data Confirmations { shoots: List<Text> = [], tails: List<Text> = [] }
 
 pub data Ruling { shoot: Text, original: Original, verdict: Verdict }
 
 // Returns a ruling for each original, in the batch's order.
 pub fn judge(sent: Batch, returned: Returned, confirmed: Confirmations) -> List<Ruling> {
+  in_tails = tails.find(sent, returned)
   var rulings = List<Ruling>()
   for shoot in sent.shoots {
     is_missing = is_wholly_missing(shoot, returned)
     for original in shoot.originals {
-      doubt: Doubt? = if is_missing and not confirmed.shoots.has(shoot.folder) {
-        :missing_shoot
-      } else {
-        none
-      }
-
+      is_in_tail = original.previews.any(preview => in_tails.has(preview.path))
+      doubt = open_doubt(shoot.folder, is_missing, is_in_tail, confirmed)
       verdict = verdict_on(original, returned, doubt)
       rulings.push(Ruling { shoot: shoot.folder, original, verdict })
     }
@@ -36,6 +34,13 @@ fn verdict_on(original: Original, returned: Returned, doubt: Doubt?) -> Verdict 
   if original.previews.any(preview => returned.trace(preview) is not :gone) { return :kept }
   if original.previews.any(preview => not preview.has_arrived) { return :undelivered }
   if doubt is some(reason) { :waiting(reason) } else { :rejected }
+}
+
+// Confirming a missing shoot settles its tail too, but not the other way around.
+fn open_doubt(shoot: Str, is_missing: Bool, is_in_tail: Bool, confirmed: Confirmations) -> Doubt? {
+  if is_missing and not confirmed.shoots.has(shoot) { return :missing_shoot }
+  if not is_missing and is_in_tail and not confirmed.tails.has(shoot) { return :missing_tail }
+  none
 }
 
 // An uncertain trace is enough to keep an original, but doesn't show that its shoot came back.

@@ -1,0 +1,43 @@
+// Finds where a copy may have broken off. A copy that goes by name loses the last files of a shoot
+// or of the batch, whereas an editor's deletions are scattered.
+import ./batch { Batch, Shoot }
+import ./tracing { Returned }
+
+const shortest_abrupt_tail = 3
+
+type Mark = reached | elsewhere | missing
+
+// Returns the paths of the previews that are in an abruptly missing tail.
+pub fn find(sent: Batch, returned: Returned) -> Set<Text> {
+  var paths = Set<Text>(), whole_batch = List<(Text, Mark)>()
+  for shoot in sent.shoots {
+    marks = mark_previews(shoot, returned)
+    paths.extend(abrupt_tail(marks))
+    whole_batch.append(marks)
+  }
+
+  paths.extend(abrupt_tail(whole_batch))
+  paths
+}
+
+// Marks the delivered previews, in order of name. One that was moved to a folder of favorites
+// doesn't show how far the copy of its old folder got, unless the whole shoot was moved or renamed.
+fn mark_previews(shoot: Shoot, returned: Returned) -> List<(Text, Mark)> {
+  previews = shoot.previews().filter(preview => preview.has_arrived).sorted_by(each => each.path)
+  has_moved_whole = not previews.any(preview => returned.trace(preview) is :in_place)
+  previews.map(preview => {
+    mark: Mark = match returned.trace(preview) {
+      :in_place => :reached
+      :moved(_) => if has_moved_whole { :reached } else { :elsewhere }
+      :uncertain(_) | :gone => :missing
+    }
+
+    (preview.path, mark)
+  })
+}
+
+fn abrupt_tail(marks: [(Text, Mark)]) -> List<Text> {
+  last_reached = marks.find_last_where(((_, mark)) => mark is :reached) else -1
+  tail = marks[last_reached + 1..].filter(((_, mark)) => mark is :missing)
+  if tail.size >= shortest_abrupt_tail { tail.map(((path, _)) => path) } else { [] }
+}
