@@ -81,7 +81,7 @@ pub fn review(record: Path, folder: Path, confirmed: Confirmations) -> Outcome {
   require_known_shoots(sent, confirmed.shoots + confirmed.tails)
   returned = Returned(sent, survey.scan(folder))
   rulings = verdicts.judge(sent, returned, confirmed)
-  for line in report.describe(rulings, returned) { say(line) }
+  for line in report.describe(rulings, returned, confirmed) { say(line) }
   if rulings.any(ruling => ruling.verdict is :waiting(_)) { :needs_attention } else { :done }
 }
 

@@ -22,6 +22,7 @@ data Review {
   returned: cli.File,         // the folder that came back
   confirm_shoot: List<Text>,  // she did delete this whole shoot
   confirm_tail: List<Text>,   // she did delete the last previews of this shoot
+  confirm_file: List<Text>,   // this unknown file, or any in this folder, is harmless
 }
 
 Command is cli.Cli
@@ -31,13 +32,14 @@ Arrive is cli.Cli { received as "--received DIR" }
 Review is cli.Cli {
   returned as "--returned DIR",
   confirm_shoot as "--confirm-shoot SHOOT",
-  confirm_tail as "--confirm-tail SHOOT"
+  confirm_tail as "--confirm-tail SHOOT",
+  confirm_file as "--confirm-file PATH"
 }
 
 const failed: u8 = 2
 
 fn Review.confirmations(self) -> Confirmations {
-  Confirmations { shoots: @confirm_shoot, tails: @confirm_tail }
+  Confirmations { shoots: @confirm_shoot, tails: @confirm_tail, files: @confirm_file }
 }
 
 fn run(command: Command) -> commands.Outcome {

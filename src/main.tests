@@ -356,3 +356,49 @@ test "previews that never arrived don't lengthen a tail" with scenarios {
     expect judged("rejected") == "quay/2"
   })
 }
+
+test "nothing is rejected while an unknown file could be a missing preview" with scenarios {
+  with_tool(() => {
+    deliver("quay/1 quay/2")
+    delete("quay/1")
+    write_file("laptop/new/cover.png", "a retouched preview quay/1")
+    expect run_command(review) == prints(
+      [
+        "waiting      quay/1",
+        "unknown      new/cover.png",
+        "confirm      if no unknown file is a missing preview or was cut short, add --confirm-file=PATH for each, or for its folder",
+        "1 kept, 0 undelivered, 1 waiting, 0 rejected",
+      ],
+      exit_code: 1,
+    )
+
+    expect judged("waiting", "--confirm-file ne --confirm-shoot quay") == "quay/1"
+    expect judged("rejected", "--confirm-file {each("new/cover.png", "new", ".")}") == "quay/1"
+  })
+}
+
+test "a changed preview that kept its name keeps its original" with scenarios {
+  with_tool(() => {
+    deliver("quay/a quay/b quay/c quay/d quay/e")
+    delete("quay/b quay/c quay/d")
+    write_file("laptop/quay/a.jpg", "prev")
+    write_file("laptop/picks/B.png", "converted")
+    write_file("laptop/picks/c@mine.jpg", "cropped")
+    expect run_command("{review} --confirm-file .") == prints([
+      "traced       quay/a.jpg has changed",
+      "traced       quay/b.jpg may be picks/B.png",
+      "traced       quay/c.jpg may be picks/c@mine.jpg",
+      "rejected     quay/d",
+      "4 kept, 0 undelivered, 0 waiting, 1 rejected",
+    ])
+  })
+}
+
+test "clutter that a deleted preview left behind keeps nothing" with scenarios {
+  with_tool(() => {
+    deliver("quay/1 quay/2")
+    delete("quay/1")
+    for name in ["1.xmp", "._1.jpg", ".DS_Store"] { write_file("laptop/quay/{name}", "x") }
+    expect judged("rejected") == "quay/1"
+  })
+}

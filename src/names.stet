@@ -21,6 +21,11 @@ pub fn stem(path: Str) -> Str { file_name(path).cut_last('.').0 }
 // A crop is named after its original, with a label: IMG_1@square.
 pub fn without_crop_label(name: Str) -> Str { name.cut_last('@').0 }
 
+// Whether the path is this file or folder, or lies below it.
+pub fn is_within(path: Str, place: Str) -> Bool {
+  place == top or path == place or path.starts_with("{place}/")
+}
+
 // Whether this is a note, or a file that a desktop leaves behind, and so isn't a picture. Other
 // hidden files don't count, since a copy that's under way keeps a picture in one.
 pub fn is_clutter(path: Str) -> Bool {
@@ -32,6 +37,7 @@ pub fn is_clutter(path: Str) -> Bool {
 
 expect folder_of("2027/harbour/a.jpg") == "2027/harbour" and folder_of("a.jpg") == top
 expect join(top, "a.jpg") == "a.jpg" and join("harbour", "a.jpg") == "harbour/a.jpg"
+expect is_within("a/b", "a") and is_within("a", top) and not is_within("ab/c", "a")
 expect stem("v1.2/st.ives.jpg") == "st.ives" and stem("v1.2/plain") == "plain"
 expect without_crop_label("a@square") == "a" and without_crop_label("a-2") == "a-2"
 expect ["x/.DS_Store", "._a.jpg", "Thumbs.db", "a.XMP", "brief.txt"].all(path => is_clutter(path))

@@ -3,12 +3,12 @@ import shlex
 import ./batch { Preview }
 import ./names
 import ./tracing { Returned }
-import ./verdicts { Doubt, Ruling }
+import ./verdicts { Confirmations, Doubt, Ruling }
 
 pub fn line(label: Str, detail: Str) -> Text { "{label.pad_end(12)} {detail}" }
 
 // A preview that came back as it went out gets no line.
-pub fn describe(rulings: [Ruling], returned: Returned) -> List<Text> {
+pub fn describe(rulings: [Ruling], returned: Returned, confirmed: Confirmations) -> List<Text> {
   var lines = List<Text>(), questions = Set<Text>()
   for ruling in rulings {
     name = names.join(ruling.shoot, ruling.original.name)
@@ -22,6 +22,7 @@ pub fn describe(rulings: [Ruling], returned: Returned) -> List<Text> {
     if ruling.verdict is :waiting(doubt) { questions.add(question(doubt, ruling.shoot)) }
   }
 
+  for path in verdicts.unconfirmed_files(returned, confirmed) { lines.push(line("unknown", path)) }
   for text in questions { lines.push(line("confirm", text)) }
   lines.push(totals(rulings))
   lines
@@ -30,6 +31,7 @@ pub fn describe(rulings: [Ruling], returned: Returned) -> List<Text> {
 fn describe_trace(preview: Preview, returned: Returned) -> Text? {
   match returned.trace(preview) {
     :moved(path) => line("traced", "{preview.path} is now {path}")
+    :uncertain(path) if path == preview.path => line("traced", "{path} has changed")
     :uncertain(path) => line("traced", "{preview.path} may be {path}")
     :in_place | :gone => none
   }
@@ -40,6 +42,8 @@ fn question(doubt: Doubt, shoot: Str) -> Text {
     :missing_shoot => "all of {shoot} is missing. If she deleted it, add {option("shoot", shoot)}"
     :missing_tail => "the end of {shoot} is missing, as after a failed copy. "
       + "If she deleted it, add {option("tail", shoot)}"
+    :unknown_files => "if no unknown file is a missing preview or was cut short, "
+      + "add --confirm-file=PATH for each, or for its folder"
   }
 }
 

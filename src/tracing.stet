@@ -1,5 +1,6 @@
 // Looks for each preview in the returned folder.
 import ./batch { Batch, Fingerprint, Preview }
+import ./names
 import ./survey { Found }
 
 pub type Trace =
@@ -11,6 +12,10 @@ pub type Trace =
 // The returned folder, indexed for one batch.
 pub type Returned {
   pub readonly files: List<Found>,
+  // The files that aren't clutter and match no preview. Any of them could be one that was edited,
+  // cut short or packed into an archive.
+  pub readonly unknown: List<Text>,
+  unknown_by_name: Map<Text, Text>,
   places: Set<(Text, Fingerprint?)>,
   path_by_fingerprint: Map<Fingerprint?, Text>,
   times_sent: Map<Fingerprint, Int>,
@@ -20,7 +25,10 @@ pub fn Returned.new(sent: Batch, take files: List<Found>) -> Returned {
   var times_sent = Map<Fingerprint, Int>()
   for preview in sent.previews() { times_sent.increment(preview.fingerprint) }
 
+  unknown = files.filter(file => is_unknown(file, times_sent)).map(file => file.path)
   Returned {
+    unknown_by_name: Map.of(unknown, path => (picture_name(path), path)),
+    unknown,
     places: Set.of(files.map(file => (file.path, file.fingerprint))),
     path_by_fingerprint: Map.of(files, file => (file.fingerprint, file.path)),
     times_sent,
@@ -28,12 +36,23 @@ pub fn Returned.new(sent: Batch, take files: List<Found>) -> Returned {
   }
 }
 
+fn is_unknown(file: Found, times_sent: Map<Fingerprint, Int>) -> Bool {
+  fingerprint = file.fingerprint else return true
+  not times_sent.has(fingerprint) and not names.is_clutter(file.path)
+}
+
+fn picture_name(path: Str) -> Text { names.without_crop_label(names.stem(path)).lower_ascii() }
+
 // Contents count for more than names, since an editor may renumber what she keeps.
 pub fn Returned.trace(self, preview: Preview) -> Trace {
   if @places.has((preview.path, some(preview.fingerprint))) { return :in_place }
 
-  path = @path_by_fingerprint.get(some(preview.fingerprint)) else return :gone
-  if @times_sent.get(preview.fingerprint) == 1 { :moved(path) } else { :uncertain(path) }
+  if @path_by_fingerprint.get(some(preview.fingerprint)) is some(path) {
+    return if @times_sent.get(preview.fingerprint) == 1 { :moved(path) } else { :uncertain(path) }
+  }
+
+  if @unknown_by_name.get(picture_name(preview.path)) is some(path) { return :uncertain(path) }
+  :gone
 }
 
 // Whether this very preview is in the folder, beyond doubt.

@@ -1,27 +1,29 @@
 // Decides what happens to each original.
 import ./batch { Batch, Original, Shoot }
+import ./names
 import ./tails
 import ./tracing { Returned }
 
 pub type Verdict = kept | undelivered | waiting(Doubt) | rejected
 
 // A reason to think that previews were lost, and not deleted.
-pub type Doubt = missing_shoot | missing_tail
+pub type Doubt = missing_shoot | missing_tail | unknown_files
 
 // The doubts that a person has settled.
-pub data Confirmations { shoots: List<Text> = [], tails: List<Text> = [] }
+pub data Confirmations { shoots: List<Text> = [], tails: List<Text> = [], files: List<Text> = [] }
 
 pub data Ruling { shoot: Text, original: Original, verdict: Verdict }
 
 // Returns a ruling for each original, in the batch's order.
 pub fn judge(sent: Batch, returned: Returned, confirmed: Confirmations) -> List<Ruling> {
   in_tails = tails.find(sent, returned)
+  has_unknown_files = not unconfirmed_files(returned, confirmed).is_empty()
   var rulings = List<Ruling>()
   for shoot in sent.shoots {
     is_missing = is_wholly_missing(shoot, returned)
     for original in shoot.originals {
       is_in_tail = original.previews.any(preview => in_tails.has(preview.path))
-      doubt = open_doubt(shoot.folder, is_missing, is_in_tail, confirmed)
+      doubt = open_doubt(shoot.folder, is_missing, is_in_tail, has_unknown_files, confirmed)
       verdict = verdict_on(original, returned, doubt)
       rulings.push(Ruling { shoot: shoot.folder, original, verdict })
     }
@@ -37,10 +39,20 @@ fn verdict_on(original: Original, returned: Returned, doubt: Doubt?) -> Verdict 
 }
 
 // Confirming a missing shoot settles its tail too, but not the other way around.
-fn open_doubt(shoot: Str, is_missing: Bool, is_in_tail: Bool, confirmed: Confirmations) -> Doubt? {
+fn open_doubt(
+  shoot: Str,
+  is_missing: Bool,
+  is_in_tail: Bool,
+  has_unknown_files: Bool,
+  confirmed: Confirmations,
+) -> Doubt? {
   if is_missing and not confirmed.shoots.has(shoot) { return :missing_shoot }
   if not is_missing and is_in_tail and not confirmed.tails.has(shoot) { return :missing_tail }
-  none
+  if has_unknown_files { :unknown_files } else { none }
+}
+
+pub fn unconfirmed_files(returned: Returned, confirmed: Confirmations) -> List<Text> {
+  returned.unknown.filter(path => not confirmed.files.any(place => names.is_within(path, place)))
 }
 
 // An uncertain trace is enough to keep an original, but doesn't show that its shoot came back.
