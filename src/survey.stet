@@ -1,9 +1,8 @@
 // Reads a folder of previews.
-import codec
 import cores
 import io
-import sha256 { Sha256 }
 import ./batch { Fingerprint }
+import ./fingerprint
 
 // Anything in the folder but a subfolder. A link or a pipe isn't read, and has no fingerprint.
 pub data Found { path: Text, size: Int, fingerprint: Fingerprint? }
@@ -26,12 +25,10 @@ fn examine(folder: io.Folder, entry: io.Entry) -> Found {
   Found {
     path: entry.name,
     size: entry.stat.size,
-    fingerprint: if entry.stat.kind is :file { fingerprint(folder.open(entry.name)) } else { none },
+    fingerprint: if entry.stat.kind is :file {
+      fingerprint.of(folder.open(entry.name))
+    } else {
+      none
+    },
   }
-}
-
-fn fingerprint(file: io.File) -> Fingerprint {
-  var hash = Sha256.new()
-  file.read_with(piece => hash.add(piece))
-  codec.hex(hash.digest())
 }
