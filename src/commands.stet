@@ -2,14 +2,16 @@
 import io
 import json
 import system
+import zone
 import ./arrival
 import ./batch { Batch, Preview, Shoot }
+import ./holding { Holding, Stuck }
 import ./names
 import ./pairing { Unusable }
 import ./report
 import ./survey
 import ./tracing { Returned }
-import ./verdicts { Confirmations }
+import ./verdicts { Confirmations, Ruling }
 
 // A reason to stop that isn't a file error, worded for the user.
 pub data Refusal { message: Text }
@@ -29,11 +31,7 @@ pub fn send(record: Path, previews: Path, originals: Path) -> Outcome {
 
   var shoots = List<Shoot>(), unusable = List<Unusable>()
   for folder, group in files.group_by(file => Text(names.folder_of(file.path))) {
-    beside = tree.list(
-      if folder == names.top { "" } else { folder }
-    ) catch io.Error { reason: :missing, .. } {
-      []
-    }
+    beside = tree.list(names.folder_to_list(folder)) catch io.Error { reason: :missing, .. } { [] }
 
     (shoot, left_over) = pairing.pair(folder, group, beside)
     shoots.push(shoot)
@@ -77,11 +75,61 @@ pub fn arrive(record: Path, received: Path) -> Outcome {
 }
 
 pub fn review(record: Path, folder: Path, confirmed: Confirmations) -> Outcome {
+  outcome_of(compare(record, folder, confirmed))
+}
+
+pub fn apply(
+  record: Path,
+  folder: Path,
+  confirmed: Confirmations,
+  originals: Path,
+  tree: Path,
+) -> Outcome {
+  require_outside(originals, folder, "the originals")
+  require_outside(tree, folder, "the holding tree")
+  today = zone.local(system.time_zone()).to_local(Clock.now()).date
+
+  // This comes first, so that the rulings can't go stale while it waits for its turn.
+  var destination = Holding.open(originals, tree, today)
+  rulings = compare(record, folder, confirmed)
+  is_all_moved = move_rejected(edit destination, rulings)
+  if is_all_moved { outcome_of(rulings) } else { :needs_attention }
+}
+
+// Goes on past an original that can't be moved, and returns false if there was one.
+fn move_rejected(edit destination: Holding, rulings: [Ruling]) -> Bool {
+  var moved = 0, earlier = 0, stuck = 0
+  for ruling in rulings {
+    if ruling.verdict is not :rejected { continue }
+
+    has_moved = destination.move_in(ruling.original) catch e {
+      say(report.line("stuck", match e {
+        Stuck(file) => "{file.path} {file.obstacle.message}"
+        io.Error(error) => error.unquoted()
+      }))
+
+      stuck += 1
+      continue
+    }
+
+    if has_moved { moved += 1 } else { earlier += 1 }
+  }
+
+  say("{moved} moved to {destination.today}, {earlier} moved earlier, {stuck} stuck")
+  stuck == 0
+}
+
+// Judges the returned folder, and prints the report.
+fn compare(record: Path, folder: Path, confirmed: Confirmations) -> List<Ruling> {
   sent = read_delivered(record)
   require_known_shoots(sent, confirmed.shoots + confirmed.tails)
   returned = Returned(sent, survey.scan(folder))
   rulings = verdicts.judge(sent, returned, confirmed)
   for line in report.describe(rulings, returned, confirmed) { say(line) }
+  rulings
+}
+
+fn outcome_of(rulings: [Ruling]) -> Outcome {
   if rulings.any(ruling => ruling.verdict is :waiting(_)) { :needs_attention } else { :done }
 }
 

@@ -1,5 +1,6 @@
 import cli
 import io
+import zone
 import ./commands
 import ./verdicts { Confirmations }
 
@@ -8,6 +9,7 @@ type Command =
   | send(record: cli.File, Send)      // record a batch of previews as it goes out
   | arrive(record: cli.File, Arrive)  // record what reached the editor, before she starts
   | review(record: cli.File, Review)  // say what she rejected, and change nothing
+  | apply(record: cli.File, Apply)    // review, and move the rejected originals
 
 data Send {
   previews: cli.File,   // the folder that goes to the editor
@@ -25,6 +27,12 @@ data Review {
   confirm_file: List<Text>,   // this unknown file, or any in this folder, is harmless
 }
 
+data Apply {
+  review: Review,
+  originals: cli.File,  // the tree that the batch was made from
+  holding: cli.File,    // rejected originals go to a dated folder in here
+}
+
 Command is cli.Cli
 Send is cli.Cli { previews as "--previews DIR", originals as "--originals DIR" }
 Arrive is cli.Cli { received as "--received DIR" }
@@ -35,6 +43,8 @@ Review is cli.Cli {
   confirm_tail as "--confirm-tail SHOOT",
   confirm_file as "--confirm-file PATH"
 }
+
+Apply is cli.Cli { originals as "--originals DIR", holding as "--holding DIR" }
 
 const failed: u8 = 2
 
@@ -48,6 +58,13 @@ fn run(command: Command) -> commands.Outcome {
     :arrive(record, arrive) => commands.arrive(record.path(), arrive.received.path())
     :review(record, review) =>
       commands.review(record.path(), review.returned.path(), review.confirmations())
+    :apply(record, apply) => commands.apply(
+      record.path(),
+      apply.review.returned.path(),
+      apply.review.confirmations(),
+      apply.originals.path(),
+      apply.holding.path(),
+    )
   }
 }
 
@@ -57,6 +74,7 @@ fn main() -> u8 {
     commands.warn(match e {
       commands.Refusal(refusal) => refusal.message
       io.Error(error) => error.unquoted()
+      zone.UnknownZone(unknown) => "{unknown}"
     })
 
     return failed

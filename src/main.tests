@@ -1,6 +1,8 @@
 // These tests run the real main on a simulated machine.
 import file_details
+import io
 import json
+import system
 import server/scenarios {
   CommandResult, check_all_or_nothing, check_concurrent, read_file, read_file_bytes, remove_file,
   run_command, write_file,
@@ -10,6 +12,8 @@ import ./batch { Batch }
 const send = "send batch.json --previews out --originals raw"
 const arrive = "arrive batch.json --received laptop"
 const review = "review batch.json --returned laptop"
+const apply = "apply batch.json --returned laptop --originals raw --holding held"
+const today = "2027-03-01"
 
 fn with_tool(scene: fn()) { scenarios.run(main, autostart: false, scene) }
 
@@ -49,6 +53,12 @@ fn prints(lines: [Str], exit_code: Int = 0) -> CommandResult {
 fn judged(verdict: Str, options: Str = "") -> Text {
   lines = run_command("{review} {options}").stdout.lines()
   lines.filter_map(line => line.strip_prefix("{verdict} ")?.trim()).join(" ")
+}
+
+// The files below a folder of the machine.
+fn files_in(folder: Str) -> Text {
+  paths = scenarios.main_host().edit_disk(disk => disk.files.keys())
+  paths.filter_map(path => path.strip_prefix("{folder}/")).sorted().join(" ")
 }
 
 fn delete(pictures: Str) {
@@ -400,5 +410,122 @@ test "clutter that a deleted preview left behind keeps nothing" with scenarios {
     delete("quay/1")
     for name in ["1.xmp", "._1.jpg", ".DS_Store"] { write_file("laptop/quay/{name}", "x") }
     expect judged("rejected") == "quay/1"
+  })
+}
+
+test "apply moves just the rejected originals, to a dated mirror of their places" with scenarios {
+  with_tool(() => {
+    write_file("raw/2026/quay/1.xmp", "sidecar")
+    write_file("raw/2026/quay/unsent.CR2", "never previewed")
+    deliver("2026/quay/1 2026/quay/2 pier/1 x y")
+    delete("2026/quay/1 pier/1 x")
+    expect run_command(apply) == prints(
+      [
+        "rejected     x",
+        "rejected     2026/quay/1",
+        "waiting      pier/1",
+        "confirm      all of pier is missing. If she deleted it, add --confirm-shoot=pier",
+        "2 kept, 0 undelivered, 1 waiting, 2 rejected",
+        "2 moved to {today}, 0 moved earlier, 0 stuck",
+      ],
+      exit_code: 1,
+    )
+    expect files_in("raw") == "2026/quay/2.CR2 2026/quay/unsent.CR2 pier/1.CR2 y.CR2"
+    expect files_in("held/{today}") == "2026/quay/1.CR2 2026/quay/1.xmp x.CR2"
+    expect read_file("held/{today}/2026/quay/1.CR2") == "raw 2026/quay/1"
+
+    scenarios.move_clock(24h)
+    later = run_command("{apply} --confirm-shoot pier")
+    expect later.exit_code == 0
+    expect later.stdout.ends_with("1 moved to 2027-03-02, 2 moved earlier, 0 stuck\n")
+    expect files_in("held/2027-03-02") == "pier/1.CR2"
+  })
+}
+
+test "an original that has changed, vanished or would replace a file stays whole" with scenarios {
+  with_tool(() => {
+    for name in ["1", "2", "3"] { write_file("raw/quay/{name}.xmp", "sidecar") }
+    deliver("quay/1 quay/2 quay/3 quay/4 quay/5")
+    delete("quay/1 quay/2 quay/3 quay/4")
+    scenarios.main_host().run_function(() => {
+      later = system.FileTime.from_seconds(2_000_000_000)
+      file_details.set_times("raw/quay/1.xmp", later, later)
+    })
+
+    remove_file("raw/quay/2.CR2")
+    write_file("held/{today}/quay/3.xmp", "another")
+
+    result = run_command(apply)
+    expect result.exit_code == 1
+    expect result.stdout.lines().last_items(4) == [
+      "stuck        quay/1.xmp has changed since the batch went out",
+      "stuck        quay/2.CR2 is in neither tree",
+      "stuck        quay/3.xmp would replace a file in the holding tree",
+      "1 moved to {today}, 0 moved earlier, 3 stuck",
+    ]
+    expect files_in("held/{today}") == "quay/3.xmp quay/4.CR2"
+    expect read_file("held/{today}/quay/3.xmp") == "another"
+  })
+}
+
+test "the holding tree can't be in the returned folder" with scenarios {
+  with_tool(() => {
+    deliver("quay/1 quay/2")
+    expect run_command(apply.replace("held", "laptop/held")) == CommandResult {
+      exit_code: 2,
+      stderr: "cull: the holding tree can't be inside the folder of previews\n",
+    }
+  })
+}
+
+test "two runs at once move each original once" with scenarios {
+  with_tool(() => {
+    deliver("pier/1 quay/1 quay/2")
+    delete("pier/1 quay/1")
+    check_concurrent(apply, "{apply} --confirm-shoot pier")
+    expect read_file("held/{today}/quay/1.CR2") == "raw quay/1"
+  })
+}
+
+test "whatever fails, no original is lost, and another run finishes the work" with scenarios {
+  with_tool(() => {
+    write_file("raw/quay/1.xmp", "sidecar")
+    deliver("quay/1 quay/2 quay/3")
+    delete("quay/1 quay/3")
+    simulate(() => _ = run_command(apply))
+
+    rejected = [("1.CR2", "raw quay/1"), ("1.xmp", "sidecar"), ("3.CR2", "raw quay/3")]
+    for (name, contents) in rejected {
+      expect (read_file("raw/quay/{name}") else read_file("held/{today}/quay/{name}")) == contents
+    }
+
+    expect run_command(apply).exit_code == 0
+    expect files_in("raw") == "quay/2.CR2"
+    for (name, contents) in rejected { expect read_file("held/{today}/quay/{name}") == contents }
+  })
+}
+
+test "a file that an interrupted move left in both trees ends up in one" with scenarios {
+  with_tool(() => {
+    deliver("quay/1 quay/2 quay/3")
+    delete("quay/1 quay/2")
+    write_file("held/{today}/quay/1.CR2", "raw quay/1")
+    write_file("held/{today}/quay/2.CR2", "raw quay/X")
+    expect run_command(apply).stdout.ends_with("1 moved to {today}, 0 moved earlier, 1 stuck\n")
+    expect files_in("raw") == "quay/2.CR2 quay/3.CR2"
+  })
+}
+
+test "an original isn't taken for its own copy" with scenarios {
+  with_tool(() => {
+    deliver("quay/1 quay/2")
+    delete("quay/1")
+    scenarios.main_host().run_function(() => {
+      io.make_folders("held")
+      io.rename("raw", "held/{today}")
+    })
+
+    expect run_command(apply.replace("raw", "held/{today}")).exit_code == 1
+    expect files_in("held/{today}") == "quay/1.CR2 quay/2.CR2"
   })
 }

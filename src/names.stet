@@ -9,6 +9,11 @@ pub fn folder_of(path: Str) -> Str {
   if name is none { top } else { folder }
 }
 
+// An io.Folder calls its own top "".
+pub fn folder_to_list(folder: Str) -> Str {
+  if folder == top { "" } else { folder }
+}
+
 pub fn file_name(path: Str) -> Str { path.cut_last('/').1 else path }
 
 pub fn join(folder: Str, name: Str) -> Text {

@@ -33,3 +33,8 @@ said 'recorded 3 previews of 3 originals in 1 shoot'
 cp -r out laptop
 cull 0 arrive batch.json --received laptop
 said '3 of 3 previews arrived'
+
+rm laptop/quay/2.jpg
+cull 0 apply batch.json --returned laptop --originals raw --holding held
+[ "$(echo raw/quay/*)" = 'raw/quay/1.CR2 raw/quay/3.CR2' ]
+[ "$(cat held/????-??-??/quay/2.CR2)" = 'raw 2' ]

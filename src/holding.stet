@@ -1,0 +1,130 @@
+// Moves originals to HOLDING/DATE/, each under its old path. No link is followed in either tree.
+import io
+import time
+import ./batch { Original, OriginalFile }
+import ./names
+
+const piece_size = 1 << 20
+
+pub type Holding {
+  originals: io.Folder,
+  tree: io.Folder,
+  pub readonly today: Text,
+  days: List<Text>,  // the dated folders that were already there, newest first
+  prepared: Set<Text> = Set(),
+  synced: Set<Text> = Set(),
+  _lock: io.Lock,
+}
+
+pub table Obstacle | message: Str {
+  changed          | "has changed since the batch went out"
+  missing          | "is in neither tree"
+  taken            | "would replace a file in the holding tree"
+}
+
+pub data Stuck { path: Text, obstacle: Obstacle }
+
+// Waits for any other run that's moving the same originals.
+pub fn Holding.open(originals_path: Path, tree_path: Path, today: time.Date) -> Holding {
+  originals = io.Folder.open_to_edit(originals_path)
+  lock = originals.lock()
+  tree = io.Folder.open_or_create(tree_path)
+  days = tree.list_names().filter(name => time.Date.parse(name) is not none).reversed()
+  Holding { originals, tree, today: "{today}", days, _lock: lock }
+}
+
+// Returns false if an earlier run had moved all of it. Every file is checked before the first one
+// moves, so that an obstacle doesn't part a picture from its sidecar.
+pub fn Holding.move_in(edit self, original: Original) -> Bool {
+  var pending = List<Text>()
+  for file in original.files {
+    if @originals.stat(file.path) is some(stat) {
+      @require_movable(file, stat)
+      pending.push(file.path)
+    } else {
+      day = @day_held(file) else fail Stuck { path: file.path, obstacle: :missing }
+      @sync_earlier_move(file.path, day)
+    }
+  }
+
+  for path in pending { @move_file(path) }
+  not pending.is_empty()
+}
+
+fn Holding.require_movable(self, file: OriginalFile, stat: io.Stat) {
+  // The editor judged the picture as it was, and not whatever has taken its place.
+  if stat.kind is not :file or stat.size != file.size or stat.modified != file.modified {
+    fail Stuck { path: file.path, obstacle: :changed }
+  }
+
+  if @tree.exists(@target(file.path)) and not @has_copy_of(file.path) {
+    fail Stuck { path: file.path, obstacle: :taken }
+  }
+}
+
+fn Holding.target(self, path: Str) -> Text { "{@today}/{path}" }
+
+// Whether today's folder has the same bytes as this original, as after an interrupted move.
+fn Holding.has_copy_of(self, path: Str) -> Bool {
+  target = @target(path)
+  if @tree.stat(target)?.kind != :file { return false }
+
+  // If today's folder is the tree of originals under another name, the file isn't its own copy.
+  home = @originals.stat(names.folder_to_list(names.folder_of(path))) else return false
+  away = @tree.stat(names.folder_of(target)) else return false
+  not home.is_same_file(away) and has_same_bytes(@originals.open(path), @tree.open(target))
+}
+
+fn has_same_bytes(first: io.File, second: io.File) -> Bool {
+  size = first.size()
+  if second.size() != size { return false }
+
+  for at in 0..size by piece_size {
+    length = min(piece_size, size - at)
+    piece = first.read_exact(at, length) else return false
+    if second.read_exact(at, length) != piece { return false }
+  }
+
+  true
+}
+
+fn Holding.day_held(self, file: OriginalFile) -> Text? {
+  for day in @days {
+    if @tree.stat("{day}/{file.path}")?.size == file.size { return day }
+  }
+
+  none
+}
+
+// The run that moved the file may have stopped before that was safe from a power cut.
+fn Holding.sync_earlier_move(edit self, path: Str, day: Str) {
+  away = names.folder_of("{day}/{path}")
+  if @synced.has(away) { return }
+
+  @tree.sync(away)
+  home = names.folder_to_list(names.folder_of(path))
+  if @originals.exists(home) { @originals.sync(home) }
+  @synced.add(away)
+}
+
+fn Holding.move_file(edit self, path: Str) {
+  target = @target(path)
+  folder = names.folder_of(target)
+  if not @prepared.has(folder) {
+    @tree.make_folders(folder)
+    @prepared.add(folder)
+  }
+
+  @originals.rename_new(path, target, into: @tree) catch io.Error { reason: :exists, .. } {
+    @remove_leftover(path)
+  }
+}
+
+// Finishes a move that left the file in both trees. This is the only place that removes anything.
+fn Holding.remove_leftover(self, path: Str) {
+  if not @has_copy_of(path) { fail Stuck { path, obstacle: :taken } }
+
+  @tree.sync(@target(path))
+  @tree.sync(names.folder_of(@target(path)))
+  @originals.remove(path)
+}
