@@ -1,4 +1,5 @@
 // Moves originals to HOLDING/DATE/, each under its old path. No link is followed in either tree.
+import file_details
 import io
 import time
 import ./batch { Original, OriginalFile }
@@ -8,7 +9,9 @@ const piece_size = 1 << 20
 
 pub type Holding {
   originals: io.Folder,
+  originals_path: Path,
   tree: io.Folder,
+  tree_path: Path,
   pub readonly today: Text,
   days: List<Text>,  // the dated folders that were already there, newest first
   prepared: Set<Text> = Set(),
@@ -30,7 +33,7 @@ pub fn Holding.open(originals_path: Path, tree_path: Path, today: time.Date) -> 
   lock = originals.lock()
   tree = io.Folder.open_or_create(tree_path)
   days = tree.list_names().filter(name => time.Date.parse(name) is not none).reversed()
-  Holding { originals, tree, today: "{today}", days, _lock: lock }
+  Holding { originals, originals_path, tree, tree_path, today: "{today}", days, _lock: lock }
 }
 
 // Returns false if an earlier run had moved all of it. Every file is checked before the first one
@@ -115,12 +118,21 @@ fn Holding.move_file(edit self, path: Str) {
     @prepared.add(folder)
   }
 
-  @originals.rename_new(path, target, into: @tree) catch io.Error { reason: :exists, .. } {
+  @originals.rename_new(path, target, into: @tree) catch e {
+    if e.reason is not :cross_device | :exists { fail e }
+    if not @tree.exists(target) { @copy_across(path, target) }
     @remove_leftover(path)
   }
 }
 
-// Finishes a move that left the file in both trees. This is the only place that removes anything.
+// The copy appears whole or not at all, and keeps the file's permissions and times.
+fn Holding.copy_across(self, path: Str, target: Str) {
+  from = @originals_path.inside(path) else fail @originals.error(path, :invalid)
+  to = @tree_path.inside(target) else fail @tree.error(target, :invalid)
+  file_details.copy_new(from, to)
+}
+
+// Finishes a move once the file is in both trees. This is the only place that removes anything.
 fn Holding.remove_leftover(self, path: Str) {
   if not @has_copy_of(path) { fail Stuck { path, obstacle: :taken } }
 

@@ -489,6 +489,8 @@ test "two runs at once move each original once" with scenarios {
 
 test "whatever fails, no original is lost, and another run finishes the work" with scenarios {
   with_tool(() => {
+    is_on_another_disk = each(false, true)
+    if is_on_another_disk { scenarios.main_host().edit_disk(disk => disk.mount("held")) }
     write_file("raw/quay/1.xmp", "sidecar")
     deliver("quay/1 quay/2 quay/3")
     delete("quay/1 quay/3")

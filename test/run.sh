@@ -38,3 +38,13 @@ rm laptop/quay/2.jpg
 cull 0 apply batch.json --returned laptop --originals raw --holding held
 [ "$(echo raw/quay/*)" = 'raw/quay/1.CR2 raw/quay/3.CR2' ]
 [ "$(cat held/????-??-??/quay/2.CR2)" = 'raw 2' ]
+
+# The holding tree may be on another disk.
+if other_disk=$(mktemp -d -p /dev/shm 2> /dev/null); then
+  trap 'rm -rf "$other_disk"' EXIT
+  mv held/*/quay/2.CR2 raw/quay/
+  before=$(stat -c '%s %y %a' raw/quay/2.CR2)
+  cull 0 apply batch.json --returned laptop --originals raw --holding "$other_disk"
+  [ ! -e raw/quay/2.CR2 ]
+  [ "$(stat -c '%s %y %a' "$other_disk"/*/quay/2.CR2)" = "$before" ]
+fi
