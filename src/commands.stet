@@ -93,7 +93,22 @@ pub fn apply(
   var destination = Holding.open(originals, tree, today)
   rulings = compare(record, folder, confirmed)
   is_all_moved = move_rejected(edit destination, rulings)
-  if is_all_moved { outcome_of(rulings) } else { :needs_attention }
+  is_any_misplaced = report_kept_in_holding(destination, rulings)
+  if is_all_moved and not is_any_misplaced { outcome_of(rulings) } else { :needs_attention }
+}
+
+// A preview can turn up after its original has moved. Returns true if one has.
+fn report_kept_in_holding(destination: Holding, rulings: [Ruling]) -> Bool {
+  var paths = List<Text>()
+  for ruling in rulings {
+    if ruling.verdict is :kept { paths.append(destination.find(ruling.original)) }
+  }
+
+  for path in paths {
+    say(report.line("put back", "{path}, since its preview has turned up"))
+  }
+
+  not paths.is_empty()
 }
 
 // Goes on past an original that can't be moved, and returns false if there was one.

@@ -54,6 +54,18 @@ pub fn Holding.move_in(edit self, original: Original) -> Bool {
   not pending.is_empty()
 }
 
+// Returns where in the holding tree the original's files are, for those that have left their place.
+pub fn Holding.find(self, original: Original) -> List<Text> {
+  var found = List<Text>()
+  for file in original.files {
+    if not @originals.exists(file.path) and @day_held(file) is some(day) {
+      found.push("{day}/{file.path}")
+    }
+  }
+
+  found
+}
+
 fn Holding.require_movable(self, file: OriginalFile, stat: io.Stat) {
   // The editor judged the picture as it was, and not whatever has taken its place.
   if stat.kind is not :file or stat.size != file.size or stat.modified != file.modified {

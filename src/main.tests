@@ -531,3 +531,20 @@ test "an original isn't taken for its own copy" with scenarios {
     expect files_in("held/{today}") == "quay/1.CR2 quay/2.CR2"
   })
 }
+
+test "a preview that turns up after its original has moved is pointed out" with scenarios {
+  with_tool(() => {
+    deliver("quay/1 quay/2")
+    delete("quay/1")
+    expect run_command(apply).exit_code == 0
+    copy_to_laptop("quay/1")
+    expect run_command(apply) == prints(
+      [
+        "2 kept, 0 undelivered, 0 waiting, 0 rejected",
+        "0 moved to {today}, 0 moved earlier, 0 stuck",
+        "put back     {today}/quay/1.CR2, since its preview has turned up",
+      ],
+      exit_code: 1,
+    )
+  })
+}
