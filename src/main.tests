@@ -356,6 +356,15 @@ test "a favorite that was moved out doesn't hide a missing tail" with scenarios 
   })
 }
 
+test "a favorite that was moved out doesn't lengthen a tail" with scenarios {
+  with_tool(() => {
+    deliver("quay/1 quay/2 quay/3 quay/4")
+    rename("quay/4.jpg", "best/4.jpg")
+    delete("quay/2 quay/3")
+    expect judged("rejected") == "quay/2 quay/3"
+  })
+}
+
 test "previews that never arrived don't lengthen a tail" with scenarios {
   with_tool(() => {
     export("quay/1 quay/2 quay/3 quay/4")

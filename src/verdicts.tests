@@ -1,0 +1,124 @@
+// Compares the rulings with a slow model, which follows what happened to each preview and never
+// looks at a fingerprint.
+import system { FileTime }
+import ./batch { OriginalFile, Preview }
+import ./survey { Found }
+
+// Deletions are listed twice to make long runs of them likelier.
+type Fate = deleted | also_deleted | left | moved | cut_short | never_arrived
+
+data Story { crops: [Fate; 2], has_two_crops: Bool }
+data ShootStory { pictures: Pictures, is_shoot_confirmed: Bool, is_tail_confirmed: Bool }
+type Pictures = List<Story> where 1 <= it.size <= 5
+type Shoots = List<ShootStory> where 1 <= it.size <= 3
+
+fn Story.fates(self) -> List<Fate> {
+  copy @crops[..if @has_two_crops { 2 } else { 1 }]
+}
+
+fn ShootStory.fates(self) -> List<Fate> { @pictures.flat_map(picture => picture.fates()) }
+
+fn judge_story(story: [ShootStory], are_files_confirmed: Bool) -> List<Verdict> {
+  var shoots = List<Shoot>(), files = List<Found>()
+  var confirmed = Confirmations { files: if are_files_confirmed { ["."] } else { [] } }
+  for number, shoot in story {
+    folder = "shoot{number}"
+    if shoot.is_shoot_confirmed { confirmed.shoots.push(folder) }
+    if shoot.is_tail_confirmed { confirmed.tails.push(folder) }
+
+    var originals = List<Original>()
+    for index, picture in shoot.pictures {
+      name = "{number}-{index}"
+      var previews = List<Preview>()
+      for crop, fate in picture.fates() {
+        path = "{folder}/{name}@{crop}.jpg"
+        previews.push(Preview { path, fingerprint: path, has_arrived: fate is not :never_arrived })
+        match fate {
+          :left => files.push(Found { path, size: 9, fingerprint: path })
+          :moved => files.push(Found { path: "best/{files.size}.jpg", size: 9, fingerprint: path })
+          :cut_short => files.push(Found { path, size: 1, fingerprint: "part" })
+          :deleted | :also_deleted | :never_arrived => {}
+        }
+      }
+
+      raw = OriginalFile {
+        path: "{folder}/{name}.CR2",
+        size: 9,
+        modified: FileTime.from_seconds(0),
+      }
+
+      originals.push(Original { name, files: [raw], previews })
+    }
+
+    shoots.push(Shoot { folder, originals })
+  }
+
+  sent = Batch { sent_at: Moment.epoch(), shoots }
+  judge(sent, Returned(sent, files), confirmed).map(ruling => ruling.verdict)
+}
+
+// Walks back from the end of these shoots, and lists each missing preview's (shoot, picture).
+fn model_tail(story: [ShootStory], first: Size, last: Size) -> List<(Int, Int)> {
+  var run = List<(Int, Int)>()
+  for number in reverse first..last + 1 {
+    stop: Fate = if story[number].fates().has(:left) { :left } else { :moved }
+    for index, picture in reverse story[number].pictures {
+      for fate in picture.fates().reversed() {
+        if fate == stop { return run }
+        if fate is :deleted | :also_deleted | :cut_short { run.push((number, index)) }
+      }
+    }
+  }
+
+  run
+}
+
+fn model_verdict(
+  story: [ShootStory],
+  number: Size,
+  index: Size,
+  are_files_confirmed: Bool,
+) -> Verdict {
+  shoot = story[number]
+  fates = shoot.pictures[index].fates()
+  if fates.any(fate => fate is :left | :moved | :cut_short) { return :kept }
+  if fates.has(:never_arrived) { return :undelivered }
+
+  if shoot.fates().any(fate => fate is :left | :moved) {
+    for run in [model_tail(story, number, number), model_tail(story, 0, story.size - 1)] {
+      if run.size >= 3 and run.has((number, index)) and not shoot.is_tail_confirmed {
+        return :waiting(:missing_tail)
+      }
+    }
+  } else if not shoot.is_shoot_confirmed {
+    return :waiting(:missing_shoot)
+  }
+
+  is_damaged = story.any(other => other.fates().has(:cut_short))
+  if is_damaged and not are_files_confirmed { :waiting(:unknown_files) } else { :rejected }
+}
+
+test "the rulings match the model" (story: Shoots, are_files_confirmed: Bool) {
+  var expected = List<Verdict>()
+  for number, shoot in story {
+    for index in 0..shoot.pictures.size {
+      expected.push(model_verdict(story, number, index, are_files_confirmed))
+    }
+  }
+
+  expect judge_story(story, are_files_confirmed) == expected
+}
+
+test "a copy that breaks off three or more previews from the end rejects nothing" {
+  copied = each(0..=9)
+  story = List.filled_by(3, number => ShootStory {
+    pictures: List.filled_by(4, index => {
+      fate: Fate = if number * 4 + index < copied { :left } else { :deleted }
+      Story { crops: [fate, fate], has_two_crops: false }
+    }),
+    is_shoot_confirmed: false,
+    is_tail_confirmed: false,
+  })
+
+  expect not judge_story(story, false).has(:rejected)
+}
