@@ -75,6 +75,8 @@ pub fn arrive(record: Path, received: Path) -> Outcome {
 }
 
 pub fn review(record: Path, folder: Path, confirmed: Confirmations) -> Outcome {
+  claim never uses files except [files.read]
+
   outcome_of(compare(record, folder, confirmed))
 }
 
@@ -85,6 +87,13 @@ pub fn apply(
   originals: Path,
   tree: Path,
 ) -> Outcome {
+  // An original moves only if that's safe, by the record and the folder that this run has read.
+  claim before Holding.move_in(_, original) {
+    last read_delivered(_) returned sent
+      and last survey.scan(_) returned files
+      and verdicts.is_safe_to_move(original, sent, files, confirmed)
+  }
+
   require_outside(originals, folder, "the originals")
   require_outside(tree, folder, "the holding tree")
   today = zone.local(system.time_zone()).to_local(Clock.now()).date

@@ -39,6 +39,18 @@ pub fn Holding.open(originals_path: Path, tree_path: Path, today: time.Date) -> 
 // Returns false if an earlier run had moved all of it. Every file is checked before the first one
 // moves, so that an obstacle doesn't part a picture from its sidecar.
 pub fn Holding.move_in(edit self, original: Original) -> Bool {
+  claim before Holding.move_file(_, path) { original.files.any(file => file.path == path) }
+
+  // None of these replaces a file.
+  claim never uses files except [
+    files.read,
+    io.Folder.make_folders,
+    io.Folder.sync,
+    io.Folder.rename_new,
+    file_details.copy_new,
+    Holding.remove_leftover,
+  ]
+
   var pending = List<Text>()
   for file in original.files {
     if @originals.stat(file.path) is some(stat) {
@@ -146,6 +158,10 @@ fn Holding.copy_across(self, path: Str, target: Str) {
 
 // Finishes a move once the file is in both trees. This is the only place that removes anything.
 fn Holding.remove_leftover(self, path: Str) {
+  claim before io.Folder.remove(_, removed, _) {
+    last Holding.has_copy_of(_, removed) returned true
+  }
+
   if not @has_copy_of(path) { fail Stuck { path, obstacle: :taken } }
 
   @tree.sync(@target(path))

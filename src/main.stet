@@ -2,6 +2,7 @@ import cli
 import io
 import zone
 import ./commands
+import ./holding { Holding }
 import ./verdicts { Confirmations }
 
 // Carries an editor's deletions of previews over to the originals.
@@ -45,6 +46,11 @@ Review is cli.Cli {
 }
 
 Apply is cli.Cli { originals as "--originals DIR", holding as "--holding DIR" }
+
+// Apart from saving the record and creating the holding tree, all that changes a disk is `move_in`,
+// and only `apply` calls that.
+claim never uses files except [files.read, io.save_new, io.update, Holding.open, Holding.move_in]
+claim never uses Holding.move_in except [commands.apply]
 
 const failed: u8 = 2
 

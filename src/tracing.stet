@@ -20,8 +20,21 @@ pub type Returned {
   path_by_fingerprint: Map<Fingerprint?, Text>,
   times_sent: Map<Fingerprint, Int>,
 }
+  claim every file in @files { @path_by_fingerprint.has(file.fingerprint) }
+  claim every fingerprint, _ in @path_by_fingerprint {
+    @files.any(file => file.fingerprint == fingerprint)
+  }
+  claim every place in @places { @files.any(file => file.fingerprint == place.1) }
+  claim if @unknown.is_empty() { @unknown_by_name.is_empty() }
+
+// Some file of the folder, under any name, has this preview's contents.
+pub spec fn survives(preview: Preview, files: [Found]) -> Bool {
+  any file in files { file.fingerprint == some(preview.fingerprint) }
+}
 
 pub fn Returned.new(sent: Batch, take files: List<Found>) -> Returned {
+  claim result.files == old files
+
   var times_sent = Map<Fingerprint, Int>()
   for preview in sent.previews() { times_sent.increment(preview.fingerprint) }
 
@@ -45,6 +58,10 @@ fn picture_name(path: Str) -> Text { names.without_crop_label(names.stem(path)).
 
 // Contents count for more than names, since an editor may renumber what she keeps.
 pub fn Returned.trace(self, preview: Preview) -> Trace {
+  claim if survives(preview, @files) { result is not :gone }
+  claim if result is :in_place | :moved(_) { survives(preview, @files) }
+  claim if result is :uncertain(_) { survives(preview, @files) or not @unknown.is_empty() }
+
   if @places.has((preview.path, some(preview.fingerprint))) { return :in_place }
 
   if @path_by_fingerprint.get(some(preview.fingerprint)) is some(path) {

@@ -1,8 +1,9 @@
 // Decides what happens to each original.
 import ./batch { Batch, Original, Shoot }
 import ./names
+import ./survey { Found }
 import ./tails
-import ./tracing { Returned }
+import ./tracing { Returned, survives }
 
 pub type Verdict = kept | undelivered | waiting(Doubt) | rejected
 
@@ -14,8 +15,38 @@ pub data Confirmations { shoots: List<Text> = [], tails: List<Text> = [], files:
 
 pub data Ruling { shoot: Text, original: Original, verdict: Verdict }
 
+// The three promises of SPEC.md. The editor saw every preview of this original, none of them
+// survives, and either something of its shoot came back or a person has confirmed the shoot.
+pub spec fn is_safe_to_move(
+  original: Original,
+  sent: Batch,
+  files: [Found],
+  confirmed: Confirmations,
+) -> Bool {
+  was_seen_and_deleted(original, files) and any shoot in sent.shoots {
+    shoot.originals.has(original)
+      and (has_survivor(shoot, files) or confirmed.shoots.has(shoot.folder))
+  }
+}
+
+spec fn was_seen_and_deleted(original: Original, files: [Found]) -> Bool {
+  every preview in original.previews { preview.has_arrived and not survives(preview, files) }
+}
+
+spec fn has_survivor(shoot: Shoot, files: [Found]) -> Bool {
+  any original in shoot.originals {
+    any preview in original.previews { survives(preview, files) }
+  }
+}
+
 // Returns a ruling for each original, in the batch's order.
 pub fn judge(sent: Batch, returned: Returned, confirmed: Confirmations) -> List<Ruling> {
+  claim every ruling in result {
+    if ruling.verdict is :rejected {
+      is_safe_to_move(ruling.original, sent, returned.files, confirmed)
+    }
+  }
+
   in_tails = tails.find(sent, returned)
   has_unknown_files = not unconfirmed_files(returned, confirmed).is_empty()
   var rulings = List<Ruling>()
@@ -33,6 +64,16 @@ pub fn judge(sent: Batch, returned: Returned, confirmed: Confirmations) -> List<
 }
 
 fn verdict_on(original: Original, returned: Returned, doubt: Doubt?) -> Verdict {
+  claim if result is :rejected {
+    was_seen_and_deleted(original, returned.files) and doubt is none
+  }
+
+  claim if was_seen_and_deleted(original, returned.files)
+      and doubt is none
+      and returned.unknown.is_empty() {
+    result is :rejected
+  }
+
   if original.previews.any(preview => returned.trace(preview) is not :gone) { return :kept }
   if original.previews.any(preview => not preview.has_arrived) { return :undelivered }
   if doubt is some(reason) { :waiting(reason) } else { :rejected }
@@ -57,5 +98,7 @@ pub fn unconfirmed_files(returned: Returned, confirmed: Confirmations) -> List<T
 
 // An uncertain trace is enough to keep an original, but doesn't show that its shoot came back.
 fn is_wholly_missing(shoot: Shoot, returned: Returned) -> Bool {
+  claim result or has_survivor(shoot, returned.files)
+
   not shoot.originals.any(original => original.previews.any(preview => returned.is_back(preview)))
 }
