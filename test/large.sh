@@ -1,0 +1,23 @@
+#!/bin/sh
+# Culls a batch of 20,000 previews with the built program, $PROGRAM. It starts in an empty folder.
+set -eu
+
+for shoot in $(seq 100 139); do
+  mkdir -p raw/$shoot out/$shoot
+  for name in $(seq 1001 1500); do
+    echo "raw $shoot $name" > raw/$shoot/$name.CR2
+    echo "preview $shoot $name" > out/$shoot/$name.jpg
+  done
+done
+
+"$PROGRAM" send batch.json --previews out --originals raw
+mv out laptop
+"$PROGRAM" arrive batch.json --received laptop
+
+rm laptop/*/*3.jpg
+mv laptop/100 laptop/done
+"$PROGRAM" apply batch.json --returned laptop --originals raw --holding held > said
+grep -qx '18000 kept, 0 undelivered, 0 waiting, 2000 rejected' said
+[ "$(find held -name '*3.CR2' | wc -l)" -eq 2000 ]
+[ "$(find raw -type f ! -name '*3.CR2' | wc -l)" -eq 18000 ]
+[ -z "$(find raw -name '*3.CR2')" ]
