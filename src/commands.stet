@@ -70,7 +70,8 @@ pub fn arrive(record: Path, received: Path) -> Outcome {
     say(report.line(if present.has(preview.path) { "damaged" } else { "missing" }, preview.path))
   }
 
-  say("{previews.size - absent.size} of {previews.size.with_noun("preview", "previews")} arrived")
+  arrived = previews.size - absent.size
+  say("{arrived.with_commas()} of {previews.size.with_noun("preview", "previews")} arrived")
   if absent.is_empty() { :done } else { :needs_attention }
 }
 

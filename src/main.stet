@@ -55,8 +55,15 @@ claim never uses Holding.move_in except [commands.apply]
 const failed: u8 = 2
 
 fn Review.confirmations(self) -> Confirmations {
-  Confirmations { shoots: @confirm_shoot, tails: @confirm_tail, files: @confirm_file }
+  Confirmations {
+    shoots: without_slashes(@confirm_shoot),
+    tails: without_slashes(@confirm_tail),
+    files: without_slashes(@confirm_file),
+  }
 }
+
+// A shell's completion ends a folder's name with a slash.
+fn without_slashes(paths: [Text]) -> List<Text> { paths.map(path => Text(path.trim_suffix("/"))) }
 
 fn run(command: Command) -> commands.Outcome {
   match command {

@@ -392,7 +392,8 @@ test "nothing is rejected while an unknown file could be a missing preview" with
     )
 
     expect judged("waiting", "--confirm-file ne --confirm-shoot quay") == "quay/1"
-    expect judged("rejected", "--confirm-file {each("new/cover.png", "new", ".")}") == "quay/1"
+    expect judged("rejected", "--confirm-file {each("new/cover.png", "new", "new/", ".")}")
+      == "quay/1"
   })
 }
 
