@@ -8,11 +8,28 @@ SPEC.md doesn't settle these. Each has the answer that the program gives today.
 - **What is a shoot?** Each folder that directly holds previews.
 - **When is a missing tail abrupt?** When the last three or more delivered previews of a shoot, or of the whole batch, are missing, in order of name. One or two count as rejections.
 - **What if only some crops of an original reached the editor?** It stays, since she might have kept the crop that she never saw.
+- **What if an original goes out in two batches?** Each batch is judged alone, so either one can reject it.
 
 ## Rules that must always hold
 1. An original stays if any of its previews survives anywhere in the returned folder, under any name.
 2. An original is never rejected if one of its previews didn't reach the editor.
 3. Nothing in a wholly missing shoot moves until a person confirms that shoot.
 4. Nothing in an abruptly missing tail moves until a person confirms that tail.
-5. No original is ever lost or overwritten. Whatever fails, it's whole in its old place or in the holding tree.
+5. No original is ever lost or overwritten. Whatever fails, each of its files is whole in its old place or in the holding tree.
 6. Every other original whose previews the editor deleted moves to the same place under a dated folder of the holding tree, and nothing else moves.
+
+## Other rules that a user would notice
+- `send` records nothing if a preview is empty, is a link or has no original, and never replaces a record. An original that has no preview is no part of the batch.
+- Notes and desktop clutter aren't previews or unknown files: `*.txt`, `*.xmp`, `*.json`, `._*`, `.DS_Store`, `Thumbs.db`, `desktop.ini` and `.directory`. One that has a preview's contents still keeps its original.
+- A preview arrives only whole and at its own path. `arrive` can be run again, and never takes an arrival back. Until something has arrived, `review` and `apply` refuse to run.
+- A preview is traced by its contents, leaving out a JPEG's metadata. So one that's renamed over another keeps its own original, and not the other's.
+- A preview in a hidden folder or a trash folder inside the returned folder survives like any other.
+- If two previews are identical, either one keeps both originals. An unknown file keeps every original of its name, in any shoot and whatever its case or extension. Neither shows that a shoot or a tail came back.
+- A preview that was moved out of its shoot neither ends nor lengthens a missing tail, unless none of the shoot is left in place.
+- No link inside a tree is followed. One in the returned folder is an unknown file.
+- If part of a folder of previews can't be read, or it changes while it's read, the command stops.
+- A confirmation lasts for one run. A shoot at the top of the folder is named `.`.
+- A rejected original is stuck, and stays whole, if one of its files has another size or time than when the batch went out, has vanished, or would replace a different file in the holding tree. The others still move.
+- Only the files that were recorded move. A sidecar that was added later stays behind, and so do emptied folders.
+- The holding folder is named for the local date of the run. It may be on another disk, but neither it nor the originals may be inside the folder of previews.
+- If a preview turns up after its original has moved, `apply` says what to put back, and doesn't move it.
