@@ -48,3 +48,21 @@ if other_disk=$(mktemp -d -p /dev/shm 2> /dev/null); then
   [ ! -e raw/quay/2.CR2 ]
   [ "$(stat -c '%s %y %a' "$other_disk"/*/quay/2.CR2)" = "$before" ]
 fi
+
+# A held file that differs only in its last byte isn't a copy, however large it is.
+rm -r raw held
+mkdir -p raw/quay
+for n in 1 2 3; do head -c 2500000 /dev/zero > raw/quay/$n.CR2; done
+cull 0 send large.json --previews out --originals raw
+cull 0 arrive large.json --received out
+for day in yesterday today tomorrow; do
+  folder=held/$(date -d $day +%F)/quay
+  mkdir -p "$folder"
+  { head -c 2499999 /dev/zero; printf x; } > "$folder/2.CR2"
+done
+
+cull 1 apply large.json --returned laptop --originals raw --holding held
+said 'quay/2.CR2 would replace a file'
+for file in held/*/quay/2.CR2; do cp raw/quay/2.CR2 "$file"; done
+cull 0 apply large.json --returned laptop --originals raw --holding held
+[ ! -e raw/quay/2.CR2 ]
