@@ -291,6 +291,17 @@ test "a renamed shoot isn't a missing one" with scenarios {
   })
 }
 
+test "a favorite doesn't hide that the copy broke off before its shoot" with scenarios {
+  with_tool(() => {
+    deliver("pier/1 pier/2 pier/3 quay/1 quay/2 quay/3 quay/4 quay/5 quay/6")
+    rename("quay/6.jpg", "best/cover.jpg")
+    delete("pier/2 quay/1 quay/2 quay/3 quay/4 quay/5")
+    result = run_command(apply)
+    expect files_in("held/{today}") == "pier/2.CR2"
+    expect result.exit_code == 1
+  })
+}
+
 test "a duplicate in another shoot doesn't hide that a shoot is missing" with scenarios {
   with_tool(() => {
     export("pier/1 pier/2 quay/1")
@@ -353,6 +364,37 @@ test "a favorite that was moved out doesn't hide a missing tail" with scenarios 
     // Once the whole shoot has moved, its last preview shows that the copy finished.
     rename("quay/1.jpg", "best/1.jpg")
     expect judged("rejected") == "quay/2 quay/3 quay/4"
+  })
+}
+
+test "a favorite doesn't hide the missing tail of a renumbered shoot" with scenarios {
+  with_tool(() => {
+    deliver("pier/1 pier/2 pier/3 quay/1 quay/2 quay/3 quay/4 quay/5 quay/6")
+    rename("quay/2.jpg", "quay/a.jpg")
+    rename("quay/6.jpg", "best/cover.jpg")
+    delete("quay/1 quay/3 quay/4 quay/5")
+    expect run_command(review) == prints(
+      [
+        "rejected     quay/1",
+        "traced       quay/2.jpg is now quay/a.jpg",
+        "waiting      quay/3",
+        "waiting      quay/4",
+        "waiting      quay/5",
+        "traced       quay/6.jpg is now best/cover.jpg",
+        "confirm      the end of quay is missing, as after a failed copy. If she deleted it, add --confirm-tail=quay",
+        "5 kept, 0 undelivered, 3 waiting, 1 rejected",
+      ],
+      exit_code: 1,
+    )
+  })
+}
+
+test "a favorite from a later shoot doesn't hide the batch's tail" with scenarios {
+  with_tool(() => {
+    deliver("pier/1 pier/2 quay/1 quay/2 quay/3")
+    rename("quay/3.jpg", "best/cover.jpg")
+    delete("pier/2 quay/1 quay/2")
+    expect judged("waiting", "--confirm-shoot quay") == "pier/2"
   })
 }
 
