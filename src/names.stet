@@ -5,6 +5,14 @@
 pub const top = "."
 
 pub fn folder_of(path: Str) -> Str {
+  claim if path.has('/') {
+    path.starts_with(result)
+      and path.get(result.size) == some('/')
+      and not path.bytes[result.size + 1..].has('/')
+  } else {
+    result == top
+  }
+
   (folder, name) = path.cut_last('/')
   if name is none { top } else { folder }
 }

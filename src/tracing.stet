@@ -32,6 +32,13 @@ pub spec fn survives(preview: Preview, files: [Found]) -> Bool {
   any file in files { file.fingerprint == some(preview.fingerprint) }
 }
 
+// The same, directly in one of its folders.
+pub spec fn survives_in(folder: Str, preview: Preview, files: [Found]) -> Bool {
+  any file in files {
+    file.fingerprint == some(preview.fingerprint) and names.folder_of(file.path) == folder
+  }
+}
+
 pub fn Returned.new(sent: Batch, take files: List<Found>) -> Returned {
   claim result.files == old files
 

@@ -3,7 +3,7 @@ import ./batch { Batch, Original, Shoot }
 import ./names
 import ./survey { Found }
 import ./tails
-import ./tracing { Returned, survives }
+import ./tracing { Returned, survives, survives_in }
 
 pub type Verdict = kept | undelivered | waiting(Doubt) | rejected
 
@@ -16,7 +16,7 @@ pub data Confirmations { shoots: List<Text> = [], tails: List<Text> = [], files:
 pub data Ruling { shoot: Text, original: Original, verdict: Verdict }
 
 // The three promises of SPEC.md. The editor saw every preview of this original, none of them
-// survives, and either something of its shoot came back or a person has confirmed the shoot.
+// survives, and either the copy reached its shoot or a person has confirmed the shoot.
 pub spec fn is_safe_to_move(
   original: Original,
   sent: Batch,
@@ -25,7 +25,7 @@ pub spec fn is_safe_to_move(
 ) -> Bool {
   was_seen_and_deleted(original, files) and any shoot in sent.shoots {
     shoot.originals.has(original)
-      and (has_survivor(shoot, files) or confirmed.shoots.has(shoot.folder))
+      and (was_reached(shoot, files) or confirmed.shoots.has(shoot.folder))
   }
 }
 
@@ -33,9 +33,10 @@ spec fn was_seen_and_deleted(original: Original, files: [Found]) -> Bool {
   every preview in original.previews { preview.has_arrived and not survives(preview, files) }
 }
 
-spec fn has_survivor(shoot: Shoot, files: [Found]) -> Bool {
+// The shoot's own folder directly holds one of its previews, under any name.
+spec fn was_reached(shoot: Shoot, files: [Found]) -> Bool {
   any original in shoot.originals {
-    any preview in original.previews { survives(preview, files) }
+    any preview in original.previews { survives_in(shoot.folder, preview, files) }
   }
 }
 
@@ -98,7 +99,7 @@ pub fn unconfirmed_files(returned: Returned, confirmed: Confirmations) -> List<T
 
 // An uncertain trace is enough to keep an original, but doesn't show that its shoot came back.
 fn is_wholly_missing(shoot: Shoot, returned: Returned) -> Bool {
-  claim result or has_survivor(shoot, returned.files)
+  claim result or was_reached(shoot, returned.files)
 
   not shoot.originals.any(original => original.previews.any(preview => returned.is_back(preview)))
 }

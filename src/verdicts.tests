@@ -4,10 +4,20 @@ import system { FileTime }
 import ./batch { OriginalFile, Preview }
 import ./survey { Found }
 
-// Deletions are listed twice to make long runs of them likelier.
-type Fate = deleted | also_deleted | left | moved | cut_short | never_arrived
+// Deletions are listed twice to make long runs of them likelier. A preview is renamed inside its
+// shoot's folder, and moved out of it.
+type Fate = deleted | also_deleted | left | renamed | moved | cut_short | never_arrived
 
-data Story { crops: [Fate; 2], has_two_crops: Bool }
+// Where the editor puts a favorite.
+type Place = before_shoots | after_shoots | top | subfolder | similar_name | other_shoot
+
+data Story {
+  crops: [Fate; 2],
+  has_two_crops: Bool,
+  favorites: Place = :before_shoots,
+  is_copied: Bool = false,  // what stays in the shoot's folder has a copy among the favorites
+}
+
 data ShootStory { pictures: Pictures, is_shoot_confirmed: Bool, is_tail_confirmed: Bool }
 type Pictures = List<Story> where 1 <= it.size <= 5
 type Shoots = List<ShootStory> where 1 <= it.size <= 3
@@ -18,7 +28,24 @@ fn Story.fates(self) -> List<Fate> {
 
 fn ShootStory.fates(self) -> List<Fate> { @pictures.flat_map(picture => picture.fates()) }
 
+table Place.folder(self, shoot: Int) -> Text {
+  :before_shoots | _ => "best"
+  :after_shoots  | _ => "winners"
+  :top           | _ => "."
+  :subfolder     | _ => "shoot{shoot}/best"
+  :similar_name  | _ => "shoot{shoot}-done"
+  :other_shoot   | _ => "shoot{(shoot + 1) % 3}"
+}
+
+// The editor's files are in order of name.
+data Scene { sent: Batch, files: List<Found>, confirmed: Confirmations }
+
 fn judge_story(story: [ShootStory], are_files_confirmed: Bool) -> List<Verdict> {
+  Scene { sent, files, confirmed } = act_out(story, are_files_confirmed)
+  judge(sent, Returned(sent, files), confirmed).map(ruling => ruling.verdict)
+}
+
+fn act_out(story: [ShootStory], are_files_confirmed: Bool) -> Scene {
   var shoots = List<Shoot>(), files = List<Found>()
   var confirmed = Confirmations { files: if are_files_confirmed { ["."] } else { [] } }
   for number, shoot in story {
@@ -33,11 +60,17 @@ fn judge_story(story: [ShootStory], are_files_confirmed: Bool) -> List<Verdict> 
       for crop, fate in picture.fates() {
         path = "{folder}/{name}@{crop}.jpg"
         previews.push(Preview { path, fingerprint: path, has_arrived: fate is not :never_arrived })
+        new_name = "new{files.size}.jpg"
         match fate {
           :left => files.push(Found { path, size: 9, fingerprint: path })
-          :moved => files.push(Found { path: "best/{files.size}.jpg", size: 9, fingerprint: path })
+          :renamed => files.push(Found { path: "{folder}/{new_name}", size: 9, fingerprint: path })
           :cut_short => files.push(Found { path, size: 1, fingerprint: "part" })
-          :deleted | :also_deleted | :never_arrived => {}
+          :moved | :deleted | :also_deleted | :never_arrived => {}
+        }
+
+        if fate is :moved or (picture.is_copied and fate is :left | :renamed) {
+          favorite = names.join(picture.favorites.folder(number), new_name)
+          files.push(Found { path: favorite, size: 9, fingerprint: path })
         }
       }
 
@@ -54,14 +87,14 @@ fn judge_story(story: [ShootStory], are_files_confirmed: Bool) -> List<Verdict> 
   }
 
   sent = Batch { sent_at: Moment.epoch(), shoots }
-  judge(sent, Returned(sent, files), confirmed).map(ruling => ruling.verdict)
+  Scene { sent, files: files.sorted_by(file => file.path), confirmed }
 }
 
 // Walks back from the end of these shoots, and lists each missing preview's (shoot, picture).
 fn model_tail(story: [ShootStory], first: Size, last: Size) -> List<(Int, Int)> {
   var run = List<(Int, Int)>()
   for number in reverse first..last + 1 {
-    stop: Fate = if story[number].fates().has(:left) { :left } else { :moved }
+    stop: Fate = if story[number].fates().has(:left) { :left } else { :renamed }
     for index, picture in reverse story[number].pictures {
       for fate in picture.fates().reversed() {
         if fate == stop { return run }
@@ -81,10 +114,10 @@ fn model_verdict(
 ) -> Verdict {
   shoot = story[number]
   fates = shoot.pictures[index].fates()
-  if fates.any(fate => fate is :left | :moved | :cut_short) { return :kept }
+  if fates.any(fate => fate is :left | :renamed | :moved | :cut_short) { return :kept }
   if fates.has(:never_arrived) { return :undelivered }
 
-  if shoot.fates().any(fate => fate is :left | :moved) {
+  if shoot.fates().any(fate => fate is :left | :renamed) {
     for run in [model_tail(story, number, number), model_tail(story, 0, story.size - 1)] {
       if run.size >= 3 and run.has((number, index)) and not shoot.is_tail_confirmed {
         return :waiting(:missing_tail)
@@ -107,6 +140,20 @@ test "the rulings match the model" (story: Shoots, are_files_confirmed: Bool) {
   }
 
   expect judge_story(story, are_files_confirmed) == expected
+}
+
+test "nothing is rejected in a shoot that the copy never reached, unless it's confirmed" (
+  story: Shoots,
+) {
+  Scene { sent, files, confirmed } = act_out(story, are_files_confirmed: true)
+  for count in 0..=files.size {
+    copied = files[..count]
+    for ruling in judge(sent, Returned(sent, copied), confirmed) {
+      if ruling.verdict is :rejected and not confirmed.shoots.has(ruling.shoot) {
+        expect copied.any(file => file.path.starts_with("{ruling.shoot}/"))
+      }
+    }
+  }
 }
 
 test "a copy that breaks off three or more previews from the end rejects nothing" {
