@@ -13,7 +13,7 @@ SPEC.md doesn't settle these. Each has the answer that the program gives today.
 ## Rules that must always hold
 1. An original stays if any of its previews survives anywhere in the returned folder, under any name.
 2. An original is never rejected if one of its previews didn't reach the editor.
-3. Nothing in a wholly missing shoot moves until a person confirms that shoot.
+3. Nothing in a missing shoot moves until a person confirms that shoot. A shoot is missing unless one of its previews is found for certain directly in its own folder, under any name. So a shoot waits if a copy in order of name broke off before its folder, wherever the editor put her favorites.
 4. Nothing in an abruptly missing tail moves until a person confirms that tail.
 5. No original is ever lost or overwritten. Whatever fails, each of its files is whole in its old place or in the holding tree.
 6. Every other original whose previews the editor deleted moves to the same place under a dated folder of the holding tree, and nothing else moves.
@@ -25,7 +25,7 @@ SPEC.md doesn't settle these. Each has the answer that the program gives today.
 - A preview is traced by its contents, leaving out a JPEG's metadata. So one that's renamed over another keeps its own original, and not the other's.
 - A preview in a hidden folder or a trash folder inside the returned folder survives like any other.
 - If two previews are identical, either one keeps both originals. An unknown file keeps every original of its name, in any shoot and whatever its case or extension. Neither shows that a shoot or a tail came back.
-- A preview that was moved out of its shoot neither ends nor lengthens a missing tail, unless none of the shoot is left in place.
+- A preview that's found only outside its shoot's folder never ends or lengthens a missing tail, of the shoot or of the batch. One that was renamed inside the folder never lengthens a tail, and ends one only if none of the shoot's previews has kept its name.
 - No link inside a tree is followed. One in the returned folder is an unknown file.
 - If part of a folder of previews can't be read, or it changes while it's read, the command stops.
 - A confirmation lasts for one run. A shoot at the top of the folder is named `.`.

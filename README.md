@@ -38,9 +38,13 @@ again, or ask the editor and add an option to `review` or `apply`. Each can be r
 
 | What's wrong | What waits | To go ahead |
 |-|-|-|
-| A whole shoot is missing | That shoot | `--confirm-shoot SHOOT` |
+| None of a shoot's previews is directly in its own folder | That shoot | `--confirm-shoot SHOOT` |
 | The last three or more previews of a shoot, or of the batch, are missing | That tail | `--confirm-tail SHOOT` |
 | A file matches no preview, and could be one that was edited, cut short or zipped | Every rejection | `--confirm-file PATH`, for a file, a folder or `.` |
+
+A preview that's found only outside its shoot's folder keeps its original, but shows nothing about how
+far the copy got. So a shoot whose folder was renamed needs `--confirm-shoot` too, under its old name.
+It looks just like a folder of favorites from a shoot that the copy never reached.
 
 If an unknown file does show one of the pictures, give it that preview's name, and the original stays.
 To undo a rejection, put the preview back in the returned folder and move the original back.
@@ -54,8 +58,8 @@ deletions. So copy the folder back with a tool that goes in order of name, such 
 
 **Proved,** given the record and the fingerprints that were read from the folder:
 - `apply` only moves an original if no file in the returned folder has the fingerprint of any of its
-  previews, all of them are recorded as having arrived, and either some preview of its shoot
-  survives or the shoot was confirmed.
+  previews, all of them are recorded as having arrived, and either a file directly in its shoot's
+  folder has the fingerprint of one of that shoot's previews, or the shoot was confirmed.
 - `arrive` marks a preview as arrived only if a file had its path and its fingerprint.
 - `review` changes no file. Originals are moved by calls that don't replace a file.
 

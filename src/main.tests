@@ -278,12 +278,13 @@ test "a wholly missing shoot waits for its own confirmation" with scenarios {
   })
 }
 
-test "a renamed shoot isn't a missing one" with scenarios {
+test "a shoot whose folder was renamed waits for its confirmation" with scenarios {
   with_tool(() => {
     deliver("pier/1 pier/2")
     delete("pier/1")
     rename("pier/2.jpg", "done/2.jpg")
-    expect run_command(review) == prints([
+    expect judged("waiting") == "pier/1"
+    expect run_command("{review} --confirm-shoot pier") == prints([
       "rejected     pier/1",
       "traced       pier/2.jpg is now done/2.jpg",
       "1 kept, 0 undelivered, 0 waiting, 1 rejected",
@@ -299,6 +300,20 @@ test "a favorite doesn't hide that the copy broke off before its shoot" with sce
     result = run_command(apply)
     expect files_in("held/{today}") == "pier/2.CR2"
     expect result.exit_code == 1
+  })
+}
+
+test "a shoot comes back only by a preview that's directly in its folder" with scenarios {
+  with_tool(() => {
+    deliver("1 2 quay/3 quay/4")
+    rename("1.jpg", "quay/a.jpg")
+    rename("quay/3.jpg", each("b.jpg", "quay/best/b.jpg"))
+    delete("2 quay/4")
+    expect judged("waiting") == "2 quay/4"
+
+    write_file("laptop/c.jpg", "preview 1")
+    write_file("laptop/quay/d.jpg", "preview quay/3")
+    expect judged("rejected") == "2 quay/4"
   })
 }
 
@@ -361,9 +376,35 @@ test "a favorite that was moved out doesn't hide a missing tail" with scenarios 
     delete("quay/2 quay/3 quay/4")
     expect judged("waiting") == "quay/2 quay/3 quay/4"
 
-    // Once the whole shoot has moved, its last preview shows that the copy finished.
+    // Once its last preview has left the folder, the whole shoot is missing.
     rename("quay/1.jpg", "best/1.jpg")
-    expect judged("rejected") == "quay/2 quay/3 quay/4"
+    expect judged("waiting", "--confirm-tail quay") == "quay/2 quay/3 quay/4"
+    expect judged("rejected", "--confirm-shoot quay") == "quay/2 quay/3 quay/4"
+  })
+}
+
+test "a renumbered shoot's previews end its tail, whatever copies lie elsewhere" with scenarios {
+  with_tool(() => {
+    deliver("pier/1 pier/2 pier/3 quay/1 quay/2 quay/3 quay/4 quay/5 quay/6")
+    rename("quay/2.jpg", "quay/a.jpg")
+    rename("quay/5.jpg", "quay/b.jpg")
+    delete("quay/1 quay/3 quay/4 quay/6")
+    expect run_command(review) == prints([
+      "rejected     quay/1",
+      "traced       quay/2.jpg is now quay/a.jpg",
+      "rejected     quay/3",
+      "rejected     quay/4",
+      "traced       quay/5.jpg is now quay/b.jpg",
+      "rejected     quay/6",
+      "5 kept, 0 undelivered, 0 waiting, 4 rejected",
+    ])
+
+    favorites = each("best", "winners")
+    for name in ["2", "5"] {
+      write_file("laptop/{favorites}/{name}.jpg", "preview quay/{name}")
+    }
+
+    expect judged("rejected") == "quay/1 quay/3 quay/4 quay/6"
   })
 }
 

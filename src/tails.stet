@@ -20,15 +20,16 @@ pub fn find(sent: Batch, returned: Returned) -> Set<Text> {
   paths
 }
 
-// Marks the delivered previews, in order of name. One that was moved to a folder of favorites
-// doesn't show how far the copy of its old folder got, unless the whole shoot was moved or renamed.
+// Marks the delivered previews, in order of name. One that's only outside the shoot's folder never
+// shows how far the copy got. One that was renamed inside it does, if none has kept its name.
 fn mark_previews(shoot: Shoot, returned: Returned) -> List<(Text, Mark)> {
   previews = shoot.previews().filter(preview => preview.has_arrived).sorted_by(each => each.path)
-  has_moved_whole = not previews.any(preview => returned.trace(preview) is :in_place)
+  is_renumbered = not previews.any(preview => returned.trace(preview) is :in_place)
   previews.map(preview => {
     mark: Mark = match returned.trace(preview) {
       :in_place => :reached
-      :moved(_) => if has_moved_whole { :reached } else { :elsewhere }
+      :moved(_) if is_renumbered and returned.is_back_in(shoot.folder, preview) => :reached
+      :moved(_) => :elsewhere
       :uncertain(_) | :gone => :missing
     }
 

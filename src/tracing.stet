@@ -17,6 +17,7 @@ pub type Returned {
   pub readonly unknown: List<Text>,
   unknown_by_name: Map<Text, Text>,
   places: Set<(Text, Fingerprint?)>,
+  folders: Set<(Text, Fingerprint?)>,  // what each folder directly holds
   path_by_fingerprint: Map<Fingerprint?, Text>,
   times_sent: Map<Fingerprint, Int>,
 }
@@ -25,6 +26,9 @@ pub type Returned {
     @files.any(file => file.fingerprint == fingerprint)
   }
   claim every place in @places { @files.any(file => file.fingerprint == place.1) }
+  claim every held in @folders {
+    @files.any(file => names.folder_of(file.path) == held.0 and file.fingerprint == held.1)
+  }
   claim if @unknown.is_empty() { @unknown_by_name.is_empty() }
 
 // Some file of the folder, under any name, has this preview's contents.
@@ -50,6 +54,7 @@ pub fn Returned.new(sent: Batch, take files: List<Found>) -> Returned {
     unknown_by_name: Map.of(unknown, path => (picture_name(path), path)),
     unknown,
     places: Set.of(files.map(file => (file.path, file.fingerprint))),
+    folders: Set.of(files.map(file => (Text(names.folder_of(file.path)), file.fingerprint))),
     path_by_fingerprint: Map.of(files, file => (file.fingerprint, file.path)),
     times_sent,
     files,
@@ -79,5 +84,8 @@ pub fn Returned.trace(self, preview: Preview) -> Trace {
   :gone
 }
 
-// Whether this very preview is in the folder, beyond doubt.
-pub fn Returned.is_back(self, preview: Preview) -> Bool { @trace(preview) is :in_place | :moved(_) }
+// Whether this very preview is directly in this folder, under any name and beyond doubt. A trace
+// can't say, since it names just one of a preview's copies.
+pub fn Returned.is_back_in(self, folder: Str, preview: Preview) -> Bool {
+  @trace(preview) is :in_place | :moved(_) and @folders.has((folder, some(preview.fingerprint)))
+}

@@ -97,9 +97,12 @@ pub fn unconfirmed_files(returned: Returned, confirmed: Confirmations) -> List<T
   returned.unknown.filter(path => not confirmed.files.any(place => names.is_within(path, place)))
 }
 
-// An uncertain trace is enough to keep an original, but doesn't show that its shoot came back.
+// An uncertain trace, or one that leads out of the shoot's folder, is enough to keep an original,
+// but doesn't show that its shoot came back.
 fn is_wholly_missing(shoot: Shoot, returned: Returned) -> Bool {
   claim result or was_reached(shoot, returned.files)
 
-  not shoot.originals.any(original => original.previews.any(preview => returned.is_back(preview)))
+  not shoot.originals.any(original => {
+    original.previews.any(preview => returned.is_back_in(shoot.folder, preview))
+  })
 }

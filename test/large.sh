@@ -16,7 +16,14 @@ mv out laptop
 
 rm laptop/*/*3.jpg
 mv laptop/100 laptop/done
-"$PROGRAM" apply batch.json --returned laptop --originals raw --holding held > said
+code=0
+"$PROGRAM" apply batch.json --returned laptop --originals raw --holding held > said || code=$?
+[ "$code" = 1 ]
+grep -qx '18000 kept, 0 undelivered, 50 waiting, 1950 rejected' said
+[ "$(find raw/100 -type f | wc -l)" -eq 500 ]
+
+"$PROGRAM" apply batch.json --returned laptop --originals raw --holding held --confirm-shoot=100 \
+  > said
 grep -qx '18000 kept, 0 undelivered, 0 waiting, 2000 rejected' said
 [ "$(find held -name '*3.CR2' | wc -l)" -eq 2000 ]
 [ "$(find raw -type f ! -name '*3.CR2' | wc -l)" -eq 18000 ]
