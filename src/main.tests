@@ -297,9 +297,54 @@ test "a favorite doesn't hide that the copy broke off before its shoot" with sce
     deliver("pier/1 pier/2 pier/3 quay/1 quay/2 quay/3 quay/4 quay/5 quay/6")
     rename("quay/6.jpg", "best/cover.jpg")
     delete("pier/2 quay/1 quay/2 quay/3 quay/4 quay/5")
-    result = run_command(apply)
+    report: List<Str> = [
+      "rejected     pier/2",
+      "waiting      quay/1",
+      "waiting      quay/2",
+      "waiting      quay/3",
+      "waiting      quay/4",
+      "waiting      quay/5",
+      "traced       quay/6.jpg is now best/cover.jpg",
+      "confirm      none of quay is in its own folder. If she deleted the rest, add --confirm-shoot=quay",
+      "3 kept, 0 undelivered, 5 waiting, 1 rejected",
+    ]
+
+    expect run_command(review) == prints(report, exit_code: 1)
+    expect run_command("{review} --confirm-tail quay") == prints(report, exit_code: 1)
+    expect run_command(apply)
+      == prints(report + ["1 moved to {today}, 0 moved earlier, 0 stuck"], exit_code: 1)
     expect files_in("held/{today}") == "pier/2.CR2"
-    expect result.exit_code == 1
+
+    expect run_command("{review} --confirm-shoot quay") == prints([
+      "rejected     pier/2",
+      "rejected     quay/1",
+      "rejected     quay/2",
+      "rejected     quay/3",
+      "rejected     quay/4",
+      "rejected     quay/5",
+      "traced       quay/6.jpg is now best/cover.jpg",
+      "3 kept, 0 undelivered, 0 waiting, 6 rejected",
+    ])
+  })
+}
+
+test "only a missing shoot with a moved preview is said to be out of its folder" with scenarios {
+  with_tool(() => {
+    deliver("dune/1 pier/1 pier/2 pier/3 quay/1")
+    delete("dune/1 pier/2")
+    for name in ["1", "3"] { rename("pier/{name}.jpg", "pier-done/{name}.jpg") }
+    expect run_command(review) == prints(
+      [
+        "waiting      dune/1",
+        "traced       pier/1.jpg is now pier-done/1.jpg",
+        "waiting      pier/2",
+        "traced       pier/3.jpg is now pier-done/3.jpg",
+        "confirm      all of dune is missing. If she deleted it, add --confirm-shoot=dune",
+        "confirm      none of pier is in its own folder. If she deleted the rest, add --confirm-shoot=pier",
+        "3 kept, 0 undelivered, 2 waiting, 0 rejected",
+      ],
+      exit_code: 1,
+    )
   })
 }
 

@@ -9,7 +9,7 @@ pub fn line(label: Str, detail: Str) -> Text { "{label.pad_end(12)} {detail}" }
 
 // A preview that came back as it went out gets no line.
 pub fn describe(rulings: [Ruling], returned: Returned, confirmed: Confirmations) -> List<Text> {
-  var lines = List<Text>(), questions = Set<Text>()
+  var lines = List<Text>(), doubts = Set<(Text, Doubt)>(), shoots_with_moves = Set<Text>()
   for ruling in rulings {
     name = names.join(ruling.shoot, ruling.original.name)
     lines.append(match ruling.verdict {
@@ -19,8 +19,14 @@ pub fn describe(rulings: [Ruling], returned: Returned, confirmed: Confirmations)
       :rejected => [line("rejected", name)]
     })
 
-    if ruling.verdict is :waiting(doubt) { questions.add(question(doubt, ruling.shoot)) }
+    if ruling.verdict is :waiting(doubt) { doubts.add((ruling.shoot, doubt)) }
+    if ruling.original.previews.any(preview => returned.trace(preview) is :moved(_)) {
+      shoots_with_moves.add(ruling.shoot)
+    }
   }
+
+  questions =
+    Set.of(doubts.map(((shoot, doubt)) => question(doubt, shoot, shoots_with_moves.has(shoot))))
 
   for path in verdicts.unconfirmed_files(returned, confirmed) { lines.push(line("unknown", path)) }
   for text in questions { lines.push(line("confirm", text)) }
@@ -37,8 +43,10 @@ fn describe_trace(preview: Preview, returned: Returned) -> Text? {
   }
 }
 
-fn question(doubt: Doubt, shoot: Str) -> Text {
+fn question(doubt: Doubt, shoot: Str, has_moved_preview: Bool) -> Text {
   match doubt {
+    :missing_shoot if has_moved_preview => "none of {shoot} is in its own folder. "
+      + "If she deleted the rest, add {option("shoot", shoot)}"
     :missing_shoot => "all of {shoot} is missing. If she deleted it, add {option("shoot", shoot)}"
     :missing_tail => "the end of {shoot} is missing, as after a failed copy. "
       + "If she deleted it, add {option("tail", shoot)}"
