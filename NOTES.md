@@ -1,7 +1,7 @@
 # Notes
 
-## Open questions
-SPEC.md doesn't settle these. Each has the answer that the program gives today.
+## Settled questions
+SPEC.md leaves these open, and the owner has agreed to each answer.
 
 - **How is a preview tied to its original?** By its place and name: `harbour/IMG_1.jpg` and the crop `harbour/IMG_1@square.jpg` both show `harbour/IMG_1.CR2`. A looser rule, such as any suffix, would take `IMG_1-2.jpg` for a crop of a different picture.
 - **Are files that differ only in their extension one original?** Yes. A raw file, its camera JPEG and its sidecar stay or move together.
@@ -9,6 +9,7 @@ SPEC.md doesn't settle these. Each has the answer that the program gives today.
 - **When is a missing tail abrupt?** When the last three or more delivered previews of a shoot, or of the whole batch, are missing, in order of name. One or two count as rejections.
 - **What if only some crops of an original reached the editor?** It stays, since she might have kept the crop that she never saw.
 - **What if an original goes out in two batches?** Each batch is judged alone, so either one can reject it.
+- **What if a returned file matches no preview?** It holds back every rejection until `--confirm-file`, since it could be a preview that was edited, cut short or zipped.
 
 ## Rules that must always hold
 1. An original stays if any of its previews survives anywhere in the returned folder, under any name.
