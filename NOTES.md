@@ -1,5 +1,11 @@
 # Notes
 
+## Open questions
+Each has the answer that the program gives today.
+
+- **Should a missing shoot or tail hold back the other shoots' rejections too?** It doesn't. So if the copy breaks off before a folder of favorites, such as `winners`, a favorite from a shoot that did come back looks deleted, and its original is rejected.
+- **Does a preview that only "may be" a file outside its folder lengthen a tail?** Yes. It keeps its original, but that file may be another picture, so it counts as missing and not as found.
+
 ## Settled questions
 SPEC.md leaves these open, and the owner has agreed to each answer.
 

@@ -52,7 +52,9 @@ To undo a rejection, put the preview back in the returned folder and move the or
 The exit code is 0 when all is done, 1 when something needs a person, and 2 after an error.
 
 A failed copy that leaves neither a missing tail nor a damaged file looks just like the editor's
-deletions. So copy the folder back with a tool that goes in order of name, such as rsync.
+deletions. So copy the folder back with a tool that goes in order of name, such as rsync. Even then,
+a favorite that's lost with its folder looks deleted, if its own shoot came back. So when a copy may
+have failed, repeat it before you run `apply`.
 
 ## How far it's checked
 
@@ -67,9 +69,8 @@ deletions. So copy the folder back with a tool that goes in order of name, such 
 compared byte for byte before it's removed from its old place. Nothing else is ever removed.
 
 **Only tested:** reading folders and taking fingerprints, tying previews to originals, missing tails,
-unknown files, that a duplicate in another shoot doesn't hide a missing one, that every real rejection
-does move, and the report. So are the moves themselves, under simulated kills, power cuts, failing
-disks and two runs at once.
+unknown files, that every real rejection does move, and the report. So are the moves themselves, under
+simulated kills, power cuts, failing disks and two runs at once.
 
 A batch of 100,000 previews (3 GB, cached) took under 2 seconds and 200 MB to record or review. Moving
 50,000 originals on one disk took 40 seconds, since each move is synced.

@@ -493,6 +493,15 @@ test "a favorite that was moved out doesn't lengthen a tail" with scenarios {
   })
 }
 
+test "a preview that only may be a file elsewhere still counts toward a tail" with scenarios {
+  with_tool(() => {
+    deliver("quay/a quay/b quay/c quay/d")
+    delete("quay/b quay/c quay/d")
+    write_file("laptop/best/d.png", "converted")
+    expect judged("waiting", "--confirm-file .") == "quay/b quay/c"
+  })
+}
+
 test "previews that never arrived don't lengthen a tail" with scenarios {
   with_tool(() => {
     export("quay/1 quay/2 quay/3 quay/4")
