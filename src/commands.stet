@@ -9,6 +9,7 @@ import ./holding { Holding, Stuck }
 import ./names
 import ./pairing { Unusable }
 import ./report
+import ./rules
 import ./survey
 import ./tracing { Returned }
 import ./verdicts { Confirmations, Ruling }
@@ -92,7 +93,7 @@ pub fn apply(
   claim before Holding.move_in(_, original) {
     last read_delivered(_) returned sent
       and last survey.scan(_) returned files
-      and verdicts.is_safe_to_move(original, sent, files, confirmed)
+      and rules.is_safe_to_move(original, sent, files, confirmed)
   }
 
   require_outside(originals, folder, "the originals")

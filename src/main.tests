@@ -381,6 +381,21 @@ test "a duplicate in another shoot doesn't hide that a shoot is missing" with sc
   })
 }
 
+test "of two identical previews, only one at its own path shows that a shoot came back"
+    with scenarios {
+  with_tool(() => {
+    export("pier/1 pier/2 quay/1")
+    write_file("out/pier/2.jpg", "preview quay/1")
+    expect run_command(send).exit_code == 0
+    expect run_command("arrive batch.json --received out").exit_code == 0
+    write_file("laptop/pier/cover.jpg", "preview quay/1")
+    expect judged("waiting") == "pier/1"
+
+    rename("pier/cover.jpg", "pier/2.jpg")
+    expect judged("rejected") == "pier/1"
+  })
+}
+
 test "a missing tail waits, while earlier deletions go ahead" with scenarios {
   with_tool(() => {
     deliver("pier/1 pier/2 pier/3 pier/4 pier/5 quay/1 quay/2 quay/3")

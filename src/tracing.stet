@@ -1,6 +1,7 @@
 // Looks for each preview in the returned folder.
 import ./batch { Batch, Fingerprint, Preview }
 import ./names
+import ./rules { is_found_in, survives }
 import ./survey { Found }
 
 pub type Trace =
@@ -11,6 +12,7 @@ pub type Trace =
 
 // The returned folder, indexed for one batch.
 pub type Returned {
+  pub readonly sent: ProofOnly<Batch>,
   pub readonly files: List<Found>,
   // The files that aren't clutter and match no preview. Any of them could be one that was edited,
   // cut short or packed into an archive.
@@ -21,36 +23,32 @@ pub type Returned {
   path_by_fingerprint: Map<Fingerprint?, Text>,
   times_sent: Map<Fingerprint, Int>,
 }
-  claim every file in @files { @path_by_fingerprint.has(file.fingerprint) }
+  claim every file in @files {
+    @path_by_fingerprint.has(file.fingerprint)
+      and @places.has((file.path, file.fingerprint))
+      and @folders.has((names.folder_of(file.path), file.fingerprint))
+  }
   claim every fingerprint, _ in @path_by_fingerprint {
     @files.any(file => file.fingerprint == fingerprint)
   }
-  claim every place in @places { @files.any(file => file.fingerprint == place.1) }
+  claim every place in @places {
+    @files.any(file => file.path == place.0 and file.fingerprint == place.1)
+  }
   claim every held in @folders {
     @files.any(file => names.folder_of(file.path) == held.0 and file.fingerprint == held.1)
   }
+  claim every fingerprint: Fingerprint {
+    (@times_sent.get(fingerprint) else 0) == rules.times_sent(fingerprint, @sent)
+  }
   claim if @unknown.is_empty() { @unknown_by_name.is_empty() }
 
-// Some file of the folder, under any name, has this preview's contents.
-pub spec fn survives(preview: Preview, files: [Found]) -> Bool {
-  any file in files { file.fingerprint == some(preview.fingerprint) }
-}
-
-// The same, directly in one of its folders.
-pub spec fn survives_in(folder: Str, preview: Preview, files: [Found]) -> Bool {
-  any file in files {
-    file.fingerprint == some(preview.fingerprint) and names.folder_of(file.path) == folder
-  }
-}
-
 pub fn Returned.new(sent: Batch, take files: List<Found>) -> Returned {
-  claim result.files == old files
+  claim result.sent == sent and result.files == old files
 
-  var times_sent = Map<Fingerprint, Int>()
-  for preview in sent.previews() { times_sent.increment(preview.fingerprint) }
-
+  times_sent = count_fingerprints(sent.previews())
   unknown = files.filter(file => is_unknown(file, times_sent)).map(file => file.path)
   Returned {
+    sent: proof_only(sent),
     unknown_by_name: Map.of(unknown, path => (picture_name(path), path)),
     unknown,
     places: Set.of(files.map(file => (file.path, file.fingerprint))),
@@ -59,6 +57,16 @@ pub fn Returned.new(sent: Batch, take files: List<Found>) -> Returned {
     times_sent,
     files,
   }
+}
+
+fn count_fingerprints(previews: [Preview]) -> Map<Fingerprint, Int> {
+  claim every fingerprint: Fingerprint {
+    (result.get(fingerprint) else 0) == previews.count(each => each.fingerprint == fingerprint)
+  }
+
+  var counts = Map<Fingerprint, Int>()
+  for preview in previews { counts.increment(preview.fingerprint) }
+  counts
 }
 
 fn is_unknown(file: Found, times_sent: Map<Fingerprint, Int>) -> Bool {
@@ -87,5 +95,9 @@ pub fn Returned.trace(self, preview: Preview) -> Trace {
 // Whether this very preview is directly in this folder, under any name and beyond doubt. A trace
 // can't say, since it names just one of a preview's copies.
 pub fn Returned.is_back_in(self, folder: Str, preview: Preview) -> Bool {
-  @trace(preview) is :in_place | :moved(_) and @folders.has((folder, some(preview.fingerprint)))
+  claim result == is_found_in(folder, preview, @sent, @files)
+
+  fingerprint = some(preview.fingerprint)
+  if @times_sent.get(preview.fingerprint) == 1 { return @folders.has((folder, fingerprint)) }
+  @places.has((preview.path, fingerprint)) and names.folder_of(preview.path) == folder
 }

@@ -1,9 +1,9 @@
 // Decides what happens to each original.
 import ./batch { Batch, Original, Shoot }
 import ./names
-import ./survey { Found }
+import ./rules { is_safe_to_move, was_reached, was_seen_and_deleted }
 import ./tails
-import ./tracing { Returned, survives, survives_in }
+import ./tracing { Returned }
 
 pub type Verdict = kept | undelivered | waiting(Doubt) | rejected
 
@@ -15,33 +15,9 @@ pub data Confirmations { shoots: List<Text> = [], tails: List<Text> = [], files:
 
 pub data Ruling { shoot: Text, original: Original, verdict: Verdict }
 
-// The three promises of SPEC.md. The editor saw every preview of this original, none of them
-// survives, and either the copy reached its shoot or a person has confirmed the shoot.
-pub spec fn is_safe_to_move(
-  original: Original,
-  sent: Batch,
-  files: [Found],
-  confirmed: Confirmations,
-) -> Bool {
-  was_seen_and_deleted(original, files) and any shoot in sent.shoots {
-    shoot.originals.has(original)
-      and (was_reached(shoot, files) or confirmed.shoots.has(shoot.folder))
-  }
-}
-
-spec fn was_seen_and_deleted(original: Original, files: [Found]) -> Bool {
-  every preview in original.previews { preview.has_arrived and not survives(preview, files) }
-}
-
-// The shoot's own folder directly holds one of its previews, under any name.
-spec fn was_reached(shoot: Shoot, files: [Found]) -> Bool {
-  any original in shoot.originals {
-    any preview in original.previews { survives_in(shoot.folder, preview, files) }
-  }
-}
-
 // Returns a ruling for each original, in the batch's order.
 pub fn judge(sent: Batch, returned: Returned, confirmed: Confirmations) -> List<Ruling> {
+  proved require returned.sent == sent
   claim every ruling in result {
     if ruling.verdict is :rejected {
       is_safe_to_move(ruling.original, sent, returned.files, confirmed)
@@ -100,7 +76,7 @@ pub fn unconfirmed_files(returned: Returned, confirmed: Confirmations) -> List<T
 // An uncertain trace, or one that leads out of the shoot's folder, is enough to keep an original,
 // but doesn't show that its shoot came back.
 fn is_wholly_missing(shoot: Shoot, returned: Returned) -> Bool {
-  claim result or was_reached(shoot, returned.files)
+  claim result == not was_reached(shoot, returned.sent, returned.files)
 
   not shoot.originals.any(original => {
     original.previews.any(preview => returned.is_back_in(shoot.folder, preview))
