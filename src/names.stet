@@ -1,5 +1,6 @@
 // What a file's name says about it. A path here is relative to the top of a tree, such as
 // "harbour/IMG_1.jpg".
+import ./rules
 
 // The name of the shoot whose files are at the top of a tree.
 pub const top = "."
@@ -34,9 +35,17 @@ pub fn stem(path: Str) -> Str { file_name(path).cut_last('.').0 }
 // A crop is named after its original, with a label: IMG_1@square.
 pub fn without_crop_label(name: Str) -> Str { name.cut_last('@').0 }
 
+// What's left of a file's name after it's been cropped, converted or changed in case.
+pub fn picture_name(path: Str) -> Text { without_crop_label(stem(path)).lower_ascii() }
+
 // Whether the path is this file or folder, or lies below it.
 pub fn is_within(path: Str, place: Str) -> Bool {
-  place == top or path == place or path.starts_with("{place}/")
+  claim result == rules.is_within(path, place)
+
+  if place == top { return true }
+
+  rest = path.strip_prefix(place) else return false
+  rest.is_empty() or rest.starts_with("/")
 }
 
 // Whether this is a note, or a file that a desktop leaves behind, and so isn't a picture. Other

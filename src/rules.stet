@@ -5,28 +5,63 @@ import ./names
 import ./survey { Found }
 import ./verdicts { Confirmations }
 
-// The three promises of SPEC.md. The editor saw every preview of this original, none of them
-// survives, and either the copy reached its shoot or a person has confirmed the shoot.
+// The editor saw every preview of this original and left no trace of one. Either the copy reached
+// its shoot or a person has confirmed the shoot, and a person has confirmed every unknown file.
 pub spec fn is_safe_to_move(
   original: Original,
   sent: Batch,
   files: [Found],
   confirmed: Confirmations,
 ) -> Bool {
-  was_seen_and_deleted(original, files) and any shoot in sent.shoots {
-    shoot.originals.has(original)
-      and (was_reached(shoot, sent, files) or confirmed.shoots.has(shoot.folder))
-  }
+  was_seen_and_deleted(original, sent, files)
+    and are_unknown_files_confirmed(sent, files, confirmed)
+    and any shoot in sent.shoots {
+      shoot.originals.has(original)
+        and (was_reached(shoot, sent, files) or confirmed.shoots.has(shoot.folder))
+    }
 }
 
 // Rules 1 and 2.
-pub spec fn was_seen_and_deleted(original: Original, files: [Found]) -> Bool {
-  every preview in original.previews { preview.has_arrived and not survives(preview, files) }
+pub spec fn was_seen_and_deleted(original: Original, sent: Batch, files: [Found]) -> Bool {
+  every preview in original.previews {
+    preview.has_arrived and not survives(preview, files) and not has_namesake(preview, sent, files)
+  }
 }
 
 // Some file of the folder, under any name, has this preview's contents.
 pub spec fn survives(preview: Preview, files: [Found]) -> Bool {
   any file in files { file.fingerprint == some(preview.fingerprint) }
+}
+
+// An unknown file has this preview's name, so it may be that preview after an edit.
+pub spec fn has_namesake(preview: Preview, sent: Batch, files: [Found]) -> Bool {
+  any file in files {
+    is_unknown(file, sent) and names.picture_name(file.path) == names.picture_name(preview.path)
+  }
+}
+
+// A link or a pipe is unknown whatever its name, since it wasn't read.
+pub spec fn is_unknown(file: Found, sent: Batch) -> Bool {
+  if file.fingerprint is some(fingerprint) {
+    times_sent(fingerprint, sent) == 0 and not names.is_clutter(file.path)
+  } else {
+    true
+  }
+}
+
+pub spec fn are_unknown_files_confirmed(
+  sent: Batch,
+  files: [Found],
+  confirmed: Confirmations,
+) -> Bool {
+  every file in files {
+    not is_unknown(file, sent) or any place in confirmed.files { is_within(file.path, place) }
+  }
+}
+
+// The place is the top, or it's the start of the path as far as a slash or the end.
+pub spec fn is_within(path: Str, place: Str) -> Bool {
+  place == names.top or (path.starts_with(place) and path.get(place.size) is none | some('/'))
 }
 
 // Rule 3. One of the shoot's previews is found for certain directly in its own folder.

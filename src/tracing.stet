@@ -1,7 +1,7 @@
 // Looks for each preview in the returned folder.
 import ./batch { Batch, Fingerprint, Preview }
 import ./names
-import ./rules { is_found_in, survives }
+import ./rules { has_namesake, is_found_in, survives }
 import ./survey { Found }
 
 pub type Trace =
@@ -40,7 +40,14 @@ pub type Returned {
   claim every fingerprint: Fingerprint {
     (@times_sent.get(fingerprint) else 0) == rules.times_sent(fingerprint, @sent)
   }
-  claim if @unknown.is_empty() { @unknown_by_name.is_empty() }
+  claim every file in @files { not rules.is_unknown(file, @sent) or @unknown.has(file.path) }
+  claim every path in @unknown {
+    any file in @files { file.path == path and rules.is_unknown(file, @sent) }
+  }
+  claim every path in @unknown { @unknown_by_name.has(names.picture_name(path)) }
+  claim every name, path in @unknown_by_name {
+    @unknown.has(path) and names.picture_name(path) == name
+  }
 
 pub fn Returned.new(sent: Batch, take files: List<Found>) -> Returned {
   claim result.sent == sent and result.files == old files
@@ -49,7 +56,7 @@ pub fn Returned.new(sent: Batch, take files: List<Found>) -> Returned {
   unknown = files.filter(file => is_unknown(file, times_sent)).map(file => file.path)
   Returned {
     sent: proof_only(sent),
-    unknown_by_name: Map.of(unknown, path => (picture_name(path), path)),
+    unknown_by_name: Map.of(unknown, path => (names.picture_name(path), path)),
     unknown,
     places: Set.of(files.map(file => (file.path, file.fingerprint))),
     folders: Set.of(files.map(file => (Text(names.folder_of(file.path)), file.fingerprint))),
@@ -64,6 +71,8 @@ fn count_fingerprints(previews: [Preview]) -> Map<Fingerprint, Int> {
     (result.get(fingerprint) else 0) == previews.count(each => each.fingerprint == fingerprint)
   }
 
+  claim every _, count in result { count > 0 }
+
   var counts = Map<Fingerprint, Int>()
   for preview in previews { counts.increment(preview.fingerprint) }
   counts
@@ -74,13 +83,10 @@ fn is_unknown(file: Found, times_sent: Map<Fingerprint, Int>) -> Bool {
   not times_sent.has(fingerprint) and not names.is_clutter(file.path)
 }
 
-fn picture_name(path: Str) -> Text { names.without_crop_label(names.stem(path)).lower_ascii() }
-
 // Contents count for more than names, since an editor may renumber what she keeps.
 pub fn Returned.trace(self, preview: Preview) -> Trace {
-  claim if survives(preview, @files) { result is not :gone }
+  claim (result is :gone) == not (survives(preview, @files) or has_namesake(preview, @sent, @files))
   claim if result is :in_place | :moved(_) { survives(preview, @files) }
-  claim if result is :uncertain(_) { survives(preview, @files) or not @unknown.is_empty() }
 
   if @places.has((preview.path, some(preview.fingerprint))) { return :in_place }
 
@@ -88,7 +94,10 @@ pub fn Returned.trace(self, preview: Preview) -> Trace {
     return if @times_sent.get(preview.fingerprint) == 1 { :moved(path) } else { :uncertain(path) }
   }
 
-  if @unknown_by_name.get(picture_name(preview.path)) is some(path) { return :uncertain(path) }
+  if @unknown_by_name.get(names.picture_name(preview.path)) is some(path) {
+    return :uncertain(path)
+  }
+
   :gone
 }
 

@@ -41,15 +41,8 @@ pub fn judge(sent: Batch, returned: Returned, confirmed: Confirmations) -> List<
 }
 
 fn verdict_on(original: Original, returned: Returned, doubt: Doubt?) -> Verdict {
-  claim if result is :rejected {
-    was_seen_and_deleted(original, returned.files) and doubt is none
-  }
-
-  claim if was_seen_and_deleted(original, returned.files)
-      and doubt is none
-      and returned.unknown.is_empty() {
-    result is :rejected
-  }
+  claim (result is :rejected)
+    == (was_seen_and_deleted(original, returned.sent, returned.files) and doubt is none)
 
   if original.previews.any(preview => returned.trace(preview) is not :gone) { return :kept }
   if original.previews.any(preview => not preview.has_arrived) { return :undelivered }
@@ -70,6 +63,9 @@ fn open_doubt(
 }
 
 pub fn unconfirmed_files(returned: Returned, confirmed: Confirmations) -> List<Text> {
+  claim result.is_empty()
+    == rules.are_unknown_files_confirmed(returned.sent, returned.files, confirmed)
+
   returned.unknown.filter(path => not confirmed.files.any(place => names.is_within(path, place)))
 }
 
