@@ -5,19 +5,38 @@ import ./names
 import ./survey { Found }
 import ./verdicts { Confirmations }
 
-// The editor saw every preview of this original and left no trace of one. Either the copy reached
-// its shoot or a person has confirmed the shoot, and a person has confirmed every unknown file.
+// The editor deleted this original's previews, and nothing holds it back.
 pub spec fn is_safe_to_move(
   original: Original,
   sent: Batch,
   files: [Found],
   confirmed: Confirmations,
 ) -> Bool {
+  any index, shoot in sent.shoots {
+    shoot.originals.has(original) and is_rejected(original, index, sent, files, confirmed)
+  }
+}
+
+// The same, for an original of the shoot at this index. Confirming a missing shoot settles its
+// tail.
+pub spec fn is_rejected(
+  original: Original,
+  index: Int,
+  sent: Batch,
+  files: [Found],
+  confirmed: Confirmations,
+) -> Bool {
+  shoot = sent.shoots.get(index) else return false
   was_seen_and_deleted(original, sent, files)
     and are_unknown_files_confirmed(sent, files, confirmed)
-    and any shoot in sent.shoots {
-      shoot.originals.has(original)
-        and (was_reached(shoot, sent, files) or confirmed.shoots.has(shoot.folder))
+    and if was_reached(shoot, sent, files) {
+      confirmed.tails.has(shoot.folder)
+        or not has_abrupt_tail(index, sent, files)
+        or every preview in original.previews {
+          not is_past_the_copy(preview.path, shoot, sent, files)
+        }
+    } else {
+      confirmed.shoots.has(shoot.folder)
     }
 }
 
@@ -71,6 +90,76 @@ pub spec fn was_reached(shoot: Shoot, sent: Batch, files: [Found]) -> Bool {
   }
 }
 
+// Rule 4. Three or more previews are missing from the end of the shoot at this index, or from an
+// end of the batch that reaches back to that shoot.
+pub spec fn has_abrupt_tail(index: Int, sent: Batch, files: [Found]) -> Bool {
+  shoot = sent.shoots.get(index) else return false
+  first = last_shoot_begun(sent, files)
+  missing_end(shoot, sent, files).size >= 3
+    or (index >= first
+      and sent.shoots[first..].sum(later => missing_end(later, sent, files).size) >= 3)
+}
+
+pub spec fn is_tail_of(index: Int, paths: Set<Text>, sent: Batch, files: [Found]) -> Bool {
+  opaque
+  shoot = sent.shoots.get(index) else return false
+  if has_abrupt_tail(index, sent, files) {
+    (every preview in missing_end(shoot, sent, files) { paths.has(preview.path) })
+      and every path in paths { is_past_the_copy(path, shoot, sent, files) }
+  } else {
+    paths.is_empty()
+  }
+}
+
+pub spec fn last_shoot_begun(sent: Batch, files: [Found]) -> Int {
+  sent.shoots.find_last_where(shoot => was_begun(shoot, sent, files)) else 0
+}
+
+// The delivered previews at the end of a shoot that aren't found for certain anywhere.
+pub spec fn missing_end(shoot: Shoot, sent: Batch, files: [Found]) -> [Preview] {
+  previews_of(shoot).filter(preview => {
+    preview.has_arrived
+      and not is_found(preview, sent, files)
+      and is_past_the_copy(preview.path, shoot, sent, files)
+  })
+}
+
+// Nothing shows that the copy got further into the shoot than this name.
+pub spec fn is_past_the_copy(path: Str, shoot: Shoot, sent: Batch, files: [Found]) -> Bool {
+  every preview in previews_of(shoot) {
+    not shows_progress(preview, shoot, sent, files) or preview.path <= path
+  }
+}
+
+pub spec fn was_begun(shoot: Shoot, sent: Batch, files: [Found]) -> Bool {
+  any preview in previews_of(shoot) { shows_progress(preview, shoot, sent, files) }
+}
+
+// A preview that was renamed inside its folder only counts if none of the shoot's has kept its
+// name.
+pub spec fn shows_progress(preview: Preview, shoot: Shoot, sent: Batch, files: [Found]) -> Bool {
+  preview.has_arrived
+    and if has_kept_a_name(shoot, files) {
+      is_in_place(preview, files)
+    } else {
+      is_found_in(shoot.folder, preview, sent, files)
+    }
+}
+
+pub spec fn has_kept_a_name(shoot: Shoot, files: [Found]) -> Bool {
+  any preview in previews_of(shoot) { preview.has_arrived and is_in_place(preview, files) }
+}
+
+pub spec fn is_in_place(preview: Preview, files: [Found]) -> Bool {
+  any file in files {
+    file.path == preview.path and file.fingerprint == some(preview.fingerprint)
+  }
+}
+
+pub spec fn is_found(preview: Preview, sent: Batch, files: [Found]) -> Bool {
+  any file in files { is_certainly(file, preview, sent) }
+}
+
 pub spec fn is_found_in(folder: Str, preview: Preview, sent: Batch, files: [Found]) -> Bool {
   any file in files {
     is_certainly(file, preview, sent) and names.folder_of(file.path) == folder
@@ -94,4 +183,29 @@ pub spec fn previews_of_batch(sent: Batch) -> [Preview] {
 
 pub spec fn previews_of(shoot: Shoot) -> [Preview] {
   shoot.originals.flat_map(original => original.previews)
+}
+
+// The harm that rule 4 is there to prevent. If a copy lost a shoot's previews from some name on,
+// and that's three or more, none of their originals moves until a person has been asked.
+pub proof fn a_broken_copy_rejects_nothing(
+  index: Size,
+  broke_at: Str,
+  original: Original,
+  sent: Batch,
+  files: [Found],
+  confirmed: Confirmations,
+) {
+  require index < sent.shoots.size
+
+  spec shoot = sent.shoots[index]
+
+  require every preview in previews_of(shoot) {
+    preview.path < broke_at or not survives(preview, files)
+  }
+
+  require previews_of(shoot).count(preview => preview.has_arrived and preview.path >= broke_at) >= 3
+  require any preview in original.previews { preview.path >= broke_at }
+  require not confirmed.shoots.has(shoot.folder) and not confirmed.tails.has(shoot.folder)
+
+  claim not is_rejected(original, index, sent, files, confirmed)
 }

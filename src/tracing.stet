@@ -86,7 +86,8 @@ fn is_unknown(file: Found, times_sent: Map<Fingerprint, Int>) -> Bool {
 // Contents count for more than names, since an editor may renumber what she keeps.
 pub fn Returned.trace(self, preview: Preview) -> Trace {
   claim (result is :gone) == not (survives(preview, @files) or has_namesake(preview, @sent, @files))
-  claim if result is :in_place | :moved(_) { survives(preview, @files) }
+  claim (result is :in_place) == rules.is_in_place(preview, @files)
+  claim (result is :in_place | :moved(_)) == rules.is_found(preview, @sent, @files)
 
   if @places.has((preview.path, some(preview.fingerprint))) { return :in_place }
 

@@ -27,12 +27,16 @@ pub fn judge(sent: Batch, returned: Returned, confirmed: Confirmations) -> List<
   in_tails = tails.find(sent, returned)
   has_unknown_files = not unconfirmed_files(returned, confirmed).is_empty()
   var rulings = List<Ruling>()
-  for shoot in sent.shoots {
+  for index, shoot in sent.shoots {
     is_missing = is_wholly_missing(shoot, returned)
     for original in shoot.originals {
-      is_in_tail = original.previews.any(preview => in_tails.has(preview.path))
+      is_in_tail = original.previews.any(preview => in_tails[index].has(preview.path))
       doubt = open_doubt(shoot.folder, is_missing, is_in_tail, has_unknown_files, confirmed)
       verdict = verdict_on(original, returned, doubt)
+      prove rules.is_tail_of(index, in_tails[index], sent, returned.files)
+      prove every preview in original.previews { rules.previews_of(shoot).has(preview) }
+      prove (verdict is :rejected)
+        == rules.is_rejected(original, index, sent, returned.files, confirmed)
       rulings.push(Ruling { shoot: shoot.folder, original, verdict })
     }
   }
