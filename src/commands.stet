@@ -91,10 +91,25 @@ pub fn apply(
 ) -> Outcome {
   // An original moves only if that's safe, by the record and the folder that this run has read.
   claim before Holding.move_in(_, original) {
-    last read_delivered(_) returned sent
-      and last survey.scan(_) returned files
+    last read_delivered(record) returned sent
+      and last survey.scan(folder) returned files
       and rules.is_safe_to_move(original, sent, files, confirmed)
   }
+
+  // Every original that's safe to move gets its turn, and one that fails to move is never passed
+  // off as done.
+  claim if succeeds {
+    last read_delivered(record) returned sent
+      and last survey.scan(folder) returned files
+      and every index, shoot in sent.shoots {
+        every original in shoot.originals {
+          not rules.is_rejected(original, index, sent, files, confirmed)
+            or Holding.move_in(_, original) called
+        }
+      }
+  }
+
+  claim if succeeds and result is :done { Holding.move_in never failed }
 
   require_outside(originals, folder, "the originals")
   require_outside(tree, folder, "the holding tree")
@@ -124,8 +139,20 @@ fn report_kept_in_holding(destination: Holding, rulings: [Ruling]) -> Bool {
 
 // Goes on past an original that can't be moved, and returns false if there was one.
 fn move_rejected(edit destination: Holding, rulings: [Ruling]) -> Bool {
+  claim every ruling in rulings {
+    ruling.verdict is not :rejected or Holding.move_in(_, ruling.original) called
+  }
+
+  claim result == (Holding.move_in never failed)
+
   var moved = 0, earlier = 0, stuck = 0
-  for ruling in rulings {
+  for at, ruling in rulings {
+    invariant every done in rulings[..at] {
+      done.verdict is not :rejected or Holding.move_in(_, done.original) called
+    }
+
+    invariant stuck >= 0 and (stuck == 0) == (Holding.move_in never failed)
+
     if ruling.verdict is not :rejected { continue }
 
     has_moved = destination.move_in(ruling.original) catch e {

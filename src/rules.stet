@@ -26,6 +26,7 @@ pub spec fn is_rejected(
   files: [Found],
   confirmed: Confirmations,
 ) -> Bool {
+  opaque
   shoot = sent.shoots.get(index) else return false
   was_seen_and_deleted(original, sent, files)
     and are_unknown_files_confirmed(sent, files, confirmed)
@@ -208,4 +209,28 @@ pub proof fn a_broken_copy_rejects_nothing(
   require not confirmed.shoots.has(shoot.folder) and not confirmed.tails.has(shoot.folder)
 
   claim not is_rejected(original, index, sent, files, confirmed)
+}
+
+// The other harm is that the doubts swallow every rejection. If the folder holds nothing unknown
+// and a later preview of the shoot came back, a deletion is a rejection, with nothing to confirm.
+pub proof fn a_plain_deletion_is_a_rejection(
+  index: Size,
+  later: Preview,
+  original: Original,
+  sent: Batch,
+  files: [Found],
+  confirmed: Confirmations,
+) {
+  require index < sent.shoots.size
+
+  spec shoot = sent.shoots[index]
+
+  require every file in files { not is_unknown(file, sent) }
+  require previews_of(shoot).has(later) and names.folder_of(later.path) == shoot.folder
+  require later.has_arrived and is_in_place(later, files)
+  require every preview in original.previews {
+    preview.has_arrived and not survives(preview, files) and preview.path < later.path
+  }
+
+  claim is_rejected(original, index, sent, files, confirmed)
 }

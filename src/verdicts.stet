@@ -2,6 +2,7 @@
 import ./batch { Batch, Original, Shoot }
 import ./names
 import ./rules { is_safe_to_move, was_reached, was_seen_and_deleted }
+import ./survey { Found }
 import ./tails
 import ./tracing { Returned }
 
@@ -24,12 +25,47 @@ pub fn judge(sent: Batch, returned: Returned, confirmed: Confirmations) -> List<
     }
   }
 
+  claim every index, shoot in sent.shoots {
+    are_rejections_listed(shoot.originals, index, result, sent, returned.files, confirmed)
+  }
+
   in_tails = tails.find(sent, returned)
   has_unknown_files = not unconfirmed_files(returned, confirmed).is_empty()
   var rulings = List<Ruling>()
   for index, shoot in sent.shoots {
+    invariant every done in 0..index {
+      are_rejections_listed(
+        sent.shoots[done].originals,
+        done,
+        rulings,
+        sent,
+        returned.files,
+        confirmed,
+      )
+    }
+
     is_missing = is_wholly_missing(shoot, returned)
-    for original in shoot.originals {
+    for at, original in shoot.originals {
+      invariant every done in 0..index {
+        are_rejections_listed(
+          sent.shoots[done].originals,
+          done,
+          rulings,
+          sent,
+          returned.files,
+          confirmed,
+        )
+      }
+
+      invariant are_rejections_listed(
+        shoot.originals[..at],
+        index,
+        rulings,
+        sent,
+        returned.files,
+        confirmed,
+      )
+
       is_in_tail = original.previews.any(preview => in_tails[index].has(preview.path))
       doubt = open_doubt(shoot.folder, is_missing, is_in_tail, has_unknown_files, confirmed)
       verdict = verdict_on(original, returned, doubt)
@@ -42,6 +78,20 @@ pub fn judge(sent: Batch, returned: Returned, confirmed: Confirmations) -> List<
   }
 
   rulings
+}
+
+pub spec fn are_rejections_listed(
+  originals: [Original],
+  index: Int,
+  rulings: [Ruling],
+  sent: Batch,
+  files: [Found],
+  confirmed: Confirmations,
+) -> Bool {
+  every original in originals {
+    not rules.is_rejected(original, index, sent, files, confirmed)
+      or any ruling in rulings { ruling.original == original and ruling.verdict is :rejected }
+  }
 }
 
 fn verdict_on(original: Original, returned: Returned, doubt: Doubt?) -> Verdict {
