@@ -96,6 +96,14 @@ pub fn apply(
       and rules.is_safe_to_move(original, sent, files, confirmed)
   }
 
+  // It goes from the originals that were named to the holding tree that was, under today's date.
+  claim before Holding.move_in(destination, _) {
+    last Holding.open(originals, tree, day) returned _
+      and destination.today == "{day}"
+      and destination.originals_path == originals
+      and destination.tree_path == tree
+  }
+
   // Every original that's safe to move gets its turn, and one that fails to move is never passed
   // off as done.
   claim if succeeds {

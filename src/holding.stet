@@ -9,9 +9,9 @@ const piece_size = 1 << 20
 
 pub type Holding {
   originals: io.Folder,
-  originals_path: Path,
+  pub readonly originals_path: Path,
   tree: io.Folder,
-  tree_path: Path,
+  pub readonly tree_path: Path,
   pub readonly today: Text,
   days: List<Text>,  // the dated folders that were already there, newest first
   prepared: Set<Text> = Set(),
@@ -29,6 +29,21 @@ pub data Stuck { path: Text, obstacle: Obstacle }
 
 // Waits for any other run that's moving the same originals.
 pub fn Holding.open(originals_path: Path, tree_path: Path, today: time.Date) -> Holding {
+  claim if succeeds {
+    result.today == "{today}"
+      and result.originals_path == originals_path
+      and result.tree_path == tree_path
+  }
+
+  claim if succeeds {
+    (any io.Folder.open_to_edit(path) returned folder {
+      path == originals_path and identical(folder, result.originals)
+    })
+      and any io.Folder.open_or_create(path) returned folder {
+        path == tree_path and identical(folder, result.tree)
+      }
+  }
+
   originals = io.Folder.open_to_edit(originals_path)
   lock = originals.lock()
   tree = io.Folder.open_or_create(tree_path)
@@ -41,18 +56,49 @@ pub fn Holding.open(originals_path: Path, tree_path: Path, today: time.Date) -> 
 pub fn Holding.move_in(edit self, original: Original) -> Bool {
   claim before Holding.move_file(_, path) { original.files.any(file => file.path == path) }
 
+  // A file's new place is its old path under the date, whether it's renamed or copied.
+  claim before io.Folder.rename_new(source, from, to, _, into) {
+    original.files.any(file => file.path == from)
+      and to == "{old @today}/{from}"
+      and identical(source, old @originals)
+      and into is some(tree)
+      and identical(tree, old @tree)
+  }
+
+  claim before Holding.copy_across(holding, from, to) {
+    original.files.any(file => file.path == from)
+      and to == "{old @today}/{from}"
+      and holding.originals_path == old @originals_path
+      and holding.tree_path == old @tree_path
+  }
+
+  claim before io.Folder.remove(source, path, _) {
+    identical(source, old @originals) and original.files.any(file => file.path == path)
+  }
+
+  // No file is left behind.
+  claim if succeeds {
+    every file in original.files {
+      Holding.move_file(_, file.path) returned _ or Holding.day_held(_, file) returned some(_)
+    }
+  }
+
   // None of these replaces a file.
   claim never uses files except [
     files.read,
     io.Folder.make_folders,
     io.Folder.sync,
     io.Folder.rename_new,
-    file_details.copy_new,
+    Holding.copy_across,
     Holding.remove_leftover,
   ]
 
   var pending = List<Text>()
-  for file in original.files {
+  for at, file in original.files {
+    invariant every done in original.files[..at] {
+      pending.has(done.path) or Holding.day_held(_, done) returned some(_)
+    }
+
     if @originals.stat(file.path) is some(stat) {
       @require_movable(file, stat)
       pending.push(file.path)
@@ -62,7 +108,12 @@ pub fn Holding.move_in(edit self, original: Original) -> Bool {
     }
   }
 
-  for path in pending { @move_file(path) }
+  for at, path in pending {
+    invariant every done in pending[..at] { Holding.move_file(_, done) returned _ }
+
+    @move_file(path)
+  }
+
   not pending.is_empty()
 }
 
@@ -135,6 +186,10 @@ fn Holding.sync_earlier_move(edit self, path: Str, day: Str) {
 }
 
 fn Holding.move_file(edit self, path: Str) {
+  claim if succeeds {
+    io.Folder.rename_new(_, path) returned _ or io.Folder.remove(_, path) returned _
+  }
+
   target = @target(path)
   folder = names.folder_of(target)
   if not @prepared.has(folder) {
@@ -151,6 +206,11 @@ fn Holding.move_file(edit self, path: Str) {
 
 // The copy appears whole or not at all, and keeps the file's permissions and times.
 fn Holding.copy_across(self, path: Str, target: Str) {
+  claim never uses files except [files.read, file_details.copy_new]
+  claim before file_details.copy_new(source, destination, _) {
+    @originals_path.inside(path) == some(source) and @tree_path.inside(target) == some(destination)
+  }
+
   from = @originals_path.inside(path) else fail @originals.error(path, :invalid)
   to = @tree_path.inside(target) else fail @tree.error(target, :invalid)
   file_details.copy_new(from, to)

@@ -604,6 +604,19 @@ test "apply moves just the rejected originals, to a dated mirror of their places
   })
 }
 
+test "the holding folder has the local date, on this disk or another" with scenarios {
+  with_tool(() => {
+    if each(false, true) { scenarios.main_host().edit_disk(disk => disk.mount("held")) }
+    deliver("2026/quay/1 2026/quay/2 x y")
+    delete("2026/quay/1 x")
+
+    // It's 09:00 UTC, and still the day before in Hawaii.
+    expect run_command("TZ=HST10 {apply}").exit_code == 0
+    expect files_in("held") == "2027-02-28/2026/quay/1.CR2 2027-02-28/x.CR2"
+    expect files_in("raw") == "2026/quay/2.CR2 y.CR2"
+  })
+}
+
 test "an original that has changed, vanished or would replace a file stays whole" with scenarios {
   with_tool(() => {
     for name in ["1", "2", "3"] { write_file("raw/quay/{name}.xmp", "sidecar") }
