@@ -144,6 +144,13 @@ fn Holding.target(self, path: Str) -> Text { "{@today}/{path}" }
 
 // Whether today's folder has the same bytes as this original, as after an interrupted move.
 fn Holding.has_copy_of(self, path: Str) -> Bool {
+  claim if succeeds
+      and result
+      and @originals.name_of(path) returns ours
+      and @tree.name_of(@target(path)) returns theirs {
+    any has_same_bytes(first, second) returned true { first.name == ours and second.name == theirs }
+  }
+
   target = @target(path)
   if @tree.stat(target)?.kind != :file { return false }
 
@@ -154,10 +161,25 @@ fn Holding.has_copy_of(self, path: Str) -> Bool {
 }
 
 fn has_same_bytes(first: io.File, second: io.File) -> Bool {
+  claim never uses files except [files.read]
+  claim every ours: List<u8>, theirs: List<u8> {
+    if succeeds and io.holds(first.name, ours) and io.holds(second.name, theirs) {
+      result == (ours == theirs)
+    }
+  }
+
   size = first.size()
   if second.size() != size { return false }
 
   for at in 0..size by piece_size {
+    invariant every ours: List<u8>, theirs: List<u8> {
+      if io.holds(first.name, ours) and io.holds(second.name, theirs) {
+        ours.size == size
+          and theirs.size == size
+          and ours[..min(at, size)] == theirs[..min(at, size)]
+      }
+    }
+
     length = min(piece_size, size - at)
     piece = first.read_exact(at, length) else return false
     if second.read_exact(at, length) != piece { return false }
@@ -222,9 +244,18 @@ fn Holding.remove_leftover(self, path: Str) {
     last Holding.has_copy_of(_, removed) returned true
   }
 
+  // The copy and its name are safe from a power cut first.
+  claim before io.Folder.remove(_, removed, _) {
+    is_synced(@tree, @target(removed)) and is_synced(@tree, names.folder_of(@target(removed)))
+  }
+
   if not @has_copy_of(path) { fail Stuck { path, obstacle: :taken } }
 
   @tree.sync(@target(path))
   @tree.sync(names.folder_of(@target(path)))
   @originals.remove(path)
+}
+
+spec fn is_synced(tree: io.Folder, path: Str) -> Bool {
+  any io.Folder.sync(folder, synced) returned _ { identical(folder, tree) and synced == path }
 }
