@@ -2,6 +2,7 @@
 import io
 import ./batch { Original, OriginalFile, Preview, Shoot }
 import ./names
+import ./rules
 import ./survey { Found }
 
 pub table Flaw | message: Str {
@@ -15,9 +16,45 @@ pub data Unusable { path: Text, flaw: Flaw }
 // `beside` lists the shoot's folder in the tree of originals. Originals that have no preview are
 // left out, so nothing can ever reject them.
 pub fn pair(folder: Str, previews: [Found], beside: [io.Entry]) -> (Shoot, List<Unusable>) {
+  claim result.0.folder == folder
+
+  // Each original has all of its picture's files and no others, so no two share a file.
+  claim every original in result.0.originals {
+    are_files_of(original.name, original.files, folder, beside)
+  }
+
+  claim every index, original in result.0.originals {
+    every other in result.0.originals[..index] { are_apart(original, other) }
+  }
+
+  // Each preview goes to one original or is unusable, and it goes to the one that it's named after.
+  claim every path: Text {
+    result.0.originals.sum(original => original.previews.count(preview => preview.path == path))
+        + result.1.count(file => file.path == path)
+      == previews.count(file => file.path == path)
+  }
+
+  claim every original in result.0.originals {
+    every preview in original.previews { shows(preview, original.name, previews) }
+  }
+
   pictures = group_into_pictures(folder, beside)
   var originals = Map<Text, Original>(), unusable = List<Unusable>()
-  for file in previews {
+  for at, file in previews {
+    invariant every name, original in originals {
+      original.name == name and pictures.get(name) == original.files
+    }
+
+    invariant every name, original in originals {
+      every preview in original.previews { shows(preview, name, previews) }
+    }
+
+    invariant every path: Text {
+      originals.values().sum(original => original.previews.count(preview => preview.path == path))
+          + unusable.count(each => each.path == path)
+        == previews[..at].count(each => each.path == path)
+    }
+
     (name, preview) = identify(file, pictures) catch flaw {
       unusable.push(Unusable { path: file.path, flaw })
       continue
@@ -49,19 +86,89 @@ fn identify(file: Found, pictures: Map<Text, List<OriginalFile>>) -> (Text, Prev
 
 // IMG_1.CR2, IMG_1.JPG, IMG_1.xmp and IMG_1.CR2.xmp are all files of the picture IMG_1.
 fn group_into_pictures(folder: Str, entries: [io.Entry]) -> Map<Text, List<OriginalFile>> {
+  claim every name, group in result { are_files_of(name, group, folder, entries) }
+
   files = entries.filter(entry => entry.stat.kind is :file)
   file_names = Set.of(files.map(entry => entry.name))
   var pictures = Map<Text, List<OriginalFile>>()
-  for entry in files {
+  for at, entry in files {
+    invariant every name, group in pictures {
+      every each in group { is_file_of(name, each, folder, entries) }
+    }
+
+    invariant every done in files[..at] {
+      pictures.get(picture_of(done.name, entries)) is some(group)
+        and any each in group { records(each, folder, done) }
+    }
+
     stem = names.stem(entry.name)
     is_sidecar = names.is_clutter(entry.name) and file_names.has(stem)
-    pictures.get_or_insert(if is_sidecar { names.stem(stem) } else { stem }, []).push(OriginalFile {
+    picture = if is_sidecar { names.stem(stem) } else { stem }
+    file = OriginalFile {
       path: names.join(folder, entry.name),
       size: entry.stat.size,
       modified: entry.stat.modified,
-    })
+    }
+
+    prove file_names.has(stem)
+      == any other in entries { other.stat.kind is :file and other.name == stem }
+    prove picture == picture_of(entry.name, entries)
+    prove records(file, folder, entry)
+    prove is_file_of(picture, file, folder, entries)
+    pictures.get_or_insert(picture, []).push(file)
   }
 
   pictures.retain((_, group) => group.any(file => not names.is_clutter(file.path)))
   pictures
+}
+
+pub spec fn are_apart(first: Original, second: Original) -> Bool {
+  every file in first.files {
+    every other in second.files { file.path != other.path }
+  }
+}
+
+// The preview was read from this folder, hasn't arrived yet, and has the picture's name, perhaps
+// with a crop's label.
+pub spec fn shows(preview: Preview, picture: Str, found: [Found]) -> Bool {
+  stem = names.stem(preview.path)
+  (picture == stem or picture == names.without_crop_label(stem))
+    and not preview.has_arrived
+    and rules.is_in_place(preview, found)
+}
+
+pub spec fn are_files_of(
+  picture: Str,
+  files: [OriginalFile],
+  folder: Str,
+  entries: [io.Entry],
+) -> Bool {
+  (every file in files { is_file_of(picture, file, folder, entries) }) and every entry in entries {
+    entry.stat.kind is not :file
+      or picture_of(entry.name, entries) != picture
+      or any file in files { records(file, folder, entry) }
+  }
+}
+
+spec fn is_file_of(picture: Str, file: OriginalFile, folder: Str, entries: [io.Entry]) -> Bool {
+  any entry in entries {
+    entry.stat.kind is :file
+      and records(file, folder, entry)
+      and picture_of(entry.name, entries) == picture
+  }
+}
+
+spec fn records(file: OriginalFile, folder: Str, entry: io.Entry) -> Bool {
+  file.path == (if folder == names.top { entry.name } else { "{folder}/{entry.name}" })
+    and file.size == entry.stat.size
+    and file.modified == entry.stat.modified
+}
+
+// A file's picture is its name without the extension. A sidecar that adds an extension to another
+// file's name goes with that file.
+spec fn picture_of(name: Str, entries: [io.Entry]) -> Str {
+  opaque
+  stem = names.stem(name)
+  is_added = any entry in entries { entry.stat.kind is :file and entry.name == stem }
+  if is_added and names.is_clutter(name) { names.stem(stem) } else { stem }
 }
