@@ -10,7 +10,7 @@ import ./names
 import ./pairing { Unusable }
 import ./report
 import ./rules
-import ./survey
+import ./survey { Found }
 import ./tracing { Returned }
 import ./verdicts { Confirmations, Ruling }
 
@@ -23,6 +23,22 @@ pub table Outcome | exit_code: u8 {
 }
 
 pub fn send(record: Path, previews: Path, originals: Path) -> Outcome {
+  claim before io.save_new(path, contents) {
+    path == record and last Batch.encode(_) returned contents
+  }
+
+  // The record lists each preview in the folder under exactly one original, and nothing else.
+  claim before Batch.encode(sent) {
+    last survey.scan(previews) returned found and every path: Text {
+      sent.shoots.sum(shoot => pairing.times_listed(path, shoot))
+        == found.filter(file => not names.is_clutter(file.path)).count(file => file.path == path)
+    }
+  }
+
+  claim before Batch.encode(sent) {
+    not are_listed_names_plain() or pairing.share_no_file(sent.shoots)
+  }
+
   tree = io.Folder.open_to_read(originals)
   require_outside(originals, previews, "the originals")
   files = survey.scan(previews).filter(file => not names.is_clutter(file.path))
@@ -30,29 +46,89 @@ pub fn send(record: Path, previews: Path, originals: Path) -> Outcome {
     fail Refusal { message: "there are no previews in that folder" }
   }
 
-  var shoots = List<Shoot>(), unusable = List<Unusable>()
-  for folder, group in files.group_by(file => Text(names.folder_of(file.path))) {
-    beside = tree.list(names.folder_to_list(folder)) catch io.Error { reason: :missing, .. } { [] }
-
-    (shoot, left_over) = pairing.pair(folder, group, beside)
-    shoots.push(shoot)
-    unusable.append(left_over)
-  }
+  (shoots, unusable) = pair_by_folder(files, tree)
 
   // A preview that belongs to nothing may be a misnamed crop, which should keep its original.
   for file in unusable { warn("{file.path} {file.flaw.message}") }
   if not unusable.is_empty() { fail Refusal { message: "nothing was recorded" } }
 
-  sent = Batch { sent_at: Clock.now(), shoots: shoots.sorted_by(shoot => shoot.folder) }
-  io.save_new(record, sent.encode())
   original_count = shoots.sum(shoot => shoot.originals.size)
+  sent = Batch { sent_at: Clock.now(), shoots }
+  io.save_new(record, sent.encode())
   say(
     "recorded {files.size.with_noun("preview", "previews")} of "
       + "{original_count.with_noun("original", "originals")} in "
-      + shoots.size.with_noun("shoot", "shoots")
+      + sent.shoots.size.with_noun("shoot", "shoots")
   )
 
   :done
+}
+
+// Returns the shoots in order of name, which is the order in which a tail is counted.
+fn pair_by_folder(files: [Found], tree: io.Folder) -> (List<Shoot>, List<Unusable>) {
+  claim if succeeds {
+    every path: Text {
+      result.0.sum(shoot => pairing.times_listed(path, shoot))
+          + result.1.count(file => file.path == path)
+        == files.count(file => file.path == path)
+    }
+  }
+
+  claim if succeeds and are_listed_names_plain() { pairing.share_no_file(result.0) }
+  claim if succeeds {
+    every index in 1..result.0.size { result.0[index - 1].folder < result.0[index].folder }
+  }
+
+  by_folder = files.group_by(file => Text(names.folder_of(file.path)))
+  groups = by_folder.entry_list()
+  var shoots = List<Shoot>(), unusable = List<Unusable>()
+  for at, group in groups {
+    invariant shoots.size == at
+      and every index, shoot in shoots { shoot.folder == groups[index].key }
+    invariant not are_listed_names_plain()
+      or every shoot in shoots { pairing.is_self_contained(shoot) }
+    invariant every path: Text {
+      shoots.sum(shoot => pairing.times_listed(path, shoot))
+          + unusable.count(file => file.path == path)
+        == groups[..at].sum(done => done.value.count(file => file.path == path))
+    }
+
+    beside = tree.list(names.folder_to_list(group.key)) catch io.Error { reason: :missing, .. } {
+      []
+    }
+
+    (shoot, left_over) = pairing.pair(group.key, group.value, beside)
+    shoots.push(shoot)
+    unusable.append(left_over)
+  }
+
+  prove every path: Text {
+    groups.sum(group => group.value.count(file => file.path == path))
+      == files.count(file => file.path == path)
+  } by {
+    sum_by_groups(
+      files,
+      file => Text(names.folder_of(file.path)),
+      by_folder,
+      file => Int(file.path == path),
+    )
+  }
+
+  sorted = shoots.sorted_by(shoot => shoot.folder)
+  prove every index, shoot in sorted {
+    every earlier in sorted[..index] { earlier.folder != shoot.folder }
+  }
+
+  prove not are_listed_names_plain() or every shoot in sorted { pairing.is_self_contained(shoot) }
+  proof pairing.separate_folders_share_no_file(sorted)
+  (sorted, unusable)
+}
+
+// Linux allows no slash in a file's name, but std doesn't claim that of a listing.
+spec fn are_listed_names_plain() -> Bool {
+  every io.Folder.list(_, _) returned entries {
+    every entry in entries { not entry.name.has('/') }
+  }
 }
 
 pub fn arrive(record: Path, received: Path) -> Outcome {

@@ -27,10 +27,11 @@ pub fn pair(folder: Str, previews: [Found], beside: [io.Entry]) -> (Shoot, List<
     every other in result.0.originals[..index] { are_apart(original, other) }
   }
 
+  claim if every entry in beside { not entry.name.has('/') } { is_self_contained(result.0) }
+
   // Each preview goes to one original or is unusable, and it goes to the one that it's named after.
   claim every path: Text {
-    result.0.originals.sum(original => original.previews.count(preview => preview.path == path))
-        + result.1.count(file => file.path == path)
+    times_listed(path, result.0) + result.1.count(file => file.path == path)
       == previews.count(file => file.path == path)
   }
 
@@ -120,6 +121,40 @@ fn group_into_pictures(folder: Str, entries: [io.Entry]) -> Map<Text, List<Origi
 
   pictures.retain((_, group) => group.any(file => not names.is_clutter(file.path)))
   pictures
+}
+
+pub spec fn times_listed(path: Str, shoot: Shoot) -> Int {
+  shoot.originals.sum(original => original.previews.count(preview => preview.path == path))
+}
+
+// No two originals share a file, whether they're of one shoot or of two.
+pub spec fn share_no_file(shoots: [Shoot]) -> Bool {
+  opaque
+  every index, shoot in shoots {
+    every at, original in shoot.originals {
+      (every other in shoot.originals[..at] { are_apart(original, other) })
+        and every earlier in shoots[..index] {
+          every other in earlier.originals { are_apart(original, other) }
+        }
+    }
+  }
+}
+
+// No two of the shoot's originals share a file, and each file is directly in the shoot's folder.
+pub spec fn is_self_contained(shoot: Shoot) -> Bool {
+  opaque
+  every index, original in shoot.originals {
+    (every other in shoot.originals[..index] { are_apart(original, other) })
+      and every file in original.files { names.folder_of(file.path) == shoot.folder }
+  }
+}
+
+pub proof fn separate_folders_share_no_file(shoots: [Shoot]) {
+  require every index, shoot in shoots {
+    every earlier in shoots[..index] { earlier.folder != shoot.folder }
+  }
+
+  claim if every shoot in shoots { is_self_contained(shoot) } { share_no_file(shoots) }
 }
 
 pub spec fn are_apart(first: Original, second: Original) -> Bool {
