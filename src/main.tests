@@ -8,6 +8,7 @@ import server/scenarios {
   run_command, write_file,
 }
 import ./batch { Batch }
+import ./jpegs { Tag }
 
 const send = "send batch.json --previews out --originals raw"
 const arrive = "arrive batch.json --received laptop"
@@ -209,6 +210,51 @@ test "a preview is traced to any name and any folder" with scenarios {
       "traced       quay/4.jpg is now quay/3.jpg",
       "3 kept, 0 undelivered, 0 waiting, 1 rejected",
     ])
+  })
+}
+
+// Sends real JPEGs as quay/0 to quay/4, all of which arrive.
+fn deliver_jpegs() {
+  for number, sample in jpegs.samples() {
+    write_file("raw/quay/{number}.CR2", "raw quay/{number}")
+    for folder in ["out", "laptop"] { write_file("{folder}/quay/{number}.jpg", sample.bytes) }
+  }
+
+  expect run_command(send).exit_code == 0
+  expect run_command(arrive).exit_code == 0
+}
+
+test "a real JPEG that's tagged and renamed keeps its original, and its thumbnail keeps none"
+    with scenarios {
+  with_tool(() => {
+    deliver_jpegs()
+    delete("quay/1 quay/4")  // The thumbnail is a copy of quay/4.
+    tags = Tag.all.flat_map(tag => tag.bytes())
+    write_file("laptop/best/cover.jpg", jpegs.inserted(jpegs.samples()[1].bytes, 2, tags))
+    expect run_command(apply) == prints([
+      "traced       quay/1.jpg is now best/cover.jpg",
+      "rejected     quay/4",
+      "4 kept, 0 undelivered, 0 waiting, 1 rejected",
+      "1 moved to {today}, 0 moved earlier, 0 stuck",
+    ])
+    expect files_in("held/{today}") == "quay/4.CR2"
+  })
+}
+
+test "a real JPEG that's rewritten beyond its header's tags holds back every rejection"
+    with scenarios {
+  with_tool(() => {
+    deliver_jpegs()
+    delete("quay/1 quay/2")
+    picture = jpegs.samples()[1].bytes
+    padded = jpegs.inserted(picture, 2, [0xff])
+    tagged_late = jpegs.inserted(picture, picture.size - 2, Tag.comment.bytes())
+    with_trailer = concat([picture, "five stars"])
+    write_file("laptop/best/cover.jpg", each(padded, tagged_late, with_trailer))
+    expect judged("unknown") == "best/cover.jpg"
+    expect judged("waiting") == "quay/1 quay/2"
+    expect run_command(apply).exit_code == 1
+    expect files_in("held") == ""
   })
 }
 
