@@ -612,6 +612,16 @@ test "a changed preview that kept its name keeps its original" with scenarios {
   })
 }
 
+test "an unknown file keeps the original of its name, whatever the case of its accents"
+    with scenarios {
+  with_tool(() => {
+    deliver("quay/Été quay/Øresund quay/出港")
+    delete("quay/Été quay/Øresund")
+    write_file("laptop/picks/{each("été", "ÉTÉ")}.png", "converted")
+    expect judged("rejected", "--confirm-file .") == "quay/Øresund"
+  })
+}
+
 test "clutter that a deleted preview left behind keeps nothing" with scenarios {
   with_tool(() => {
     deliver("quay/1 quay/2")

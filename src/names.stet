@@ -1,5 +1,6 @@
 // What a file's name says about it. A path here is relative to the top of a tree, such as
 // "harbour/IMG_1.jpg".
+import unicode
 import ./rules
 
 // The name of the shoot whose files are at the top of a tree.
@@ -36,7 +37,11 @@ pub fn stem(path: Str) -> Str { file_name(path).cut_last('.').0 }
 pub fn without_crop_label(name: Str) -> Str { name.cut_last('@').0 }
 
 // What's left of a file's name after it's been cropped, converted or changed in case.
-pub fn picture_name(path: Str) -> Text { without_crop_label(stem(path)).lower_ascii() }
+pub fn picture_name(path: Str) -> Text {
+  claim result == rules.picture_name(path)
+
+  unicode.fold_simple(without_crop_label(stem(path)))
+}
 
 // Whether the path is this file or folder, or lies below it.
 pub fn is_within(path: Str, place: Str) -> Bool {
@@ -62,5 +67,6 @@ expect join(top, "a.jpg") == "a.jpg" and join("harbour", "a.jpg") == "harbour/a.
 expect is_within("a/b", "a") and is_within("a", top) and not is_within("ab/c", "a")
 expect stem("v1.2/st.ives.jpg") == "st.ives" and stem("v1.2/plain") == "plain"
 expect without_crop_label("a@square") == "a" and without_crop_label("a-2") == "a-2"
+expect picture_name("best/ÉTÉ.2@Square.PNG") == "été.2" and picture_name("ete") == "ete"
 expect ["x/.DS_Store", "._a.jpg", "Thumbs.db", "a.XMP", "brief.txt"].all(path => is_clutter(path))
 expect not ["a.jpg", ".a.jpg.icloud", "keepers.zip", "txt"].any(path => is_clutter(path))

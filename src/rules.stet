@@ -1,5 +1,6 @@
 // The rules of NOTES.md, in the terms that the claims use. Nothing here runs. It's written over the
 // record and the plain list of returned files, apart from the code and indexes that it checks.
+import unicode
 import ./batch { Batch, Fingerprint, Original, Preview, Shoot }
 import ./names
 import ./survey { Found }
@@ -56,8 +57,12 @@ pub spec fn survives(preview: Preview, files: [Found]) -> Bool {
 // An unknown file has this preview's name, so it may be that preview after an edit.
 pub spec fn has_namesake(preview: Preview, sent: Batch, files: [Found]) -> Bool {
   any file in files {
-    is_unknown(file, sent) and names.picture_name(file.path) == names.picture_name(preview.path)
+    is_unknown(file, sent) and picture_name(file.path) == picture_name(preview.path)
   }
+}
+
+pub spec fn picture_name(path: Str) -> [u8] {
+  unicode.folded(names.without_crop_label(names.stem(path)))
 }
 
 // A link or a pipe is unknown whatever its name, since it wasn't read.

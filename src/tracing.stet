@@ -44,9 +44,11 @@ pub type Returned {
   claim every path in @unknown {
     any file in @files { file.path == path and rules.is_unknown(file, @sent) }
   }
-  claim every path in @unknown { @unknown_by_name.has(names.picture_name(path)) }
+  claim every path in @unknown {
+    any name, _ in @unknown_by_name { name == rules.picture_name(path) }
+  }
   claim every name, path in @unknown_by_name {
-    @unknown.has(path) and names.picture_name(path) == name
+    @unknown.has(path) and rules.picture_name(path) == name
   }
 
 pub fn Returned.new(sent: Batch, take files: List<Found>) -> Returned {
@@ -56,7 +58,7 @@ pub fn Returned.new(sent: Batch, take files: List<Found>) -> Returned {
   unknown = files.filter(file => is_unknown(file, times_sent)).map(file => file.path)
   Returned {
     sent: proof_only(sent),
-    unknown_by_name: Map.of(unknown, path => (names.picture_name(path), path)),
+    unknown_by_name: index_by_name(unknown),
     unknown,
     places: Set.of(files.map(file => (file.path, file.fingerprint))),
     folders: Set.of(files.map(file => (Text(names.folder_of(file.path)), file.fingerprint))),
@@ -76,6 +78,18 @@ fn count_fingerprints(previews: [Preview]) -> Map<Fingerprint, Int> {
   var counts = Map<Fingerprint, Int>()
   for preview in previews { counts.increment(preview.fingerprint) }
   counts
+}
+
+fn index_by_name(paths: [Text]) -> Map<Text, Text> {
+  claim every path in paths {
+    any name, _ in result { name == rules.picture_name(path) }
+  }
+
+  claim every name, path in result { paths.has(path) and rules.picture_name(path) == name }
+
+  var index = Map<Text, Text>()
+  for path in paths { index[names.picture_name(path)] = path }
+  index
 }
 
 fn is_unknown(file: Found, times_sent: Map<Fingerprint, Int>) -> Bool {

@@ -71,6 +71,14 @@ pub fn judge(sent: Batch, returned: Returned, confirmed: Confirmations) -> List<
       verdict = verdict_on(original, returned, doubt)
       prove rules.is_tail_of(index, in_tails[index], sent, returned.files)
       prove every preview in original.previews { rules.previews_of(shoot).has(preview) }
+      prove if was_seen_and_deleted(original, sent, returned.files) {
+        every preview in original.previews {
+          in_tails[index].has(preview.path)
+            == (rules.has_abrupt_tail(index, sent, returned.files)
+              and rules.is_past_the_copy(preview.path, shoot, sent, returned.files))
+        }
+      }
+
       prove (verdict is :rejected)
         == rules.is_rejected(original, index, sent, returned.files, confirmed)
       rulings.push(Ruling { shoot: shoot.folder, original, verdict })
