@@ -22,10 +22,16 @@ pub fn record(edit sent: Batch, received: [Found]) {
   })
 }
 
+// Nothing but an arrival changes, so what `send` proved of the record still holds.
 spec fn is_updated(before: Shoot, after: Shoot, received: [Found]) -> Bool {
-  after.originals.size == before.originals.size and every index, original in after.originals {
-    are_updated(before.originals[index].previews, original.previews, received)
-  }
+  after.folder == before.folder
+    and after.originals.size == before.originals.size
+    and every index, original in after.originals {
+      earlier = before.originals[index]
+      original.name == earlier.name
+        and original.files == earlier.files
+        and are_updated(earlier.previews, original.previews, received)
+    }
 }
 
 spec fn are_updated(before: [Preview], after: [Preview], received: [Found]) -> Bool {
