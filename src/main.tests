@@ -699,6 +699,84 @@ test "an original that has changed, vanished or would replace a file stays whole
   })
 }
 
+test "another file isn't taken for an original, in its place or in the holding tree"
+    with scenarios {
+  with_tool(() => {
+    deliver("quay/1 quay/2 quay/3 quay/4")
+    delete("quay/1 quay/2 quay/3")
+    scenarios.main_host().run_function(() => {
+      sent_at = io.open("raw/quay/1.CR2").stat().modified
+      io.save("raw/quay/1.CR2", "a longer file with the same time")
+      file_details.set_times("raw/quay/1.CR2", sent_at, sent_at)
+    })
+
+    for name in ["2", "3"] { remove_file("raw/quay/{name}.CR2") }
+    write_file("held/2027-02-01/quay/2.CR2", "from another batch")
+    write_file("held/undated/quay/3.CR2", "raw quay/3")
+    expect run_command(apply).stdout.lines().last_items(4) == [
+      "stuck        quay/1.CR2 has changed since the batch went out",
+      "stuck        quay/2.CR2 is in neither tree",
+      "stuck        quay/3.CR2 is in neither tree",
+      "0 moved to {today}, 0 moved earlier, 3 stuck",
+    ]
+  })
+}
+
+// Each picture's previews and its original's files, under names that are easy to mix up.
+table Picture | previews: Str         | files: Str {
+  plain       | "quay/1 quay/1@b"     | "quay/1.CR2 quay/1.JPG quay/1.CR2.xmp"
+  dotted      | "quay/1.5"            | "quay/1.5.CR2 quay/1.5.xmp"
+  labeled     | "quay/1@2x"           | "quay/1@2x.CR2"
+  nested      | "quay/1/1 quay/1/1@b" | "quay/1/1.NEF quay/1/1.json"
+  at_top      | "1"                   | "1.CR2 1.xmp"
+}
+
+type Edit = leave | delete | rename | hide | never_receive
+
+test "once every doubt is settled, just the deleted pictures' files move" (edits: [Edit; 7])
+    with scenarios {
+  with_tool(() => {
+    export("quay/z")
+    copy_to_laptop("quay/z")
+    previews = Picture.all.flat_map(picture => picture.previews.words().list())
+    files = Picture.all.flat_map(picture => picture.files.words().list())
+    for path in files { write_file("raw/{path}", path) }
+    for at, name in previews {
+      write_file("out/{name}.jpg", "preview {name}")
+      if edits[at] is not :never_receive { copy_to_laptop(name) }
+    }
+
+    expect run_command(send).exit_code == 0
+    expect run_command(arrive).exit_code == Int(edits.has(:never_receive))
+    var deleted = Set<Text>()
+    for at, name in previews {
+      match edits[at] {
+        :leave | :never_receive => {}
+        :rename => rename("{name}.jpg", "quay/new{at}.jpg")
+        :hide => rename("{name}.jpg", ".Trash/._{at}")
+        :delete => {
+          delete(name)
+          deleted.add(name)
+        }
+      }
+    }
+
+    settled = [".", "quay", "quay/1"].map(name => "--confirm-shoot {name} --confirm-tail {name}")
+    expect run_command("{apply} {settled.join(" ")}").exit_code == 0
+    for picture in Picture.all {
+      is_rejected = picture.previews.words().all(name => deleted.has(name))
+      for path in picture.files.words() {
+        (home, held) = (read_file("raw/{path}"), read_file("held/{today}/{path}"))
+        expect if is_rejected {
+          home is none and held == path
+        } else {
+          home == path and held is none
+        }
+      }
+    }
+  })
+}
+
 test "the holding tree can't be in the returned folder" with scenarios {
   with_tool(() => {
     deliver("quay/1 quay/2")
