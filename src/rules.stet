@@ -214,6 +214,21 @@ pub proof fn a_broken_copy_rejects_nothing(
   require not confirmed.shoots.has(shoot.folder) and not confirmed.tails.has(shoot.folder)
 
   claim not is_rejected(original, index, sent, files, confirmed)
+
+  // Whatever shows progress lies before the break, so all that was lost is in the missing end.
+  prove every preview in previews_of(shoot) {
+    preview.path < broke_at
+      or (not is_found(preview, sent, files) and not shows_progress(preview, shoot, sent, files))
+  }
+
+  prove every preview in previews_of(shoot) {
+    preview.path < broke_at or is_past_the_copy(preview.path, shoot, sent, files)
+  }
+
+  prove missing_end(shoot, sent, files).size >= 3
+  prove every preview in original.previews {
+    preview.path < broke_at or is_past_the_copy(preview.path, shoot, sent, files)
+  }
 }
 
 // The other harm is that the doubts swallow every rejection. If the folder holds nothing unknown
