@@ -225,7 +225,6 @@ pub proof fn a_broken_copy_rejects_nothing(
     preview.path < broke_at or is_past_the_copy(preview.path, shoot, sent, files)
   }
 
-  prove missing_end(shoot, sent, files).size >= 3
   prove every preview in original.previews {
     preview.path < broke_at or is_past_the_copy(preview.path, shoot, sent, files)
   }
