@@ -475,6 +475,18 @@ test "the batch's tail can begin in an earlier shoot" with scenarios {
   })
 }
 
+test "the batch's tail goes by the shoots' names, and not by whole paths" with scenarios {
+  with_tool(() => {
+    deliver("pier/1 pier/2 pier-2/1 pier-2/2")
+    delete("pier/2 pier-2/1 pier-2/2")
+    expect judged("waiting", "--confirm-shoot pier-2") == "pier/2"
+
+    copy_to_laptop("pier-2/1")
+    delete("pier/1")
+    expect judged("rejected") == "pier-2/2"
+  })
+}
+
 test "a favorite that was moved out doesn't hide a missing tail" with scenarios {
   with_tool(() => {
     deliver("quay/1 quay/2 quay/3 quay/4 quay/5")
