@@ -58,19 +58,48 @@ have failed, repeat it before you run `apply`.
 
 ## How far it's checked
 
-**Proved,** given the record and the fingerprints that were read from the folder:
-- `apply` only moves an original if no file in the returned folder has the fingerprint of any of its
-  previews, all of them are recorded as having arrived, and either a file directly in its shoot's
-  folder has the fingerprint of one of that shoot's previews, or the shoot was confirmed.
-- `arrive` marks a preview as arrived only if a file had its path and its fingerprint.
-- `review` changes no file. Originals are moved by calls that don't replace a file.
+**Proved of `apply`,** given the record and the files and fingerprints that it read. The terms are
+defined in src/rules.stet.
+- An original is rejected exactly when all of these hold, and no other original is moved:
+  - All of its previews are recorded as having arrived.
+  - No returned file has the fingerprint of one, and no unknown file has the name of one.
+  - Its shoot came back or was confirmed. To come back, the shoot's own folder has to directly hold
+    one of its previews. If an identical preview also went out, only the preview's own path counts.
+  - If its shoot came back, it isn't in an abruptly missing tail, or that tail was confirmed.
+  - Every unknown file was confirmed.
+- So if a copy loses a shoot's last three or more delivered previews, none of their originals moves
+  unasked. And if nothing is unknown, a deletion is rejected unasked when a later preview of its
+  shoot is still in place.
+- Unless it stops with an error, `apply` tries to move every rejected original, and doesn't count the
+  run as done if one of those moves failed.
+- A move that succeeds leaves none of the original's recorded files behind: each was moved, or was
+  found in a dated folder already. Finding it there, by its path and size, is only tested.
+- A file is only ever renamed or copied to its old path under the run's date in the holding tree, by
+  calls that don't replace a file.
+- A file is removed from its old place only after its copy there has been synced and found equal,
+  byte for byte. That holds if nothing else is writing to either. Nothing else is ever removed.
 
-**Checked on every call:** after a copy to another disk, or an interrupted move, the file is
-compared byte for byte before it's removed from its old place. Nothing else is ever removed.
+**Proved of the other commands:**
+- `send` lists each preview that it read under exactly one original. Given a folder's listing, that's
+  an original that the preview is named after, and it has all of that picture's files and no others.
+  No two originals share a file, given that no file's name contains a slash. That isn't checked again
+  when a record is read, so don't edit one by hand.
+- `arrive` marks a preview as arrived exactly when a file had its path and its fingerprint, or it had
+  arrived before, and changes nothing else in the shoots. Saving that is only tested.
+- `review` changes no file.
 
-**Only tested:** reading folders and taking fingerprints, tying previews to originals, missing tails,
-unknown files, that every real rejection does move, and the report. So are the moves themselves, under
-simulated kills, power cuts, failing disks and two runs at once.
+**Checked on every call:** a file's size and time are compared with the record before it moves, and
+a folder of previews is listed again after it's read, to see that it hasn't changed.
+
+**Only tested:**
+- Reading folders, and taking fingerprints. That's tried on five real JPEGs, which the tests tag, cut
+  and damage. None of them came from a camera or was tagged by a real photo browser.
+- Telling clutter by its name, and splitting off extensions and crop labels. The proofs use those
+  same functions.
+- That a preview goes to the original of its exact name before one that it could be a crop of.
+- Options, the local date, the record's JSON, the report and exit codes.
+- That a valid command isn't refused, and that a move succeeds when nothing is in its way.
+- What the moves leave on disk, under simulated kills, power cuts, failing disks and two runs at once.
 
 A batch of 100,000 previews (3 GB, cached) took under 2 seconds and 200 MB to record or review. Moving
 50,000 originals on one disk took 40 seconds, since each move is synced.
