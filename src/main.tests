@@ -672,6 +672,25 @@ test "apply moves just the rejected originals, to a dated mirror of their places
   })
 }
 
+test "a raw converter's sidecar moves with its original" with scenarios {
+  with_tool(() => {
+    write_file("raw/quay/1.CR2.pp3", "settings")
+    deliver("quay/1 quay/2")
+    delete("quay/1")
+    expect run_command(apply).exit_code == 0
+    expect files_in("held/{today}") == "quay/1.CR2 quay/1.CR2.pp3"
+  })
+}
+
+test "a crop keeps its original, although a sidecar has the crop's name" with scenarios {
+  with_tool(() => {
+    write_file("raw/quay/1@square.pp3", "settings")
+    deliver("quay/1 quay/1@square quay/2")
+    delete("quay/1")
+    expect run_command(review) == prints(["2 kept, 0 undelivered, 0 waiting, 0 rejected"])
+  })
+}
+
 test "the holding folder has the local date, on this disk or another" with scenarios {
   with_tool(() => {
     if each(false, true) { scenarios.main_host().edit_disk(disk => disk.mount("held")) }
