@@ -30,6 +30,7 @@ SPEC.md leaves these open, and the owner has agreed to each answer.
 
 ## Other rules that a user would notice
 - `send` records nothing if a preview is empty, is a link or has no original, and never replaces a record. An original that has no preview is no part of the batch.
+- Among the originals, a sidecar is a note or clutter (see the next line), or ends in `.aae`, `.acr`, `.arp`, `.dop`, `.on1` or `.pp3`. It goes with the picture that it's named after, as `IMG_1.pp3` or `IMG_1.CR2.pp3`, and is never an original by itself. One that's named after a crop stays behind.
 - Notes and desktop clutter aren't previews or unknown files: `*.txt`, `*.xmp`, `*.json`, `._*`, `.DS_Store`, `Thumbs.db`, `desktop.ini` and `.directory`. One that has a preview's contents still keeps its original.
 - A preview arrives only whole and at its own path. `arrive` can be run again, and never takes an arrival back. Until something has arrived, `review` and `apply` refuse to run.
 - A preview is traced by its contents, leaving out the metadata in a JPEG's header. So one that's renamed over another keeps its own original, and not the other's.

@@ -62,6 +62,13 @@ pub fn is_clutter(path: Str) -> Bool {
     or name.cut_last('.').1 is some("txt" | "xmp" | "json")
 }
 
+// Whether a file among the originals only says something about a picture, as clutter and a raw
+// converter's settings do.
+pub fn is_sidecar(path: Str) -> Bool {
+  extension = file_name(path).cut_last('.').1 else ""
+  is_clutter(path) or extension.lower_ascii() is "aae" | "acr" | "arp" | "dop" | "on1" | "pp3"
+}
+
 expect folder_of("2027/harbour/a.jpg") == "2027/harbour" and folder_of("a.jpg") == top
 expect join(top, "a.jpg") == "a.jpg" and join("harbour", "a.jpg") == "harbour/a.jpg"
 expect is_within("a/b", "a") and is_within("a", top) and not is_within("ab/c", "a")

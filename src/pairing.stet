@@ -23,6 +23,7 @@ pub fn pair(folder: Str, previews: [Found], beside: [io.Entry]) -> (Shoot, List<
     are_files_of(original.name, original.files, folder, beside)
   }
 
+  claim every original in result.0.originals { has_a_picture(original.files) }
   claim every index, original in result.0.originals {
     every other in result.0.originals[..index] { are_apart(original, other) }
   }
@@ -88,6 +89,7 @@ fn identify(file: Found, pictures: Map<Text, List<OriginalFile>>) -> (Text, Prev
 // IMG_1.CR2, IMG_1.JPG, IMG_1.xmp and IMG_1.CR2.xmp are all files of the picture IMG_1.
 fn group_into_pictures(folder: Str, entries: [io.Entry]) -> Map<Text, List<OriginalFile>> {
   claim every name, group in result { are_files_of(name, group, folder, entries) }
+  claim every _, group in result { has_a_picture(group) }
 
   files = entries.filter(entry => entry.stat.kind is :file)
   file_names = Set.of(files.map(entry => entry.name))
@@ -103,8 +105,8 @@ fn group_into_pictures(folder: Str, entries: [io.Entry]) -> Map<Text, List<Origi
     }
 
     stem = names.stem(entry.name)
-    is_sidecar = names.is_clutter(entry.name) and file_names.has(stem)
-    picture = if is_sidecar { names.stem(stem) } else { stem }
+    adds_extension = names.is_sidecar(entry.name) and file_names.has(stem)
+    picture = if adds_extension { names.stem(stem) } else { stem }
     file = OriginalFile {
       path: names.join(folder, entry.name),
       size: entry.stat.size,
@@ -119,7 +121,7 @@ fn group_into_pictures(folder: Str, entries: [io.Entry]) -> Map<Text, List<Origi
     pictures.get_or_insert(picture, []).push(file)
   }
 
-  pictures.retain((_, group) => group.any(file => not names.is_clutter(file.path)))
+  pictures.retain((_, group) => group.any(file => not names.is_sidecar(file.path)))
   pictures
 }
 
@@ -185,6 +187,10 @@ pub spec fn are_files_of(
   }
 }
 
+pub spec fn has_a_picture(files: [OriginalFile]) -> Bool {
+  any file in files { not names.is_sidecar(file.path) }
+}
+
 spec fn is_file_of(picture: Str, file: OriginalFile, folder: Str, entries: [io.Entry]) -> Bool {
   any entry in entries {
     entry.stat.kind is :file
@@ -205,5 +211,5 @@ spec fn picture_of(name: Str, entries: [io.Entry]) -> Str {
   opaque
   stem = names.stem(name)
   is_added = any entry in entries { entry.stat.kind is :file and entry.name == stem }
-  if is_added and names.is_clutter(name) { names.stem(stem) } else { stem }
+  if is_added and names.is_sidecar(name) { names.stem(stem) } else { stem }
 }
