@@ -634,6 +634,31 @@ test "an unknown file keeps the original of its name, whatever the case of its a
   })
 }
 
+test "an unknown crop keeps an original that has an @ in its own name" with scenarios {
+  with_tool(() => {
+    for name in ["Dawn@Pier", "Dusk", "z"] {
+      write_file("raw/quay/{name}.CR2", "raw {name}")
+      for folder in ["out", "laptop"] { write_file("{folder}/quay/{name}.jpg", "preview {name}") }
+    }
+
+    expect run_command(send).exit_code == 0
+    expect run_command(arrive).exit_code == 0
+    delete("quay/Dawn@Pier quay/Dusk")
+    write_file("laptop/quay/Dawn@Pier@square.jpg", "cropped")
+    expect judged("rejected", "--confirm-file .") == "quay/Dusk"
+  })
+}
+
+test "an unknown file keeps the original of its name, with accents as a Mac spells them"
+    with scenarios {
+  with_tool(() => {
+    deliver("quay/Ete quay/Été quay/出港")
+    delete("quay/Ete quay/Été")
+    write_file("laptop/quay/E\u{301}te\u{301}.jpg", "retouched")
+    expect judged("rejected", "--confirm-file .") == "quay/Ete"
+  })
+}
+
 test "clutter that a deleted preview left behind keeps nothing" with scenarios {
   with_tool(() => {
     deliver("quay/1 quay/2")
