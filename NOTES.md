@@ -35,7 +35,7 @@ SPEC.md leaves these open, and the owner has agreed to each answer.
 - A preview arrives only whole and at its own path. `arrive` can be run again, and never takes an arrival back. Until something has arrived, `review` and `apply` refuse to run.
 - A preview is traced by its contents, leaving out the metadata in a JPEG's header. So one that's renamed over another keeps its own original, and not the other's.
 - A preview in a hidden folder or a trash folder inside the returned folder survives like any other.
-- If two previews are identical, either one keeps both originals. An unknown file keeps every original that has a preview of its name, in any shoot and whatever its case, extension or crop label. A preview that's kept only in one of these ways doesn't show that a shoot or a tail came back.
+- If two previews are identical, either one keeps both originals. An unknown file keeps every original that has a preview of its name, in any shoot and whatever its case or extension, however its accents are encoded, and whatever follows the first `@`. A preview that's kept only in one of these ways doesn't show that a shoot or a tail came back.
 - A preview that's found only outside its shoot's folder never ends or lengthens a missing tail, of the shoot or of the batch. One that was renamed inside the folder never lengthens a tail, and ends one only if none of the shoot's previews has kept its name.
 - No link inside a tree is followed. One in the returned folder is an unknown file.
 - If part of a folder of previews can't be read, or it changes while it's read, the command stops.

@@ -36,11 +36,12 @@ pub fn stem(path: Str) -> Str { file_name(path).cut_last('.').0 }
 // A crop is named after its original, with a label: IMG_1@square.
 pub fn without_crop_label(name: Str) -> Str { name.cut_last('@').0 }
 
-// What's left of a file's name after it's been cropped, converted or changed in case.
+// What's left of a file's name after it's been cropped, converted or respelled. Any @ may begin a
+// crop's label, since the name alone doesn't say whether the original's has one too.
 pub fn picture_name(path: Str) -> Text {
   claim result == rules.picture_name(path)
 
-  unicode.fold_simple(without_crop_label(stem(path)))
+  unicode.fold_simple(unicode.nfd(stem(path).cut('@').0))
 }
 
 // Whether the path is this file or folder, or lies below it.
@@ -74,6 +75,9 @@ expect join(top, "a.jpg") == "a.jpg" and join("harbour", "a.jpg") == "harbour/a.
 expect is_within("a/b", "a") and is_within("a", top) and not is_within("ab/c", "a")
 expect stem("v1.2/st.ives.jpg") == "st.ives" and stem("v1.2/plain") == "plain"
 expect without_crop_label("a@square") == "a" and without_crop_label("a-2") == "a-2"
-expect picture_name("best/ÉTÉ.2@Square.PNG") == "été.2" and picture_name("ete") == "ete"
+
+expect picture_name("best/ÉTÉ.2@Square.PNG") == "e\u{301}te\u{301}.2"
+  and picture_name("ete") == "ete"
+
 expect ["x/.DS_Store", "._a.jpg", "Thumbs.db", "a.XMP", "brief.txt"].all(path => is_clutter(path))
 expect not ["a.jpg", ".a.jpg.icloud", "keepers.zip", "txt"].any(path => is_clutter(path))

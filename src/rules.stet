@@ -62,7 +62,7 @@ pub spec fn has_namesake(preview: Preview, sent: Batch, files: [Found]) -> Bool 
 }
 
 pub spec fn picture_name(path: Str) -> [u8] {
-  unicode.folded(names.without_crop_label(names.stem(path)))
+  unicode.folded(unicode.nfd(names.stem(path).cut('@').0))
 }
 
 // A link or a pipe is unknown whatever its name, since it wasn't read.
