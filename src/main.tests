@@ -487,6 +487,25 @@ test "the batch's tail goes by the shoots' names, and not by whole paths" with s
   })
 }
 
+test "the batch's tail waits if rsync broke off in pier-2, which it copies before pier"
+    with scenarios {
+  with_tool(() => {
+    deliver("pier/1 pier/2 pier-2/1 pier-2/2 pier-2/3")
+    delete("pier-2/2 pier-2/3 pier/1 pier/2")
+    expect judged("rejected") == ""
+    expect judged("rejected", "--confirm-tail pier-2") == "pier-2/2 pier-2/3"
+  })
+}
+
+test "the batch's tail waits if a walk of the tree broke off in pier/a, before pier-2/a"
+    with scenarios {
+  with_tool(() => {
+    deliver("pier/a/1 pier/a/2 pier-2/a/1 pier-2/a/2")
+    delete("pier/a/2 pier-2/a/1 pier-2/a/2")
+    expect judged("rejected") == ""
+  })
+}
+
 test "a favorite that was moved out doesn't hide a missing tail" with scenarios {
   with_tool(() => {
     deliver("quay/1 quay/2 quay/3 quay/4 quay/5")
