@@ -5,7 +5,6 @@ Each has the answer that the program gives today.
 
 - **Should a missing shoot or tail hold back the other shoots' rejections too?** It doesn't. So if the copy breaks off before a folder of favorites, such as `winners`, a favorite from a shoot that did come back looks deleted, and its original is rejected.
 - **Does a preview that only "may be" a file outside its folder lengthen a tail?** Yes. It keeps its original, but that file may be another picture, so it counts as missing and not as found.
-- **In what order do the shoots come in the batch's tail?** By their own names, so `pier` comes before `pier-2`. A tool that goes by whole paths copies `pier-2/` first. If it breaks off one or two previews before the end of `pier-2`, those look deleted, although `pier` waits.
 - **Is one of two identical previews found for certain if it's at its own path?** Yes, so it shows that its shoot came back, and how far. Under any other name it may be its twin, and shows neither.
 - **Should a JPEG's fingerprint leave out tags after the header, too?** It doesn't, since that would change fingerprints in saved records. So a preview that gains a trailer, a late tag or padding between its segments becomes an unknown file, and holds back every rejection.
 
@@ -36,6 +35,7 @@ SPEC.md leaves these open, and the owner has agreed to each answer.
 - A preview is traced by its contents, leaving out the metadata in a JPEG's header. So one that's renamed over another keeps its own original, and not the other's.
 - A preview in a hidden folder or a trash folder inside the returned folder survives like any other.
 - If two previews are identical, either one keeps both originals. An unknown file keeps every original that has a preview of its name, in any shoot and whatever its case or extension, however its accents are encoded, and whatever follows the first `@`. A preview that's kept only in one of these ways doesn't show that a shoot or a tail came back.
+- Tools differ on whether `pier/` comes before `pier-2/`, and a folder's files before its subfolders. The batch's tail waits if it's abrupt in any of the five orders in src/orders.stet, which include rsync's.
 - A preview that's found only outside its shoot's folder never ends or lengthens a missing tail, of the shoot or of the batch. One that was renamed inside the folder never lengthens a tail, and ends one only if none of the shoot's previews has kept its name.
 - No link inside a tree is followed. One in the returned folder is an unknown file.
 - If part of a folder of previews can't be read, or it changes while it's read, the command stops.

@@ -64,7 +64,7 @@ pub fn send(record: Path, previews: Path, originals: Path) -> Outcome {
   :done
 }
 
-// Returns the shoots in order of name, which is the order in which a tail is counted.
+// Returns the shoots in order of name.
 fn pair_by_folder(files: [Found], tree: io.Folder) -> (List<Shoot>, List<Unusable>) {
   claim if succeeds {
     every path: Text {
@@ -185,9 +185,9 @@ pub fn apply(
   claim if succeeds {
     last read_delivered(record) returned sent
       and last survey.scan(folder) returned files
-      and every index, shoot in sent.shoots {
+      and every shoot in sent.shoots {
         every original in shoot.originals {
-          not rules.is_rejected(original, index, sent, files, confirmed)
+          not rules.is_rejected(original, shoot, sent, files, confirmed)
             or Holding.move_in(_, original) called
         }
       }

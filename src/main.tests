@@ -475,7 +475,7 @@ test "the batch's tail can begin in an earlier shoot" with scenarios {
   })
 }
 
-test "the batch's tail goes by the shoots' names, and not by whole paths" with scenarios {
+test "the batch's tail may end in pier or in pier-2" with scenarios {
   with_tool(() => {
     deliver("pier/1 pier/2 pier-2/1 pier-2/2")
     delete("pier/2 pier-2/1 pier-2/2")
@@ -483,7 +483,8 @@ test "the batch's tail goes by the shoots' names, and not by whole paths" with s
 
     copy_to_laptop("pier-2/1")
     delete("pier/1")
-    expect judged("rejected") == "pier-2/2"
+    expect judged("waiting", "--confirm-shoot pier") == "pier-2/2"
+    expect judged("rejected", "--confirm-tail pier-2") == "pier-2/2"
   })
 }
 

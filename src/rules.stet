@@ -3,6 +3,7 @@
 import unicode
 import ./batch { Batch, Fingerprint, Original, Preview, Shoot }
 import ./names
+import ./orders { Order }
 import ./survey { Found }
 import ./verdicts { Confirmations }
 
@@ -13,30 +14,26 @@ pub spec fn is_safe_to_move(
   files: [Found],
   confirmed: Confirmations,
 ) -> Bool {
-  any index, shoot in sent.shoots {
-    shoot.originals.has(original) and is_rejected(original, index, sent, files, confirmed)
+  any shoot in sent.shoots {
+    shoot.originals.has(original) and is_rejected(original, shoot, sent, files, confirmed)
   }
 }
 
-// The same, for an original of the shoot at this index. Confirming a missing shoot settles its
-// tail.
+// The same, for an original of this shoot. Confirming a missing shoot settles its tail.
 pub spec fn is_rejected(
   original: Original,
-  index: Int,
+  shoot: Shoot,
   sent: Batch,
   files: [Found],
   confirmed: Confirmations,
 ) -> Bool {
   opaque
-  shoot = sent.shoots.get(index) else return false
   was_seen_and_deleted(original, sent, files)
     and are_unknown_files_confirmed(sent, files, confirmed)
     and if was_reached(shoot, sent, files) {
-      confirmed.tails.has(shoot.folder)
-        or not has_abrupt_tail(index, sent, files)
-        or every preview in original.previews {
-          not is_past_the_copy(preview.path, shoot, sent, files)
-        }
+      confirmed.tails.has(shoot.folder) or every preview in original.previews {
+        not is_in_abrupt_tail(preview.path, shoot, sent, files)
+      }
     } else {
       confirmed.shoots.has(shoot.folder)
     }
@@ -96,29 +93,39 @@ pub spec fn was_reached(shoot: Shoot, sent: Batch, files: [Found]) -> Bool {
   }
 }
 
-// Rule 4. Three or more previews are missing from the end of the shoot at this index, or from an
-// end of the batch that reaches back to that shoot.
-pub spec fn has_abrupt_tail(index: Int, sent: Batch, files: [Found]) -> Bool {
-  shoot = sent.shoots.get(index) else return false
-  first = last_shoot_begun(sent, files)
-  missing_end(shoot, sent, files).size >= 3
-    or (index >= first
-      and sent.shoots[first..].sum(later => missing_end(later, sent, files).size) >= 3)
+// Rule 4. The path lies in the missing end of its shoot, and three or more previews are missing
+// from there, or from an end of the batch that reaches back to it.
+pub spec fn is_in_abrupt_tail(path: Str, shoot: Shoot, sent: Batch, files: [Found]) -> Bool {
+  is_past_the_copy(path, shoot, sent, files)
+    and (missing_end(shoot, sent, files).size >= 3
+      or is_in_batch_tail(path, progress_in_batch(sent, files), missing_ends(sent, files)))
 }
 
-pub spec fn is_tail_of(index: Int, paths: Set<Text>, sent: Batch, files: [Found]) -> Bool {
+pub spec fn is_in_batch_tail(path: Str, reached: [Preview], missing: [Preview]) -> Bool {
   opaque
-  shoot = sent.shoots.get(index) else return false
-  if has_abrupt_tail(index, sent, files) {
-    (every preview in missing_end(shoot, sent, files) { paths.has(preview.path) })
-      and every path in paths { is_past_the_copy(path, shoot, sent, files) }
-  } else {
-    paths.is_empty()
-  }
+  any order in Order.all { is_cut_off(path, order, reached, missing) }
 }
 
-pub spec fn last_shoot_begun(sent: Batch, files: [Found]) -> Int {
-  sent.shoots.find_last_where(shoot => was_begun(shoot, sent, files)) else 0
+// In this order, the path and three or more missing previews come after all that the copy reached.
+pub spec fn is_cut_off(path: Str, order: Order, reached: [Preview], missing: [Preview]) -> Bool {
+  opaque
+  comes_after(path, reached, order)
+    and missing.count(preview => comes_after(preview.path, reached, order)) >= 3
+}
+
+pub spec fn comes_after(path: Str, previews: [Preview], order: Order) -> Bool {
+  every preview in previews { order.key(preview.path) <= order.key(path) }
+}
+
+pub spec fn is_tail_of(shoot: Shoot, paths: Set<Text>, sent: Batch, files: [Found]) -> Bool {
+  opaque
+  (every preview in missing_end(shoot, sent, files) {
+    paths.has(preview.path) == is_in_abrupt_tail(preview.path, shoot, sent, files)
+  }) and every path in paths { is_past_the_copy(path, shoot, sent, files) }
+}
+
+pub spec fn missing_ends(sent: Batch, files: [Found]) -> [Preview] {
+  sent.shoots.flat_map(shoot => missing_end(shoot, sent, files))
 }
 
 // The delivered previews at the end of a shoot that aren't found for certain anywhere.
@@ -137,8 +144,12 @@ pub spec fn is_past_the_copy(path: Str, shoot: Shoot, sent: Batch, files: [Found
   }
 }
 
-pub spec fn was_begun(shoot: Shoot, sent: Batch, files: [Found]) -> Bool {
-  any preview in previews_of(shoot) { shows_progress(preview, shoot, sent, files) }
+pub spec fn progress_in_batch(sent: Batch, files: [Found]) -> [Preview] {
+  sent.shoots.flat_map(shoot => progress(shoot, sent, files))
+}
+
+pub spec fn progress(shoot: Shoot, sent: Batch, files: [Found]) -> [Preview] {
+  previews_of(shoot).filter(preview => shows_progress(preview, shoot, sent, files))
 }
 
 // A preview that was renamed inside its folder only counts if none of the shoot's has kept its
@@ -194,17 +205,13 @@ pub spec fn previews_of(shoot: Shoot) -> [Preview] {
 // The harm that rule 4 is there to prevent. If a copy lost a shoot's previews from some name on,
 // and that's three or more, none of their originals moves until a person has been asked.
 pub proof fn a_broken_copy_rejects_nothing(
-  index: Size,
+  shoot: Shoot,
   broke_at: Str,
   original: Original,
   sent: Batch,
   files: [Found],
   confirmed: Confirmations,
 ) {
-  require index < sent.shoots.size
-
-  spec shoot = sent.shoots[index]
-
   require every preview in previews_of(shoot) {
     preview.path < broke_at or not survives(preview, files)
   }
@@ -213,7 +220,7 @@ pub proof fn a_broken_copy_rejects_nothing(
   require any preview in original.previews { preview.path >= broke_at }
   require not confirmed.shoots.has(shoot.folder) and not confirmed.tails.has(shoot.folder)
 
-  claim not is_rejected(original, index, sent, files, confirmed)
+  claim not is_rejected(original, shoot, sent, files, confirmed)
 
   // Whatever shows progress lies before the break, so all that was lost is in the missing end.
   prove every preview in previews_of(shoot) {
@@ -233,17 +240,13 @@ pub proof fn a_broken_copy_rejects_nothing(
 // The other harm is that the doubts swallow every rejection. If the folder holds nothing unknown
 // and a later preview of the shoot came back, a deletion is a rejection, with nothing to confirm.
 pub proof fn a_plain_deletion_is_a_rejection(
-  index: Size,
+  shoot: Shoot,
   later: Preview,
   original: Original,
   sent: Batch,
   files: [Found],
   confirmed: Confirmations,
 ) {
-  require index < sent.shoots.size
-
-  spec shoot = sent.shoots[index]
-
   require every file in files { not is_unknown(file, sent) }
   require previews_of(shoot).has(later) and names.folder_of(later.path) == shoot.folder
   require later.has_arrived and is_in_place(later, files)
@@ -251,5 +254,5 @@ pub proof fn a_plain_deletion_is_a_rejection(
     preview.has_arrived and not survives(preview, files) and preview.path < later.path
   }
 
-  claim is_rejected(original, index, sent, files, confirmed)
+  claim is_rejected(original, shoot, sent, files, confirmed)
 }

@@ -1,58 +1,98 @@
 // Finds where a copy may have broken off. A copy that goes by name loses the last files of a shoot
 // or of the batch, whereas an editor's deletions are scattered.
 import ./batch { Batch, Preview, Shoot }
-import ./rules { has_abrupt_tail, missing_end, was_begun }
+import ./orders { Order }
+import ./rules { is_in_batch_tail, missing_end }
 import ./tracing { Returned }
 
 const shortest_abrupt_tail = 3
 
-// Whether a copy got into a shoot at all, and the previews that are missing after the last that it
-// reached.
-data End { was_begun: Bool, missing: List<Preview> }
+// The previews that show how far a copy got into a shoot, and those that are missing after them.
+data End { reached: List<Preview>, missing: List<Preview> }
 
 // Returns, for each shoot, the paths of its previews that are in an abruptly missing tail.
 pub fn find(sent: Batch, returned: Returned) -> List<Set<Text>> {
   proved require returned.sent == sent
   claim result.size == sent.shoots.size
-  claim every index, tail in result { rules.is_tail_of(index, tail, sent, returned.files) }
+  claim every index, tail in result {
+    rules.is_tail_of(sent.shoots[index], tail, sent, returned.files)
+  }
 
   spec files = returned.files
   ends = sent.shoots.map(shoot => end_of(shoot, returned))
   prove every index, shoot in sent.shoots {
-    ends[index].was_begun == was_begun(shoot, sent, files)
+    ends[index].reached == rules.progress(shoot, sent, files)
       and ends[index].missing == missing_end(shoot, sent, files)
   }
 
-  // The batch's tail begins in the last shoot that the copy got into.
-  first = ends.find_last_where(end => end.was_begun) else 0
-  is_batch_cut = ends[first..].sum(end => end.missing.size) >= shortest_abrupt_tail
-  prove first == rules.last_shoot_begun(sent, files)
-  prove ends[first..].sum(end => end.missing.size)
-    == sent.shoots[first..].sum(later => missing_end(later, sent, files).size)
+  reached = ends.flat_map(end => end.reached)
+  missing = ends.flat_map(end => end.missing)
+  prove reached == rules.progress_in_batch(sent, files)
+  prove missing == rules.missing_ends(sent, files)
+  in_batch_tail = batch_tail(reached, missing)
   var tails = List<Set<Text>>()
   for index, end in ends {
     invariant tails.size == index
-    invariant every done, tail in tails { rules.is_tail_of(done, tail, sent, files) }
+    invariant every done, tail in tails { rules.is_tail_of(sent.shoots[done], tail, sent, files) }
 
-    is_abrupt = end.missing.size >= shortest_abrupt_tail or (is_batch_cut and index >= first)
-    prove is_abrupt == has_abrupt_tail(index, sent, files)
-    tail: Set<Text> = if is_abrupt {
-      Set.of(end.missing.map(preview => preview.path))
-    } else {
-      Set()
+    is_abrupt = end.missing.size >= shortest_abrupt_tail
+    lost = end.missing.filter(preview => is_abrupt or in_batch_tail.has(preview.path))
+    tail = Set.of(lost.map(preview => preview.path))
+    prove every preview in end.missing { missing.has(preview) }
+    prove every path in tail {
+      rules.is_past_the_copy(path, sent.shoots[index], sent, files)
     }
 
-    prove rules.is_tail_of(index, tail, sent, files)
+    prove rules.is_tail_of(sent.shoots[index], tail, sent, files)
     tails.push(tail)
   }
 
   tails
 }
 
+// Nothing says which tool made the copy, so the batch's tail is looked for in every order.
+fn batch_tail(reached: [Preview], missing: [Preview]) -> Set<Text> {
+  claim every preview in missing {
+    result.has(preview.path) == is_in_batch_tail(preview.path, reached, missing)
+  }
+
+  var paths = Set<Text>()
+  for at, order in Order.all {
+    invariant every preview in missing {
+      paths.has(preview.path)
+        == any done in Order.all[..at] { rules.is_cut_off(preview.path, done, reached, missing) }
+    }
+
+    paths.add_all(cut_off(order, reached, missing))
+  }
+
+  paths
+}
+
+fn cut_off(order: Order, reached: [Preview], missing: [Preview]) -> Set<Text> {
+  claim every preview in missing {
+    result.has(preview.path) == rules.is_cut_off(preview.path, order, reached, missing)
+  }
+
+  last = reached.map(preview => order.key(preview.path)).max() else ""
+  prove every preview in missing {
+    (last <= order.key(preview.path)) == rules.comes_after(preview.path, reached, order)
+  }
+
+  lost = missing.filter(preview => last <= order.key(preview.path))
+  prove lost.size == missing.count(preview => rules.comes_after(preview.path, reached, order))
+  if lost.size < shortest_abrupt_tail { return Set() }
+
+  paths = Set.of(lost.map(preview => preview.path))
+  prove every preview in lost { rules.comes_after(preview.path, reached, order) }
+  prove every path in paths { rules.comes_after(path, reached, order) }
+  paths
+}
+
 // A preview that's only outside the shoot's folder never shows how far the copy got. One that was
 // renamed inside it does, if none has kept its name.
 fn end_of(shoot: Shoot, returned: Returned) -> End {
-  claim result.was_begun == was_begun(shoot, returned.sent, returned.files)
+  claim result.reached == rules.progress(shoot, returned.sent, returned.files)
   claim result.missing == missing_end(shoot, returned.sent, returned.files)
 
   previews = shoot.previews()
@@ -79,5 +119,5 @@ fn end_of(shoot: Shoot, returned: Returned) -> End {
       and returned.trace(preview) is :uncertain(_) | :gone
   })
 
-  End { was_begun: last is not none, missing }
+  End { reached, missing }
 }

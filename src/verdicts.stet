@@ -25,41 +25,27 @@ pub fn judge(sent: Batch, returned: Returned, confirmed: Confirmations) -> List<
     }
   }
 
-  claim every index, shoot in sent.shoots {
-    are_rejections_listed(shoot.originals, index, result, sent, returned.files, confirmed)
+  claim every shoot in sent.shoots {
+    are_rejections_listed(shoot.originals, shoot, result, sent, returned.files, confirmed)
   }
 
   in_tails = tails.find(sent, returned)
   has_unknown_files = not unconfirmed_files(returned, confirmed).is_empty()
   var rulings = List<Ruling>()
   for index, shoot in sent.shoots {
-    invariant every done in 0..index {
-      are_rejections_listed(
-        sent.shoots[done].originals,
-        done,
-        rulings,
-        sent,
-        returned.files,
-        confirmed,
-      )
+    invariant every done in sent.shoots[..index] {
+      are_rejections_listed(done.originals, done, rulings, sent, returned.files, confirmed)
     }
 
     is_missing = is_wholly_missing(shoot, returned)
     for at, original in shoot.originals {
-      invariant every done in 0..index {
-        are_rejections_listed(
-          sent.shoots[done].originals,
-          done,
-          rulings,
-          sent,
-          returned.files,
-          confirmed,
-        )
+      invariant every done in sent.shoots[..index] {
+        are_rejections_listed(done.originals, done, rulings, sent, returned.files, confirmed)
       }
 
       invariant are_rejections_listed(
         shoot.originals[..at],
-        index,
+        shoot,
         rulings,
         sent,
         returned.files,
@@ -69,18 +55,17 @@ pub fn judge(sent: Batch, returned: Returned, confirmed: Confirmations) -> List<
       is_in_tail = original.previews.any(preview => in_tails[index].has(preview.path))
       doubt = open_doubt(shoot.folder, is_missing, is_in_tail, has_unknown_files, confirmed)
       verdict = verdict_on(original, returned, doubt)
-      prove rules.is_tail_of(index, in_tails[index], sent, returned.files)
+      prove rules.is_tail_of(shoot, in_tails[index], sent, returned.files)
       prove every preview in original.previews { rules.previews_of(shoot).has(preview) }
       prove if was_seen_and_deleted(original, sent, returned.files) {
         every preview in original.previews {
           in_tails[index].has(preview.path)
-            == (rules.has_abrupt_tail(index, sent, returned.files)
-              and rules.is_past_the_copy(preview.path, shoot, sent, returned.files))
+            == rules.is_in_abrupt_tail(preview.path, shoot, sent, returned.files)
         }
       }
 
       prove (verdict is :rejected)
-        == rules.is_rejected(original, index, sent, returned.files, confirmed)
+        == rules.is_rejected(original, shoot, sent, returned.files, confirmed)
       rulings.push(Ruling { shoot: shoot.folder, original, verdict })
     }
   }
@@ -90,14 +75,14 @@ pub fn judge(sent: Batch, returned: Returned, confirmed: Confirmations) -> List<
 
 pub spec fn are_rejections_listed(
   originals: [Original],
-  index: Int,
+  shoot: Shoot,
   rulings: [Ruling],
   sent: Batch,
   files: [Found],
   confirmed: Confirmations,
 ) -> Bool {
   every original in originals {
-    not rules.is_rejected(original, index, sent, files, confirmed)
+    not rules.is_rejected(original, shoot, sent, files, confirmed)
       or any ruling in rulings { ruling.original == original and ruling.verdict is :rejected }
   }
 }
