@@ -798,6 +798,41 @@ test "another file isn't taken for an original, in its place or in the holding t
   })
 }
 
+fn set_time(path: Path, modified: system.FileTime) {
+  scenarios.main_host().run_function(() => file_details.set_times(path, modified, modified))
+}
+
+// Puts another picture in the holding tree, with the path and the size of quay/1.
+fn hold_lookalike(day: Str) {
+  write_file("held/{day}/quay/1.CR2", "RAW QUAY/X")
+  set_time("held/{day}/quay/1.CR2", system.FileTime.from_seconds(1_000_000_000))
+}
+
+test "a vanished original isn't counted as moved because a held file has its size" with scenarios {
+  with_tool(() => {
+    write_file("raw/quay/1.xmp", "sidecar")
+    deliver("quay/1 quay/2")
+    delete("quay/1")
+    remove_file("raw/quay/1.CR2")
+    hold_lookalike("2027-02-01")
+    expect run_command(apply).stdout.ends_with("0 moved to {today}, 0 moved earlier, 1 stuck\n")
+    expect files_in("raw") == "quay/1.xmp quay/2.CR2"
+  })
+}
+
+test "what's to be put back is the original, and not a later file of its size" with scenarios {
+  with_tool(() => {
+    deliver("quay/1 quay/2")
+    delete("quay/1")
+    expect run_command(apply).exit_code == 0
+    scenarios.move_clock(48h)
+    hold_lookalike("2027-03-02")
+    copy_to_laptop("quay/1")
+    expect run_command(apply).stdout.lines().last()
+      == "put back     {today}/quay/1.CR2, since its preview has turned up"
+  })
+}
+
 // Each picture's previews and its original's files, under names that are easy to mix up.
 table Picture | previews: Str         | files: Str {
   plain       | "quay/1 quay/1@b"     | "quay/1.CR2 quay/1.JPG quay/1.CR2.xmp"
