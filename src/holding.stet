@@ -189,6 +189,8 @@ fn has_same_bytes(first: io.File, second: io.File) -> Bool {
 }
 
 fn Holding.day_held(self, file: OriginalFile) -> Text? {
+  claim if succeeds and result is some(day) { was_seen_in(@tree, day, file) }
+
   for day in @days {
     if @tree.stat("{day}/{file.path}")?.size == file.size { return day }
   }
@@ -258,4 +260,16 @@ fn Holding.remove_leftover(self, path: Str) {
 
 spec fn is_synced(tree: io.Folder, path: Str) -> Bool {
   any io.Folder.sync(folder, synced) returned _ { identical(folder, tree) and synced == path }
+}
+
+// A regular file with the recorded size and time was at the old path under this date. Some disks
+// round a time by as much as two seconds.
+spec fn was_seen_in(tree: io.Folder, day: Str, file: OriginalFile) -> Bool {
+  any io.Folder.stat(folder, path) returned some(stat) {
+    identical(folder, tree)
+      and path == "{day}/{file.path}"
+      and stat.kind is :file
+      and stat.size == file.size
+      and file.modified.seconds - 2 <= stat.modified.seconds <= file.modified.seconds + 2
+  }
 }
