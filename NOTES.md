@@ -43,4 +43,5 @@ SPEC.md leaves these open, and the owner has agreed to each answer.
 - A rejected original is stuck, and stays whole, if one of its files has another size or time than when the batch went out, has vanished, or would replace a different file in the holding tree. The others still move.
 - Only the files that were recorded move. A sidecar that was added later stays behind, and so do emptied folders.
 - The holding folder is named for the local date of the run. It may be on another disk, but neither it nor the originals may be inside the folder of previews.
-- If a preview turns up after its original has moved, `apply` says what to put back, and doesn't move it.
+- An original that has left its place is known in the holding tree by its path, its size and its time, to within two seconds. If just the time differs, as when the tree was copied without times, a rejected original is stuck.
+- If a preview turns up after its original has moved, `apply` says what to put back, or to check if just the time differs, and doesn't move it.

@@ -5,7 +5,7 @@ import system
 import zone
 import ./arrival
 import ./batch { Batch, Preview, Shoot }
-import ./holding { Holding, Stuck }
+import ./holding { Held, Holding, Stuck }
 import ./names
 import ./pairing { Unusable }
 import ./report
@@ -209,16 +209,23 @@ pub fn apply(
 
 // A preview can turn up after its original has moved. Returns true if one has.
 fn report_kept_in_holding(destination: Holding, rulings: [Ruling]) -> Bool {
-  var paths = List<Text>()
+  var files = List<Held>()
   for ruling in rulings {
-    if ruling.verdict is :kept { paths.append(destination.find(ruling.original)) }
+    if ruling.verdict is :kept { files.append(destination.find(ruling.original)) }
   }
 
-  for path in paths {
-    say(report.line("put back", "{path}, since its preview has turned up"))
+  for held in files {
+    place = "{held.day}/{held.path}"
+    say(
+      if held.is_certain {
+        report.line("put back", "{place}, since its preview has turned up")
+      } else {
+        report.line("check", "{place} may be an original that she kept, but has another time")
+      }
+    )
   }
 
-  not paths.is_empty()
+  not files.is_empty()
 }
 
 // Goes on past an original that can't be moved, and returns false if there was one.

@@ -6,6 +6,7 @@ import ./batch { Original, OriginalFile }
 import ./names
 
 const piece_size = 1 << 20
+const coarsest_time_seconds = 2  // FAT rounds a file's time to this.
 
 pub type Holding {
   originals: io.Folder,
@@ -22,10 +23,15 @@ pub type Holding {
 pub table Obstacle | message: Str {
   changed          | "has changed since the batch went out"
   missing          | "is in neither tree"
+  unrecognized     | "is gone, and the held file of its name and size has another time"
   taken            | "would replace a file in the holding tree"
 }
 
 pub data Stuck { path: Text, obstacle: Obstacle }
+
+// A file in the holding tree with an original's path and size. If its time differs, it's either
+// another picture or a copy that lost its time.
+pub data Held { day: Text, path: Text, is_certain: Bool }
 
 // Waits for any other run that's moving the same originals.
 pub fn Holding.open(originals_path: Path, tree_path: Path, today: time.Date) -> Holding {
@@ -79,7 +85,7 @@ pub fn Holding.move_in(edit self, original: Original) -> Bool {
   // No file is left behind.
   claim if succeeds {
     every file in original.files {
-      Holding.move_file(_, file.path) returned _ or Holding.day_held(_, file) returned some(_)
+      Holding.move_file(_, file.path) returned _ or was_found_held(file)
     }
   }
 
@@ -95,16 +101,15 @@ pub fn Holding.move_in(edit self, original: Original) -> Bool {
 
   var pending = List<Text>()
   for at, file in original.files {
-    invariant every done in original.files[..at] {
-      pending.has(done.path) or Holding.day_held(_, done) returned some(_)
-    }
+    invariant every done in original.files[..at] { pending.has(done.path) or was_found_held(done) }
 
     if @originals.stat(file.path) is some(stat) {
       @require_movable(file, stat)
       pending.push(file.path)
     } else {
-      day = @day_held(file) else fail Stuck { path: file.path, obstacle: :missing }
-      @sync_earlier_move(file.path, day)
+      held = @locate(file) else fail Stuck { path: file.path, obstacle: :missing }
+      if not held.is_certain { fail Stuck { path: file.path, obstacle: :unrecognized } }
+      @sync_earlier_move(file.path, held.day)
     }
   }
 
@@ -118,15 +123,8 @@ pub fn Holding.move_in(edit self, original: Original) -> Bool {
 }
 
 // Returns where in the holding tree the original's files are, for those that have left their place.
-pub fn Holding.find(self, original: Original) -> List<Text> {
-  var found = List<Text>()
-  for file in original.files {
-    if not @originals.exists(file.path) and @day_held(file) is some(day) {
-      found.push("{day}/{file.path}")
-    }
-  }
-
-  found
+pub fn Holding.find(self, original: Original) -> List<Held> {
+  original.files.filter(file => not @originals.exists(file.path)).filter_map(file => @locate(file))
 }
 
 fn Holding.require_movable(self, file: OriginalFile, stat: io.Stat) {
@@ -188,14 +186,25 @@ fn has_same_bytes(first: io.File, second: io.File) -> Bool {
   true
 }
 
-fn Holding.day_held(self, file: OriginalFile) -> Text? {
-  claim if succeeds and result is some(day) { was_seen_in(@tree, day, file) }
-
-  for day in @days {
-    if @tree.stat("{day}/{file.path}")?.size == file.size { return day }
+// Returns the newest file that's certainly this one, or else the newest that may be.
+fn Holding.locate(self, file: OriginalFile) -> Held? {
+  claim if succeeds and result is some(held) and held.is_certain {
+    held.path == file.path and was_seen_in(@tree, held.day, file)
   }
 
-  none
+  var lookalike: Held? = none
+  for day in @days {
+    stat = @tree.stat("{day}/{file.path}") else continue
+    if stat.kind is not :file or stat.size != file.size { continue }
+
+    gap = i128(stat.modified.seconds) - i128(file.modified.seconds)
+    is_certain = -coarsest_time_seconds <= gap <= coarsest_time_seconds
+    held = Held { day, path: file.path, is_certain }
+    if is_certain { return held }
+    if lookalike is none { lookalike = held }
+  }
+
+  lookalike
 }
 
 // The run that moved the file may have stopped before that was safe from a power cut.
@@ -260,6 +269,10 @@ fn Holding.remove_leftover(self, path: Str) {
 
 spec fn is_synced(tree: io.Folder, path: Str) -> Bool {
   any io.Folder.sync(folder, synced) returned _ { identical(folder, tree) and synced == path }
+}
+
+spec fn was_found_held(file: OriginalFile) -> Bool {
+  any Holding.locate(_, sought) returned some(held) { sought == file and held.is_certain }
 }
 
 // A regular file with the recorded size and time was at the old path under this date. Some disks

@@ -833,6 +833,37 @@ test "what's to be put back is the original, and not a later file of its size" w
   })
 }
 
+test "a held original is known if its time was rounded, and pointed out if that was lost"
+    with scenarios {
+  with_tool(() => {
+    export("quay/1 quay/2")
+    set_time("raw/quay/1.CR2", system.FileTime.from_seconds(1_000_000_000, 500))
+    expect run_command(send).exit_code == 0
+    expect run_command("arrive batch.json --received out").exit_code == 0
+    copy_to_laptop("quay/2")
+    expect run_command(apply).exit_code == 0
+
+    gap = each(-3, -2, 0, 2, 3)
+    set_time("held/{today}/quay/1.CR2", system.FileTime.from_seconds(1_000_000_000 + gap))
+    again = run_command(apply)
+    copy_to_laptop("quay/1")
+    turned_up = run_command(apply)
+    expect turned_up.exit_code == 1
+    if gap.abs() <= 2 {
+      expect again.exit_code == 0
+      expect turned_up.stdout.contains("put back     {today}/quay/1.CR2,")
+    } else {
+      expect again.exit_code == 1
+      expect again.stdout.lines().has(
+        "stuck        quay/1.CR2 is gone, and the held file of its name and size has another time"
+      )
+
+      expect turned_up.stdout.lines().last()
+        == "check        {today}/quay/1.CR2 may be an original that she kept, but has another time"
+    }
+  })
+}
+
 // Each picture's previews and its original's files, under names that are easy to mix up.
 table Picture | previews: Str         | files: Str {
   plain       | "quay/1 quay/1@b"     | "quay/1.CR2 quay/1.JPG quay/1.CR2.xmp"
