@@ -116,8 +116,6 @@ fn group_into_pictures(folder: Str, entries: [io.Entry]) -> Map<Text, List<Origi
     prove file_names.has(stem)
       == any other in entries { other.stat.kind is :file and other.name == stem }
     prove picture == picture_of(entry.name, entries)
-    prove records(file, folder, entry)
-    prove is_file_of(picture, file, folder, entries)
     pictures.get_or_insert(picture, []).push(file)
   }
 

@@ -232,6 +232,7 @@ pub proof fn a_broken_copy_rejects_nothing(
     preview.path < broke_at or is_past_the_copy(preview.path, shoot, sent, files)
   }
 
+  // That includes one of this original's previews.
   prove every preview in original.previews {
     preview.path < broke_at or is_past_the_copy(preview.path, shoot, sent, files)
   }
