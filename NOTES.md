@@ -3,10 +3,17 @@
 ## Open questions
 Each has the answer that the program gives today.
 
+- **Should a tail also be looked for in a file manager's order of names?** It isn't. Names go byte by byte, as in rsync. So if a copy goes by number and loses `IMG_10` to `IMG_14` after `IMG_9`, all five are rejected unasked. The same goes for a copy that ignores case.
+- **Should a shoot wait if all that came back of it was renamed?** It doesn't. So if the editor renames the last preview to `0cover.jpg`, and the copy breaks off right after that file, the rest of the shoot is rejected unasked.
 - **Should a missing shoot or tail hold back the other shoots' rejections too?** It doesn't. So if the copy breaks off before a folder of favorites, such as `winners`, a favorite from a shoot that did come back looks deleted, and its original is rejected.
+- **Should a favorite that was copied to another folder count toward a tail?** It doesn't, just like one that was moved. So if a copy loses the last three previews, and one of them is in `best` too, the other two are rejected.
 - **Does a preview that only "may be" a file outside its folder lengthen a tail?** Yes. It keeps its original, but that file may be another picture, so it counts as missing and not as found.
 - **Is one of two identical previews found for certain if it's at its own path?** Yes, so it shows that its shoot came back, and how far. Under any other name it may be its twin, and shows neither.
 - **Should a JPEG's fingerprint leave out tags after the header, too?** It doesn't, since that would change fingerprints in saved records. So a preview that gains a trailer, a late tag or padding between its segments becomes an unknown file, and holds back every rejection.
+- **Does the agency use other kinds of sidecar?** Only those listed below are known. `IMG_1.CR2.other` stays behind, and `IMG_1@square.other` is taken for the original of that crop.
+- **Does the holding tree's disk keep files' times?** It's assumed to. If it doesn't, a second `apply` calls the originals that the first one moved stuck.
+- **Should a move to another disk keep a file's owner and extended attributes?** It doesn't. It keeps the contents, the times, and the permissions that the umask allows.
+- **Should an interrupted move be finished under its first date?** It isn't. If `apply` stops between a raw file and its sidecar, and runs again on a later day, they end up under two dates.
 
 ## Settled questions
 SPEC.md leaves these open, and the owner has agreed to each answer.
@@ -37,7 +44,7 @@ SPEC.md leaves these open, and the owner has agreed to each answer.
 - If two previews are identical, either one keeps both originals. An unknown file keeps every original that has a preview of its name, in any shoot and whatever its case or extension, however its accents are encoded, and whatever follows the first `@`. A preview that's kept only in one of these ways doesn't show that a shoot or a tail came back.
 - Tools differ on whether `pier/` comes before `pier-2/`, and a folder's files before its subfolders. The batch's tail waits if it's abrupt in any of the five orders in src/orders.stet, which include rsync's.
 - A preview that's found only outside its shoot's folder never ends or lengthens a missing tail, of the shoot or of the batch. One that was renamed inside the folder never lengthens a tail, and ends one only if none of the shoot's previews has kept its name.
-- No link inside a tree is followed. One in the returned folder is an unknown file.
+- No link inside a tree is followed. One in the returned folder is an unknown file, and one among the originals belongs to no picture.
 - If part of a folder of previews can't be read, or it changes while it's read, the command stops.
 - A confirmation lasts for one run. Confirming a missing shoot settles its tail too. A shoot at the top of the folder is named `.`.
 - A rejected original is stuck, and stays whole, if one of its files has another size or time than when the batch went out, has vanished, or would replace a different file in the holding tree. The others still move.

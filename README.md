@@ -52,9 +52,10 @@ To undo a rejection, put the preview back in the returned folder and move the or
 The exit code is 0 when all is done, 1 when something needs a person, and 2 after an error.
 
 A failed copy that leaves neither a missing tail nor a damaged file looks just like the editor's
-deletions. So copy the folder back with a tool that goes in order of name, such as rsync. Even then,
-a favorite that's lost with its folder looks deleted, if its own shoot came back. So when a copy may
-have failed, repeat it before you run `apply`.
+deletions. So copy the folder back with a tool that sorts names byte by byte, such as rsync, where
+`IMG_10` comes before `IMG_9` and `Z` before `a`. Even then, a failed copy can go unnoticed if she
+renamed previews, or if it lost a folder of favorites. So when a copy may have failed, repeat it
+before you run `apply`.
 
 ## How far it's checked
 
@@ -67,23 +68,24 @@ defined in src/rules.stet.
     one of its previews. If an identical preview also went out, only the preview's own path counts.
   - If its shoot came back, it isn't in an abruptly missing tail, or that tail was confirmed.
   - Every unknown file was confirmed.
-- So if a copy loses a shoot's last three or more delivered previews, none of their originals moves
-  unasked. And if nothing is unknown, a deletion is rejected unasked when a later preview of its
-  shoot is still in place.
+- So if a shoot's last three or more delivered previews, by the names that they went out under, are
+  nowhere in the returned folder, none of their originals moves unasked. And if nothing is unknown,
+  a deletion is rejected unasked when a later preview of its shoot is still in place.
 - Unless it stops with an error, `apply` tries to move every rejected original, and doesn't count the
   run as done if one of those moves failed.
 - A move that succeeds leaves none of the original's recorded files behind: each was moved, or was
-  found in a dated folder already. Finding it there, by its path and size, is only tested.
+  found in the holding tree already, with its path, size and time.
 - A file is only ever renamed or copied to its old path under the run's date in the holding tree, by
   calls that don't replace a file.
 - A file is removed from its old place only after its copy there has been synced and found equal,
   byte for byte. That holds if nothing else is writing to either. Nothing else is ever removed.
+  That a file is never taken for its own copy is only tested.
 
 **Proved of the other commands:**
 - `send` lists each preview that it read under exactly one original. Given a folder's listing, that's
   an original that the preview is named after, and it has all of that picture's files and no others.
-  No two originals share a file, given that no file's name contains a slash. That isn't checked again
-  when a record is read, so don't edit one by hand.
+  A sidecar alone is never an original. No two originals share a file, given that no file's name
+  contains a slash. That isn't checked again when a record is read, so don't edit one by hand.
 - `arrive` marks a preview as arrived exactly when a file had its path and its fingerprint, or it had
   arrived before, and changes nothing else in the shoots. Saving that is only tested.
 - `review` changes no file.
@@ -94,8 +96,9 @@ a folder of previews is listed again after it's read, to see that it hasn't chan
 **Only tested:**
 - Reading folders, and taking fingerprints. That's tried on five real JPEGs, which the tests tag, cut
   and damage. None of them came from a camera or was tagged by a real photo browser.
-- Telling clutter by its name, and splitting off extensions and crop labels. The proofs use those
-  same functions.
+- Telling clutter and sidecars by their names, splitting off extensions and crop labels, and the
+  orders in which tools copy a tree. The proofs use those same functions. The orders are tried on
+  imitations of the tools.
 - That a preview goes to the original of its exact name before one that it could be a crop of.
 - Options, the local date, the record's JSON, the report and exit codes.
 - That a valid command isn't refused, and that a move succeeds when nothing is in its way.

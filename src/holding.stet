@@ -237,7 +237,7 @@ fn Holding.move_file(edit self, path: Str) {
   }
 }
 
-// The copy appears whole or not at all, and keeps the file's permissions and times.
+// The copy appears whole or not at all, and keeps the file's times, and its mode less the umask.
 fn Holding.copy_across(self, path: Str, target: Str) {
   claim never uses files except [files.read, file_details.copy_new]
   claim before file_details.copy_new(source, destination, _) {
