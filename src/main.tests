@@ -507,6 +507,54 @@ test "the batch's tail waits if a walk of the tree broke off in pier/a, before p
   })
 }
 
+const mixed_names = "Wharf/C Wharf/D Wharf/E Wharf/a Wharf/b pier/1 pier/2 pier/3 quay/8 quay/9 quay/10 quay/11 quay/12"
+
+test "a tail waits if the copy went by number" with scenarios {
+  with_tool(() => {
+    deliver(mixed_names)
+    delete("quay/10 quay/11 quay/12")
+    expect run_command(review) == prints(
+      [
+        "waiting      quay/10",
+        "waiting      quay/11",
+        "waiting      quay/12",
+        "confirm      the end of quay is missing, as after a failed copy. If she deleted it, add --confirm-tail=quay",
+        "10 kept, 0 undelivered, 3 waiting, 0 rejected",
+      ],
+      exit_code: 1,
+    )
+
+    expect judged("rejected", "--confirm-tail quay") == "quay/10 quay/11 quay/12"
+  })
+}
+
+test "a tail waits if the copy ignored case" with scenarios {
+  with_tool(() => {
+    deliver(mixed_names)
+    delete("Wharf/C Wharf/D Wharf/E")
+    expect run_command(review) == prints(
+      [
+        "waiting      Wharf/C",
+        "waiting      Wharf/D",
+        "waiting      Wharf/E",
+        "confirm      the end of Wharf is missing, as after a failed copy. If she deleted it, add --confirm-tail=Wharf",
+        "10 kept, 0 undelivered, 3 waiting, 0 rejected",
+      ],
+      exit_code: 1,
+    )
+  })
+}
+
+test "the batch's tail waits if the copy took its folders in a file manager's order"
+    with scenarios {
+  with_tool(() => {
+    (first, last) = each(("day9", "day10"), ("quay", "Wharf"))
+    deliver("{first}/1 {first}/2 {last}/1 {last}/2")
+    delete("{first}/2 {last}/1 {last}/2")
+    expect judged("waiting", "--confirm-shoot {last}") == "{first}/2"
+  })
+}
+
 test "a favorite that was moved out doesn't hide a missing tail" with scenarios {
   with_tool(() => {
     deliver("quay/1 quay/2 quay/3 quay/4 quay/5")
