@@ -15,42 +15,85 @@ table Place  | folder: Str {
   dashed     | "pier-2"
   dashed_day | "pier-2/day"
   numbered   | "pier2"
+  padded     | "pier02"
+  tenth      | "pier10"
+  upper      | "Pier"
+  upper_day  | "Pier/day"
 }
 
-type Name = a | day | e | pier | z
+table Name | stem: Str {
+  a        | "a"
+  day      | "day"
+  e        | "e"
+  pier     | "pier"
+  z        | "z"
+  upper_e  | "E"
+  nine     | "9"
+  ten      | "10"
+}
+
 type Pictures = List<(Place, Name)> where it.size <= 12
 
 type Tool = rsync | tar | python_walk | sorted_files | sorted_folders
 
-fn Tool.copy_order(self, paths: [Text]) -> List<Text> {
+// Whose order of names a tool uses.
+type Habit = c_library | file_manager
+
+// A name's pieces, and then the name itself for a tie. A piece is a byte, or a padded number.
+type Rank = (List<(u8, List<u8>)>, List<u8>)
+
+fn Habit.rank(self, name: [u8]) -> Rank {
+  if self is :c_library { return ([], copy name) }
+
+  var pieces = List<(u8, List<u8>)>()
+  for run in name.chunks_by(byte => byte.is_digit()) {
+    if run[0].is_digit() {
+      pieces.push(('5', concat(["0".repeat(255 - run.size), run])))
+    } else {
+      for byte in run { pieces.push((byte.lower_ascii(), [])) }
+    }
+  }
+
+  (pieces, copy name)
+}
+
+// A folder's name keeps its slash.
+fn Habit.ranks(self, path: Str) -> List<Rank> {
+  system.raw_name_bytes(path).split_inclusive('/').map(name => @rank(name))
+}
+
+fn Habit.sorted(self, paths: [Text]) -> List<Text> { paths.sorted_by(path => @ranks(path)) }
+
+fn Tool.copy_order(self, paths: [Text], habit: Habit) -> List<Text> {
   match self {
-    :sorted_files => paths.sorted()
-    :sorted_folders => paths.sorted().sorted_by(path => Text(names.folder_of("./{path}")))
-    :rsync | :tar | :python_walk => @walk(paths)
+    :sorted_files => habit.sorted(paths)
+    :sorted_folders =>
+      habit.sorted(paths).sorted_by(path => habit.ranks(names.folder_of("./{path}")))
+    :rsync | :tar | :python_walk => @walk(paths, habit)
   }
 }
 
-fn Tool.walk(self, paths: [Text]) -> List<Text> {
-  files = paths.filter(path => not path.has('/')).sorted()
+fn Tool.walk(self, paths: [Text], habit: Habit) -> List<Text> {
+  files = habit.sorted(paths.filter(path => not path.has('/')))
   folders = Set.of(paths.filter(path => path.has('/')).map(path => Text(path.cut('/').0))).keys()
   entries = match self {
-    :rsync => files + folders.sorted_by(folder => "{folder}/")
-    :python_walk => files + folders.sorted()
-    else => (files + folders).sorted()
+    :rsync => files + folders.sorted_by(folder => habit.ranks("{folder}/"))
+    :python_walk => files + habit.sorted(folders)
+    else => habit.sorted(files + folders)
   }
 
   var copied = List<Text>()
   for entry in entries {
     if files.has(entry) { copied.push(entry) }
     below = paths.filter_map(path => Text(try path.strip_prefix("{entry}/")))
-    for path in @walk(below) { copied.push("{entry}/{path}") }
+    for path in @walk(below, habit) { copied.push("{entry}/{path}") }
   }
 
   copied
 }
 
 fn paths_of(pictures: Pictures) -> List<Text> {
-  Set.of(pictures.map(((place, name)) => names.join(place.folder, "{name.name}.jpg"))).keys()
+  Set.of(pictures.map(((place, name)) => names.join(place.folder, "{name.stem}.jpg"))).keys()
 }
 
 // Returns the previews whose originals are rejected unasked.
@@ -75,9 +118,39 @@ fn rejected(delivered: [Text], back: [Text]) -> List<Text> {
 test "whichever tool broke off, nothing is rejected if it lost three previews or more" (
   pictures: Pictures,
   tool: Tool,
+  habit: Habit,
 ) {
-  paths = tool.copy_order(paths_of(pictures))
+  paths = tool.copy_order(paths_of(pictures), habit)
   for count in 0..paths.size - 2 { expect rejected(paths, paths[..count]) == [] }
+}
+
+// The hyphen and the underscore lie on either side of the digits, and between the two cases.
+table Piece | text: Str {
+  zero      | "0"
+  one       | "1"
+  nine      | "9"
+  huge      | "18446744073709551616000000000000000000000"
+  lower     | "a"
+  upper     | "A"
+  last      | "Z"
+  hyphen    | "-"
+  low_line  | "_"
+  accent    | "é"
+  capital   | "É"
+}
+
+type Spelling = List<Piece> where 1 <= it.size <= 4
+type Spellings = List<Spelling> where it.size <= 12
+
+fn spelled(spelling: Spelling) -> Text { spelling.map(piece => piece.text).join("") }
+
+test "whatever a shoot's names, nothing is rejected if a copy lost its last three or more" (
+  spellings: Spellings,
+  habit: Habit,
+) {
+  paths = habit.sorted(Set.of(spellings.map(name => "quay/{spelled(name)}.jpg")).keys())
+  later: List<Text> = ["wharf/1.jpg"]
+  for count in 0..paths.size - 2 { expect rejected(paths + later, paths[..count] + later) == [] }
 }
 
 test "deletions that no tool's broken copy would explain are rejected" (
@@ -87,9 +160,10 @@ test "deletions that no tool's broken copy would explain are rejected" (
   gone = paths_of(pictures.filter(picture => deleted.has(picture)))
   paths = paths_of(pictures)
   back = paths.filter(path => not gone.has(path))
+  copies = Habit.all.flat_map(habit => Tool.all.map(tool => tool.copy_order(paths, habit)))
   for path in gone {
-    shoot = paths.filter(other => names.folder_of(other) == names.folder_of(path)).sorted()
-    runs = (Tool.all.map(tool => tool.copy_order(paths)) + [shoot]).map(order => {
+    shoot = paths.filter(other => names.folder_of(other) == names.folder_of(path))
+    runs = (copies + Habit.all.map(habit => habit.sorted(shoot))).map(order => {
       copy order[(order.find_last_where(other => back.has(other)) else -1) + 1..]
     })
 
