@@ -3,7 +3,6 @@
 ## Open questions
 Each has the answer that the program gives today.
 
-- **Should a tail also be looked for in a file manager's order of names?** It isn't. Names go byte by byte, as in rsync. So if a copy goes by number and loses `IMG_10` to `IMG_14` after `IMG_9`, all five are rejected unasked. The same goes for a copy that ignores case.
 - **Should a shoot wait if all that came back of it was renamed?** It doesn't. So if the editor renames the last preview to `0cover.jpg`, and the copy breaks off right after that file, the rest of the shoot is rejected unasked.
 - **Should a missing shoot or tail hold back the other shoots' rejections too?** It doesn't. So if the copy breaks off before a folder of favorites, such as `winners`, a favorite from a shoot that did come back looks deleted, and its original is rejected.
 - **Should a favorite that was copied to another folder count toward a tail?** It doesn't, just like one that was moved. So if a copy loses the last three previews, and one of them is in `best` too, the other two are rejected.
@@ -21,7 +20,7 @@ SPEC.md leaves these open, and the owner has agreed to each answer.
 - **How is a preview tied to its original?** By its place and name: `harbour/IMG_1.jpg` and the crop `harbour/IMG_1@square.jpg` both show `harbour/IMG_1.CR2`. A looser rule, such as any suffix, would take `IMG_1-2.jpg` for a crop of a different picture.
 - **Are files that differ only in their extension one original?** Yes. A raw file, its camera JPEG and its sidecar stay or move together.
 - **What is a shoot?** Each folder that directly holds previews.
-- **When is a missing tail abrupt?** When the last three or more delivered previews of a shoot, or of the whole batch, are missing, in order of name. One or two count as rejections.
+- **When is a missing tail abrupt?** When the last three or more delivered previews of a shoot, or of the whole batch, are missing, in either order of names: byte by byte, or a file manager's. One or two count as rejections.
 - **What if only some crops of an original reached the editor?** It stays, since she might have kept the crop that she never saw.
 - **What if an original goes out in two batches?** Each batch is judged alone, so either one can reject it.
 - **What if a returned file matches no preview?** It holds back every rejection until `--confirm-file`, since it could be a preview that was edited, cut short or zipped.
@@ -30,7 +29,7 @@ SPEC.md leaves these open, and the owner has agreed to each answer.
 1. An original stays if any of its previews survives anywhere in the returned folder, under any name.
 2. An original is never rejected if one of its previews didn't reach the editor.
 3. Nothing in a missing shoot moves until a person confirms that shoot. A shoot is missing unless one of its previews is found for certain directly in its own folder, under any name. So a shoot waits if a copy in order of name broke off before its folder, wherever the editor put her favorites.
-4. Nothing in an abruptly missing tail moves until a person confirms that tail.
+4. Nothing in an abruptly missing tail moves until a person confirms that tail. So if a copy in either order of names loses the last three or more delivered previews of a shoot, by the names that they went out under, and they survive nowhere, none of their originals moves unasked.
 5. No original is ever lost or overwritten. Whatever fails, each of its files is whole in its old place or in the holding tree.
 6. Every other original whose previews the editor deleted moves to the same place under a dated folder of the holding tree, and nothing else moves.
 
@@ -42,7 +41,8 @@ SPEC.md leaves these open, and the owner has agreed to each answer.
 - A preview is traced by its contents, leaving out the metadata in a JPEG's header. So one that's renamed over another keeps its own original, and not the other's.
 - A preview in a hidden folder or a trash folder inside the returned folder survives like any other.
 - If two previews are identical, either one keeps both originals. An unknown file keeps every original that has a preview of its name, in any shoot and whatever its case or extension, however its accents are encoded, and whatever follows the first `@`. A preview that's kept only in one of these ways doesn't show that a shoot or a tail came back.
-- Tools differ on whether `pier/` comes before `pier-2/`, and a folder's files before its subfolders. The batch's tail waits if it's abrupt in any of the five orders in src/orders.stet, which include rsync's.
+- Tools differ on whether `pier/` comes before `pier-2/`, and a folder's files before its subfolders. The batch's tail waits if it's abrupt in any of the five orders in src/orders.stet, which include rsync's, with names sorted in either way.
+- In a file manager's order, A to Z compare as lower case, a run of digits compares with another by its value, and all else goes by bytes. Names that tie go byte by byte, and so do folders: all that's in `Pier/` comes before what's in `pier/`.
 - A preview that's found only outside its shoot's folder never ends or lengthens a missing tail, of the shoot or of the batch. One that was renamed inside the folder never lengthens a tail, and ends one only if none of the shoot's previews has kept its name.
 - No link inside a tree is followed. One in the returned folder is an unknown file, and one among the originals belongs to no picture.
 - If part of a folder of previews can't be read, or it changes while it's read, the command stops.

@@ -52,10 +52,10 @@ To undo a rejection, put the preview back in the returned folder and move the or
 The exit code is 0 when all is done, 1 when something needs a person, and 2 after an error.
 
 A failed copy that leaves neither a missing tail nor a damaged file looks just like the editor's
-deletions. So copy the folder back with a tool that sorts names byte by byte, such as rsync, where
-`IMG_10` comes before `IMG_9` and `Z` before `a`. Even then, a failed copy can go unnoticed if she
-renamed previews, or if it lost a folder of favorites. So when a copy may have failed, repeat it
-before you run `apply`.
+deletions. So copy the folder back with a tool that sorts names byte by byte, as rsync does, or in a
+file manager's order, where `IMG_9` comes before `IMG_10` and `a` before `Z`. Even then, a failed copy
+can go unnoticed if she renamed previews, or if it lost a folder of favorites. So when a copy may have
+failed, repeat it before you run `apply`.
 
 ## How far it's checked
 
@@ -66,11 +66,13 @@ defined in src/rules.stet.
   - No returned file has the fingerprint of one, and no unknown file has the name of one.
   - Its shoot came back or was confirmed. To come back, the shoot's own folder has to directly hold
     one of its previews. If an identical preview also went out, only the preview's own path counts.
-  - If its shoot came back, it isn't in an abruptly missing tail, or that tail was confirmed.
+  - If its shoot came back, it isn't in an abruptly missing tail in either order of names, or that
+    tail was confirmed.
   - Every unknown file was confirmed.
-- So if a shoot's last three or more delivered previews, by the names that they went out under, are
-  nowhere in the returned folder, none of their originals moves unasked. And if nothing is unknown,
-  a deletion is rejected unasked when a later preview of its shoot is still in place.
+- So if a shoot's last three or more delivered previews, in either order of the names that they went
+  out under, are nowhere in the returned folder, none of their originals moves unasked. And if nothing
+  is unknown, a deletion is rejected unasked when a preview of its shoot that's later in both orders
+  is still in place.
 - Unless it stops with an error, `apply` tries to move every rejected original, and doesn't count the
   run as done if one of those moves failed.
 - A move that succeeds leaves none of the original's recorded files behind: each was moved, or was
@@ -96,9 +98,9 @@ a folder of previews is listed again after it's read, to see that it hasn't chan
 **Only tested:**
 - Reading folders, and taking fingerprints. That's tried on five real JPEGs, which the tests tag, cut
   and damage. None of them came from a camera or was tagged by a real photo browser.
-- Telling clutter and sidecars by their names, splitting off extensions and crop labels, and the
-  orders in which tools copy a tree. The proofs use those same functions. The orders are tried on
-  imitations of the tools.
+- Telling clutter and sidecars by their names, splitting off extensions and crop labels, the two
+  orders of names, and the orders in which tools copy a tree. The proofs use those same functions. The
+  orders are tried on imitations of the tools.
 - That a preview goes to the original of its exact name before one that it could be a crop of.
 - Options, the local date, the record's JSON, the report and exit codes.
 - That a valid command isn't refused, and that a move succeeds when nothing is in its way.

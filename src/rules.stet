@@ -3,7 +3,7 @@
 import unicode
 import ./batch { Batch, Fingerprint, Original, Preview, Shoot }
 import ./names
-import ./orders { Order }
+import ./orders { Order, Sorting }
 import ./survey { Found }
 import ./verdicts { Confirmations }
 
@@ -31,9 +31,7 @@ pub spec fn is_rejected(
   was_seen_and_deleted(original, sent, files)
     and are_unknown_files_confirmed(sent, files, confirmed)
     and if was_reached(shoot, sent, files) {
-      confirmed.tails.has(shoot.folder) or every preview in original.previews {
-        not is_in_abrupt_tail(preview.path, shoot, sent, files)
-      }
+      confirmed.tails.has(shoot.folder) or not is_in_any_tail(original, shoot, sent, files)
     } else {
       confirmed.shoots.has(shoot.folder)
     }
@@ -41,6 +39,7 @@ pub spec fn is_rejected(
 
 // Rules 1 and 2.
 pub spec fn was_seen_and_deleted(original: Original, sent: Batch, files: [Found]) -> Bool {
+  opaque
   every preview in original.previews {
     preview.has_arrived and not survives(preview, files) and not has_namesake(preview, sent, files)
   }
@@ -93,54 +92,101 @@ pub spec fn was_reached(shoot: Shoot, sent: Batch, files: [Found]) -> Bool {
   }
 }
 
-// Rule 4. The path lies in the missing end of its shoot, and three or more previews are missing
-// from there, or from an end of the batch that reaches back to it.
-pub spec fn is_in_abrupt_tail(path: Str, shoot: Shoot, sent: Batch, files: [Found]) -> Bool {
-  is_past_the_copy(path, shoot, sent, files)
-    and (missing_end(shoot, sent, files).size >= 3
-      or is_in_batch_tail(path, progress_in_batch(sent, files), missing_ends(sent, files)))
+// Rule 4. One of the original's previews is in an abrupt tail, in either order of names.
+pub spec fn is_in_any_tail(original: Original, shoot: Shoot, sent: Batch, files: [Found]) -> Bool {
+  opaque
+  any sorting in Sorting.all {
+    any preview in original.previews {
+      is_in_abrupt_tail(preview.path, shoot, sorting, sent, files)
+    }
+  }
 }
 
-pub spec fn is_in_batch_tail(path: Str, reached: [Preview], missing: [Preview]) -> Bool {
+// With names sorted in this way, the path lies in the missing end of its shoot, and three
+// or more previews are missing from there, or from an end of the batch that reaches back to it.
+pub spec fn is_in_abrupt_tail(
+  path: Str,
+  shoot: Shoot,
+  sorting: Sorting,
+  sent: Batch,
+  files: [Found],
+) -> Bool {
   opaque
-  any order in Order.all { is_cut_off(path, order, reached, missing) }
+  is_past_the_copy(path, shoot, sorting, sent, files)
+    and (missing_end(shoot, sorting, sent, files).size >= 3
+      or is_in_batch_tail(
+        path,
+        sorting,
+        progress_in_batch(sent, files),
+        missing_ends(sorting, sent, files),
+      ))
+}
+
+pub spec fn is_in_batch_tail(
+  path: Str,
+  sorting: Sorting,
+  reached: [Preview],
+  missing: [Preview],
+) -> Bool {
+  opaque
+  any order in Order.all { is_cut_off(path, order, sorting, reached, missing) }
 }
 
 // In this order, the path and three or more missing previews come after all that the copy reached.
-pub spec fn is_cut_off(path: Str, order: Order, reached: [Preview], missing: [Preview]) -> Bool {
+pub spec fn is_cut_off(
+  path: Str,
+  order: Order,
+  sorting: Sorting,
+  reached: [Preview],
+  missing: [Preview],
+) -> Bool {
   opaque
-  comes_after(path, reached, order)
-    and missing.count(preview => comes_after(preview.path, reached, order)) >= 3
+  comes_after(path, reached, order, sorting)
+    and missing.count(preview => comes_after(preview.path, reached, order, sorting)) >= 3
 }
 
-pub spec fn comes_after(path: Str, previews: [Preview], order: Order) -> Bool {
-  every preview in previews { order.key(preview.path) <= order.key(path) }
+pub spec fn comes_after(path: Str, previews: [Preview], order: Order, sorting: Sorting) -> Bool {
+  every preview in previews { order.key(preview.path, sorting) <= order.key(path, sorting) }
 }
 
-pub spec fn is_tail_of(shoot: Shoot, paths: Set<Text>, sent: Batch, files: [Found]) -> Bool {
+pub spec fn is_tail_of(
+  shoot: Shoot,
+  paths: Set<Text>,
+  sorting: Sorting,
+  sent: Batch,
+  files: [Found],
+) -> Bool {
   opaque
-  (every preview in missing_end(shoot, sent, files) {
-    paths.has(preview.path) == is_in_abrupt_tail(preview.path, shoot, sent, files)
-  }) and every path in paths { is_past_the_copy(path, shoot, sent, files) }
+  (every preview in missing_end(shoot, sorting, sent, files) {
+    paths.has(preview.path) == is_in_abrupt_tail(preview.path, shoot, sorting, sent, files)
+  }) and every path in paths { is_past_the_copy(path, shoot, sorting, sent, files) }
 }
 
-pub spec fn missing_ends(sent: Batch, files: [Found]) -> [Preview] {
-  sent.shoots.flat_map(shoot => missing_end(shoot, sent, files))
+pub spec fn missing_ends(sorting: Sorting, sent: Batch, files: [Found]) -> [Preview] {
+  sent.shoots.flat_map(shoot => missing_end(shoot, sorting, sent, files))
 }
 
 // The delivered previews at the end of a shoot that aren't found for certain anywhere.
-pub spec fn missing_end(shoot: Shoot, sent: Batch, files: [Found]) -> [Preview] {
+pub spec fn missing_end(shoot: Shoot, sorting: Sorting, sent: Batch, files: [Found]) -> [Preview] {
   previews_of(shoot).filter(preview => {
     preview.has_arrived
       and not is_found(preview, sent, files)
-      and is_past_the_copy(preview.path, shoot, sent, files)
+      and is_past_the_copy(preview.path, shoot, sorting, sent, files)
   })
 }
 
 // Nothing shows that the copy got further into the shoot than this name.
-pub spec fn is_past_the_copy(path: Str, shoot: Shoot, sent: Batch, files: [Found]) -> Bool {
+pub spec fn is_past_the_copy(
+  path: Str,
+  shoot: Shoot,
+  sorting: Sorting,
+  sent: Batch,
+  files: [Found],
+) -> Bool {
+  opaque
   every preview in previews_of(shoot) {
-    not shows_progress(preview, shoot, sent, files) or preview.path <= path
+    not shows_progress(preview, shoot, sent, files)
+      or sorting.key(preview.path) <= sorting.key(path)
   }
 }
 
@@ -202,44 +248,76 @@ pub spec fn previews_of(shoot: Shoot) -> [Preview] {
   shoot.originals.flat_map(original => original.previews)
 }
 
-// The harm that rule 4 is there to prevent. If a copy lost a shoot's previews from some name on,
-// and that's three or more, none of their originals moves until a person has been asked.
+// The harm that rule 4 is there to prevent. If a copy, in either order of names, lost a shoot's
+// previews from some point on, and that's three or more, none of their originals moves until a
+// person has been asked.
 pub proof fn a_broken_copy_rejects_nothing(
   shoot: Shoot,
-  broke_at: Str,
+  sorting: Sorting,
+  broke_at: [u8],
   original: Original,
   sent: Batch,
   files: [Found],
   confirmed: Confirmations,
 ) {
   require every preview in previews_of(shoot) {
-    preview.path < broke_at or not survives(preview, files)
+    sorting.key(preview.path) < broke_at or not survives(preview, files)
   }
 
-  require previews_of(shoot).count(preview => preview.has_arrived and preview.path >= broke_at) >= 3
-  require any preview in original.previews { preview.path >= broke_at }
+  require previews_of(shoot)
+      .count(preview => preview.has_arrived and sorting.key(preview.path) >= broke_at)
+    >= 3
+  require any preview in original.previews { sorting.key(preview.path) >= broke_at }
   require not confirmed.shoots.has(shoot.folder) and not confirmed.tails.has(shoot.folder)
 
   claim not is_rejected(original, shoot, sent, files, confirmed)
 
   // Whatever shows progress lies before the break, so all that was lost is in the missing end.
   prove every preview in previews_of(shoot) {
-    preview.path < broke_at
+    sorting.key(preview.path) < broke_at
       or (not is_found(preview, sent, files) and not shows_progress(preview, shoot, sent, files))
   }
 
   prove every preview in previews_of(shoot) {
-    preview.path < broke_at or is_past_the_copy(preview.path, shoot, sent, files)
+    sorting.key(preview.path) < broke_at
+      or is_past_the_copy(preview.path, shoot, sorting, sent, files)
   }
 
   // That includes one of this original's previews.
   prove every preview in original.previews {
-    preview.path < broke_at or is_past_the_copy(preview.path, shoot, sent, files)
+    sorting.key(preview.path) < broke_at
+      or is_past_the_copy(preview.path, shoot, sorting, sent, files)
   }
+
+  spec lost = previews_of(shoot)
+    .filter(preview => preview.has_arrived and sorting.key(preview.path) >= broke_at)
+  prove lost.size >= 3
+  prove every preview in previews_of(shoot) {
+    if preview.has_arrived and sorting.key(preview.path) >= broke_at {
+      not is_found(preview, sent, files)
+        and is_past_the_copy(preview.path, shoot, sorting, sent, files)
+    }
+  }
+
+  prove previews_of(shoot)
+      .count(preview => preview.has_arrived and sorting.key(preview.path) >= broke_at)
+    <= previews_of(shoot).count(
+      preview => preview.has_arrived
+        and not is_found(preview, sent, files)
+        and is_past_the_copy(preview.path, shoot, sorting, sent, files)
+    )
+  prove missing_end(shoot, sorting, sent, files).size >= 3
+  prove any preview in original.previews {
+    is_in_abrupt_tail(preview.path, shoot, sorting, sent, files)
+  }
+
+  prove Sorting.all.has(sorting)
+  prove is_in_any_tail(original, shoot, sent, files)
 }
 
 // The other harm is that the doubts swallow every rejection. If the folder holds nothing unknown
-// and a later preview of the shoot came back, a deletion is a rejection, with nothing to confirm.
+// and a preview of the shoot came back that's later in both orders of names, a deletion is a
+// rejection, with nothing to confirm.
 pub proof fn a_plain_deletion_is_a_rejection(
   shoot: Shoot,
   later: Preview,
@@ -252,7 +330,9 @@ pub proof fn a_plain_deletion_is_a_rejection(
   require previews_of(shoot).has(later) and names.folder_of(later.path) == shoot.folder
   require later.has_arrived and is_in_place(later, files)
   require every preview in original.previews {
-    preview.has_arrived and not survives(preview, files) and preview.path < later.path
+    preview.has_arrived
+      and not survives(preview, files)
+      and every sorting in Sorting.all { sorting.key(preview.path) < sorting.key(later.path) }
   }
 
   claim is_rejected(original, shoot, sent, files, confirmed)

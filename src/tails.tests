@@ -34,10 +34,19 @@ table Name | stem: Str {
 
 type Pictures = List<(Place, Name)> where it.size <= 12
 
-type Tool = rsync | tar | python_walk | sorted_files | sorted_folders
+table Tool       | order: Order {
+  rsync          | :rsync
+  tar            | :depth_first
+  python_walk    | :files_first
+  sorted_files   | :whole_paths
+  sorted_folders | :whole_folders
+}
 
 // Whose order of names a tool uses.
-type Habit = c_library | file_manager
+table Habit    | sorting: Sorting {
+  c_library    | :by_bytes
+  file_manager | :file_manager
+}
 
 // A name's pieces, and then the name itself for a tie. A piece is a byte, or a padded number.
 type Rank = (List<(u8, List<u8>)>, List<u8>)
@@ -151,6 +160,54 @@ test "whatever a shoot's names, nothing is rejected if a copy lost its last thre
   paths = habit.sorted(Set.of(spellings.map(name => "quay/{spelled(name)}.jpg")).keys())
   later: List<Text> = ["wharf/1.jpg"]
   for count in 0..paths.size - 2 { expect rejected(paths + later, paths[..count] + later) == [] }
+}
+
+type Paths = List<(Spelling?, Spelling?, Spelling)> where it.size <= 12
+
+test "the keys put a tree in the order that its tool copies it" (
+  drawn: Paths,
+  pictures: Pictures,
+  tool: Tool,
+  habit: Habit,
+) {
+  spelled_paths = drawn.map(((parent, folder, name)) => {
+    folders = [parent, folder].filter_map(part => "{spelled(try part)}/")
+    "{folders.join("")}{spelled(name)}.jpg"
+  })
+
+  paths = Set.of(spelled_paths + paths_of(pictures)).keys()
+  expect paths.sorted_by(path => tool.order.key(path, habit.sorting))
+    == tool.copy_order(paths, habit)
+}
+
+test "a file manager's order, written out" {
+  latin_1 = system.decode_file_name([0xc0])
+  huge = "9".repeat(200)
+  paths: List<Text> = [
+    "-",
+    "0",
+    "00",
+    "01",
+    "1",
+    "1a",
+    "01b",
+    "9",
+    "10",
+    huge,
+    "1{huge}",
+    "_",
+    "A",
+    "a",
+    "B",
+    latin_1,
+    "É",
+    "é",
+  ]
+
+  expect paths.reversed().sorted_by(path => Sorting.file_manager.key(path)) == paths
+
+  tree: List<Text> = ["Pier/2", "Pier/day/3", "pier/1", "pier/day/1", "quay9/1", "quay10/1"]
+  expect tree.reversed().sorted_by(path => Order.rsync.key(path, :file_manager)) == tree
 }
 
 test "deletions that no tool's broken copy would explain are rejected" (

@@ -1,6 +1,7 @@
 // Decides what happens to each original.
 import ./batch { Batch, Original, Shoot }
 import ./names
+import ./orders { Sorting }
 import ./rules { is_safe_to_move, was_reached, was_seen_and_deleted }
 import ./survey { Found }
 import ./tails
@@ -29,7 +30,7 @@ pub fn judge(sent: Batch, returned: Returned, confirmed: Confirmations) -> List<
     are_rejections_listed(shoot.originals, shoot, result, sent, returned.files, confirmed)
   }
 
-  in_tails = tails.find(sent, returned)
+  in_tails = Sorting.all.map(sorting => tails.find(sent, returned, sorting))
   has_unknown_files = not unconfirmed_files(returned, confirmed).is_empty()
   var rulings = List<Ruling>()
   for index, shoot in sent.shoots {
@@ -52,20 +53,38 @@ pub fn judge(sent: Batch, returned: Returned, confirmed: Confirmations) -> List<
         confirmed,
       )
 
-      is_in_tail = original.previews.any(preview => in_tails[index].has(preview.path))
+      is_in_tail =
+        in_tails.any(found => original.previews.any(preview => found[index].has(preview.path)))
       doubt = open_doubt(shoot.folder, is_missing, is_in_tail, has_unknown_files, confirmed)
       verdict = verdict_on(original, returned, doubt)
-      prove rules.is_tail_of(shoot, in_tails[index], sent, returned.files)
+      prove every number, sorting in Sorting.all {
+        rules.is_tail_of(shoot, in_tails[number][index], sorting, sent, returned.files)
+      }
+
       prove every preview in original.previews { rules.previews_of(shoot).has(preview) }
       prove if was_seen_and_deleted(original, sent, returned.files) {
-        every preview in original.previews {
-          in_tails[index].has(preview.path)
-            == rules.is_in_abrupt_tail(preview.path, shoot, sent, returned.files)
+        every number, sorting in Sorting.all {
+          every preview in original.previews {
+            in_tails[number][index].has(preview.path)
+              == rules.is_in_abrupt_tail(preview.path, shoot, sorting, sent, returned.files)
+          }
         }
       }
 
+      prove if was_seen_and_deleted(original, sent, returned.files) {
+        is_in_tail == rules.is_in_any_tail(original, shoot, sent, returned.files)
+      }
+
       prove (verdict is :rejected)
-        == rules.is_rejected(original, shoot, sent, returned.files, confirmed)
+          == rules.is_rejected(original, shoot, sent, returned.files, confirmed) by {
+        prove is_missing == not was_reached(shoot, sent, returned.files)
+        prove has_unknown_files
+          == not rules.are_unknown_files_confirmed(sent, returned.files, confirmed)
+        prove (verdict is :rejected)
+          == (was_seen_and_deleted(original, sent, returned.files) and doubt is none)
+        unfold rules.is_rejected(original, shoot, sent, returned.files, confirmed)
+      }
+
       rulings.push(Ruling { shoot: shoot.folder, original, verdict })
     }
   }
