@@ -15,6 +15,7 @@ const arrive = "arrive batch.json --received laptop"
 const review = "review batch.json --returned laptop"
 const apply = "apply batch.json --returned laptop --originals raw --holding held"
 const today = "2027-03-01"
+const others_wait = "confirm      the other deletions wait, as a failed copy may have lost her favorites. To reject them anyway, add --partial"
 
 fn with_tool(scene: fn()) { scenarios.run(main, autostart: false, scene) }
 
@@ -462,6 +463,53 @@ test "a missing tail waits, while earlier deletions go ahead" with scenarios {
 
     expect judged("waiting", "--confirm-shoot pier --confirm-tail quay") == "pier/3 pier/4 pier/5"
     expect judged("rejected", "--confirm-tail pier") == "pier/1 pier/3 pier/4 pier/5 quay/2 quay/3"
+  })
+}
+
+test "favorites wait if the copy broke off before their folder" with scenarios {
+  with_tool(() => {
+    deliver("dune/1 dune/2 pier/1 pier/2 quay/1 quay/2 quay/3 quay/4")
+
+    // She moved dune/1 and pier/1 to selects, which comes after quay.
+    delete("dune/1 pier/1 quay/2 quay/3 quay/4")
+    expect run_command(apply) == prints(
+      [
+        "waiting      dune/1",
+        "waiting      pier/1",
+        "waiting      quay/2",
+        "waiting      quay/3",
+        "waiting      quay/4",
+        "confirm      the end of quay is missing, as after a failed copy. If she deleted it, add --confirm-tail=quay",
+        others_wait,
+        "3 kept, 0 undelivered, 5 waiting, 0 rejected",
+        "0 moved to {today}, 0 moved earlier, 0 stuck",
+      ],
+      exit_code: 1,
+    )
+
+    expect files_in("held") == ""
+  })
+}
+
+test "the other deletions wait until a missing shoot is confirmed" with scenarios {
+  with_tool(() => {
+    deliver(mixed_names)
+    delete("Wharf/C Wharf/D Wharf/E Wharf/a Wharf/b pier/2")
+    missing = ["Wharf/C", "Wharf/D", "Wharf/E", "Wharf/a", "Wharf/b", "pier/2"]
+    expect run_command(review) == prints(
+      [
+        missing.map(name => "waiting      {name}").join("\n"),
+        "confirm      all of Wharf is missing. If she deleted it, add --confirm-shoot=Wharf",
+        others_wait,
+        "7 kept, 0 undelivered, 6 waiting, 0 rejected",
+      ],
+      exit_code: 1,
+    )
+
+    expect run_command("{review} --confirm-shoot Wharf") == prints([
+      missing.map(name => "rejected     {name}").join("\n"),
+      "7 kept, 0 undelivered, 0 waiting, 6 rejected",
+    ])
   })
 }
 
