@@ -172,6 +172,12 @@ pub fn apply(
       and rules.is_safe_to_move(original, sent, files, confirmed)
   }
 
+  // A copy that may have failed anywhere may have lost a favorite from any shoot.
+  claim before Holding.move_in(_, _) {
+    last verdicts.judge(_, _, _) returned rulings
+      and every ruling in rulings { ruling.verdict is not :waiting(_) }
+  }
+
   // It goes from the originals that were named to the holding tree that was, under today's date.
   claim before Holding.move_in(destination, _) {
     last Holding.open(originals, tree, day) returned _

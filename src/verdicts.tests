@@ -156,6 +156,23 @@ test "nothing is rejected in a shoot that the copy never reached, unless it's co
   }
 }
 
+test "wherever she put her favorites, a copy that's in doubt costs her none of them" (
+  story: Shoots,
+) {
+  Scene { sent, files, confirmed } = act_out(story, are_files_confirmed: true)
+  keepers = Set.of(files.filter_map(file => file.fingerprint))
+  for count in 0..=files.size {
+    rulings = judge(sent, Returned(sent, files[..count]), confirmed)
+    if not rulings.any(ruling => ruling.verdict is :waiting(_)) { continue }
+
+    for ruling in rulings {
+      if ruling.original.previews.any(preview => keepers.has(preview.fingerprint)) {
+        expect ruling.verdict is not :rejected
+      }
+    }
+  }
+}
+
 test "a copy that breaks off three or more previews from the end rejects nothing" {
   copied = each(0..=9)
   story = List.filled_by(3, number => ShootStory {
