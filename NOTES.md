@@ -4,7 +4,6 @@
 Each has the answer that the program gives today.
 
 - **Should a shoot wait if all that came back of it was renamed?** It doesn't. So if the editor renames the last preview to `0cover.jpg`, and the copy breaks off right after that file, the rest of the shoot is rejected unasked.
-- **Should a missing shoot or tail hold back the other shoots' rejections too?** It doesn't. So if the copy breaks off before a folder of favorites, such as `winners`, a favorite from a shoot that did come back looks deleted, and its original is rejected.
 - **Should a favorite that was copied to another folder count toward a tail?** It doesn't, just like one that was moved. So if a copy loses the last three previews, and one of them is in `best` too, the other two are rejected.
 - **Does a preview that only "may be" a file outside its folder lengthen a tail?** Yes. It keeps its original, but that file may be another picture, so it counts as missing and not as found.
 - **Is one of two identical previews found for certain if it's at its own path?** Yes, so it shows that its shoot came back, and how far. Under any other name it may be its twin, and shows neither.
@@ -31,7 +30,8 @@ SPEC.md leaves these open, and the owner has agreed to each answer.
 3. Nothing in a missing shoot moves until a person confirms that shoot. A shoot is missing unless one of its previews is found for certain directly in its own folder, under any name. So a shoot waits if a copy in order of name broke off before its folder, wherever the editor put her favorites.
 4. Nothing in an abruptly missing tail moves until a person confirms that tail. So if a copy in either order of names loses the last three or more delivered previews of a shoot, by the names that they went out under, and they survive nowhere, none of their originals moves unasked.
 5. No original is ever lost or overwritten. Whatever fails, each of its files is whole in its old place or in the holding tree.
-6. Every other original whose previews the editor deleted moves to the same place under a dated folder of the holding tree, and nothing else moves.
+6. Without `--partial`, no original moves in a run in which any original is waiting. `--partial` lifts only that hold, and never moves an original that rules 1 to 4 or an unknown file would leave in place.
+7. Every other original whose previews the editor deleted moves to the same place under a dated folder of the holding tree, and nothing else moves.
 
 ## Other rules that a user would notice
 - `send` records nothing if a preview is empty, is a link or has no original, and never replaces a record. An original that has no preview is no part of the batch.
@@ -46,7 +46,8 @@ SPEC.md leaves these open, and the owner has agreed to each answer.
 - A preview that's found only outside its shoot's folder never ends or lengthens a missing tail, of the shoot or of the batch. One that was renamed inside the folder never lengthens a tail, and ends one only if none of the shoot's previews has kept its name.
 - No link inside a tree is followed. One in the returned folder is an unknown file, and one among the originals belongs to no picture.
 - If part of a folder of previews can't be read, or it changes while it's read, the command stops.
-- A confirmation lasts for one run. Confirming a missing shoot settles its tail too. A shoot at the top of the folder is named `.`.
+- The `confirm` line that offers `--partial` comes once, after the others, and only if that option would reject something. A shoot or a tail in which no original waits holds nothing back.
+- A confirmation lasts for one run, as does `--partial`. Confirming a missing shoot settles its tail too. A shoot at the top of the folder is named `.`.
 - A rejected original is stuck, and stays whole, if one of its files has another size or time than when the batch went out, has vanished, or would replace a different file in the holding tree. The others still move.
 - Only the files that were recorded move. A sidecar that was added later stays behind, and so do emptied folders.
 - The holding folder is named for the local date of the run. It may be on another disk, but neither it nor the originals may be inside the folder of previews.

@@ -27,20 +27,25 @@ becomes `holding/2027-01-08/quay/IMG_2.CR2`. It's safe to run again, even after 
 
     waiting      pier/IMG_1
     traced       quay/IMG_1.jpg is now picks/cover.jpg
-    rejected     quay/IMG_2
+    waiting      quay/IMG_2
     undelivered  quay/IMG_3
     confirm      all of pier is missing. If she deleted it, add --confirm-shoot=pier
-    1 kept, 1 undelivered, 1 waiting, 1 rejected
-    1 moved to 2027-01-08, 0 moved earlier, 0 stuck
+    confirm      the other deletions wait, as a failed copy may have lost her favorites. To reject them anyway, add --partial
+    2 kept, 1 undelivered, 2 waiting, 0 rejected
+    0 moved to 2027-01-08, 0 moved earlier, 0 stuck
 
 An original is *waiting* when its previews may have been lost and not deleted. Copy the folder
-again, or ask the editor and add an option to `review` or `apply`. Each can be repeated.
+again, or ask the editor and add an option to `review` or `apply`. Each `--confirm` can be repeated.
 
 | What's wrong | What waits | To go ahead |
 |-|-|-|
 | None of a shoot's previews is directly in its own folder | That shoot | `--confirm-shoot SHOOT` |
 | The last three or more previews of a shoot, or of the batch, are missing | That tail | `--confirm-tail SHOOT` |
 | A file matches no preview, and could be one that was edited, cut short or zipped | Every rejection | `--confirm-file PATH`, for a file, a folder or `.` |
+| An original waits for its shoot or its tail, so the copy may have lost her favorites too | Every other rejection | Confirm that shoot or tail, or `--partial` |
+
+`--partial` is for when she returns only part of a batch on purpose. It confirms nothing: a missing
+shoot or tail still waits, and an unknown file still holds back every rejection.
 
 A preview that's found only outside its shoot's folder keeps its original, but shows nothing about how
 far the copy got. So a shoot whose folder was renamed needs `--confirm-shoot` too, under its old name.
@@ -69,10 +74,12 @@ defined in src/rules.stet.
   - If its shoot came back, it isn't in an abruptly missing tail in either order of names, or that
     tail was confirmed.
   - Every unknown file was confirmed.
+  - `--partial` was given, or every original that meets the first two conditions meets the next three.
+- Without `--partial`, no original moves in a run in which any original is waiting.
 - So if a shoot's last three or more delivered previews, in either order of the names that they went
   out under, are nowhere in the returned folder, none of their originals moves unasked. And if nothing
   is unknown, a deletion is rejected unasked when a preview of its shoot that's later in both orders
-  is still in place.
+  is still in place, provided that no other original waits or `--partial` was given.
 - Unless it stops with an error, `apply` tries to move every rejected original, and doesn't count the
   run as done if one of those moves failed.
 - A move that succeeds leaves none of the original's recorded files behind: each was moved, or was

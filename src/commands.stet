@@ -174,8 +174,9 @@ pub fn apply(
 
   // A copy that may have failed anywhere may have lost a favorite from any shoot.
   claim before Holding.move_in(_, _) {
-    last verdicts.judge(_, _, _) returned rulings
-      and every ruling in rulings { ruling.verdict is not :waiting(_) }
+    confirmed.is_partial
+      or (last verdicts.judge(_, _, _) returned rulings
+        and every ruling in rulings { ruling.verdict is not :waiting(_) })
   }
 
   // It goes from the originals that were named to the holding tree that was, under today's date.

@@ -26,6 +26,7 @@ data Review {
   confirm_shoot: List<Text>,  // she did delete this whole shoot
   confirm_tail: List<Text>,   // she did delete the last previews of this shoot
   confirm_file: List<Text>,   // this unknown file, or any in this folder, is harmless
+  partial: Bool,              // reject the other deletions even while a shoot or a tail waits
 }
 
 data Apply {
@@ -59,6 +60,7 @@ fn Review.confirmations(self) -> Confirmations {
     shoots: without_slashes(@confirm_shoot),
     tails: without_slashes(@confirm_tail),
     files: without_slashes(@confirm_file),
+    is_partial: @partial,
   }
 }
 

@@ -308,7 +308,7 @@ test "a wholly missing shoot waits for its own confirmation" with scenarios {
   with_tool(() => {
     deliver("dune/1 pier/1 pier/2 quay/1 quay/2")
     delete("dune/1 pier/1 pier/2 quay/1")
-    expect run_command("{review} --confirm-shoot dune") == prints(
+    expect run_command("{review} --confirm-shoot dune --partial") == prints(
       lines: [
         "rejected     dune/1",
         "waiting      pier/1",
@@ -345,7 +345,7 @@ test "a favorite doesn't hide that the copy broke off before its shoot" with sce
     rename("quay/6.jpg", "best/cover.jpg")
     delete("pier/2 quay/1 quay/2 quay/3 quay/4 quay/5")
     report: List<Str> = [
-      "rejected     pier/2",
+      "waiting      pier/2",
       "waiting      quay/1",
       "waiting      quay/2",
       "waiting      quay/3",
@@ -353,13 +353,15 @@ test "a favorite doesn't hide that the copy broke off before its shoot" with sce
       "waiting      quay/5",
       "traced       quay/6.jpg is now best/cover.jpg",
       "confirm      none of quay is in its own folder. If she deleted the rest, add --confirm-shoot=quay",
-      "3 kept, 0 undelivered, 5 waiting, 1 rejected",
+      others_wait,
+      "3 kept, 0 undelivered, 6 waiting, 0 rejected",
     ]
 
     expect run_command(review) == prints(report, exit_code: 1)
     expect run_command("{review} --confirm-tail quay") == prints(report, exit_code: 1)
     expect run_command(apply)
-      == prints(report + ["1 moved to {today}, 0 moved earlier, 0 stuck"], exit_code: 1)
+      == prints(report + ["0 moved to {today}, 0 moved earlier, 0 stuck"], exit_code: 1)
+    expect run_command("{apply} --partial").exit_code == 1
     expect files_in("held/{today}") == "pier/2.CR2"
 
     expect run_command("{review} --confirm-shoot quay") == prints([
@@ -401,7 +403,7 @@ test "a shoot comes back only by a preview that's directly in its folder" with s
     rename("1.jpg", "quay/a.jpg")
     rename("quay/3.jpg", each("b.jpg", "quay/best/b.jpg"))
     delete("2 quay/4")
-    expect judged("waiting") == "2 quay/4"
+    expect judged("waiting", "--partial") == "2 quay/4"
 
     write_file("laptop/c.jpg", "preview 1")
     write_file("laptop/quay/d.jpg", "preview quay/3")
@@ -443,11 +445,11 @@ test "of two identical previews, only one at its own path shows that a shoot cam
   })
 }
 
-test "a missing tail waits, while earlier deletions go ahead" with scenarios {
+test "a missing tail waits, while earlier deletions go ahead with --partial" with scenarios {
   with_tool(() => {
     deliver("pier/1 pier/2 pier/3 pier/4 pier/5 quay/1 quay/2 quay/3")
     delete("pier/1 pier/3 pier/4 pier/5 quay/2 quay/3")
-    expect run_command(review) == prints(
+    expect run_command("{review} --partial") == prints(
       [
         "rejected     pier/1",
         "waiting      pier/3",
@@ -461,7 +463,8 @@ test "a missing tail waits, while earlier deletions go ahead" with scenarios {
       exit_code: 1,
     )
 
-    expect judged("waiting", "--confirm-shoot pier --confirm-tail quay") == "pier/3 pier/4 pier/5"
+    expect judged("waiting", "--confirm-shoot pier --confirm-tail quay --partial")
+      == "pier/3 pier/4 pier/5"
     expect judged("rejected", "--confirm-tail pier") == "pier/1 pier/3 pier/4 pier/5 quay/2 quay/3"
   })
 }
@@ -513,13 +516,73 @@ test "the other deletions wait until a missing shoot is confirmed" with scenario
   })
 }
 
+test "--partial lets the other deletions go ahead, and confirms nothing" with scenarios {
+  with_tool(() => {
+    deliver(mixed_names)
+    delete("Wharf/C Wharf/D Wharf/E Wharf/a Wharf/b pier/2 quay/12")
+    expect run_command("{review} --partial") == prints(
+      [
+        ["C", "D", "E", "a", "b"].map(name => "waiting      Wharf/{name}").join("\n"),
+        "rejected     pier/2",
+        "waiting      quay/12",
+        "confirm      all of Wharf is missing. If she deleted it, add --confirm-shoot=Wharf",
+        "confirm      the end of quay is missing, as after a failed copy. If she deleted it, add --confirm-tail=quay",
+        "6 kept, 0 undelivered, 6 waiting, 1 rejected",
+      ],
+      exit_code: 1,
+    )
+
+    // It lasts for one run.
+    expect run_command("{apply} --partial").exit_code == 1
+    expect files_in("held/{today}") == "pier/2.CR2"
+    expect judged("rejected") == ""
+  })
+}
+
+test "an unknown file holds back every rejection, so --partial is no help and isn't offered"
+    with scenarios {
+  with_tool(() => {
+    deliver(mixed_names)
+    delete("Wharf/C Wharf/D Wharf/E Wharf/a Wharf/b pier/2")
+    write_file("laptop/picks.zip", "zip")
+    expect run_command("{review} {each("--partial", "")}") == prints(
+      [
+        ["C", "D", "E", "a", "b"].map(name => "waiting      Wharf/{name}").join("\n"),
+        "waiting      pier/2",
+        "unknown      picks.zip",
+        "confirm      all of Wharf is missing. If she deleted it, add --confirm-shoot=Wharf",
+        "confirm      if no unknown file is a missing preview or was cut short, add --confirm-file=PATH for each, or for its folder",
+        "7 kept, 0 undelivered, 6 waiting, 0 rejected",
+      ],
+      exit_code: 1,
+    )
+  })
+}
+
+test "a missing shoot in which no original waits holds nothing back" with scenarios {
+  with_tool(() => {
+    export("dune/1 pier/1 quay/1 quay/2")
+    expect run_command(send).exit_code == 0
+    copy_to_laptop("pier/1 quay/1 quay/2")
+    expect run_command(arrive).exit_code == 1
+    rename("pier/1.jpg", "best/1.jpg")
+    delete("quay/1")
+    expect run_command("{review} {each("--partial", "")}") == prints([
+      "undelivered  dune/1",
+      "traced       pier/1.jpg is now best/1.jpg",
+      "rejected     quay/1",
+      "2 kept, 1 undelivered, 0 waiting, 1 rejected",
+    ])
+  })
+}
+
 test "the batch's tail can begin in an earlier shoot" with scenarios {
   with_tool(() => {
     deliver("pier/1 pier/2 quay/1 quay/2")
     delete("pier/2 quay/1 quay/2")
-    expect judged("waiting") == "pier/2 quay/1 quay/2"
-    expect judged("rejected", "--confirm-shoot quay") == "quay/1 quay/2"
-    expect judged("rejected", "--confirm-tail pier --confirm-tail quay") == "pier/2"
+    expect judged("waiting", "--partial") == "pier/2 quay/1 quay/2"
+    expect judged("rejected", "--confirm-shoot quay --partial") == "quay/1 quay/2"
+    expect judged("rejected", "--confirm-tail pier --confirm-tail quay --partial") == "pier/2"
   })
 }
 
@@ -527,12 +590,12 @@ test "the batch's tail may end in pier or in pier-2" with scenarios {
   with_tool(() => {
     deliver("pier/1 pier/2 pier-2/1 pier-2/2")
     delete("pier/2 pier-2/1 pier-2/2")
-    expect judged("waiting", "--confirm-shoot pier-2") == "pier/2"
+    expect judged("waiting", "--confirm-shoot pier-2 --partial") == "pier/2"
 
     copy_to_laptop("pier-2/1")
     delete("pier/1")
-    expect judged("waiting", "--confirm-shoot pier") == "pier-2/2"
-    expect judged("rejected", "--confirm-tail pier-2") == "pier-2/2"
+    expect judged("waiting", "--confirm-shoot pier --partial") == "pier-2/2"
+    expect judged("rejected", "--confirm-tail pier-2 --partial") == "pier-2/2"
   })
 }
 
@@ -541,8 +604,8 @@ test "the batch's tail waits if rsync broke off in pier-2, which it copies befor
   with_tool(() => {
     deliver("pier/1 pier/2 pier-2/1 pier-2/2 pier-2/3")
     delete("pier-2/2 pier-2/3 pier/1 pier/2")
-    expect judged("rejected") == ""
-    expect judged("rejected", "--confirm-tail pier-2") == "pier-2/2 pier-2/3"
+    expect judged("rejected", "--partial") == ""
+    expect judged("rejected", "--confirm-tail pier-2 --partial") == "pier-2/2 pier-2/3"
   })
 }
 
@@ -551,7 +614,7 @@ test "the batch's tail waits if a walk of the tree broke off in pier/a, before p
   with_tool(() => {
     deliver("pier/a/1 pier/a/2 pier-2/a/1 pier-2/a/2")
     delete("pier/a/2 pier-2/a/1 pier-2/a/2")
-    expect judged("rejected") == ""
+    expect judged("rejected", "--partial") == ""
   })
 }
 
@@ -599,7 +662,7 @@ test "the batch's tail waits if the copy took its folders in a file manager's or
     (first, last) = each(("day9", "day10"), ("quay", "Wharf"))
     deliver("{first}/1 {first}/2 {last}/1 {last}/2")
     delete("{first}/2 {last}/1 {last}/2")
-    expect judged("waiting", "--confirm-shoot {last}") == "{first}/2"
+    expect judged("waiting", "--confirm-shoot {last} --partial") == "{first}/2"
   })
 }
 
@@ -608,11 +671,11 @@ test "a favorite that was moved out doesn't hide a missing tail" with scenarios 
     deliver("quay/1 quay/2 quay/3 quay/4 quay/5")
     rename("quay/5.jpg", "best/5.jpg")
     delete("quay/2 quay/3 quay/4")
-    expect judged("waiting") == "quay/2 quay/3 quay/4"
+    expect judged("waiting", "--partial") == "quay/2 quay/3 quay/4"
 
     // Once its last preview has left the folder, the whole shoot is missing.
     rename("quay/1.jpg", "best/1.jpg")
-    expect judged("waiting", "--confirm-tail quay") == "quay/2 quay/3 quay/4"
+    expect judged("waiting", "--confirm-tail quay --partial") == "quay/2 quay/3 quay/4"
     expect judged("rejected", "--confirm-shoot quay") == "quay/2 quay/3 quay/4"
   })
 }
@@ -650,17 +713,20 @@ test "a favorite doesn't hide the missing tail of a renumbered shoot" with scena
     delete("quay/1 quay/3 quay/4 quay/5")
     expect run_command(review) == prints(
       [
-        "rejected     quay/1",
+        "waiting      quay/1",
         "traced       quay/2.jpg is now quay/a.jpg",
         "waiting      quay/3",
         "waiting      quay/4",
         "waiting      quay/5",
         "traced       quay/6.jpg is now best/cover.jpg",
         "confirm      the end of quay is missing, as after a failed copy. If she deleted it, add --confirm-tail=quay",
-        "5 kept, 0 undelivered, 3 waiting, 1 rejected",
+        others_wait,
+        "5 kept, 0 undelivered, 4 waiting, 0 rejected",
       ],
       exit_code: 1,
     )
+
+    expect judged("rejected", "--partial") == "quay/1"
   })
 }
 
@@ -669,7 +735,7 @@ test "a favorite from a later shoot doesn't hide the batch's tail" with scenario
     deliver("pier/1 pier/2 quay/1 quay/2 quay/3")
     rename("quay/3.jpg", "best/cover.jpg")
     delete("pier/2 quay/1 quay/2")
-    expect judged("waiting", "--confirm-shoot quay") == "pier/2"
+    expect judged("waiting", "--confirm-shoot quay --partial") == "pier/2"
   })
 }
 
@@ -687,7 +753,7 @@ test "a preview that only may be a file elsewhere still counts toward a tail" wi
     deliver("quay/a quay/b quay/c quay/d")
     delete("quay/b quay/c quay/d")
     write_file("laptop/best/d.png", "converted")
-    expect judged("waiting", "--confirm-file .") == "quay/b quay/c"
+    expect judged("waiting", "--confirm-file . --partial") == "quay/b quay/c"
   })
 }
 
@@ -790,7 +856,7 @@ test "apply moves just the rejected originals, to a dated mirror of their places
     write_file("raw/2026/quay/unsent.CR2", "never previewed")
     deliver("2026/quay/1 2026/quay/2 pier/1 x y")
     delete("2026/quay/1 pier/1 x")
-    expect run_command(apply) == prints(
+    expect run_command("{apply} --partial") == prints(
       [
         "rejected     x",
         "rejected     2026/quay/1",
@@ -1029,7 +1095,7 @@ test "two runs at once move each original once" with scenarios {
   with_tool(() => {
     deliver("pier/1 quay/1 quay/2")
     delete("pier/1 quay/1")
-    check_concurrent(apply, "{apply} --confirm-shoot pier")
+    check_concurrent("{apply} --partial", "{apply} --confirm-shoot pier")
     expect read_file("held/{today}/quay/1.CR2") == "raw quay/1"
   })
 }

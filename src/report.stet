@@ -25,8 +25,10 @@ pub fn describe(rulings: [Ruling], returned: Returned, confirmed: Confirmations)
     }
   }
 
+  // The line about the other deletions comes last.
+  in_order = doubts.keys().sorted_by(((_, doubt)) => doubt is :lost_favorites)
   questions =
-    Set.of(doubts.map(((shoot, doubt)) => question(doubt, shoot, shoots_with_moves.has(shoot))))
+    Set.of(in_order.map(((shoot, doubt)) => question(doubt, shoot, shoots_with_moves.has(shoot))))
 
   for path in verdicts.unconfirmed_files(returned, confirmed) { lines.push(line("unknown", path)) }
   for text in questions { lines.push(line("confirm", text)) }
@@ -52,6 +54,8 @@ fn question(doubt: Doubt, shoot: Str, has_moved_preview: Bool) -> Text {
       + "If she deleted it, add {option("tail", shoot)}"
     :unknown_files => "if no unknown file is a missing preview or was cut short, "
       + "add --confirm-file=PATH for each, or for its folder"
+    :lost_favorites => "the other deletions wait, as a failed copy may have lost her favorites. "
+      + "To reject them anyway, add --partial"
   }
 }
 

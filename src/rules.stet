@@ -19,8 +19,39 @@ pub spec fn is_safe_to_move(
   }
 }
 
-// The same, for an original of this shoot. Confirming a missing shoot settles its tail.
+// The same, for an original of this shoot. While any original waits, the others do too.
 pub spec fn is_rejected(
+  original: Original,
+  shoot: Shoot,
+  sent: Batch,
+  files: [Found],
+  confirmed: Confirmations,
+) -> Bool {
+  is_cleared(original, shoot, sent, files, confirmed)
+    and (confirmed.is_partial or not is_any_in_doubt(sent, files, confirmed))
+}
+
+// Rule 6. A shoot or a tail counts only if there's an original in it that could be rejected.
+pub spec fn is_any_in_doubt(sent: Batch, files: [Found], confirmed: Confirmations) -> Bool {
+  any shoot in sent.shoots {
+    any original in shoot.originals { is_in_doubt(original, shoot, sent, files, confirmed) }
+  }
+}
+
+pub spec fn is_in_doubt(
+  original: Original,
+  shoot: Shoot,
+  sent: Batch,
+  files: [Found],
+  confirmed: Confirmations,
+) -> Bool {
+  opaque
+  was_seen_and_deleted(original, sent, files)
+    and not is_cleared(original, shoot, sent, files, confirmed)
+}
+
+// It was deleted, and no doubt of its own is open. Confirming a missing shoot settles its tail.
+pub spec fn is_cleared(
   original: Original,
   shoot: Shoot,
   sent: Batch,
@@ -317,7 +348,8 @@ pub proof fn a_broken_copy_rejects_nothing(
 
 // The other harm is that the doubts swallow every rejection. If the folder holds nothing unknown
 // and a preview of the shoot came back that's later in both orders of names, a deletion is a
-// rejection, with nothing to confirm.
+// rejection, with nothing to confirm. Only another original's doubt can hold it back, and not with
+// --partial.
 pub proof fn a_plain_deletion_is_a_rejection(
   shoot: Shoot,
   later: Preview,
@@ -335,5 +367,8 @@ pub proof fn a_plain_deletion_is_a_rejection(
       and every sorting in Sorting.all { sorting.key(preview.path) < sorting.key(later.path) }
   }
 
-  claim is_rejected(original, shoot, sent, files, confirmed)
+  claim not is_in_doubt(original, shoot, sent, files, confirmed)
+  claim if confirmed.is_partial or not is_any_in_doubt(sent, files, confirmed) {
+    is_rejected(original, shoot, sent, files, confirmed)
+  }
 }

@@ -105,7 +105,8 @@ fn paths_of(pictures: Pictures) -> List<Text> {
   Set.of(pictures.map(((place, name)) => names.join(place.folder, "{name.stem}.jpg"))).keys()
 }
 
-// Returns the previews whose originals are rejected unasked.
+// Returns the previews whose originals are rejected unasked. With --partial, one tail can't cover
+// for another that was overlooked.
 fn rejected(delivered: [Text], back: [Text]) -> List<Text> {
   var shoots = List<Shoot>()
   for folder, paths in delivered.sorted().group_by(path => Text(names.folder_of(path))) {
@@ -120,7 +121,7 @@ fn rejected(delivered: [Text], back: [Text]) -> List<Text> {
 
   sent = Batch { sent_at: Moment.epoch(), shoots: shoots.sorted_by(shoot => shoot.folder) }
   returned = Returned(sent, back.map(path => Found { path, size: 9, fingerprint: path }))
-  rulings = verdicts.judge(sent, returned, Confirmations {})
+  rulings = verdicts.judge(sent, returned, Confirmations { is_partial: true })
   rulings.filter(ruling => ruling.verdict is :rejected).map(ruling => ruling.original.name)
 }
 

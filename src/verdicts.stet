@@ -10,10 +10,15 @@ import ./tracing { Returned }
 pub type Verdict = kept | undelivered | waiting(Doubt) | rejected
 
 // A reason to think that previews were lost, and not deleted.
-pub type Doubt = missing_shoot | missing_tail | unknown_files
+pub type Doubt = missing_shoot | missing_tail | unknown_files | lost_favorites
 
 // The doubts that a person has settled.
-pub data Confirmations { shoots: List<Text> = [], tails: List<Text> = [], files: List<Text> = [] }
+pub data Confirmations {
+  shoots: List<Text> = [],
+  tails: List<Text> = [],
+  files: List<Text> = [],
+  is_partial: Bool = false,  // What's missing was left out on purpose, so no favorites were lost.
+}
 
 pub data Ruling { shoot: Text, original: Original, verdict: Verdict }
 
@@ -27,7 +32,42 @@ pub fn judge(sent: Batch, returned: Returned, confirmed: Confirmations) -> List<
   }
 
   claim every shoot in sent.shoots {
-    are_rejections_listed(shoot.originals, shoot, result, sent, returned.files, confirmed)
+    every original in shoot.originals {
+      not rules.is_rejected(original, shoot, sent, returned.files, confirmed)
+        or any ruling in result { ruling.original == original and ruling.verdict is :rejected }
+    }
+  }
+
+  claim confirmed.is_partial
+    or not result.any(ruling => ruling.verdict is :rejected)
+    or every ruling in result { ruling.verdict is not :waiting(_) }
+
+  var rulings = judge_each_alone(sent, returned, confirmed)
+  is_any_waiting = rulings.any(ruling => ruling.verdict is :waiting(_))
+  prove is_any_waiting == rules.is_any_in_doubt(sent, returned.files, confirmed)
+  if confirmed.is_partial or not is_any_waiting { return rulings }
+
+  // A copy that lost a shoot or a tail may also have lost a folder of favorites from any shoot.
+  // If the doubt is an unknown file, there's no rejection left to hold back.
+  for edit ruling in rulings {
+    if ruling.verdict is :rejected { ruling.verdict = :waiting(:lost_favorites) }
+  }
+
+  rulings
+}
+
+// Rules on each original as if no other were waiting.
+fn judge_each_alone(sent: Batch, returned: Returned, confirmed: Confirmations) -> List<Ruling> {
+  proved require returned.sent == sent
+  claim every ruling in result {
+    any shoot in sent.shoots {
+      shoot.originals.has(ruling.original)
+        and is_right_alone(ruling, shoot, sent, returned.files, confirmed)
+    }
+  }
+
+  claim every shoot in sent.shoots {
+    are_ruled_on(shoot.originals, shoot, result, sent, returned.files, confirmed)
   }
 
   in_tails = Sorting.all.map(sorting => tails.find(sent, returned, sorting))
@@ -35,23 +75,16 @@ pub fn judge(sent: Batch, returned: Returned, confirmed: Confirmations) -> List<
   var rulings = List<Ruling>()
   for index, shoot in sent.shoots {
     invariant every done in sent.shoots[..index] {
-      are_rejections_listed(done.originals, done, rulings, sent, returned.files, confirmed)
+      are_ruled_on(done.originals, done, rulings, sent, returned.files, confirmed)
     }
 
     is_missing = is_wholly_missing(shoot, returned)
     for at, original in shoot.originals {
       invariant every done in sent.shoots[..index] {
-        are_rejections_listed(done.originals, done, rulings, sent, returned.files, confirmed)
+        are_ruled_on(done.originals, done, rulings, sent, returned.files, confirmed)
       }
 
-      invariant are_rejections_listed(
-        shoot.originals[..at],
-        shoot,
-        rulings,
-        sent,
-        returned.files,
-        confirmed,
-      )
+      invariant are_ruled_on(shoot.originals[..at], shoot, rulings, sent, returned.files, confirmed)
 
       is_in_tail =
         in_tails.any(found => original.previews.any(preview => found[index].has(preview.path)))
@@ -76,23 +109,25 @@ pub fn judge(sent: Batch, returned: Returned, confirmed: Confirmations) -> List<
       }
 
       prove (verdict is :rejected)
-          == rules.is_rejected(original, shoot, sent, returned.files, confirmed) by {
+          == rules.is_cleared(original, shoot, sent, returned.files, confirmed) by {
         prove is_missing == not was_reached(shoot, sent, returned.files)
         prove has_unknown_files
           == not rules.are_unknown_files_confirmed(sent, returned.files, confirmed)
         prove (verdict is :rejected)
           == (was_seen_and_deleted(original, sent, returned.files) and doubt is none)
-        unfold rules.is_rejected(original, shoot, sent, returned.files, confirmed)
+        unfold rules.is_cleared(original, shoot, sent, returned.files, confirmed)
       }
 
-      rulings.push(Ruling { shoot: shoot.folder, original, verdict })
+      ruling = Ruling { shoot: shoot.folder, original, verdict }
+      prove is_right_alone(ruling, shoot, sent, returned.files, confirmed)
+      rulings.push(ruling)
     }
   }
 
   rulings
 }
 
-pub spec fn are_rejections_listed(
+spec fn are_ruled_on(
   originals: [Original],
   shoot: Shoot,
   rulings: [Ruling],
@@ -101,14 +136,30 @@ pub spec fn are_rejections_listed(
   confirmed: Confirmations,
 ) -> Bool {
   every original in originals {
-    not rules.is_rejected(original, shoot, sent, files, confirmed)
-      or any ruling in rulings { ruling.original == original and ruling.verdict is :rejected }
+    any ruling in rulings {
+      ruling.original == original and is_right_alone(ruling, shoot, sent, files, confirmed)
+    }
   }
+}
+
+spec fn is_right_alone(
+  ruling: Ruling,
+  shoot: Shoot,
+  sent: Batch,
+  files: [Found],
+  confirmed: Confirmations,
+) -> Bool {
+  opaque
+  (ruling.verdict is :rejected) == rules.is_cleared(ruling.original, shoot, sent, files, confirmed)
+    and (ruling.verdict is :waiting(_))
+      == rules.is_in_doubt(ruling.original, shoot, sent, files, confirmed)
 }
 
 fn verdict_on(original: Original, returned: Returned, doubt: Doubt?) -> Verdict {
   claim (result is :rejected)
     == (was_seen_and_deleted(original, returned.sent, returned.files) and doubt is none)
+  claim (result is :waiting(_))
+    == (was_seen_and_deleted(original, returned.sent, returned.files) and doubt is not none)
 
   if original.previews.any(preview => returned.trace(preview) is not :gone) { return :kept }
   if original.previews.any(preview => not preview.has_arrived) { return :undelivered }

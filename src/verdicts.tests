@@ -40,14 +40,14 @@ table Place.folder(self, shoot: Int) -> Text {
 // The editor's files are in order of name.
 data Scene { sent: Batch, files: List<Found>, confirmed: Confirmations }
 
-fn judge_story(story: [ShootStory], are_files_confirmed: Bool) -> List<Verdict> {
-  Scene { sent, files, confirmed } = act_out(story, are_files_confirmed)
+fn judge_story(story: [ShootStory], are_files_confirmed: Bool, is_partial: Bool) -> List<Verdict> {
+  Scene { sent, files, confirmed } = act_out(story, are_files_confirmed, is_partial)
   judge(sent, Returned(sent, files), confirmed).map(ruling => ruling.verdict)
 }
 
-fn act_out(story: [ShootStory], are_files_confirmed: Bool) -> Scene {
+fn act_out(story: [ShootStory], are_files_confirmed: Bool, is_partial: Bool) -> Scene {
   var shoots = List<Shoot>(), files = List<Found>()
-  var confirmed = Confirmations { files: if are_files_confirmed { ["."] } else { [] } }
+  var confirmed = Confirmations { files: if are_files_confirmed { ["."] } else { [] }, is_partial }
   for number, shoot in story {
     folder = "shoot{number}"
     if shoot.is_shoot_confirmed { confirmed.shoots.push(folder) }
@@ -131,7 +131,7 @@ fn model_verdict(
   if is_damaged and not are_files_confirmed { :waiting(:unknown_files) } else { :rejected }
 }
 
-test "the rulings match the model" (story: Shoots, are_files_confirmed: Bool) {
+test "the rulings match the model" (story: Shoots, are_files_confirmed: Bool, is_partial: Bool) {
   var expected = List<Verdict>()
   for number, shoot in story {
     for index in 0..shoot.pictures.size {
@@ -139,13 +139,20 @@ test "the rulings match the model" (story: Shoots, are_files_confirmed: Bool) {
     }
   }
 
-  expect judge_story(story, are_files_confirmed) == expected
+  if not is_partial
+      and expected.any(verdict => verdict is :waiting(:missing_shoot | :missing_tail)) {
+    for edit verdict in expected {
+      if verdict is :rejected { verdict = :waiting(:lost_favorites) }
+    }
+  }
+
+  expect judge_story(story, are_files_confirmed, is_partial) == expected
 }
 
 test "nothing is rejected in a shoot that the copy never reached, unless it's confirmed" (
   story: Shoots,
 ) {
-  Scene { sent, files, confirmed } = act_out(story, are_files_confirmed: true)
+  Scene { sent, files, confirmed } = act_out(story, are_files_confirmed: true, is_partial: true)
   for count in 0..=files.size {
     copied = files[..count]
     for ruling in judge(sent, Returned(sent, copied), confirmed) {
@@ -159,7 +166,7 @@ test "nothing is rejected in a shoot that the copy never reached, unless it's co
 test "wherever she put her favorites, a copy that's in doubt costs her none of them" (
   story: Shoots,
 ) {
-  Scene { sent, files, confirmed } = act_out(story, are_files_confirmed: true)
+  Scene { sent, files, confirmed } = act_out(story, are_files_confirmed: true, is_partial: false)
   keepers = Set.of(files.filter_map(file => file.fingerprint))
   for count in 0..=files.size {
     rulings = judge(sent, Returned(sent, files[..count]), confirmed)
@@ -184,5 +191,5 @@ test "a copy that breaks off three or more previews from the end rejects nothing
     is_tail_confirmed: false,
   })
 
-  expect not judge_story(story, false).has(:rejected)
+  expect not judge_story(story, are_files_confirmed: false, is_partial: true).has(:rejected)
 }

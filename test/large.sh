@@ -19,6 +19,13 @@ mv laptop/100 laptop/done
 code=0
 "$PROGRAM" apply batch.json --returned laptop --originals raw --holding held > said || code=$?
 [ "$code" = 1 ]
+grep -qx '18000 kept, 0 undelivered, 2000 waiting, 0 rejected' said
+[ -z "$(find held -type f)" ]
+
+code=0
+"$PROGRAM" apply batch.json --returned laptop --originals raw --holding held --partial > said \
+  || code=$?
+[ "$code" = 1 ]
 grep -qx '18000 kept, 0 undelivered, 50 waiting, 1950 rejected' said
 [ "$(find raw/100 -type f | wc -l)" -eq 500 ]
 
