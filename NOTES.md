@@ -1,17 +1,7 @@
 # Notes
 
 ## Open questions
-Each has the answer that the program gives today.
-
-- **Should a shoot wait if all that came back of it was renamed?** It doesn't. So if the editor renames the last preview to `0cover.jpg`, and the copy breaks off right after that file, the rest of the shoot is rejected unasked.
-- **Should a favorite that was copied to another folder count toward a tail?** It doesn't, just like one that was moved. So if a copy loses the last three previews, and one of them is in `best` too, the other two are rejected.
-- **Does a preview that only "may be" a file outside its folder lengthen a tail?** Yes. It keeps its original, but that file may be another picture, so it counts as missing and not as found.
-- **Is one of two identical previews found for certain if it's at its own path?** Yes, so it shows that its shoot came back, and how far. Under any other name it may be its twin, and shows neither.
-- **Should a JPEG's fingerprint leave out tags after the header, too?** It doesn't, since that would change fingerprints in saved records. So a preview that gains a trailer, a late tag or padding between its segments becomes an unknown file, and holds back every rejection.
-- **Does the agency use other kinds of sidecar?** Only those listed below are known. `IMG_1.CR2.other` stays behind, and `IMG_1@square.other` is taken for the original of that crop.
-- **Does the holding tree's disk keep files' times?** It's assumed to. If it doesn't, a second `apply` calls the originals that the first one moved stuck.
-- **Should a move to another disk keep a file's owner and extended attributes?** It doesn't. It keeps the contents, the times, and the permissions that the umask allows.
-- **Should an interrupted move be finished under its first date?** It isn't. If `apply` stops between a raw file and its sidecar, and runs again on a later day, they end up under two dates.
+None.
 
 ## Settled questions
 SPEC.md leaves these open, and the owner has agreed to each answer.
@@ -23,6 +13,15 @@ SPEC.md leaves these open, and the owner has agreed to each answer.
 - **What if only some crops of an original reached the editor?** It stays, since she might have kept the crop that she never saw.
 - **What if an original goes out in two batches?** Each batch is judged alone, so either one can reject it.
 - **What if a returned file matches no preview?** It holds back every rejection until `--confirm-file`, since it could be a preview that was edited, cut short or zipped.
+- **Does a shoot wait if all that came back of it was renamed?** No.
+- **Does a favorite that was copied to another folder count toward a tail?** No, just like one that was moved.
+- **Does a preview that only "may be" a file outside its folder lengthen a tail?** Yes, though it keeps its original.
+- **Is one of two identical previews found for certain?** Only at its own path.
+- **Does a JPEG's fingerprint leave out tags after the header?** No, so a preview that gains one, a trailer or padding is an unknown file.
+- **Are there other kinds of sidecar?** Only those listed below count.
+- **Does the holding tree's disk keep files' times?** It has to.
+- **Does a move to another disk keep a file's owner and extended attributes?** No. It keeps the contents, the times, and the permissions that the umask allows.
+- **Is an interrupted move finished under its first date?** No, so a picture's files can end up under two dates.
 
 ## Rules that must always hold
 1. An original stays if any of its previews survives anywhere in the returned folder, under any name.

@@ -56,11 +56,23 @@ To undo a rejection, put the preview back in the returned folder and move the or
 
 The exit code is 0 when all is done, 1 when something needs a person, and 2 after an error.
 
-A failed copy that leaves neither a missing tail nor a damaged file looks just like the editor's
-deletions. So copy the folder back with a tool that sorts names byte by byte, as rsync does, or in a
-file manager's order, where `IMG_9` comes before `IMG_10` and `a` before `Z`. Even then, a failed copy
-can go unnoticed if she renamed previews, or if it lost a folder of favorites. So when a copy may have
-failed, repeat it before you run `apply`.
+## Limits
+
+Tails are looked for in two orders of names: byte by byte, as in rsync, and a file manager's, where
+`IMG_9` comes before `IMG_10` and `a` before `Z`. But the returned folder can't reveal every failed
+copy. These can look just like her deletions, and cost her keepers unasked:
+
+- A copy that goes in any other order, such as by date.
+- A shoot in which all that came back was renamed. If her last preview became `0cover.jpg`, and the
+  copy broke off right after it, the rest of that shoot is rejected.
+- A tail that's under three previews once the favorites that are found in another folder are left out.
+- A folder of favorites that's lost when nothing else is.
+
+So when a copy may have failed, repeat it before you run `apply`.
+
+The holding tree's disk has to keep files' times. If it doesn't, a second `apply` calls the originals
+that the first one moved stuck. A move to another disk keeps neither a file's owner nor its extended
+attributes.
 
 ## How far it's checked
 
