@@ -314,22 +314,6 @@ pub proof fn a_broken_copy_rejects_nothing(
       or is_past_the_copy(preview.path, shoot, sorting, sent, files)
   }
 
-  // That includes one of this original's previews.
-  prove every preview in original.previews {
-    sorting.key(preview.path) < broke_at
-      or is_past_the_copy(preview.path, shoot, sorting, sent, files)
-  }
-
-  spec lost = previews_of(shoot)
-    .filter(preview => preview.has_arrived and sorting.key(preview.path) >= broke_at)
-  prove lost.size >= 3
-  prove every preview in previews_of(shoot) {
-    if preview.has_arrived and sorting.key(preview.path) >= broke_at {
-      not is_found(preview, sent, files)
-        and is_past_the_copy(preview.path, shoot, sorting, sent, files)
-    }
-  }
-
   prove previews_of(shoot)
       .count(preview => preview.has_arrived and sorting.key(preview.path) >= broke_at)
     <= previews_of(shoot).count(
@@ -337,13 +321,13 @@ pub proof fn a_broken_copy_rejects_nothing(
         and not is_found(preview, sent, files)
         and is_past_the_copy(preview.path, shoot, sorting, sent, files)
     )
-  prove missing_end(shoot, sorting, sent, files).size >= 3
+
+  // That includes one of this original's previews.
   prove any preview in original.previews {
     is_in_abrupt_tail(preview.path, shoot, sorting, sent, files)
   }
 
   prove Sorting.all.has(sorting)
-  prove is_in_any_tail(original, shoot, sent, files)
 }
 
 // The other harm is that the doubts swallow every rejection. If the folder holds nothing unknown

@@ -42,10 +42,6 @@ pub fn find(sent: Batch, returned: Returned, sorting: Sorting) -> List<Set<Text>
     lost = end.missing.filter(preview => is_abrupt or in_batch_tail.has(preview.path))
     tail = Set.of(lost.map(preview => preview.path))
     prove every preview in end.missing { missing.has(preview) }
-    prove every preview in end.missing {
-      rules.is_past_the_copy(preview.path, sent.shoots[index], sorting, sent, files)
-    }
-
     prove every preview in lost {
       rules.is_past_the_copy(preview.path, sent.shoots[index], sorting, sent, files)
     }

@@ -109,15 +109,7 @@ fn judge_each_alone(sent: Batch, returned: Returned, confirmed: Confirmations) -
       }
 
       prove (verdict is :rejected)
-          == rules.is_cleared(original, shoot, sent, returned.files, confirmed) by {
-        prove is_missing == not was_reached(shoot, sent, returned.files)
-        prove has_unknown_files
-          == not rules.are_unknown_files_confirmed(sent, returned.files, confirmed)
-        prove (verdict is :rejected)
-          == (was_seen_and_deleted(original, sent, returned.files) and doubt is none)
-        unfold rules.is_cleared(original, shoot, sent, returned.files, confirmed)
-      }
-
+        == rules.is_cleared(original, shoot, sent, returned.files, confirmed)
       ruling = Ruling { shoot: shoot.folder, original, verdict }
       prove is_right_alone(ruling, shoot, sent, returned.files, confirmed)
       rulings.push(ruling)
