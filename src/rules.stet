@@ -309,11 +309,6 @@ pub proof fn a_broken_copy_rejects_nothing(
       or (not is_found(preview, sent, files) and not shows_progress(preview, shoot, sent, files))
   }
 
-  prove every preview in previews_of(shoot) {
-    sorting.key(preview.path) < broke_at
-      or is_past_the_copy(preview.path, shoot, sorting, sent, files)
-  }
-
   prove previews_of(shoot)
       .count(preview => preview.has_arrived and sorting.key(preview.path) >= broke_at)
     <= previews_of(shoot).count(
@@ -326,8 +321,6 @@ pub proof fn a_broken_copy_rejects_nothing(
   prove any preview in original.previews {
     is_in_abrupt_tail(preview.path, shoot, sorting, sent, files)
   }
-
-  prove Sorting.all.has(sorting)
 }
 
 // The other harm is that the doubts swallow every rejection. If the folder holds nothing unknown
