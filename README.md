@@ -125,5 +125,5 @@ a folder of previews is listed again after it's read, to see that it hasn't chan
 - That a valid command isn't refused, and that a move succeeds when nothing is in its way.
 - What the moves leave on disk, under simulated kills, power cuts, failing disks and two runs at once.
 
-A batch of 100,000 previews (3 GB, cached) took under 2 seconds and 200 MB to record or review. Moving
+A batch of 100,000 previews (3 GB, cached) took under 3 seconds and 200 MB to record or review. Moving
 50,000 originals on one disk took 40 seconds, since each move is synced.
