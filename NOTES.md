@@ -29,8 +29,11 @@ SPEC.md leaves these open, and the owner has agreed to each answer.
 3. Nothing in a missing shoot moves until a person confirms that shoot. A shoot is missing unless one of its previews is found for certain directly in its own folder, under any name. So a shoot waits if a copy in order of name broke off before its folder, wherever the editor put her favorites.
 4. Nothing in an abruptly missing tail moves until a person confirms that tail. So if a copy in either order of names loses the last three or more delivered previews of a shoot, by the names that they went out under, and they survive nowhere, none of their originals moves unasked.
 5. No original is ever lost or overwritten. Whatever fails, each of its files is whole in its old place or in the holding tree.
-6. Without `--partial`, no original moves in a run in which any original is waiting. `--partial` lifts only that hold, and never moves an original that rules 1 to 4 or an unknown file would leave in place.
-7. Every other original whose previews the editor deleted moves to the same place under a dated folder of the holding tree, and nothing else moves.
+6. Without `--partial`, no original moves in a run in which any original is waiting, or would be if it weren't spared. `--partial` lifts only that hold, and never moves an original that rules 1 to 4 or an unknown file would leave in place.
+7. Unless it's spared, every other original whose previews the editor deleted moves to the same place under a dated folder of the holding tree, and `apply` moves nothing else.
+8. `restore` never loses or overwrites a file, and moves only the chosen originals' recorded files. The record marks them all as spared before anything moves.
+9. No `apply` with that record moves a spared original until it's released.
+10. Sparing one original changes no other's verdict, so it never makes another move.
 
 ## Other rules that a user would notice
 - `send` records nothing if a preview is empty, is a link or has no original, and never replaces a record. An original that has no preview is no part of the batch.
@@ -45,10 +48,16 @@ SPEC.md leaves these open, and the owner has agreed to each answer.
 - A preview that's found only outside its shoot's folder never ends or lengthens a missing tail, of the shoot or of the batch. One that was renamed inside the folder never lengthens a tail, and ends one only if none of the shoot's previews has kept its name.
 - No link inside a tree is followed. One in the returned folder is an unknown file, and one among the originals belongs to no picture.
 - If part of a folder of previews can't be read, or it changes while it's read, the command stops.
-- The `confirm` line that offers `--partial` comes once, after the others, and only if that option would reject something. A shoot or a tail in which no original waits holds nothing back.
+- The `confirm` line that offers `--partial` comes once, after the others, and only if that option would reject something. A shoot or a tail in which no original waits holds nothing back, unless that's because they're spared.
 - A confirmation lasts for one run, as does `--partial`. Confirming a missing shoot settles its tail too. A shoot at the top of the folder is named `.`.
 - A rejected original is stuck, and stays whole, if one of its files has another size or time than when the batch went out, has vanished, or would replace a different file in the holding tree. The others still move.
 - Only the files that were recorded move. A sidecar that was added later stays behind, and so do emptied folders.
 - The holding folder is named for the local date of the run. It may be on another disk, but neither it nor the originals may be inside the folder of previews.
 - An original that has left its place is known in the holding tree by its path, its size and its time, to within two seconds. If just the time differs, as when the tree was copied without times, a rejected original is stuck.
-- If a preview turns up after its original has moved, `apply` says what to put back, or to check if just the time differs, and doesn't move it.
+- If a preview turns up after its original has moved, `apply` says what to put back, or to check if just the time differs, and doesn't move it. It says the same of any spared original that's still held, and then the reason is `since it is spared`.
+- A spared original is reported as `spared` only in place of `rejected` or `waiting`. While anything waits, its missing shoot or tail is still asked about, but it brings no `confirm` line about unknown files or `--partial`.
+- `restore --returned` also chooses a kept original whose held file's place is taken, so that it finishes an interrupted move or says what's in the way.
+- A file that has the held file's bytes in its old place gets the recorded time, and counts as restored. A link or a folder there is in the way, and so is a file where one of its folders should be.
+- A file that's in its place, even changed, has nothing to put back unless the holding tree has one of its recorded size and time.
+- If one file is recognized under two dates, `restore` takes the newer and leaves the older. Another run removes that if it has the same bytes, and otherwise calls the original stuck.
+- `restore` and `release` don't need any preview to have arrived.
