@@ -1,6 +1,7 @@
 // The record of one batch: the previews that went out, and the originals that they show.
 import json { Json }
 import system { FileTime }
+import ./names
 
 // Stands for a picture's contents, whatever its file is called.
 pub type Fingerprint = Text
@@ -16,11 +17,19 @@ pub data Original { name: Text, files: List<OriginalFile>, previews: List<Previe
 
 pub data Shoot { folder: Text, originals: List<Original> }
 
-pub data Batch { sent_at: Moment, shoots: List<Shoot> }
+pub data Batch {
+  sent_at: Moment,
+  shoots: List<Shoot>,
+  // the originals that mustn't be rejected, by their names in the report
+  spared: Set<Text> = Set(),
+}
 
 pub Batch is Json { is_saved = true }
 
 pub fn Batch.encode(self) -> List<u8> { "{json.pretty(json.encode(self))}\n".into_bytes() }
+
+// An original's name in the report, such as quay/4.
+pub fn Shoot.name_of(self, original: Original) -> Text { names.join(@folder, original.name) }
 
 pub fn Shoot.previews(self) -> List<Preview> { @originals.flat_map(original => original.previews) }
 

@@ -214,25 +214,27 @@ pub fn apply(
   if is_all_moved and not is_any_misplaced { outcome_of(rulings) } else { :needs_attention }
 }
 
-// A preview can turn up after its original has moved. Returns true if one has.
+// A preview can turn up after its original has moved, and a spared one may not have gone back.
+// Returns true if any such original is in the holding tree.
 fn report_kept_in_holding(destination: Holding, rulings: [Ruling]) -> Bool {
-  var files = List<Held>()
+  var lines = List<Text>()
   for ruling in rulings {
-    if ruling.verdict is :kept { files.append(destination.find(ruling.original)) }
+    if ruling.verdict is :kept or ruling.is_spared {
+      lines.append(destination.find(ruling.original).map(held => advice(held, ruling.is_spared)))
+    }
   }
 
-  for held in files {
-    place = "{held.day}/{held.path}"
-    say(
-      if held.is_certain {
-        report.line("put back", "{place}, since its preview has turned up")
-      } else {
-        report.line("check", "{place} may be an original that she kept, but has another time")
-      }
-    )
-  }
+  for line in lines { say(line) }
+  not lines.is_empty()
+}
 
-  not files.is_empty()
+fn advice(held: Held, is_spared: Bool) -> Text {
+  place = "{held.day}/{held.path}"
+  reason = if is_spared { "since it is spared" } else { "since its preview has turned up" }
+  if held.is_certain { return report.line("put back", "{place}, {reason}") }
+
+  doubt = "{place} may be an original that she kept, but has another time"
+  report.line("check", if is_spared { "{doubt}. Check it, {reason}" } else { doubt })
 }
 
 // Goes on past an original that can't be moved, and returns false if there was one.

@@ -10,6 +10,7 @@ pub fn line(label: Str, detail: Str) -> Text { "{label.pad_end(12)} {detail}" }
 // A preview that came back as it went out gets no line.
 pub fn describe(rulings: [Ruling], returned: Returned, confirmed: Confirmations) -> List<Text> {
   var lines = List<Text>(), doubts = Set<(Text, Doubt)>(), shoots_with_moves = Set<Text>()
+  is_any_waiting = rulings.any(ruling => ruling.verdict is :waiting(_))
   for ruling in rulings {
     name = names.join(ruling.shoot, ruling.original.name)
     lines.append(match ruling.verdict {
@@ -17,9 +18,18 @@ pub fn describe(rulings: [Ruling], returned: Returned, confirmed: Confirmations)
       :undelivered => [line("undelivered", name)]
       :waiting(_) => [line("waiting", name)]
       :rejected => [line("rejected", name)]
+      :spared(_) => [line("spared", name)]
     })
 
     if ruling.verdict is :waiting(doubt) { doubts.add((ruling.shoot, doubt)) }
+
+    // A missing shoot or tail holds back the other deletions even if all of it is spared.
+    if is_any_waiting
+        and ruling.verdict is :spared(some(doubt))
+        and doubt is :missing_shoot | :missing_tail {
+      doubts.add((ruling.shoot, doubt))
+    }
+
     if ruling.original.previews.any(preview => returned.trace(preview) is :moved(_)) {
       shoots_with_moves.add(ruling.shoot)
     }
@@ -62,7 +72,7 @@ fn question(doubt: Doubt, shoot: Str, has_moved_preview: Bool) -> Text {
 fn option(what: Str, name: Str) -> Text { "--confirm-{what}={shlex.quote(name)}" }
 
 fn totals(rulings: [Ruling]) -> Text {
-  kept = rulings.count(ruling => ruling.verdict is :kept)
+  kept = rulings.count(ruling => ruling.verdict is :kept | :spared(_))
   undelivered = rulings.count(ruling => ruling.verdict is :undelivered)
   waiting = rulings.count(ruling => ruling.verdict is :waiting(_))
   rejected = rulings.count(ruling => ruling.verdict is :rejected)

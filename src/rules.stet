@@ -28,10 +28,16 @@ pub spec fn is_rejected(
   confirmed: Confirmations,
 ) -> Bool {
   is_cleared(original, shoot, sent, files, confirmed)
+    and not is_spared(original, shoot, sent)
     and (confirmed.is_partial or not is_any_in_doubt(sent, files, confirmed))
 }
 
-// Rule 6. A shoot or a tail counts only if there's an original in it that could be rejected.
+// Rule 9.
+pub spec fn is_spared(original: Original, shoot: Shoot, sent: Batch) -> Bool {
+  sent.spared.has(shoot.name_of(original))
+}
+
+// Rule 6. A shoot or a tail counts only if there's a deleted original in it, spared or not.
 pub spec fn is_any_in_doubt(sent: Batch, files: [Found], confirmed: Confirmations) -> Bool {
   any shoot in sent.shoots {
     any original in shoot.originals { is_in_doubt(original, shoot, sent, files, confirmed) }
@@ -325,8 +331,8 @@ pub proof fn a_broken_copy_rejects_nothing(
 
 // The other harm is that the doubts swallow every rejection. If the folder holds nothing unknown
 // and a preview of the shoot came back that's later in both orders of names, a deletion is a
-// rejection, with nothing to confirm. Only another original's doubt can hold it back, and not with
-// --partial.
+// rejection unless it's spared, with nothing to confirm. Only another original's doubt can hold it
+// back, and not with --partial.
 pub proof fn a_plain_deletion_is_a_rejection(
   shoot: Shoot,
   later: Preview,
@@ -346,6 +352,6 @@ pub proof fn a_plain_deletion_is_a_rejection(
 
   claim not is_in_doubt(original, shoot, sent, files, confirmed)
   claim if confirmed.is_partial or not is_any_in_doubt(sent, files, confirmed) {
-    is_rejected(original, shoot, sent, files, confirmed)
+    is_rejected(original, shoot, sent, files, confirmed) == not is_spared(original, shoot, sent)
   }
 }

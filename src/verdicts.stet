@@ -7,7 +7,12 @@ import ./survey { Found }
 import ./tails
 import ./tracing { Returned }
 
-pub type Verdict = kept | undelivered | waiting(Doubt) | rejected
+pub type Verdict =
+  | kept
+  | undelivered
+  | waiting(Doubt)
+  | rejected
+  | spared(Doubt?)  // It would be waiting for this, or else rejected.
 
 // A reason to think that previews were lost, and not deleted.
 pub type Doubt = missing_shoot | missing_tail | unknown_files | lost_favorites
@@ -20,7 +25,7 @@ pub data Confirmations {
   is_partial: Bool = false,  // What's missing was left out on purpose, so no favorites were lost.
 }
 
-pub data Ruling { shoot: Text, original: Original, verdict: Verdict }
+pub data Ruling { shoot: Text, original: Original, is_spared: Bool, verdict: Verdict }
 
 // Returns a ruling for each original, in the batch's order.
 pub fn judge(sent: Batch, returned: Returned, confirmed: Confirmations) -> List<Ruling> {
@@ -45,18 +50,27 @@ pub fn judge(sent: Batch, returned: Returned, confirmed: Confirmations) -> List<
   var rulings = judge_each_alone(sent, returned, confirmed)
   is_any_waiting = rulings.any(ruling => ruling.verdict is :waiting(_))
   prove is_any_waiting == rules.is_any_in_doubt(sent, returned.files, confirmed)
-  if confirmed.is_partial or not is_any_waiting { return rulings }
 
   // A copy that lost a shoot or a tail may also have lost a folder of favorites from any shoot.
   // If the doubt is an unknown file, there's no rejection left to hold back.
+  is_held_back = is_any_waiting and not confirmed.is_partial
   for edit ruling in rulings {
-    if ruling.verdict is :rejected { ruling.verdict = :waiting(:lost_favorites) }
+    if is_held_back and ruling.verdict is :rejected { ruling.verdict = :waiting(:lost_favorites) }
+
+    // Sparing comes last, so that it can't lift a doubt that holds back another original.
+    if ruling.is_spared { ruling.verdict = ruling.verdict.when_spared() }
   }
 
   rulings
 }
 
-// Rules on each original as if no other were waiting.
+table Verdict.when_spared(self) -> Verdict {
+  :waiting(doubt) => :spared(doubt)
+  :rejected       => :spared(none)
+  else            => self
+}
+
+// Rules on each original as if no other were waiting, and none were spared.
 fn judge_each_alone(sent: Batch, returned: Returned, confirmed: Confirmations) -> List<Ruling> {
   proved require returned.sent == sent
   claim every ruling in result {
@@ -110,7 +124,8 @@ fn judge_each_alone(sent: Batch, returned: Returned, confirmed: Confirmations) -
 
       prove (verdict is :rejected)
         == rules.is_cleared(original, shoot, sent, returned.files, confirmed)
-      ruling = Ruling { shoot: shoot.folder, original, verdict }
+      is_spared = sent.spared.has(shoot.name_of(original))
+      ruling = Ruling { shoot: shoot.folder, original, is_spared, verdict }
       prove is_right_alone(ruling, shoot, sent, returned.files, confirmed)
       rulings.push(ruling)
     }

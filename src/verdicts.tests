@@ -16,6 +16,7 @@ data Story {
   has_two_crops: Bool,
   favorites: Place = :before_shoots,
   is_copied: Bool = false,  // what stays in the shoot's folder has a copy among the favorites
+  is_spared: Bool = false,
 }
 
 data ShootStory { pictures: Pictures, is_shoot_confirmed: Bool, is_tail_confirmed: Bool }
@@ -46,7 +47,7 @@ fn judge_story(story: [ShootStory], are_files_confirmed: Bool, is_partial: Bool)
 }
 
 fn act_out(story: [ShootStory], are_files_confirmed: Bool, is_partial: Bool) -> Scene {
-  var shoots = List<Shoot>(), files = List<Found>()
+  var shoots = List<Shoot>(), files = List<Found>(), spared = Set<Text>()
   var confirmed = Confirmations { files: if are_files_confirmed { ["."] } else { [] }, is_partial }
   for number, shoot in story {
     folder = "shoot{number}"
@@ -56,6 +57,7 @@ fn act_out(story: [ShootStory], are_files_confirmed: Bool, is_partial: Bool) -> 
     var originals = List<Original>()
     for index, picture in shoot.pictures {
       name = "{number}-{index}"
+      if picture.is_spared { spared.add("{folder}/{name}") }
       var previews = List<Preview>()
       for crop, fate in picture.fates() {
         path = "{folder}/{name}@{crop}.jpg"
@@ -86,7 +88,7 @@ fn act_out(story: [ShootStory], are_files_confirmed: Bool, is_partial: Bool) -> 
     shoots.push(Shoot { folder, originals })
   }
 
-  sent = Batch { sent_at: Moment.epoch(), shoots }
+  sent = Batch { sent_at: Moment.epoch(), shoots, spared }
   Scene { sent, files: files.sorted_by(file => file.path), confirmed }
 }
 
@@ -146,7 +148,31 @@ test "the rulings match the model" (story: Shoots, are_files_confirmed: Bool, is
     }
   }
 
+  for at, picture in story.flat_map(shoot => shoot.pictures) {
+    if not picture.is_spared { continue }
+
+    if expected[at] is :waiting(doubt) { expected[at] = :spared(doubt) }
+    if expected[at] is :rejected { expected[at] = :spared(none) }
+  }
+
   expect judge_story(story, are_files_confirmed, is_partial) == expected
+}
+
+test "sparing changes no other original's verdict" (
+  story: Shoots,
+  are_files_confirmed: Bool,
+  is_partial: Bool,
+) {
+  Scene { sent, files, confirmed } = act_out(story, are_files_confirmed, is_partial)
+  unspared = Batch { ..sent, spared: Set() }
+  before = judge(unspared, Returned(unspared, files), confirmed)
+  for at, ruling in judge(sent, Returned(sent, files), confirmed) {
+    if ruling.is_spared {
+      expect ruling.verdict is not :rejected | :waiting(_)
+    } else {
+      expect ruling == before[at]
+    }
+  }
 }
 
 test "nothing is rejected in a shoot that the copy never reached, unless it's confirmed" (
