@@ -20,8 +20,7 @@ pub data Shoot { folder: Text, originals: List<Original> }
 pub data Batch {
   sent_at: Moment,
   shoots: List<Shoot>,
-  // the originals that mustn't be rejected, by their names in the report
-  spared: Set<Text> = Set(),
+  spared: Set<Text> = Set(),  // originals that can't be rejected, as the report names them
 }
 
 pub Batch is Json { is_saved = true }
@@ -30,6 +29,8 @@ pub fn Batch.encode(self) -> List<u8> { "{json.pretty(json.encode(self))}\n".int
 
 // An original's name in the report, such as quay/4.
 pub fn Shoot.name_of(self, original: Original) -> Text { names.join(@folder, original.name) }
+
+pub fn Shoot.names(self) -> List<Text> { @originals.map(original => @name_of(original)) }
 
 pub fn Shoot.previews(self) -> List<Preview> { @originals.flat_map(original => original.previews) }
 

@@ -5,6 +5,7 @@ import system
 import zone
 import ./arrival
 import ./batch { Batch, Preview, Shoot }
+import ./choice { Choice }
 import ./holding { Held, Holding, Stuck }
 import ./names
 import ./pairing { Unusable }
@@ -272,6 +273,27 @@ fn move_rejected(edit destination: Holding, rulings: [Ruling]) -> Bool {
   stuck == 0
 }
 
+pub fn release(record: Path, named: Choice) -> Outcome {
+  claim never uses files except [files.read, io.update]
+
+  if named.is_empty() {
+    fail Refusal { message: "choose originals with --picture or --shoot" }
+  }
+
+  var released = 0
+  io.update(record, contents => {
+    var sent = decode(record, contents else fail io.error(record, :missing))
+    require_known(sent, named)
+    chosen = named.names_in(sent)
+    released = chosen.count(name => sent.spared.has(name))
+    sent.spared.remove_all(chosen)
+    sent.encode()
+  })
+
+  say("{released} released")
+  :done
+}
+
 // Judges the returned folder, and prints the report.
 fn compare(record: Path, folder: Path, confirmed: Confirmations) -> List<Ruling> {
   sent = read_delivered(record)
@@ -284,6 +306,17 @@ fn compare(record: Path, folder: Path, confirmed: Confirmations) -> List<Ruling>
 
 fn outcome_of(rulings: [Ruling]) -> Outcome {
   if rulings.any(ruling => ruling.verdict is :waiting(_)) { :needs_attention } else { :done }
+}
+
+fn require_known(sent: Batch, named: Choice) {
+  known = Set.of(sent.shoots.flat_map(shoot => shoot.names()))
+  for name in named.pictures {
+    if not known.has(name) {
+      fail Refusal { message: "this batch has no picture named {name}" }
+    }
+  }
+
+  require_known_shoots(sent, named.shoots)
 }
 
 fn require_known_shoots(sent: Batch, folders: [Text]) {

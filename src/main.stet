@@ -1,6 +1,7 @@
 import cli
 import io
 import zone
+import ./choice { Choice }
 import ./commands
 import ./holding { Holding }
 import ./verdicts { Confirmations }
@@ -11,6 +12,7 @@ type Command =
   | arrive(record: cli.File, Arrive)  // record what reached the editor, before she starts
   | review(record: cli.File, Review)  // say what she rejected, and change nothing
   | apply(record: cli.File, Apply)    // review, and move the rejected originals
+  | release(record: cli.File, Named)  // stop sparing originals, and move nothing
 
 data Send {
   previews: cli.File,   // the folder that goes to the editor
@@ -35,6 +37,11 @@ data Apply {
   holding: cli.File,    // rejected originals go to a dated folder in here
 }
 
+data Named {
+  picture: List<Text>,  // this original, by its name in the report
+  shoot: List<Text>,    // all of this shoot's originals, without its subfolders
+}
+
 Command is cli.Cli
 Send is cli.Cli { previews as "--previews DIR", originals as "--originals DIR" }
 Arrive is cli.Cli { received as "--received DIR" }
@@ -47,6 +54,7 @@ Review is cli.Cli {
 }
 
 Apply is cli.Cli { originals as "--originals DIR", holding as "--holding DIR" }
+Named is cli.Cli { picture as "--picture NAME", shoot as "--shoot SHOOT" }
 
 // Apart from saving the record and creating the holding tree, all that changes a disk is `move_in`,
 // and only `apply` calls that.
@@ -62,6 +70,10 @@ fn Review.confirmations(self) -> Confirmations {
     files: without_slashes(@confirm_file),
     is_partial: @partial,
   }
+}
+
+fn Named.choice(self) -> Choice {
+  Choice { pictures: @picture, shoots: without_slashes(@shoot) }
 }
 
 // A shell's completion ends a folder's name with a slash.
@@ -80,6 +92,7 @@ fn run(command: Command) -> commands.Outcome {
       apply.originals.path(),
       apply.holding.path(),
     )
+    :release(record, named) => commands.release(record.path(), named.choice())
   }
 }
 

@@ -14,6 +14,7 @@ const send = "send batch.json --previews out --originals raw"
 const arrive = "arrive batch.json --received laptop"
 const review = "review batch.json --returned laptop"
 const apply = "apply batch.json --returned laptop --originals raw --holding held"
+const release = "release batch.json"
 const today = "2027-03-01"
 const others_wait = "confirm      the other deletions wait, as a failed copy may have lost her favorites. To reject them anyway, add --partial"
 
@@ -1263,5 +1264,60 @@ test "a record from before there was sparing opens with nothing spared" with sce
     write_file("batch.json", `{"sent_at":"2027-01-01T00:00:00Z","shoots":[` + shoot + `]}`)
     write_file("laptop/note.txt", "none of these")
     expect judged("rejected", "--confirm-shoot quay") == "quay/1"
+  })
+}
+
+// A run that stops with this error.
+fn refuses(message: Str) -> CommandResult {
+  CommandResult { exit_code: 2, stderr: "cull: {message}\n" }
+}
+
+test "release counts the chosen originals that were spared, which can then move" with scenarios {
+  with_tool(() => {
+    deliver("1 2 quay/1 quay/2 quay/3 quay/east/1 quay/east/2")
+    delete("1 quay/1 quay/2 quay/east/1")
+    spare("1 quay/1 quay/2 quay/east/1")
+    expect run_command("{release} --shoot quay/ --picture quay/1 --picture 2")
+      == prints(["2 released"])
+    expect run_command("{release} --shoot quay") == prints(["0 released"])
+    expect run_command("{release} {each("--shoot .", "--picture 1")}") == prints(["1 released"])
+    expect files_in("held") == ""
+
+    expect run_command(apply).exit_code == 0
+    expect files_in("held/{today}") == "1.CR2 quay/1.CR2 quay/2.CR2"
+  })
+}
+
+test "release changes nothing unless all that it's given is in the batch" with scenarios {
+  with_tool(() => {
+    deliver("quay/1")
+    spare("quay/1")
+    before = read_file("batch.json")
+    expect run_command(release) == refuses("choose originals with --picture or --shoot")
+    expect run_command("{release} --shoot quay --picture quay/1.CR2")
+      == refuses("this batch has no picture named quay/1.CR2")
+    expect run_command("{release} --picture quay/1 --shoot pier")
+      == refuses("this batch has no shoot named pier")
+    expect read_file("batch.json") == before
+  })
+}
+
+test "an arrival keeps what's spared, even during a release" with scenarios {
+  with_tool(() => {
+    export("quay/1 quay/2 quay/3")
+    expect run_command(send).exit_code == 0
+    spare("quay/1 quay/2")
+    copy_to_laptop("quay/1 quay/2 quay/3")
+    check_concurrent("{release} --picture quay/1", arrive)
+    delete("quay/1 quay/2")
+    expect judged("spared") == "quay/2"
+  })
+}
+
+test "whatever fails, a release is recorded whole or not at all" with scenarios {
+  with_tool(() => {
+    deliver("quay/1 quay/2")
+    spare("quay/1 quay/2")
+    check_all_or_nothing("{release} --shoot quay")
   })
 }
