@@ -2,6 +2,7 @@
 import io
 import json
 import system
+import time
 import zone
 import ./arrival
 import ./batch { Batch, Preview, Shoot }
@@ -205,10 +206,9 @@ pub fn apply(
 
   require_outside(originals, folder, "the originals")
   require_outside(tree, folder, "the holding tree")
-  today = zone.local(system.time_zone()).to_local(Clock.now()).date
 
   // This comes first, so that the rulings can't go stale while it waits for its turn.
-  var destination = Holding.open(originals, tree, today)
+  var destination = Holding.open(originals, tree, today())
   rulings = compare(record, folder, confirmed)
   is_all_moved = move_rejected(edit destination, rulings)
   is_any_misplaced = report_kept_in_holding(destination, rulings)
@@ -271,6 +271,61 @@ fn move_rejected(edit destination: Holding, rulings: [Ruling]) -> Bool {
 
   say("{moved} moved to {destination.today}, {earlier} moved earlier, {stuck} stuck")
   stuck == 0
+}
+
+pub fn restore(record: Path, named: Choice, originals: Path, tree: Path) -> Outcome {
+  if named.is_empty() {
+    fail Refusal { message: "choose originals with --picture or --shoot" }
+  }
+
+  _ = io.Folder.open_to_read(tree)  // Only `apply` may create the holding tree.
+
+  // The turn begins before the record changes, so no `apply` is at work with an older one.
+  var source = Holding.open(originals, tree, today())
+  sent = decode(record, io.read(record))
+  require_known(sent, named)
+  chosen = named.names_in(sent)
+  spare(record, chosen)
+  put_back(edit source, sent, chosen)
+}
+
+fn spare(record: Path, chosen: Set<Text>) {
+  io.update(record, contents => {
+    var sent = decode(record, contents else fail io.error(record, :missing))
+    sent.spared.add_all(chosen)
+    sent.encode()
+  })
+}
+
+// Goes on past an original that's stuck.
+fn put_back(edit source: Holding, sent: Batch, chosen: Set<Text>) -> Outcome {
+  var restored = 0, in_place = 0, stuck = 0
+  for shoot in sent.shoots {
+    for original in shoot.originals {
+      name = shoot.name_of(original)
+      if not chosen.has(name) { continue }
+
+      was_held = source.move_back(original) catch e {
+        say(report.line("stuck", match e {
+          Stuck(file) => "{file.path} {file.obstacle.message}"
+          io.Error(error) => error.unquoted()
+        }))
+
+        stuck += 1
+        continue
+      }
+
+      if was_held {
+        say(report.line("restored", name))
+        restored += 1
+      } else {
+        in_place += 1
+      }
+    }
+  }
+
+  say("{restored} restored, {in_place} in place, {stuck} stuck")
+  if stuck == 0 { :done } else { :needs_attention }
 }
 
 pub fn release(record: Path, named: Choice) -> Outcome {
@@ -347,6 +402,8 @@ fn require_outside(path: Path, previews: Path, what: Str) {
     fail Refusal { message: "{what} can't be inside the folder of previews" }
   }
 }
+
+fn today() -> time.Date { zone.local(system.time_zone()).to_local(Clock.now()).date }
 
 // Names come from other people's disks, so their control characters are escaped.
 fn say(line: Str) { Console.line(system.unquoted_line(line)) }

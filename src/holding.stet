@@ -1,6 +1,9 @@
 // Moves originals to HOLDING/DATE/, each under its old path. No link is followed in either tree.
+part restoring
+
 import file_details
 import io
+import system { FileTime }
 import time
 import ./batch { Original, OriginalFile }
 import ./names
@@ -17,6 +20,7 @@ pub type Holding {
   days: List<Text>,  // the dated folders that were already there, newest first
   prepared: Set<Text> = Set(),
   synced: Set<Text> = Set(),
+  homes: Set<Text> = Set(),  // the folders among the originals that are ready for a file to go back
   _lock: io.Lock,
 }
 
@@ -25,6 +29,7 @@ pub table Obstacle | message: Str {
   missing          | "is in neither tree"
   unrecognized     | "is gone, and the held file of its name and size has another time"
   taken            | "would replace a file in the holding tree"
+  occupied         | "would replace a file among the originals"
 }
 
 pub data Stuck { path: Text, obstacle: Obstacle }
@@ -107,9 +112,7 @@ pub fn Holding.move_in(edit self, original: Original) -> Bool {
       @require_movable(file, stat)
       pending.push(file.path)
     } else {
-      held = @locate(file) else fail Stuck { path: file.path, obstacle: :missing }
-      if not held.is_certain { fail Stuck { path: file.path, obstacle: :unrecognized } }
-      @sync_earlier_move(file.path, held.day)
+      @sync_earlier_move(file.path, @require_held(file).day)
     }
   }
 
@@ -127,32 +130,38 @@ pub fn Holding.find(self, original: Original) -> List<Held> {
   original.files.filter(file => not @originals.exists(file.path)).filter_map(file => @locate(file))
 }
 
+fn Holding.require_held(self, file: OriginalFile) -> Held {
+  held = @locate(file) else fail Stuck { path: file.path, obstacle: :missing }
+  if not held.is_certain { fail Stuck { path: file.path, obstacle: :unrecognized } }
+  held
+}
+
 fn Holding.require_movable(self, file: OriginalFile, stat: io.Stat) {
   // The editor judged the picture as it was, and not whatever has taken its place.
   if stat.kind is not :file or stat.size != file.size or stat.modified != file.modified {
     fail Stuck { path: file.path, obstacle: :changed }
   }
 
-  if @tree.exists(@target(file.path)) and not @has_copy_of(file.path) {
+  if @tree.exists(@target(file.path)) and not @has_copy_of(file.path, @today) {
     fail Stuck { path: file.path, obstacle: :taken }
   }
 }
 
 fn Holding.target(self, path: Str) -> Text { "{@today}/{path}" }
 
-// Whether today's folder has the same bytes as this original, as after an interrupted move.
-fn Holding.has_copy_of(self, path: Str) -> Bool {
+// Whether that day's folder has the same bytes as this original, as after an interrupted move.
+fn Holding.has_copy_of(self, path: Str, day: Str) -> Bool {
   claim if succeeds
       and result
       and @originals.name_of(path) returns ours
-      and @tree.name_of(@target(path)) returns theirs {
+      and @tree.name_of("{day}/{path}") returns theirs {
     any has_same_bytes(first, second) returned true { first.name == ours and second.name == theirs }
   }
 
-  target = @target(path)
+  target = "{day}/{path}"
   if @tree.stat(target)?.kind != :file { return false }
 
-  // If today's folder is the tree of originals under another name, the file isn't its own copy.
+  // If the day's folder is the tree of originals under another name, the file isn't its own copy.
   home = @originals.stat(names.folder_to_list(names.folder_of(path))) else return false
   away = @tree.stat(names.folder_of(target)) else return false
   not home.is_same_file(away) and has_same_bytes(@originals.open(path), @tree.open(target))
@@ -249,10 +258,10 @@ fn Holding.copy_across(self, path: Str, target: Str) {
   file_details.copy_new(from, to)
 }
 
-// Finishes a move once the file is in both trees. This is the only place that removes anything.
+// Finishes a move once the file is in both trees. Nothing else removes a file from its place.
 fn Holding.remove_leftover(self, path: Str) {
   claim before io.Folder.remove(_, removed, _) {
-    last Holding.has_copy_of(_, removed) returned true
+    last Holding.has_copy_of(_, removed, @today) returned true
   }
 
   // The copy and its name are safe from a power cut first.
@@ -260,7 +269,7 @@ fn Holding.remove_leftover(self, path: Str) {
     is_synced(@tree, @target(removed)) and is_synced(@tree, names.folder_of(@target(removed)))
   }
 
-  if not @has_copy_of(path) { fail Stuck { path, obstacle: :taken } }
+  if not @has_copy_of(path, @today) { fail Stuck { path, obstacle: :taken } }
 
   @tree.sync(@target(path))
   @tree.sync(names.folder_of(@target(path)))

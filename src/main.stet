@@ -8,11 +8,12 @@ import ./verdicts { Confirmations }
 
 // Carries an editor's deletions of previews over to the originals.
 type Command =
-  | send(record: cli.File, Send)      // record a batch of previews as it goes out
-  | arrive(record: cli.File, Arrive)  // record what reached the editor, before she starts
-  | review(record: cli.File, Review)  // say what she rejected, and change nothing
-  | apply(record: cli.File, Apply)    // review, and move the rejected originals
-  | release(record: cli.File, Named)  // stop sparing originals, and move nothing
+  | send(record: cli.File, Send)        // record a batch of previews as it goes out
+  | arrive(record: cli.File, Arrive)    // record what reached the editor, before she starts
+  | review(record: cli.File, Review)    // say what she rejected, and change nothing
+  | apply(record: cli.File, Apply)      // review, and move the rejected originals
+  | restore(record: cli.File, Restore)  // put originals back, and spare them from now on
+  | release(record: cli.File, Named)    // stop sparing originals, and move nothing
 
 data Send {
   previews: cli.File,   // the folder that goes to the editor
@@ -37,6 +38,12 @@ data Apply {
   holding: cli.File,    // rejected originals go to a dated folder in here
 }
 
+data Restore {
+  originals: cli.File,  // the tree that the batch was made from
+  holding: cli.File,    // the tree that apply moved them to
+  named: Named,
+}
+
 data Named {
   picture: List<Text>,  // this original, by its name in the report
   shoot: List<Text>,    // all of this shoot's originals, without its subfolders
@@ -54,12 +61,23 @@ Review is cli.Cli {
 }
 
 Apply is cli.Cli { originals as "--originals DIR", holding as "--holding DIR" }
+Restore is cli.Cli { originals as "--originals DIR", holding as "--holding DIR" }
 Named is cli.Cli { picture as "--picture NAME", shoot as "--shoot SHOOT" }
 
 // Apart from saving the record and creating the holding tree, all that changes a disk is `move_in`,
-// and only `apply` calls that.
-claim never uses files except [files.read, io.save_new, io.update, Holding.open, Holding.move_in]
+// which only `apply` calls, and `move_back`, which only `restore` does.
+claim never uses files except [
+  files.read,
+  io.save_new,
+  io.update,
+  FileControl.check_write_access_in,
+  Holding.open,
+  Holding.move_in,
+  Holding.move_back,
+]
+
 claim never uses Holding.move_in except [commands.apply]
+claim never uses Holding.move_back except [commands.restore]
 
 const failed: u8 = 2
 
@@ -91,6 +109,12 @@ fn run(command: Command) -> commands.Outcome {
       apply.review.confirmations(),
       apply.originals.path(),
       apply.holding.path(),
+    )
+    :restore(record, restore) => commands.restore(
+      record.path(),
+      restore.named.choice(),
+      restore.originals.path(),
+      restore.holding.path(),
     )
     :release(record, named) => commands.release(record.path(), named.choice())
   }

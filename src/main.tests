@@ -14,6 +14,7 @@ const send = "send batch.json --previews out --originals raw"
 const arrive = "arrive batch.json --received laptop"
 const review = "review batch.json --returned laptop"
 const apply = "apply batch.json --returned laptop --originals raw --holding held"
+const restore = "restore batch.json --originals raw --holding held"
 const release = "release batch.json"
 const today = "2027-03-01"
 const others_wait = "confirm      the other deletions wait, as a failed copy may have lost her favorites. To reject them anyway, add --partial"
@@ -1319,5 +1320,206 @@ test "whatever fails, a release is recorded whole or not at all" with scenarios 
     deliver("quay/1 quay/2")
     spare("quay/1 quay/2")
     check_all_or_nothing("{release} --shoot quay")
+  })
+}
+
+const sent_time = system.FileTime.from_seconds(1_100_000_000, 500)
+const rounded_time = system.FileTime.from_seconds(1_100_000_002)
+
+// Moves quay/1, which has a sidecar, and quay/2 to the holding tree. quay/3 stays.
+fn reject_two(is_on_another_disk: Bool = false) {
+  if is_on_another_disk { scenarios.main_host().edit_disk(disk => disk.mount("held")) }
+  export("quay/1 quay/2 quay/3")
+  write_file("raw/quay/1.xmp", "sidecar")
+  for name in ["1.CR2", "1.xmp", "2.CR2"] { set_time("raw/quay/{name}", sent_time) }
+  expect run_command(send).exit_code == 0
+  expect run_command("arrive batch.json --received out").exit_code == 0
+  copy_to_laptop("quay/3")
+  expect run_command(apply).exit_code == 0
+}
+
+fn time_of(path: Path) -> system.FileTime {
+  scenarios.main_host().run_function(() => io.open(path).stat().modified)
+}
+
+test "a restored original has its recorded time, and stays until it's released" with scenarios {
+  with_tool(() => {
+    reject_two(is_on_another_disk: each(false, true))
+    set_time("held/{today}/quay/1.CR2", rounded_time)
+    expect run_command("{restore} --picture quay/3 --picture quay/1 --picture quay/1")
+      == prints(["restored     quay/1", "1 restored, 1 in place, 0 stuck"])
+    expect read_file("raw/quay/1.CR2") == "raw quay/1" and time_of("raw/quay/1.CR2") == sent_time
+    expect run_command(apply).exit_code == 0
+    expect files_in("raw") == "quay/1.CR2 quay/1.xmp quay/3.CR2"
+    expect files_in("held/{today}") == "quay/2.CR2"
+
+    expect run_command("{release} --shoot quay") == prints(["2 released"])
+    expect run_command(apply).exit_code == 0
+    expect files_in("raw") == "quay/3.CR2"
+  })
+}
+
+test "restore goes in the report's order, makes folders and leaves a shoot's subfolders"
+    with scenarios {
+  with_tool(() => {
+    if each(false, true) { scenarios.main_host().edit_disk(disk => disk.mount("held")) }
+    deliver("2026/quay/1 2026/quay/east/1 x y")
+    delete("2026/quay/1 2026/quay/east/1 x")
+    expect run_command("{apply} --confirm-shoot 2026/quay --confirm-shoot 2026/quay/east").exit_code
+      == 0
+    scenarios.main_host().run_function(() => io.remove_tree("raw/2026"))
+    expect run_command("{restore} --shoot 2026/quay --shoot .")
+      == prints(["restored     x", "restored     2026/quay/1", "2 restored, 1 in place, 0 stuck"])
+    expect files_in("raw") == "2026/quay/1.CR2 x.CR2 y.CR2"
+  })
+}
+
+test "each file comes back from the newest date that it's recognized under" with scenarios {
+  with_tool(() => {
+    reject_two()
+    write_file("held/2027-03-02/quay/1.CR2", "raw newer!")
+    set_time("held/2027-03-02/quay/1.CR2", sent_time)
+    hold_lookalike("2027-03-03")
+    expect run_command("{restore} --shoot quay").exit_code == 0
+    expect read_file("raw/quay/1.CR2") == "raw newer!" and read_file("raw/quay/1.xmp") == "sidecar"
+    expect files_in("held") == "{today}/quay/1.CR2 2027-03-03/quay/1.CR2"
+  })
+}
+
+// What may have happened to the held sidecar of quay/1, or to its place.
+table Mishap | message: Str {
+  vanished   | "is in neither tree"
+  lost_time  | "is gone, and the held file of its name and size has another time"
+  other_file | "would replace a file among the originals"
+  folder     | "would replace a file among the originals"
+  link_to_it | "would replace a file among the originals"
+}
+
+fn Mishap.happen(self) {
+  held: Path = "held/{today}/quay/1.xmp"
+  home: Path = "raw/quay/1.xmp"
+  scenarios.main_host().run_function(() => match self {
+    :vanished => io.remove(held)
+    :lost_time => io.save(held, "sidecar")
+    :other_file => {
+      io.save(home, "SIDECAR")
+      file_details.set_times(home, sent_time, sent_time)
+    }
+    :folder => io.make_folders(home)
+    :link_to_it => file_details.make_symlink("../../held/2027-03-01/quay/1.xmp", home)
+  })
+}
+
+test "if one file can't go back, its original is stuck whole, and is spared anyway" with scenarios {
+  with_tool(() => {
+    reject_two()
+    mishap = each(Mishap.all)
+    mishap.happen()
+    expect run_command("{restore} --shoot quay") == prints(
+      [
+        "stuck        quay/1.xmp {mishap.message}",
+        "restored     quay/2",
+        "1 restored, 1 in place, 1 stuck",
+      ],
+      exit_code: 1,
+    )
+    expect files_in("held/{today}/quay")
+      == if mishap is :vanished { "1.CR2" } else { "1.CR2 1.xmp" }
+    expect read_file("raw/quay/1.CR2") is none
+    expect judged("spared") == "quay/1 quay/2"
+  })
+}
+
+test "a held file whose place has the same bytes is just removed" with scenarios {
+  with_tool(() => {
+    reject_two(is_on_another_disk: each(false, true))
+    write_file("raw/quay/2.CR2", "raw quay/2")
+    expect run_command("{restore} --picture quay/2")
+      == prints(["restored     quay/2", "1 restored, 0 in place, 0 stuck"])
+    expect files_in("held/{today}") == "quay/1.CR2 quay/1.xmp"
+    expect time_of("raw/quay/2.CR2") == sent_time
+  })
+}
+
+test "a held file isn't taken for its own copy" with scenarios {
+  with_tool(() => {
+    reject_two()
+    expect run_command("{restore.replace("raw", "held/{today}")} --picture quay/2").exit_code == 1
+    expect read_file("held/{today}/quay/2.CR2") == "raw quay/2"
+  })
+}
+
+test "an original that never moved is in place, despite an edit, a lookalike or a linked date"
+    with scenarios {
+  with_tool(() => {
+    deliver("quay/1")
+    write_file("raw/quay/1.CR2", "retouched")
+    write_file("held/2026-02-02", "a file with a date's name")
+    hold_lookalike(today)
+    if each(false, true) {
+      scenarios.main_host()
+        .run_function(() => file_details.make_symlink("../out", "held/2026-01-01"))
+    }
+
+    expect run_command("{restore} --shoot quay") == prints(["0 restored, 1 in place, 0 stuck"])
+    expect read_file("raw/quay/1.CR2") == "retouched"
+  })
+}
+
+test "restore changes nothing if a picture, a shoot or a folder isn't there" with scenarios {
+  with_tool(() => {
+    reject_two()
+    before = read_file("batch.json")
+    all = "{restore} --shoot quay"
+    expect run_command(restore) == refuses("choose originals with --picture or --shoot")
+    expect run_command("{all} --picture quay/9")
+      == refuses("this batch has no picture named quay/9")
+    expect run_command("{all} --shoot pier") == refuses("this batch has no shoot named pier")
+    expect run_command(all.replace("held", "typo")) == refuses("typo: no such file or folder")
+    expect run_command(all.replace("raw", "typo")) == refuses("typo: no such file or folder")
+    expect read_file("batch.json") == before and files_in("raw") == "quay/3.CR2"
+  })
+}
+
+test "restore takes turns with apply and with another restore" with scenarios {
+  with_tool(() => {
+    deliver("quay/1 quay/2")
+    delete("quay/1")
+    scenarios.main_host().run_function(() => io.make_folders("held"))
+    if each(false, true) { expect run_command(apply).exit_code == 0 }
+    one = "{restore} --picture quay/1"
+    (first, second) = each((0, 1), (1, 0), (1, 1))
+    runs: List<Text> = [apply, one]
+    check_concurrent(runs[first], runs[second])
+
+    // That leaves the disk as the first command alone would.
+    expect run_command(runs[second]).exit_code == 0
+    expect files_in("raw") == "quay/1.CR2 quay/2.CR2" and files_in("held") == ""
+  })
+}
+
+test "whatever fails in a restore, nothing is lost, and another run finishes the work"
+    with scenarios {
+  with_tool(() => {
+    reject_two(is_on_another_disk: each(false, true))
+    set_time("held/{today}/quay/1.CR2", rounded_time)
+    command = "{restore} --shoot quay"
+    simulate(() => _ = run_command(command))
+
+    files = [("1.CR2", "raw quay/1"), ("1.xmp", "sidecar"), ("2.CR2", "raw quay/2")]
+    for (name, contents) in files {
+      home = read_file("raw/quay/{name}")
+      expect (home else read_file("held/{today}/quay/{name}")) == contents
+      if home is not none { expect judged("spared") == "quay/1 quay/2" }
+    }
+
+    expect run_command(command).exit_code == 0
+    expect files_in("held") == ""
+    scenarios.power_loss()
+    expect files_in("raw/quay") == "1.CR2 1.xmp 2.CR2 3.CR2"
+    expect judged("spared") == "quay/1 quay/2"
+    for (name, contents) in files {
+      expect read_file("raw/quay/{name}") == contents and time_of("raw/quay/{name}") == sent_time
+    }
   })
 }

@@ -1,0 +1,114 @@
+// Moves originals from the holding tree back to their old places.
+part of holding
+
+// Returns false if it had nothing to put back. Every file is checked before the first one moves.
+pub fn Holding.move_back(edit self, original: Original) -> Bool {
+  pending = @plan_return(original)
+  for file in original.files { @prepare_home(file.path) }
+  for (file, day) in pending { @return_file(file, day) }
+  not pending.is_empty()
+}
+
+// Lists the files that have to go back, each with the date that it's held under. Fails at the first
+// one that can't.
+pub fn Holding.plan_return(self, original: Original) -> List<(OriginalFile, Text)> {
+  var pending = List<(OriginalFile, Text)>()
+  for file in original.files {
+    held = if @originals.stat(file.path) is some(stat) {
+      twin = @locate_twin(file) else continue
+      if stat.kind is not :file or not @has_copy_of(file.path, twin.day) {
+        fail Stuck { path: file.path, obstacle: :occupied }
+      }
+
+      twin
+    } else {
+      found = @require_held(file)
+      @require_way_home(file.path)
+      found
+    }
+
+    require_writable(@tree.subfolder(names.folder_of("{held.day}/{file.path}")))
+    pending.push((file, held.day))
+  }
+
+  pending
+}
+
+// Returns the recognized held file, for one whose place isn't empty. That's asked of originals that
+// never moved too, so a link in the holding tree is no error here.
+fn Holding.locate_twin(self, file: OriginalFile) -> Held? {
+  held = try (@locate(file) catch io.Error { reason: :link, .. } { none })
+  if held.is_certain { held } else { none }
+}
+
+// The file's folder has to be there, or be possible to make.
+fn Holding.require_way_home(self, path: Str) {
+  var folder = names.folder_of(path)
+  while folder != names.top and not @originals.exists(folder) { folder = names.folder_of(folder) }
+  if folder == names.top { return require_writable(@originals) }
+
+  if @originals.stat(folder)?.kind != :folder { fail Stuck { path, obstacle: :occupied } }
+  require_writable(@originals.subfolder(folder))
+}
+
+// If the system can't be asked, the move itself finds out.
+fn require_writable(folder: io.Folder) {
+  if FileControl.check_write_access_in(folder.handle, "", false) is :failed(reason) {
+    fail folder.error("", reason)
+  }
+}
+
+// An earlier run may have stopped before its move was safe from a power cut, and nothing says which
+// date that was from, so this syncs the folder under each one that's within reach.
+fn Holding.prepare_home(edit self, path: Str) {
+  folder = names.folder_of(path)
+  if @homes.has(folder) { return }
+
+  if folder != names.top { @originals.make_folders(folder) }
+  @originals.sync(names.folder_to_list(folder))
+  for day in @days {
+    @tree.sync(names.folder_of("{day}/{path}")) catch io.Error { reason: :link | :denied, .. } {}
+  }
+
+  @homes.add(folder)
+}
+
+fn Holding.return_file(self, file: OriginalFile, day: Str) {
+  source = "{day}/{file.path}"
+
+  // The time is set before a rename, since a later run couldn't tell that it was left to do.
+  home = @originals.stat(names.folder_to_list(names.folder_of(file.path)))
+  if home?.device == @tree.stat(names.folder_of(source))?.device {
+    set_time(@tree, source, file.modified)
+  }
+
+  @tree.rename_new(source, file.path, into: @originals) catch e {
+    if e.reason is not :cross_device | :exists { fail e }
+    if not @originals.exists(file.path) { @copy_back(source, file.path) }
+    @remove_held(file, day)
+  }
+}
+
+fn Holding.copy_back(self, source: Str, path: Str) {
+  from = @tree_path.inside(source) else fail @tree.error(source, :invalid)
+  to = @originals_path.inside(path) else fail @originals.error(path, :invalid)
+  file_details.copy_new(from, to)
+}
+
+// Finishes a move once the file is in both trees. Nothing else removes a held file.
+fn Holding.remove_held(self, file: OriginalFile, day: Str) {
+  if not @has_copy_of(file.path, day) { fail Stuck { path: file.path, obstacle: :occupied } }
+
+  set_time(@originals, file.path, file.modified)
+  @originals.sync(file.path)
+  @originals.sync(names.folder_to_list(names.folder_of(file.path)))
+  @tree.remove("{day}/{file.path}")
+}
+
+// Only a file's owner may set its time, so one that's right is left alone.
+fn set_time(tree: io.Folder, path: Str, modified: FileTime) {
+  if tree.stat(path)?.modified == modified { return }
+
+  file_details.set_metadata(tree, path, modified: modified)
+  tree.sync(path)
+}
