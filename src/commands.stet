@@ -273,7 +273,13 @@ fn move_rejected(edit destination: Holding, rulings: [Ruling]) -> Bool {
   stuck == 0
 }
 
-pub fn restore(record: Path, named: Choice, originals: Path, tree: Path) -> Outcome {
+pub fn restore(
+  record: Path,
+  named: Choice,
+  originals: Path,
+  tree: Path,
+  is_dry_run: Bool,
+) -> Outcome {
   if named.is_empty() {
     fail Refusal { message: "choose originals with --picture or --shoot" }
   }
@@ -285,8 +291,8 @@ pub fn restore(record: Path, named: Choice, originals: Path, tree: Path) -> Outc
   sent = decode(record, io.read(record))
   require_known(sent, named)
   chosen = named.names_in(sent)
-  spare(record, chosen)
-  put_back(edit source, sent, chosen)
+  if not is_dry_run { spare(record, chosen) }
+  put_back(edit source, sent, chosen, is_dry_run)
 }
 
 fn spare(record: Path, chosen: Set<Text>) {
@@ -298,14 +304,18 @@ fn spare(record: Path, chosen: Set<Text>) {
 }
 
 // Goes on past an original that's stuck.
-fn put_back(edit source: Holding, sent: Batch, chosen: Set<Text>) -> Outcome {
+fn put_back(edit source: Holding, sent: Batch, chosen: Set<Text>, is_dry_run: Bool) -> Outcome {
   var restored = 0, in_place = 0, stuck = 0
   for shoot in sent.shoots {
     for original in shoot.originals {
       name = shoot.name_of(original)
       if not chosen.has(name) { continue }
 
-      was_held = source.move_back(original) catch e {
+      was_held = (if is_dry_run {
+        source.would_move_back(original)
+      } else {
+        source.move_back(original)
+      }) catch e {
         say(report.line("stuck", match e {
           Stuck(file) => "{file.path} {file.obstacle.message}"
           io.Error(error) => error.unquoted()

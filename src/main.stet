@@ -42,6 +42,7 @@ data Restore {
   originals: cli.File,  // the tree that the batch was made from
   holding: cli.File,    // the tree that apply moved them to
   named: Named,
+  dry_run: Bool,  // print the same, and change nothing
 }
 
 data Named {
@@ -115,6 +116,7 @@ fn run(command: Command) -> commands.Outcome {
       restore.named.choice(),
       restore.originals.path(),
       restore.holding.path(),
+      restore.dry_run,
     )
     :release(record, named) => commands.release(record.path(), named.choice())
   }

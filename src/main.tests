@@ -1338,6 +1338,19 @@ fn reject_two(is_on_another_disk: Bool = false) {
   expect run_command(apply).exit_code == 0
 }
 
+// Runs restore, after a dry run that has to answer the same and change nothing.
+fn rehearse_and_restore(options: Str) -> CommandResult {
+  before = (read_file("batch.json"), all_entries())
+  rehearsal = run_command("{restore} {options} --dry-run")
+  expect (read_file("batch.json"), all_entries()) == before
+  expect run_command("{restore} {options}") == rehearsal
+  rehearsal
+}
+
+fn all_entries() -> List<io.Entry> {
+  scenarios.main_host().run_function(() => io.Folder.open_to_read(".").walk(enter: _ => true))
+}
+
 fn time_of(path: Path) -> system.FileTime {
   scenarios.main_host().run_function(() => io.open(path).stat().modified)
 }
@@ -1346,7 +1359,7 @@ test "a restored original has its recorded time, and stays until it's released" 
   with_tool(() => {
     reject_two(is_on_another_disk: each(false, true))
     set_time("held/{today}/quay/1.CR2", rounded_time)
-    expect run_command("{restore} --picture quay/3 --picture quay/1 --picture quay/1")
+    expect rehearse_and_restore("--picture quay/3 --picture quay/1 --picture quay/1")
       == prints(["restored     quay/1", "1 restored, 1 in place, 0 stuck"])
     expect read_file("raw/quay/1.CR2") == "raw quay/1" and time_of("raw/quay/1.CR2") == sent_time
     expect run_command(apply).exit_code == 0
@@ -1368,7 +1381,7 @@ test "restore goes in the report's order, makes folders and leaves a shoot's sub
     expect run_command("{apply} --confirm-shoot 2026/quay --confirm-shoot 2026/quay/east").exit_code
       == 0
     scenarios.main_host().run_function(() => io.remove_tree("raw/2026"))
-    expect run_command("{restore} --shoot 2026/quay --shoot .")
+    expect rehearse_and_restore("--shoot 2026/quay --shoot .")
       == prints(["restored     x", "restored     2026/quay/1", "2 restored, 1 in place, 0 stuck"])
     expect files_in("raw") == "2026/quay/1.CR2 x.CR2 y.CR2"
   })
@@ -1380,7 +1393,7 @@ test "each file comes back from the newest date that it's recognized under" with
     write_file("held/2027-03-02/quay/1.CR2", "raw newer!")
     set_time("held/2027-03-02/quay/1.CR2", sent_time)
     hold_lookalike("2027-03-03")
-    expect run_command("{restore} --shoot quay").exit_code == 0
+    expect rehearse_and_restore("--shoot quay").exit_code == 0
     expect read_file("raw/quay/1.CR2") == "raw newer!" and read_file("raw/quay/1.xmp") == "sidecar"
     expect files_in("held") == "{today}/quay/1.CR2 2027-03-03/quay/1.CR2"
   })
@@ -1415,7 +1428,7 @@ test "if one file can't go back, its original is stuck whole, and is spared anyw
     reject_two()
     mishap = each(Mishap.all)
     mishap.happen()
-    expect run_command("{restore} --shoot quay") == prints(
+    expect rehearse_and_restore("--shoot quay") == prints(
       [
         "stuck        quay/1.xmp {mishap.message}",
         "restored     quay/2",
@@ -1434,7 +1447,7 @@ test "a held file whose place has the same bytes is just removed" with scenarios
   with_tool(() => {
     reject_two(is_on_another_disk: each(false, true))
     write_file("raw/quay/2.CR2", "raw quay/2")
-    expect run_command("{restore} --picture quay/2")
+    expect rehearse_and_restore("--picture quay/2")
       == prints(["restored     quay/2", "1 restored, 0 in place, 0 stuck"])
     expect files_in("held/{today}") == "quay/1.CR2 quay/1.xmp"
     expect time_of("raw/quay/2.CR2") == sent_time
@@ -1461,7 +1474,7 @@ test "an original that never moved is in place, despite an edit, a lookalike or 
         .run_function(() => file_details.make_symlink("../out", "held/2026-01-01"))
     }
 
-    expect run_command("{restore} --shoot quay") == prints(["0 restored, 1 in place, 0 stuck"])
+    expect rehearse_and_restore("--shoot quay") == prints(["0 restored, 1 in place, 0 stuck"])
     expect read_file("raw/quay/1.CR2") == "retouched"
   })
 }
@@ -1521,5 +1534,28 @@ test "whatever fails in a restore, nothing is lost, and another run finishes the
     for (name, contents) in files {
       expect read_file("raw/quay/{name}") == contents and time_of("raw/quay/{name}") == sent_time
     }
+  })
+}
+
+test "a dry run foresees a folder that can't be made or written" with scenarios {
+  with_tool(() => {
+    reject_two(is_on_another_disk: each(false, true))
+    locked: Path = each("raw/quay", "held/{today}/quay")
+    scenarios.main_host().run_function(() => file_details.chmod(locked, 0o555))
+    totals = "0 restored, 0 in place, 1 stuck"
+    expect rehearse_and_restore("--picture quay/1")
+      == prints(["stuck        {locked.display()}: access is denied", totals], exit_code: 1)
+    expect files_in("raw") == "quay/3.CR2"
+
+    scenarios.main_host().run_function(() => {
+      file_details.chmod(locked, 0o755)
+      io.remove_tree("raw/quay")
+      io.save("raw/quay", "not a folder")
+    })
+
+    expect rehearse_and_restore("--picture quay/1") == prints(
+      ["stuck        quay/1.CR2 would replace a file among the originals", totals],
+      exit_code: 1,
+    )
   })
 }

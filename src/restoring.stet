@@ -9,9 +9,14 @@ pub fn Holding.move_back(edit self, original: Original) -> Bool {
   not pending.is_empty()
 }
 
+// Answers or fails as `move_back` would, and changes nothing.
+pub fn Holding.would_move_back(self, original: Original) -> Bool {
+  not @plan_return(original).is_empty()
+}
+
 // Lists the files that have to go back, each with the date that it's held under. Fails at the first
 // one that can't.
-pub fn Holding.plan_return(self, original: Original) -> List<(OriginalFile, Text)> {
+fn Holding.plan_return(self, original: Original) -> List<(OriginalFile, Text)> {
   var pending = List<(OriginalFile, Text)>()
   for file in original.files {
     held = if @originals.stat(file.path) is some(stat) {
