@@ -276,12 +276,16 @@ fn move_rejected(edit destination: Holding, rulings: [Ruling]) -> Bool {
 pub fn restore(
   record: Path,
   named: Choice,
+  returned: Path?,
   originals: Path,
   tree: Path,
   is_dry_run: Bool,
 ) -> Outcome {
-  if named.is_empty() {
-    fail Refusal { message: "choose originals with --picture or --shoot" }
+  if returned is some(folder) {
+    require_outside(originals, folder, "the originals")
+    require_outside(tree, folder, "the holding tree")
+  } else if named.is_empty() {
+    fail Refusal { message: "choose originals with --picture, --shoot or --returned" }
   }
 
   _ = io.Folder.open_to_read(tree)  // Only `apply` may create the holding tree.
@@ -290,9 +294,25 @@ pub fn restore(
   var source = Holding.open(originals, tree, today())
   sent = decode(record, io.read(record))
   require_known(sent, named)
-  chosen = named.names_in(sent)
+  var chosen = named.names_in(sent)
+  if returned is some(folder) { chosen.add_all(turned_up(source, sent, folder)) }
   if not is_dry_run { spare(record, chosen) }
   put_back(edit source, sent, chosen, is_dry_run)
+}
+
+// The names of the held originals that a preview in the folder keeps.
+fn turned_up(source: Holding, sent: Batch, folder: Path) -> Set<Text> {
+  returned = Returned(sent, survey.scan(folder))
+  var chosen = Set<Text>()
+  for shoot in sent.shoots {
+    for original in shoot.originals {
+      if returned.keeps(original) and source.holds_any_of(original) {
+        chosen.add(shoot.name_of(original))
+      }
+    }
+  }
+
+  chosen
 }
 
 fn spare(record: Path, chosen: Set<Text>) {

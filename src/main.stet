@@ -42,7 +42,8 @@ data Restore {
   originals: cli.File,  // the tree that the batch was made from
   holding: cli.File,    // the tree that apply moved them to
   named: Named,
-  dry_run: Bool,  // print the same, and change nothing
+  returned: cli.File?,  // each held original that a preview in this folder keeps
+  dry_run: Bool,        // print the same, and change nothing
 }
 
 data Named {
@@ -62,7 +63,11 @@ Review is cli.Cli {
 }
 
 Apply is cli.Cli { originals as "--originals DIR", holding as "--holding DIR" }
-Restore is cli.Cli { originals as "--originals DIR", holding as "--holding DIR" }
+
+Restore is cli.Cli {
+  originals as "--originals DIR", holding as "--holding DIR", returned as "--returned DIR"
+}
+
 Named is cli.Cli { picture as "--picture NAME", shoot as "--shoot SHOOT" }
 
 // Apart from saving the record and creating the holding tree, all that changes a disk is `move_in`,
@@ -114,6 +119,7 @@ fn run(command: Command) -> commands.Outcome {
     :restore(record, restore) => commands.restore(
       record.path(),
       restore.named.choice(),
+      restore.returned?.path(),
       restore.originals.path(),
       restore.holding.path(),
       restore.dry_run,

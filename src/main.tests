@@ -1484,7 +1484,10 @@ test "restore changes nothing if a picture, a shoot or a folder isn't there" wit
     reject_two()
     before = read_file("batch.json")
     all = "{restore} --shoot quay"
-    expect run_command(restore) == refuses("choose originals with --picture or --shoot")
+    expect run_command(restore) == refuses("choose originals with --picture, --shoot or --returned")
+    expect run_command("{all} --returned typo") == refuses("typo: no such file or folder")
+    expect run_command("{all} --returned held")
+      == refuses("the holding tree can't be inside the folder of previews")
     expect run_command("{all} --picture quay/9")
       == refuses("this batch has no picture named quay/9")
     expect run_command("{all} --shoot pier") == refuses("this batch has no shoot named pier")
@@ -1555,6 +1558,84 @@ test "a dry run foresees a folder that can't be made or written" with scenarios 
 
     expect rehearse_and_restore("--picture quay/1") == prints(
       ["stuck        quay/1.CR2 would replace a file among the originals", totals],
+      exit_code: 1,
+    )
+  })
+}
+
+test "--returned chooses just the held originals that its previews keep" with scenarios {
+  with_tool(() => {
+    reject_two()
+    expect rehearse_and_restore("--returned laptop") == prints(["0 restored, 0 in place, 0 stuck"])
+
+    (path, contents) = each(("picks/cover.jpg", "preview quay/1"), ("1.png", "converted"))
+    write_file("laptop/{path}", contents)
+    expect rehearse_and_restore("--returned laptop")
+      == prints(["restored     quay/1", "1 restored, 0 in place, 0 stuck"])
+    expect files_in("held/{today}") == "quay/2.CR2"
+    expect run_command("{release} --shoot quay") == prints(["1 released"])
+  })
+}
+
+test "--returned finishes an interrupted move, and says what's stuck" with scenarios {
+  with_tool(() => {
+    reject_two()
+    scenarios.main_host().run_function(() => io.rename("held/{today}/quay/1.CR2", "raw/quay/1.CR2"))
+    mishap = each(Mishap.lost_time, Mishap.other_file)
+    mishap.happen()
+    write_file("raw/quay/2.CR2", "raw quay/2")
+    expect rehearse_and_restore("--returned out") == prints(
+      [
+        "stuck        quay/1.xmp {mishap.message}",
+        "restored     quay/2",
+        "1 restored, 0 in place, 1 stuck",
+      ],
+      exit_code: 1,
+    )
+    expect files_in("held/{today}") == "quay/1.xmp"
+  })
+}
+
+test "favorites turn up, and a client asks for rejected pictures" with scenarios {
+  with_tool(() => {
+    write_file("raw/quay/4.xmp", "sidecar")
+    deliver("pier/1 pier/2 pier/3 pier/4 quay/1 quay/2 quay/3 quay/4 quay/5 quay/6")
+    delete("pier/2 pier/3 quay/3 quay/4 quay/5")
+    expect run_command(apply).exit_code == 0
+
+    write_file("laptop/picks/cover.jpg", "preview quay/4")
+    expect rehearse_and_restore("--returned laptop --picture pier/3 --picture pier/2") == prints([
+      "restored     pier/2",
+      "restored     pier/3",
+      "restored     quay/4",
+      "3 restored, 0 in place, 0 stuck",
+    ])
+
+    write_file("raw/quay/3.CR2", "another picture")
+    expect run_command("{restore} --shoot quay --dry-run") == prints(
+      [
+        "stuck        quay/3.CR2 would replace a file among the originals",
+        "restored     quay/5",
+        "1 restored, 4 in place, 1 stuck",
+      ],
+      exit_code: 1,
+    )
+    expect run_command("{restore} --picture quay/5 --picture quay/9")
+      == refuses("this batch has no picture named quay/9")
+    expect run_command("{release} --picture pier/3 --picture pier/1") == prints(["1 released"])
+
+    delete("picks/cover quay/6")
+    copy_to_laptop("quay/3")
+    expect run_command("{review} --partial") == prints(
+      [
+        "spared       pier/2",
+        "rejected     pier/3",
+        "spared       quay/4",
+        "waiting      quay/5",
+        "waiting      quay/6",
+        "confirm      the end of quay is missing, as after a failed copy. If she deleted it, add --confirm-tail=quay",
+        "7 kept, 0 undelivered, 2 waiting, 1 rejected",
+      ],
       exit_code: 1,
     )
   })

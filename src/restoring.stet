@@ -14,6 +14,12 @@ pub fn Holding.would_move_back(self, original: Original) -> Bool {
   not @plan_return(original).is_empty()
 }
 
+// Whether it has files to put back or check. Unlike `find`, this counts one whose place isn't
+// empty, as after an interrupted move.
+pub fn Holding.holds_any_of(self, original: Original) -> Bool {
+  original.files.any(file => @locate_twin(file) is not none) or not @find(original).is_empty()
+}
+
 // Lists the files that have to go back, each with the date that it's held under. Fails at the first
 // one that can't.
 fn Holding.plan_return(self, original: Original) -> List<(OriginalFile, Text)> {

@@ -1,5 +1,5 @@
 // Looks for each preview in the returned folder.
-import ./batch { Batch, Fingerprint, Preview }
+import ./batch { Batch, Fingerprint, Original, Preview }
 import ./names
 import ./rules { has_namesake, is_found_in, survives }
 import ./survey { Found }
@@ -114,6 +114,10 @@ pub fn Returned.trace(self, preview: Preview) -> Trace {
   }
 
   :gone
+}
+
+pub fn Returned.keeps(self, original: Original) -> Bool {
+  original.previews.any(preview => @trace(preview) is not :gone)
 }
 
 // Whether this very preview is directly in this folder, under any name and beyond doubt. A trace

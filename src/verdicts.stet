@@ -168,7 +168,7 @@ fn verdict_on(original: Original, returned: Returned, doubt: Doubt?) -> Verdict 
   claim (result is :waiting(_))
     == (was_seen_and_deleted(original, returned.sent, returned.files) and doubt is not none)
 
-  if original.previews.any(preview => returned.trace(preview) is not :gone) { return :kept }
+  if returned.keeps(original) { return :kept }
   if original.previews.any(preview => not preview.has_arrived) { return :undelivered }
   if doubt is some(reason) { :waiting(reason) } else { :rejected }
 }
