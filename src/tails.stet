@@ -13,7 +13,7 @@ data End { reached: List<Preview>, missing: List<Preview> }
 // Returns, for each shoot, the paths of its previews that are in an abruptly missing tail, if the
 // copy sorted names in this way.
 pub fn find(sent: Batch, returned: Returned, sorting: Sorting) -> List<Set<Text>> {
-  proved require returned.sent == sent
+  proved require identical(returned.sent, sent)
   claim result.size == sent.shoots.size
   claim every index, tail in result {
     rules.is_tail_of(sent.shoots[index], tail, sorting, sent, returned.files)

@@ -52,7 +52,7 @@ pub type Returned {
   }
 
 pub fn Returned.new(sent: Batch, take files: List<Found>) -> Returned {
-  claim result.sent == sent and result.files == old files
+  claim identical(result.sent, sent) and result.files == old files
 
   times_sent = count_fingerprints(sent.previews())
   unknown = files.filter(file => is_unknown(file, times_sent)).map(file => file.path)

@@ -29,7 +29,7 @@ pub data Ruling { shoot: Text, original: Original, is_spared: Bool, verdict: Ver
 
 // Returns a ruling for each original, in the batch's order.
 pub fn judge(sent: Batch, returned: Returned, confirmed: Confirmations) -> List<Ruling> {
-  proved require returned.sent == sent
+  proved require identical(returned.sent, sent)
   claim every ruling in result {
     if ruling.verdict is :rejected {
       is_safe_to_move(ruling.original, sent, returned.files, confirmed)
@@ -54,14 +54,24 @@ pub fn judge(sent: Batch, returned: Returned, confirmed: Confirmations) -> List<
   // A copy that lost a shoot or a tail may also have lost a folder of favorites from any shoot.
   // If the doubt is an unknown file, there's no rejection left to hold back.
   is_held_back = is_any_waiting and not confirmed.is_partial
-  for edit ruling in rulings {
+  spec alone = rulings
+  for at, edit ruling in rulings {
     if is_held_back and ruling.verdict is :rejected { ruling.verdict = :waiting(:lost_favorites) }
 
     // Sparing comes last, so that it can't lift a doubt that holds back another original.
     if ruling.is_spared { ruling.verdict = ruling.verdict.when_spared() }
   }
 
+  prove every index, ruling in alone { is_final(rulings[index], ruling, is_held_back) }
+
   rulings
+}
+
+spec fn is_final(ruling: Ruling, alone: Ruling, is_held_back: Bool) -> Bool {
+  ruling.original == alone.original
+    and (ruling.verdict is :rejected)
+      == (alone.verdict is :rejected and not alone.is_spared and not is_held_back)
+    and (ruling.verdict is not :waiting(_) or alone.verdict is :waiting(_) or is_held_back)
 }
 
 table Verdict.when_spared(self) -> Verdict {
@@ -72,7 +82,7 @@ table Verdict.when_spared(self) -> Verdict {
 
 // Rules on each original as if no other were waiting, and none were spared.
 fn judge_each_alone(sent: Batch, returned: Returned, confirmed: Confirmations) -> List<Ruling> {
-  proved require returned.sent == sent
+  proved require identical(returned.sent, sent)
   claim every ruling in result {
     any shoot in sent.shoots {
       shoot.originals.has(ruling.original)
@@ -160,6 +170,7 @@ spec fn is_right_alone(
   (ruling.verdict is :rejected) == rules.is_cleared(ruling.original, shoot, sent, files, confirmed)
     and (ruling.verdict is :waiting(_))
       == rules.is_in_doubt(ruling.original, shoot, sent, files, confirmed)
+    and ruling.is_spared == rules.is_spared(ruling.original, shoot, sent)
 }
 
 fn verdict_on(original: Original, returned: Returned, doubt: Doubt?) -> Verdict {
