@@ -355,3 +355,106 @@ pub proof fn a_plain_deletion_is_a_rejection(
     is_rejected(original, shoot, sent, files, confirmed) == not is_spared(original, shoot, sent)
   }
 }
+
+// Rule 10. Whichever other originals are spared, this one is rejected in just the same cases.
+pub proof fn sparing_moves_no_other(
+  original: Original,
+  shoot: Shoot,
+  sent: Batch,
+  other: Batch,
+  files: [Found],
+  confirmed: Confirmations,
+) {
+  require other.shoots == sent.shoots
+  require is_spared(original, shoot, other) == is_spared(original, shoot, sent)
+
+  claim is_rejected(original, shoot, other, files, confirmed)
+    == is_rejected(original, shoot, sent, files, confirmed)
+
+  doubts_ignore_sparing(original, shoot, sent, other, files, confirmed)
+  prove every each in sent.shoots {
+    every picture in each.originals {
+      is_in_doubt(picture, each, other, files, confirmed)
+        == is_in_doubt(picture, each, sent, files, confirmed)
+    }
+  } by {
+    doubts_ignore_sparing(picture, each, sent, other, files, confirmed)
+  }
+}
+
+proof fn doubts_ignore_sparing(
+  original: Original,
+  shoot: Shoot,
+  sent: Batch,
+  other: Batch,
+  files: [Found],
+  confirmed: Confirmations,
+) {
+  require other.shoots == sent.shoots
+
+  claim is_cleared(original, shoot, other, files, confirmed)
+    == is_cleared(original, shoot, sent, files, confirmed)
+  claim is_in_doubt(original, shoot, other, files, confirmed)
+    == is_in_doubt(original, shoot, sent, files, confirmed)
+
+  prove was_seen_and_deleted(original, other, files) == was_seen_and_deleted(original, sent, files)
+  prove are_unknown_files_confirmed(other, files, confirmed)
+    == are_unknown_files_confirmed(sent, files, confirmed)
+  prove was_reached(shoot, other, files) == was_reached(shoot, sent, files)
+  prove every sorting in Sorting.all {
+    every preview in original.previews {
+      is_in_abrupt_tail(preview.path, shoot, sorting, other, files)
+        == is_in_abrupt_tail(preview.path, shoot, sorting, sent, files)
+    }
+  } by {
+    tails_ignore_sparing(preview.path, shoot, sorting, sent, other, files)
+  }
+
+  prove is_in_any_tail(original, shoot, other, files)
+    == is_in_any_tail(original, shoot, sent, files)
+}
+
+proof fn tails_ignore_sparing(
+  path: Str,
+  shoot: Shoot,
+  sorting: Sorting,
+  sent: Batch,
+  other: Batch,
+  files: [Found],
+) {
+  require other.shoots == sent.shoots
+
+  claim is_in_abrupt_tail(path, shoot, sorting, other, files)
+    == is_in_abrupt_tail(path, shoot, sorting, sent, files)
+
+  ends_ignore_sparing(shoot, sorting, sent, other, files)
+  prove is_past_the_copy(path, shoot, sorting, other, files)
+    == is_past_the_copy(path, shoot, sorting, sent, files)
+  prove every each in sent.shoots {
+    progress(each, other, files) == progress(each, sent, files)
+      and missing_end(each, sorting, other, files) == missing_end(each, sorting, sent, files)
+  } by {
+    ends_ignore_sparing(each, sorting, sent, other, files)
+  }
+
+  prove progress_in_batch(other, files) == progress_in_batch(sent, files)
+  prove missing_ends(sorting, other, files) == missing_ends(sorting, sent, files)
+}
+
+proof fn ends_ignore_sparing(
+  shoot: Shoot,
+  sorting: Sorting,
+  sent: Batch,
+  other: Batch,
+  files: [Found],
+) {
+  require other.shoots == sent.shoots
+
+  claim progress(shoot, other, files) == progress(shoot, sent, files)
+  claim missing_end(shoot, sorting, other, files) == missing_end(shoot, sorting, sent, files)
+
+  prove every preview in previews_of(shoot) {
+    is_past_the_copy(preview.path, shoot, sorting, other, files)
+      == is_past_the_copy(preview.path, shoot, sorting, sent, files)
+  }
+}
