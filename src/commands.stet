@@ -5,7 +5,7 @@ import system
 import time
 import zone
 import ./arrival
-import ./batch { Batch, Preview, Shoot }
+import ./batch { Batch, Original, Preview, Shoot }
 import ./choice { Choice }
 import ./holding { Held, Holding, Stuck }
 import ./names
@@ -281,6 +281,25 @@ pub fn restore(
   tree: Path,
   is_dry_run: Bool,
 ) -> Outcome {
+  // Nothing goes back until the record spares it.
+  claim before Holding.move_back(_, original) {
+    any spare(path, spared) returned _ {
+      path == record and any read_record(from) returned sent {
+        from == record and is_chosen(original, sent, spared)
+      }
+    }
+  }
+
+  claim before spare(_, _) { Holding.open(originals, tree) returned _ }
+  claim if is_dry_run { spare never called and Holding.move_back never called }
+  claim never uses files except [
+    files.read,
+    FileControl.check_write_access_in,
+    Holding.open,
+    spare,
+    Holding.move_back,
+  ]
+
   if returned is some(folder) {
     require_outside(originals, folder, "the originals")
     require_outside(tree, folder, "the holding tree")
@@ -292,12 +311,18 @@ pub fn restore(
 
   // The turn begins before the record changes, so no `apply` is at work with an older one.
   var source = Holding.open(originals, tree, today())
-  sent = decode(record, io.read(record))
+  sent = read_record(record)
   require_known(sent, named)
   var chosen = named.names_in(sent)
   if returned is some(folder) { chosen.add_all(turned_up(source, sent, folder)) }
   if not is_dry_run { spare(record, chosen) }
   put_back(edit source, sent, chosen, is_dry_run)
+}
+
+spec fn is_chosen(original: Original, sent: Batch, chosen: Set<Text>) -> Bool {
+  any shoot in sent.shoots {
+    shoot.originals.has(original) and chosen.has(shoot.name_of(original))
+  }
 }
 
 // The names of the held originals that a preview in the folder keeps.
@@ -413,13 +438,15 @@ fn require_known_shoots(sent: Batch, folders: [Text]) {
 }
 
 fn read_delivered(record: Path) -> Batch {
-  sent = decode(record, io.read(record))
+  sent = read_record(record)
   if not sent.previews().any(preview => preview.has_arrived) {
     fail Refusal { message: "no preview of this batch is recorded as having reached the editor" }
   }
 
   sent
 }
+
+fn read_record(record: Path) -> Batch { decode(record, io.read(record)) }
 
 fn decode(record: Path, contents: [u8]) -> Batch {
   json.decode_saved<Batch>(contents) catch e {

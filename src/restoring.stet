@@ -3,6 +3,24 @@ part of holding
 
 // Returns false if it had nothing to put back. Every file is checked before the first one moves.
 pub fn Holding.move_back(edit self, original: Original) -> Bool {
+  // Only its recorded files move, each from under a date to its old place.
+  claim before Holding.return_file(holding, file, _) {
+    original.files.has(file)
+      and identical(holding.tree, old @tree)
+      and identical(holding.originals, old @originals)
+      and holding.tree_path == old @tree_path
+      and holding.originals_path == old @originals_path
+  }
+
+  claim before Holding.return_file(_, _, _) { Holding.plan_return(_, original) returned _ }
+  claim never uses files except [
+    files.read,
+    FileControl.check_write_access_in,
+    io.Folder.make_folders,
+    io.Folder.sync,
+    Holding.return_file,
+  ]
+
   pending = @plan_return(original)
   for file in original.files { @prepare_home(file.path) }
   for (file, day) in pending { @return_file(file, day) }
@@ -23,8 +41,18 @@ pub fn Holding.holds_any_of(self, original: Original) -> Bool {
 // Lists the files that have to go back, each with the date that it's held under. Fails at the first
 // one that can't.
 fn Holding.plan_return(self, original: Original) -> List<(OriginalFile, Text)> {
+  claim if succeeds {
+    every entry in result {
+      original.files.has(entry.0) and was_seen_in(@tree, entry.1, entry.0)
+    }
+  }
+
   var pending = List<(OriginalFile, Text)>()
   for file in original.files {
+    invariant every entry in pending {
+      original.files.has(entry.0) and was_seen_in(@tree, entry.1, entry.0)
+    }
+
     held = if @originals.stat(file.path) is some(stat) {
       twin = @locate_twin(file) else continue
       if stat.kind is not :file or not @has_copy_of(file.path, twin.day) {
@@ -85,6 +113,27 @@ fn Holding.prepare_home(edit self, path: Str) {
 }
 
 fn Holding.return_file(self, file: OriginalFile, day: Str) {
+  claim before io.Folder.rename_new(folder, from, to, _, into) {
+    from == "{day}/{file.path}"
+      and to == file.path
+      and identical(folder, @tree)
+      and into is some(originals)
+      and identical(originals, @originals)
+  }
+
+  claim before Holding.copy_back(_, from, to) { from == "{day}/{file.path}" and to == file.path }
+  claim before Holding.remove_held(_, removed, under) { removed == file and under == day }
+
+  // None of these replaces a file.
+  claim never uses files except [
+    files.read,
+    io.Folder.sync,
+    io.Folder.rename_new,
+    file_details.set_metadata,
+    Holding.copy_back,
+    Holding.remove_held,
+  ]
+
   source = "{day}/{file.path}"
 
   // The time is set before a rename, since a later run couldn't tell that it was left to do.
@@ -101,6 +150,11 @@ fn Holding.return_file(self, file: OriginalFile, day: Str) {
 }
 
 fn Holding.copy_back(self, source: Str, path: Str) {
+  claim never uses files except [files.read, file_details.copy_new]
+  claim before file_details.copy_new(held, home, _) {
+    @tree_path.inside(source) == some(held) and @originals_path.inside(path) == some(home)
+  }
+
   from = @tree_path.inside(source) else fail @tree.error(source, :invalid)
   to = @originals_path.inside(path) else fail @originals.error(path, :invalid)
   file_details.copy_new(from, to)
@@ -108,6 +162,25 @@ fn Holding.copy_back(self, source: Str, path: Str) {
 
 // Finishes a move once the file is in both trees. Nothing else removes a held file.
 fn Holding.remove_held(self, file: OriginalFile, day: Str) {
+  claim before io.Folder.remove(folder, removed, _) {
+    identical(folder, @tree)
+      and removed == "{day}/{file.path}"
+      and last Holding.has_copy_of(_, file.path, day) returned true
+  }
+
+  // The file in its old place, and its name, are safe from a power cut first.
+  claim before io.Folder.remove(_, _, _) {
+    is_synced(@originals, file.path)
+      and is_synced(@originals, names.folder_to_list(names.folder_of(file.path)))
+  }
+
+  claim never uses files except [
+    files.read,
+    io.Folder.sync,
+    file_details.set_metadata,
+    io.Folder.remove,
+  ]
+
   if not @has_copy_of(file.path, day) { fail Stuck { path: file.path, obstacle: :occupied } }
 
   set_time(@originals, file.path, file.modified)
