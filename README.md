@@ -52,9 +52,22 @@ far the copy got. So a shoot whose folder was renamed needs `--confirm-shoot` to
 It looks just like a folder of favorites from a shoot that the copy never reached.
 
 If an unknown file does show one of the pictures, give it that preview's name, and the original stays.
-To undo a rejection, put the preview back in the returned folder and move the original back.
 
 The exit code is 0 when all is done, 1 when something needs a person, and 2 after an error.
+
+## Putting originals back
+
+    cull restore batch.json --originals photos --holding holding --picture quay/IMG_2
+    cull restore batch.json --originals photos --holding holding --returned favorites --dry-run
+    cull release batch.json --shoot quay
+
+`--picture` chooses an original by its name in the report, and `--shoot` all of a shoot's, without
+its subfolders. Both can be repeated. `restore --returned` adds each held original that a preview in
+that folder keeps. If one of an original's files can't go back, it's stuck and none of them moves.
+After a crash or a failing disk, run it again. `--dry-run` prints the same, and changes nothing.
+
+Every chosen original is *spared*, so `apply` leaves it alone until `release`. A missing shoot or
+tail holds back the other deletions even if all of it is spared.
 
 ## Limits
 
@@ -79,6 +92,7 @@ attributes.
 **Proved of `apply`,** given the record and the files and fingerprints that it read. The terms are
 defined in src/rules.stet.
 - An original is rejected exactly when all of these hold, and no other original is moved:
+  - It isn't spared.
   - All of its previews are recorded as having arrived.
   - No returned file has the fingerprint of one, and no unknown file has the name of one.
   - Its shoot came back or was confirmed. To come back, the shoot's own folder has to directly hold
@@ -86,12 +100,15 @@ defined in src/rules.stet.
   - If its shoot came back, it isn't in an abruptly missing tail in either order of names, or that
     tail was confirmed.
   - Every unknown file was confirmed.
-  - `--partial` was given, or every original that meets the first two conditions meets the next three.
+  - `--partial` was given, or every original that meets the second and third conditions meets the
+    next three.
 - Without `--partial`, no original moves in a run in which any original is waiting.
 - So if a shoot's last three or more delivered previews, in either order of the names that they went
   out under, are nowhere in the returned folder, none of their originals moves unasked. And if nothing
   is unknown, a deletion is rejected unasked when a preview of its shoot that's later in both orders
-  is still in place, provided that no other original waits or `--partial` was given.
+  is still in place, provided that it isn't spared, and that no other original is in doubt or
+  `--partial` was given.
+- Whether an original is rejected doesn't depend on which others are spared.
 - Unless it stops with an error, `apply` tries to move every rejected original, and doesn't count the
   run as done if one of those moves failed.
 - A move that succeeds leaves none of the original's recorded files behind: each was moved, or was
@@ -110,6 +127,10 @@ defined in src/rules.stet.
 - `arrive` marks a preview as arrived exactly when a file had its path and its fingerprint, or it had
   arrived before, and changes nothing else in the shoots. Saving that is only tested.
 - `review` changes no file.
+- `restore` moves only the recorded files of originals that it has first asked the record to spare,
+  each to its old path, by calls that don't replace a file. It removes a held file only after the one
+  in its place has been synced and found equal. With `--dry-run` it spares and moves nothing.
+  Which originals it chooses, and saving what's spared or released, are only tested.
 
 **Checked on every call:** a file's size and time are compared with the record before it moves, and
 a folder of previews is listed again after it's read, to see that it hasn't changed.
