@@ -55,7 +55,7 @@ pub fn judge(sent: Batch, returned: Returned, confirmed: Confirmations) -> List<
   // If the doubt is an unknown file, there's no rejection left to hold back.
   is_held_back = is_any_waiting and not confirmed.is_partial
   spec alone = rulings
-  for at, edit ruling in rulings {
+  for edit ruling in rulings {
     if is_held_back and ruling.verdict is :rejected { ruling.verdict = :waiting(:lost_favorites) }
 
     // Sparing comes last, so that it can't lift a doubt that holds back another original.
