@@ -35,3 +35,12 @@ grep -qx '18000 kept, 0 undelivered, 0 waiting, 2000 rejected' said
 [ "$(find held -name '*3.CR2' | wc -l)" -eq 2000 ]
 [ "$(find raw -type f ! -name '*3.CR2' | wc -l)" -eq 18000 ]
 [ -z "$(find raw -name '*3.CR2')" ]
+
+# All of them go back, and stay until they're released.
+shoots=$(seq -f '--shoot=%g' 100 139)
+"$PROGRAM" restore batch.json --originals raw --holding held $shoots > said
+grep -qx '2000 restored, 18000 in place, 0 stuck' said
+"$PROGRAM" apply batch.json --returned laptop --originals raw --holding held > said
+grep -qx '20000 kept, 0 undelivered, 0 waiting, 0 rejected' said
+[ -z "$(find held -type f)" ]
+[ "$("$PROGRAM" release batch.json $shoots)" = '20000 released' ]
