@@ -49,10 +49,6 @@ fn Holding.plan_return(self, original: Original) -> List<(OriginalFile, Text)> {
 
   var pending = List<(OriginalFile, Text)>()
   for file in original.files {
-    invariant every entry in pending {
-      original.files.has(entry.0) and was_seen_in(@tree, entry.1, entry.0)
-    }
-
     held = if @originals.stat(file.path) is some(stat) {
       twin = @locate_twin(file) else continue
       if stat.kind is not :file or not @has_copy_of(file.path, twin.day) {

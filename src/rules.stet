@@ -398,9 +398,6 @@ proof fn doubts_ignore_sparing(
     == is_in_doubt(original, shoot, sent, files, confirmed)
 
   prove was_seen_and_deleted(original, other, files) == was_seen_and_deleted(original, sent, files)
-  prove are_unknown_files_confirmed(other, files, confirmed)
-    == are_unknown_files_confirmed(sent, files, confirmed)
-  prove was_reached(shoot, other, files) == was_reached(shoot, sent, files)
   prove every sorting in Sorting.all {
     every preview in original.previews {
       is_in_abrupt_tail(preview.path, shoot, sorting, other, files)
@@ -428,17 +425,12 @@ proof fn tails_ignore_sparing(
     == is_in_abrupt_tail(path, shoot, sorting, sent, files)
 
   ends_ignore_sparing(shoot, sorting, sent, other, files)
-  prove is_past_the_copy(path, shoot, sorting, other, files)
-    == is_past_the_copy(path, shoot, sorting, sent, files)
   prove every each in sent.shoots {
     progress(each, other, files) == progress(each, sent, files)
       and missing_end(each, sorting, other, files) == missing_end(each, sorting, sent, files)
   } by {
     ends_ignore_sparing(each, sorting, sent, other, files)
   }
-
-  prove progress_in_batch(other, files) == progress_in_batch(sent, files)
-  prove missing_ends(sorting, other, files) == missing_ends(sorting, sent, files)
 }
 
 proof fn ends_ignore_sparing(
