@@ -1,7 +1,9 @@
 # Notes
 
 ## Open questions
-None.
+- **Whose is `4@square.xmp` if there's a picture `4@square.tif` among the originals?** For now it's that picture's, in the batch or not, so it stays when `4` moves.
+- **What if `apply` is cut short after a sidecar has moved, and a different one takes its place?** `restore` couldn't put both back. So for now the original is stuck, on any date, until a person removes one.
+- **What if a recorded sidecar is in neither tree once the rest of its original has moved?** For now the original is stuck, since the sidecar may have been lost from the holding tree. It looks the same if the sidecar was rewritten or deleted, and then another batch moved the original. That batch's record restores it.
 
 ## Settled questions
 SPEC.md leaves these open, and the owner has agreed to each answer.
@@ -34,10 +36,12 @@ SPEC.md leaves these open, and the owner has agreed to each answer.
 8. `restore` never loses or overwrites a file, and moves only the chosen originals' recorded files. The record marks them all as spared before anything moves.
 9. No `apply` with that record moves a spared original until it's released.
 10. Sparing one original changes no other's verdict, so it never makes another move.
+11. An original that moves leaves none of its sidecars behind.
+12. Whatever `apply` has moved, `restore` can put back, even if that `apply` was cut short. So the record lists each sidecar, with the size and time that it has now, before it moves.
 
 ## Other rules that a user would notice
 - `send` records nothing if a preview is empty, is a link or has no original, and never replaces a record. An original that has no preview is no part of the batch.
-- Among the originals, a sidecar is a note or clutter (see the next line), or ends in `.aae`, `.acr`, `.arp`, `.dop`, `.on1` or `.pp3`. It goes with the picture that it's named after, as `IMG_1.pp3` or `IMG_1.CR2.pp3`, and is never an original by itself. One that's named after a crop stays behind.
+- Among the originals, a sidecar is a note or clutter (see the next line), or ends in `.aae`, `.acr`, `.arp`, `.dop`, `.on1` or `.pp3`. It goes with the picture that it's named after, as `IMG_1.pp3` or `IMG_1.CR2.pp3`, and is never an original by itself. One that's named after a crop, as `IMG_1@square.xmp`, goes with the crop's original. As in a preview's name, the label is what follows the last `@`. A sidecar that's recorded for one original never goes with another.
 - Notes and desktop clutter aren't previews or unknown files: `*.txt`, `*.xmp`, `*.json`, `._*`, `.DS_Store`, `Thumbs.db`, `desktop.ini` and `.directory`. One that has a preview's contents still keeps its original.
 - A preview arrives only whole and at its own path. `arrive` can be run again, and never takes an arrival back. Until something has arrived, `review` and `apply` refuse to run.
 - A preview is traced by its contents, leaving out the metadata in a JPEG's header. So one that's renamed over another keeps its own original, and not the other's.
@@ -50,8 +54,12 @@ SPEC.md leaves these open, and the owner has agreed to each answer.
 - If part of a folder of previews can't be read, or it changes while it's read, the command stops.
 - The `confirm` line that offers `--partial` comes once, after the others, and only if that option would reject something. A shoot or a tail in which no original waits holds nothing back, unless that's because they're spared.
 - A confirmation lasts for one run, as does `--partial`. Confirming a missing shoot settles its tail too. A shoot at the top of the folder is named `.`.
-- A rejected original is stuck, and stays whole, if one of its files has another size or time than when the batch went out, has vanished, or would replace a different file in the holding tree. The others still move.
-- Only the files that were recorded move. A sidecar that was added later stays behind, and so do emptied folders.
+- A rejected original is stuck, and stays whole, if a file of it that isn't a sidecar has vanished or has another size or time than when the batch went out, or if any would replace a different file in the holding tree. Its record then stays as it was. The others still move.
+- An original moves with the sidecars that are beside it now, and they're its recorded files from then on. One that was deleted before the move, or replaced by a link or a folder, leaves the record.
+- An added file that isn't a sidecar stays behind, and so do emptied folders. So does a sidecar that appears once all of its original has moved, even under the name of one that moved.
+- `apply` writes the record only if the sidecars of an original that's about to move have changed. If it can't, it stops, and nothing moves. If the move then fails, those sidecars stay recorded.
+- Sidecars move before their picture. If `restore` finds some held while the picture is still in place, it puts them back even if another is in neither tree.
+- A file with the same bytes that's already in an original's place in the holding tree gets the recorded time, so that `restore` knows it.
 - The holding folder is named for the local date of the run. It may be on another disk, but neither it nor the originals may be inside the folder of previews.
 - An original that has left its place is known in the holding tree by its path, its size and its time, to within two seconds. If just the time differs, as when the tree was copied without times, a rejected original is stuck.
 - If a preview turns up after its original has moved, `apply` says what to put back, or to check if just the time differs, and doesn't move it. It says the same of any spared original that's still held, and then the reason is `since it is spared`.
