@@ -65,7 +65,7 @@ pub fn Holding.open(originals_path: Path, tree_path: Path, today: time.Date) -> 
 // Returns false if an earlier run had moved all of it. Every file is checked before the first one
 // moves, so that an obstacle doesn't part a picture from its sidecar.
 pub fn Holding.move_in(edit self, original: Original) -> Bool {
-  claim before Holding.move_file(_, path) { original.files.any(file => file.path == path) }
+  claim before Holding.move_file(_, file) { original.files.has(file) }
 
   // A file's new place is its old path under the date, whether it's renamed or copied.
   claim before io.Folder.rename_new(source, from, to, _, into) {
@@ -90,7 +90,7 @@ pub fn Holding.move_in(edit self, original: Original) -> Bool {
   // No file is left behind.
   claim if succeeds {
     every file in original.files {
-      Holding.move_file(_, file.path) returned _ or was_found_held(file)
+      Holding.move_file(_, file) returned _ or was_found_held(file)
     }
   }
 
@@ -104,22 +104,22 @@ pub fn Holding.move_in(edit self, original: Original) -> Bool {
     Holding.remove_leftover,
   ]
 
-  var pending = List<Text>()
+  var pending = List<OriginalFile>()
   for at, file in original.files {
-    invariant every done in original.files[..at] { pending.has(done.path) or was_found_held(done) }
+    invariant every done in original.files[..at] { pending.has(done) or was_found_held(done) }
 
     if @originals.stat(file.path) is some(stat) {
       @require_movable(file, stat)
-      pending.push(file.path)
+      pending.push(file)
     } else {
       @sync_earlier_move(file.path, @require_held(file).day)
     }
   }
 
-  for at, path in pending {
+  for at, file in pending {
     invariant every done in pending[..at] { Holding.move_file(_, done) returned _ }
 
-    @move_file(path)
+    @move_file(file)
   }
 
   not pending.is_empty()
@@ -206,14 +206,18 @@ fn Holding.locate(self, file: OriginalFile) -> Held? {
     stat = @tree.stat("{day}/{file.path}") else continue
     if stat.kind is not :file or stat.size != file.size { continue }
 
-    gap = i128(stat.modified.seconds) - i128(file.modified.seconds)
-    is_certain = -coarsest_time_seconds <= gap <= coarsest_time_seconds
+    is_certain = is_about(stat.modified, file.modified)
     held = Held { day, path: file.path, is_certain }
     if is_certain { return held }
     if lookalike is none { lookalike = held }
   }
 
   lookalike
+}
+
+fn is_about(found: FileTime, recorded: FileTime) -> Bool {
+  gap = i128(found.seconds) - i128(recorded.seconds)
+  -coarsest_time_seconds <= gap <= coarsest_time_seconds
 }
 
 // The run that moved the file may have stopped before that was safe from a power cut.
@@ -227,11 +231,12 @@ fn Holding.sync_earlier_move(edit self, path: Str, day: Str) {
   @synced.add(away)
 }
 
-fn Holding.move_file(edit self, path: Str) {
+fn Holding.move_file(edit self, file: OriginalFile) {
   claim if succeeds {
-    io.Folder.rename_new(_, path) returned _ or io.Folder.remove(_, path) returned _
+    io.Folder.rename_new(_, file.path) returned _ or io.Folder.remove(_, file.path) returned _
   }
 
+  path = file.path
   target = @target(path)
   folder = names.folder_of(target)
   if not @prepared.has(folder) {
@@ -242,7 +247,7 @@ fn Holding.move_file(edit self, path: Str) {
   @originals.rename_new(path, target, into: @tree) catch e {
     if e.reason is not :cross_device | :exists { fail e }
     if not @tree.exists(target) { @copy_across(path, target) }
-    @remove_leftover(path)
+    @remove_leftover(file)
   }
 }
 
@@ -259,7 +264,7 @@ fn Holding.copy_across(self, path: Str, target: Str) {
 }
 
 // Finishes a move once the file is in both trees. Nothing else removes a file from its place.
-fn Holding.remove_leftover(self, path: Str) {
+fn Holding.remove_leftover(self, file: OriginalFile) {
   claim before io.Folder.remove(_, removed, _) {
     last Holding.has_copy_of(_, removed, @today) returned true
   }
@@ -269,7 +274,13 @@ fn Holding.remove_leftover(self, path: Str) {
     is_synced(@tree, @target(removed)) and is_synced(@tree, names.folder_of(@target(removed)))
   }
 
+  path = file.path
   if not @has_copy_of(path, @today) { fail Stuck { path, obstacle: :taken } }
+
+  // A copy that was there already may have another time, by which `restore` wouldn't know it.
+  if @tree.stat(@target(path)) is some(held) and not is_about(held.modified, file.modified) {
+    set_time(@tree, @target(path), file.modified)
+  }
 
   @tree.sync(@target(path))
   @tree.sync(names.folder_of(@target(path)))

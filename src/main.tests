@@ -1640,3 +1640,15 @@ test "favorites turn up, and a client asks for rejected pictures" with scenarios
     )
   })
 }
+
+test "an original can be restored if its copy was held already, with another time" with scenarios {
+  with_tool(() => {
+    deliver("quay/1 quay/2")
+    delete("quay/1")
+    write_file("held/{today}/quay/1.CR2", "raw quay/1")
+    set_time("held/{today}/quay/1.CR2", sent_time)
+    expect run_command(apply).exit_code == 0
+    expect rehearse_and_restore("--picture quay/1")
+      == prints(["restored     quay/1", "1 restored, 0 in place, 0 stuck"])
+  })
+}
