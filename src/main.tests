@@ -65,6 +65,12 @@ fn files_in(folder: Str) -> Text {
   paths.filter_map(path => path.strip_prefix("{folder}/")).sorted().join(" ")
 }
 
+// Only a folder that exists can be mounted.
+fn hold_on_another_disk() {
+  scenarios.main_host().run_function(() => io.make_folders("held"))
+  scenarios.main_host().edit_disk(disk => disk.mount("held"))
+}
+
 fn delete(pictures: Str) {
   for name in pictures.words() { remove_file("laptop/{name}.jpg") }
 }
@@ -902,7 +908,7 @@ test "a crop keeps its original, although a sidecar has the crop's name" with sc
 
 test "the holding folder has the local date, on this disk or another" with scenarios {
   with_tool(() => {
-    if each(false, true) { scenarios.main_host().edit_disk(disk => disk.mount("held")) }
+    if each(false, true) { hold_on_another_disk() }
     deliver("2026/quay/1 2026/quay/2 x y")
     delete("2026/quay/1 x")
 
@@ -1105,7 +1111,7 @@ test "two runs at once move each original once" with scenarios {
 test "whatever fails, no original is lost, and another run finishes the work" with scenarios {
   with_tool(() => {
     is_on_another_disk = each(false, true)
-    if is_on_another_disk { scenarios.main_host().edit_disk(disk => disk.mount("held")) }
+    if is_on_another_disk { hold_on_another_disk() }
     write_file("raw/quay/1.xmp", "sidecar")
     deliver("quay/1 quay/2 quay/3")
     delete("quay/1 quay/3")
@@ -1328,7 +1334,7 @@ const rounded_time = system.FileTime.from_seconds(1_100_000_002)
 
 // Moves quay/1, which has a sidecar, and quay/2 to the holding tree. quay/3 stays.
 fn reject_two(is_on_another_disk: Bool = false) {
-  if is_on_another_disk { scenarios.main_host().edit_disk(disk => disk.mount("held")) }
+  if is_on_another_disk { hold_on_another_disk() }
   export("quay/1 quay/2 quay/3")
   write_file("raw/quay/1.xmp", "sidecar")
   for name in ["1.CR2", "1.xmp", "2.CR2"] { set_time("raw/quay/{name}", sent_time) }
@@ -1375,7 +1381,7 @@ test "a restored original has its recorded time, and stays until it's released" 
 test "restore goes in the report's order, makes folders and leaves a shoot's subfolders"
     with scenarios {
   with_tool(() => {
-    if each(false, true) { scenarios.main_host().edit_disk(disk => disk.mount("held")) }
+    if each(false, true) { hold_on_another_disk() }
     deliver("2026/quay/1 2026/quay/east/1 x y")
     delete("2026/quay/1 2026/quay/east/1 x")
     expect run_command("{apply} --confirm-shoot 2026/quay --confirm-shoot 2026/quay/east").exit_code
