@@ -116,6 +116,9 @@ pub fn Holding.move_in(edit self, original: Original) -> Bool {
     }
   }
 
+  // Sidecars go first, so that one that's in neither tree once its picture has moved is known to
+  // have been lost from the holding tree, and not deleted after a run was cut short.
+  pending.sort_by(file => not names.is_sidecar(file.path))
   for at, file in pending {
     invariant every done in pending[..at] { Holding.move_file(_, done) returned _ }
 

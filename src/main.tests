@@ -1658,3 +1658,27 @@ test "an original can be restored if its copy was held already, with another tim
       == prints(["restored     quay/1", "1 restored, 0 in place, 0 stuck"])
   })
 }
+
+// Runs apply with the holding tree on another disk, while this file can't be read.
+fn apply_as_far_as(unreadable: Path) {
+  hold_on_another_disk()
+  scenarios.main_host().run_function(() => file_details.chmod(unreadable, 0))
+  expect run_command(apply).exit_code == 1
+  scenarios.main_host().run_function(() => file_details.chmod(unreadable, 0o644))
+}
+
+test "a sidecar that's deleted after a move was cut short doesn't keep the others held"
+    with scenarios {
+  with_tool(() => {
+    for name in ["1.pp3", "1.xmp"] { write_file("raw/quay/{name}", "sidecar") }
+    deliver("quay/1 quay/2")
+    delete("quay/1")
+    apply_as_far_as("raw/quay/1.xmp")
+    expect files_in("held/{today}") == "quay/1.pp3"
+
+    remove_file("raw/quay/1.xmp")
+    expect rehearse_and_restore("--picture quay/1")
+      == prints(["restored     quay/1", "1 restored, 0 in place, 0 stuck"])
+    expect files_in("raw/quay") == "1.CR2 1.pp3 2.CR2"
+  })
+}

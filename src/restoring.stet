@@ -57,6 +57,8 @@ fn Holding.plan_return(self, original: Original) -> List<(OriginalFile, Text)> {
 
       twin
     } else {
+      if @was_deleted_during_move(file, original) { continue }
+
       found = @require_held(file)
       @require_way_home(file.path)
       found
@@ -67,6 +69,17 @@ fn Holding.plan_return(self, original: Original) -> List<(OriginalFile, Text)> {
   }
 
   pending
+}
+
+// Whether it's a sidecar that's in neither tree, of an original whose move stopped among its
+// sidecars. That mustn't keep the others from going back.
+fn Holding.was_deleted_during_move(self, file: OriginalFile, original: Original) -> Bool {
+  names.is_sidecar(file.path)
+    and original.files.all(other => names.is_sidecar(other.path) or @originals.exists(other.path))
+    and @locate(file) is none
+    and original.files.any(
+      other => names.is_sidecar(other.path) and @locate_twin(other) is not none
+    )
 }
 
 // Returns the recognized held file, for one whose place isn't empty. That's asked of originals that
