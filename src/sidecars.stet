@@ -1,0 +1,50 @@
+// Works out whose each sidecar is, in a shoot's folder as it is now.
+import io
+import ./batch { Original, OriginalFile }
+import ./names
+
+// Groups the sidecars among the folder's entries by their picture's name. `recorded` is all of the
+// shoot's originals, whose files still count after they've moved.
+pub fn by_picture(
+  folder: Str,
+  recorded: [Original],
+  entries: [io.Entry],
+) -> Map<Text, List<OriginalFile>> {
+  files = entries.filter(entry => entry.stat.kind is :file)
+  owners = Owners(recorded, files)
+  var found = Map<Text, List<OriginalFile>>()
+  for entry in files {
+    if not names.is_sidecar(entry.name) { continue }
+
+    found.get_or_insert(owners.of(entry.name), []).push(OriginalFile {
+      path: names.join(folder, entry.name),
+      size: entry.stat.size,
+      modified: entry.stat.modified,
+    })
+  }
+
+  found
+}
+
+// The names in one folder that a sidecar can be named after.
+type Owners { by_recorded_file: Map<Text, Text>, files: Set<Text>, pictures: Set<Text> }
+
+fn Owners.new(recorded: [Original], present: [io.Entry]) -> Owners {
+  var by_recorded_file = Map<Text, Text>()
+  for original in recorded {
+    for file in original.files { by_recorded_file[names.file_name(file.path)] = original.name }
+  }
+
+  files = by_recorded_file.keys() + present.map(entry => entry.name)
+  pictures = files.filter(name => not names.is_sidecar(name)).map(name => Text(names.stem(name)))
+  Owners { by_recorded_file, files: Set.of(files), pictures: Set.of(pictures) }
+}
+
+// As with previews, a picture of the exact name wins over one that it could be a crop of.
+fn Owners.of(self, sidecar: Str) -> Text {
+  if @by_recorded_file.get(sidecar) is some(owner) { return owner }
+
+  stem = names.stem(sidecar)
+  picture = if @files.has(stem) { names.stem(stem) } else { stem }
+  if @pictures.has(picture) { picture } else { names.without_crop_label(picture) }
+}
