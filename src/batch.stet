@@ -27,6 +27,17 @@ pub Batch is Json { is_saved = true }
 
 pub fn Batch.encode(self) -> List<u8> { "{json.pretty(json.encode(self))}\n".into_bytes() }
 
+// Gives other files to some originals, which are named as in the report.
+pub fn Batch.replace_files(edit self, changes: Map<Text, List<OriginalFile>>) {
+  for edit shoot in @shoots {
+    for edit original in shoot.originals {
+      if changes.get(names.join(shoot.folder, original.name)) is some(files) {
+        original.files = files
+      }
+    }
+  }
+}
+
 // An original's name in the report, such as quay/4.
 pub fn Shoot.name_of(self, original: Original) -> Text { names.join(@folder, original.name) }
 

@@ -5,7 +5,7 @@ import system
 import time
 import zone
 import ./arrival
-import ./batch { Batch, Original, Preview, Shoot }
+import ./batch { Batch, Original, OriginalFile, Preview, Shoot }
 import ./choice { Choice }
 import ./holding { Held, Holding, Stuck }
 import ./names
@@ -210,7 +210,9 @@ pub fn apply(
   // This comes first, so that the rulings can't go stale while it waits for its turn.
   var destination = Holding.open(originals, tree, today())
   rulings = compare(record, folder, confirmed)
-  is_all_moved = move_rejected(edit destination, rulings)
+  moves = plan_moves(destination, rulings)
+  record_sidecars(record, moves)
+  is_all_moved = move_rejected(edit destination, moves)
   is_any_misplaced = report_kept_in_holding(destination, rulings)
   if is_all_moved and not is_any_misplaced { outcome_of(rulings) } else { :needs_attention }
 }
@@ -238,27 +240,87 @@ fn advice(held: Held, is_spared: Bool) -> Text {
   report.line("check", if is_spared { "{doubt}. Check it, {reason}" } else { doubt })
 }
 
-// Goes on past an original that can't be moved, and returns false if there was one.
-fn move_rejected(edit destination: Holding, rulings: [Ruling]) -> Bool {
-  claim every ruling in rulings {
-    ruling.verdict is not :rejected or Holding.move_in(_, ruling.original) called
-  }
+// A rejected original, and the files that it's to move with or the reason why it can't.
+data Move { ruling: Ruling, plan: Plan }
+type Plan = ready(Original) | stuck(Text)
 
-  claim result == (Holding.move_in never failed)
-
-  var moved = 0, earlier = 0, stuck = 0
-  for at, ruling in rulings {
-    invariant every done in rulings[..at] {
-      done.verdict is not :rejected or Holding.move_in(_, done.original) called
-    }
-
-    invariant stuck >= 0 and (stuck == 0) == (Holding.move_in never failed)
-
+// Lists each shoot's folder once.
+fn plan_moves(destination: Holding, rulings: [Ruling]) -> List<Move> {
+  by_shoot = rulings.group_by(ruling => ruling.shoot)
+  var moves = List<Move>(), listed: Text? = none, beside = Map<Text, List<OriginalFile>>()
+  for ruling in rulings {
     if ruling.verdict is not :rejected { continue }
 
-    has_moved = destination.move_in(ruling.original) catch e {
+    plan: Plan = {
+      if listed != ruling.shoot {
+        shoot = by_shoot.get(ruling.shoot) else panic("every ruling is in its shoot's group")
+        beside = destination.list_sidecars(ruling.shoot, shoot.map(each => each.original))
+        listed = ruling.shoot
+      }
+
+      :ready(destination.plan_move(ruling.original, beside.get(ruling.original.name) else []))
+    } catch e {
+      :stuck(match e {
+        Stuck(file) => file.message()
+        io.Error(error) => error.unquoted()
+      })
+    }
+
+    moves.push(Move { ruling, plan })
+  }
+
+  moves
+}
+
+// This comes before any move, so that `restore` knows whatever has moved if the run is cut short.
+fn record_sidecars(record: Path, moves: [Move]) {
+  var changes = Map<Text, List<OriginalFile>>()
+  for move in moves {
+    if move.plan is :ready(original) and original != move.ruling.original {
+      changes[names.join(move.ruling.shoot, original.name)] = original.files
+    }
+  }
+
+  // An earlier run may have saved them, and stopped before that was safe from a power cut.
+  if changes.is_empty() { return io.sync_parent(record) }
+
+  io.update(record, contents => {
+    var sent = decode(record, contents else fail io.error(record, :missing))
+    sent.replace_files(changes)
+    sent.encode()
+  })
+}
+
+// Goes on past an original that can't be moved, and returns false if there was one.
+fn move_rejected(edit destination: Holding, moves: [Move]) -> Bool {
+  claim every move in moves {
+    move.plan is not :ready(original) or Holding.move_in(_, original) called
+  }
+
+  claim result == (Holding.move_in never failed and moves.all(move => move.plan is :ready(_)))
+
+  var moved = 0, earlier = 0, stuck = 0
+  for at, move in moves {
+    invariant every done in moves[..at] {
+      done.plan is not :ready(original) or Holding.move_in(_, original) called
+    }
+
+    invariant stuck >= 0
+      and (stuck == 0)
+        == (Holding.move_in never failed and moves[..at].all(done => done.plan is :ready(_)))
+
+    original = match move.plan {
+      :ready(planned) => planned
+      :stuck(reason) => {
+        say(report.line("stuck", reason))
+        stuck += 1
+        continue
+      }
+    }
+
+    has_moved = destination.move_in(original) catch e {
       say(report.line("stuck", match e {
-        Stuck(file) => "{file.path} {file.obstacle.message}"
+        Stuck(file) => file.message()
         io.Error(error) => error.unquoted()
       }))
 
@@ -362,7 +424,7 @@ fn put_back(edit source: Holding, sent: Batch, chosen: Set<Text>, is_dry_run: Bo
         source.move_back(original)
       }) catch e {
         say(report.line("stuck", match e {
-          Stuck(file) => "{file.path} {file.obstacle.message}"
+          Stuck(file) => file.message()
           io.Error(error) => error.unquoted()
         }))
 

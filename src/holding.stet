@@ -1,5 +1,5 @@
 // Moves originals to HOLDING/DATE/, each under its old path. No link is followed in either tree.
-part restoring
+part following, restoring
 
 import file_details
 import io
@@ -7,6 +7,7 @@ import system { FileTime }
 import time
 import ./batch { Original, OriginalFile }
 import ./names
+import ./sidecars
 
 const piece_size = 1 << 20
 const coarsest_time_seconds = 2  // FAT rounds a file's time to this.
@@ -33,6 +34,8 @@ pub table Obstacle | message: Str {
 }
 
 pub data Stuck { path: Text, obstacle: Obstacle }
+
+pub fn Stuck.message(self) -> Text { "{@path} {@obstacle.message}" }
 
 // A file in the holding tree with an original's path and size. If its time differs, it's either
 // another picture or a copy that lost its time.
@@ -108,11 +111,10 @@ pub fn Holding.move_in(edit self, original: Original) -> Bool {
   for at, file in original.files {
     invariant every done in original.files[..at] { pending.has(done) or was_found_held(done) }
 
-    if @originals.stat(file.path) is some(stat) {
-      @require_movable(file, stat)
-      pending.push(file)
+    if @check_move(file) is some(held) {
+      @sync_earlier_move(file.path, held.day)
     } else {
-      @sync_earlier_move(file.path, @require_held(file).day)
+      pending.push(file)
     }
   }
 
@@ -139,15 +141,22 @@ fn Holding.require_held(self, file: OriginalFile) -> Held {
   held
 }
 
-fn Holding.require_movable(self, file: OriginalFile, stat: io.Stat) {
+// Returns where the file is held, or none if it has yet to move. Fails if it can't.
+fn Holding.check_move(self, file: OriginalFile) -> Held? {
+  stat = @stat_unmoved(file) else return @require_held(file)
+
   // The editor judged the picture as it was, and not whatever has taken its place.
-  if stat.kind is not :file or stat.size != file.size or stat.modified != file.modified {
-    fail Stuck { path: file.path, obstacle: :changed }
-  }
+  if not is_as_recorded(file, stat) { fail Stuck { path: file.path, obstacle: :changed } }
 
   if @tree.exists(@target(file.path)) and not @has_copy_of(file.path, @today) {
     fail Stuck { path: file.path, obstacle: :taken }
   }
+
+  none
+}
+
+fn is_as_recorded(file: OriginalFile, stat: io.Stat) -> Bool {
+  stat.kind is :file and stat.size == file.size and stat.modified == file.modified
 }
 
 fn Holding.target(self, path: Str) -> Text { "{@today}/{path}" }

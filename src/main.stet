@@ -76,6 +76,7 @@ claim never uses files except [
   files.read,
   io.save_new,
   io.update,
+  io.sync_parent,
   FileControl.check_write_access_in,
   Holding.open,
   Holding.move_in,

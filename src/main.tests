@@ -926,7 +926,7 @@ test "an original that has changed, vanished or would replace a file stays whole
     delete("quay/1 quay/2 quay/3 quay/4")
     scenarios.main_host().run_function(() => {
       later = system.FileTime.from_seconds(2_000_000_000)
-      file_details.set_times("raw/quay/1.xmp", later, later)
+      file_details.set_times("raw/quay/1.CR2", later, later)
     })
 
     remove_file("raw/quay/2.CR2")
@@ -935,7 +935,7 @@ test "an original that has changed, vanished or would replace a file stays whole
     result = run_command(apply)
     expect result.exit_code == 1
     expect result.stdout.lines().last_items(4) == [
-      "stuck        quay/1.xmp has changed since the batch went out",
+      "stuck        quay/1.CR2 has changed since the batch went out",
       "stuck        quay/2.CR2 is in neither tree",
       "stuck        quay/3.xmp would replace a file in the holding tree",
       "1 moved to {today}, 0 moved earlier, 3 stuck",
@@ -1680,5 +1680,49 @@ test "a sidecar that's deleted after a move was cut short doesn't keep the other
     expect rehearse_and_restore("--picture quay/1")
       == prints(["restored     quay/1", "1 restored, 0 in place, 0 stuck"])
     expect files_in("raw/quay") == "1.CR2 1.pp3 2.CR2"
+  })
+}
+
+test "pictures are keyworded and cropped while their batch is out" with scenarios {
+  with_tool(() => {
+    write_file("raw/quay/2.xmp", "no keywords")
+    write_file("raw/quay/3@square.xmp", "square crop")
+    deliver("quay/1 quay/2 quay/3 quay/4 quay/5 quay/6")
+    delete("quay/2 quay/3 quay/4")
+    write_file("raw/quay/2.xmp", "keywords: boats, dawn, harbour")
+    write_file("raw/quay/4.CR2.pp3", "exposure +1")
+    report: List<Str> = [
+      "rejected     quay/2",
+      "rejected     quay/3",
+      "rejected     quay/4",
+      "3 kept, 0 undelivered, 0 waiting, 3 rejected",
+    ]
+    expect run_command(apply) == prints(report + ["3 moved to {today}, 0 moved earlier, 0 stuck"])
+    expect files_in("raw/quay") == "1.CR2 5.CR2 6.CR2"
+    expect run_command(apply) == prints(report + ["0 moved to {today}, 3 moved earlier, 0 stuck"])
+
+    write_file("raw/quay/3@square.xmp", "some other crop")
+    write_file("raw/quay/4.CR2.pp3", "some other settings")
+    expect rehearse_and_restore("--picture quay/2 --picture quay/3 --picture quay/4") == prints(
+      [
+        "restored     quay/2",
+        "stuck        quay/3@square.xmp would replace a file among the originals",
+        "stuck        quay/4.CR2.pp3 would replace a file among the originals",
+        "1 restored, 0 in place, 2 stuck",
+      ],
+      exit_code: 1,
+    )
+    expect read_file("raw/quay/2.xmp") == "keywords: boats, dawn, harbour"
+
+    write_file("raw/quay/3@square.xmp", "square crop")
+    write_file("raw/quay/4.CR2.pp3", "exposure +1")
+    expect rehearse_and_restore("--picture quay/3 --picture quay/4")
+      == prints(["restored     quay/3", "restored     quay/4", "2 restored, 0 in place, 0 stuck"])
+
+    delete("quay/5")
+    write_file("raw/quay/5.CR2", "another picture altogether")
+    write_file("raw/quay/5.xmp", "keywords: gulls")
+    expect run_command(apply).exit_code == 1
+    expect rehearse_and_restore("--picture quay/5") == prints(["0 restored, 1 in place, 0 stuck"])
   })
 }

@@ -1,0 +1,57 @@
+// Works out which files move with an original, whose sidecars may have changed since it went out.
+part of holding
+
+// The sidecars that are in a shoot's folder now, by their picture's name.
+pub fn Holding.list_sidecars(
+  self,
+  folder: Str,
+  recorded: [Original],
+) -> Map<Text, List<OriginalFile>> {
+  entries = @originals.list(names.folder_to_list(folder)) catch io.Error {
+    reason: :missing | :not_folder,
+    ..,
+  } {
+    []
+  }
+
+  sidecars.by_picture(folder, recorded, entries)
+}
+
+// Returns the original as it's to be recorded and moved, given the sidecars that are beside it.
+pub fn Holding.plan_move(self, original: Original, beside: [OriginalFile]) -> Original {
+  fresh = beside.filter(file => not original.files.has(file))
+  gone = original.files.filter(file => names.is_sidecar(file.path) and not beside.has(file))
+  if (fresh.is_empty() and gone.is_empty()) or @has_left(original) { return original }
+
+  var files = copy fresh
+  for file in original.files {
+    if not gone.has(file) or not @may_forget(file, fresh) { files.push(file) }
+  }
+
+  // An original that's stuck keeps its record.
+  files.sort_by(file => file.path)
+  for file in files { _ = @check_move(file) }
+  Original { ..original, files }
+}
+
+// Whether none of its recorded files is still to move.
+fn Holding.has_left(self, original: Original) -> Bool {
+  original.files.all(file => @stat_unmoved(file) is none)
+}
+
+// Describes what's in the file's old place, unless that only has the name of a sidecar: it's no
+// regular file, or it appeared after the recorded one had moved.
+fn Holding.stat_unmoved(self, file: OriginalFile) -> io.Stat? {
+  stat = try @originals.stat(file.path)
+  if not names.is_sidecar(file.path) or is_as_recorded(file, stat) { return stat }
+  if stat.kind is :file and @locate_twin(file) is none { stat } else { none }
+}
+
+// A sidecar that's no longer beside its picture stays recorded if an earlier run moved it. If a
+// different one has taken its place since, `restore` couldn't put both back.
+fn Holding.may_forget(self, file: OriginalFile, fresh: [OriginalFile]) -> Bool {
+  held = @locate_twin(file) else return true
+  if not fresh.any(other => other.path == file.path) { return false }
+  if not @has_copy_of(file.path, held.day) { fail Stuck { path: file.path, obstacle: :taken } }
+  true
+}
