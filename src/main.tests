@@ -1726,3 +1726,128 @@ test "pictures are keyworded and cropped while their batch is out" with scenario
     expect rehearse_and_restore("--picture quay/5") == prints(["0 restored, 1 in place, 0 stuck"])
   })
 }
+
+// What becomes of a sidecar's name while the batch is out.
+table Fate  | was_sent: Bool | contents: Str? {
+  absent    | false          | none
+  untouched | true           | "as sent"
+  rewritten | true           | "rewritten"
+  same_size | true           | "AS SENT"
+  added     | false          | "added"
+  deleted   | true           | none
+  linked    | true           | none
+  new_link  | false          | none
+}
+
+const sidecar_names: List<Text> = ["1.xmp", "1.CR2.pp3", "1.AAE", "1@square.xmp"]
+
+test "whatever became of its sidecars, an original moves and comes back with those it has now" (
+  fates: [Fate; 4],
+  is_on_another_disk: Bool,
+) with scenarios {
+  with_tool(() => {
+    if is_on_another_disk { hold_on_another_disk() }
+    for at, name in sidecar_names {
+      if fates[at].was_sent { write_file("raw/{name}", "as sent") }
+    }
+
+    deliver("1 2")
+    delete("1")
+    write_file("raw/1.tif", "no sidecar")
+    write_file("raw/2.xmp", "a kept picture's")
+    for at, name in sidecar_names {
+      fate = fates[at]
+      if fate is :untouched { continue }
+      if fate.was_sent { remove_file("raw/{name}") }
+      if fate.contents is some(contents) {
+        write_file("raw/{name}", contents)
+        set_time("raw/{name}", sent_time)
+      } else if fate is :linked | :new_link {
+        scenarios.main_host().run_function(() => file_details.make_symlink("2.xmp", "raw/{name}"))
+      }
+    }
+
+    before = originals_now()
+    expect run_command(apply).stdout.ends_with("1 moved to {today}, 0 moved earlier, 0 stuck\n")
+    expect run_command(apply).stdout.ends_with("0 moved to {today}, 1 moved earlier, 0 stuck\n")
+    expect files_in("raw") == "1.tif 2.CR2 2.xmp"
+    for at, name in sidecar_names {
+      expect read_file("held/{today}/{name}") == fates[at].contents
+    }
+
+    expect rehearse_and_restore("--picture 1")
+      == prints(["restored     1", "1 restored, 0 in place, 0 stuck"])
+    expect originals_now() == before and files_in("held") == ""
+  })
+}
+
+// Each file and link among the originals, with its time and contents.
+fn originals_now() -> List<(Text, system.FileTime, Text?)> {
+  all_entries()
+    .filter(entry => entry.name.starts_with("raw/") and entry.stat.kind is not :folder)
+    .map(entry => (entry.name, entry.stat.modified, read_file(entry.name)))
+}
+
+// quay/1 is rejected. One of its sidecars was rewritten, one deleted and one added.
+fn reject_after_edits() {
+  for name in ["1.pp3", "1.xmp"] { write_file("raw/quay/{name}", "as sent") }
+  deliver("quay/1 quay/2")
+  delete("quay/1")
+  remove_file("raw/quay/1.pp3")
+  write_file("raw/quay/1.xmp", "keywords")
+  write_file("raw/quay/1@square.xmp", "crop")
+}
+
+test "a stuck original keeps its sidecars and its record" with scenarios {
+  with_tool(() => {
+    reject_after_edits()
+    (tree, path, reason) = each(
+      ("raw", "quay/1.CR2", "has changed since the batch went out"),
+      ("held/2027-03-01", "quay/1.xmp", "would replace a file in the holding tree"),
+      ("held/2027-03-01", "quay/1@square.xmp", "would replace a file in the holding tree"),
+    )
+    write_file("{tree}/{path}", "another")
+    before = (read_file("batch.json"), originals_now())
+    expect run_command(apply).stdout.lines().last_items(2)
+      == ["stuck        {path} {reason}", "0 moved to {today}, 0 moved earlier, 1 stuck"]
+    expect (read_file("batch.json"), originals_now()) == before
+  })
+}
+
+test "a sidecar that appears after the move stays behind, under any name" with scenarios {
+  with_tool(() => {
+    reject_after_edits()
+    expect run_command(apply).exit_code == 0
+    scenarios.move_clock(each(1m, 24h))
+    write_file("raw/quay/{each("1.xmp", "1.pp3", "1@wide.xmp")}", each("keywords", "late"))
+    before = (read_file("batch.json"), originals_now())
+    expect run_command(apply).stdout.ends_with(", 1 moved earlier, 0 stuck\n")
+    expect (read_file("batch.json"), originals_now()) == before
+  })
+}
+
+test "a sidecar that's lost after the move is missed like any recorded file" with scenarios {
+  with_tool(() => {
+    reject_after_edits()
+    expect run_command(apply).exit_code == 0
+    remove_file("held/{today}/quay/1@square.xmp")
+    line = "stuck        quay/1@square.xmp is in neither tree"
+    expect run_command(apply).stdout.lines().has(line)
+    expect rehearse_and_restore("--picture quay/1").stdout.lines().has(line)
+  })
+}
+
+test "a record that can't be saved stops apply only if a sidecar has changed" with scenarios {
+  with_tool(() => {
+    deliver("quay/1 quay/2")
+    delete("quay/1")
+    write_file("filed/batch.json", read_file("batch.json") else "")
+    scenarios.main_host().run_function(() => file_details.chmod("filed", 0o555))
+    command = apply.replace("batch.json", "filed/batch.json")
+    write_file("raw/quay/1.xmp", "added")
+    expect run_command(command).exit_code == 2 and files_in("held") == ""
+
+    remove_file("raw/quay/1.xmp")
+    expect run_command(command).exit_code == 0
+  })
+}
