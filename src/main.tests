@@ -1851,3 +1851,96 @@ test "a record that can't be saved stops apply only if a sidecar has changed" wi
     expect run_command(command).exit_code == 0
   })
 }
+
+test "wherever apply is cut short, restore puts back all that it moved" with scenarios {
+  with_tool(() => {
+    if each(false, true) { hold_on_another_disk() }
+    reject_after_edits()
+    before = originals_now()
+    simulate(() => _ = run_command(apply))
+
+    if originals_now() != before {
+      expect run_command("{restore} --picture quay/1").exit_code == 0
+    }
+
+    expect originals_now() == before
+  })
+}
+
+test "wherever apply is cut short, another run takes every sidecar, and its record lasts"
+    with scenarios {
+  with_tool(() => {
+    if each(false, true) { hold_on_another_disk() }
+    reject_after_edits()
+    write_file("filed/batch.json", read_file("batch.json") else "")  // No move syncs this folder.
+    before = originals_now()
+    command = apply.replace("batch.json", "filed/batch.json")
+    simulate(() => _ = run_command(command))
+
+    expect run_command(command).exit_code == 0
+    scenarios.power_loss()
+    expect files_in("raw") == "quay/2.CR2"
+    expect run_command(
+      "{restore.replace("batch.json", "filed/batch.json")} --picture quay/1"
+    ).exit_code == 0
+    expect originals_now() == before
+  })
+}
+
+test "a move that was cut short is finished with the sidecars as they are by then" with scenarios {
+  with_tool(() => {
+    reject_after_edits()
+    apply_as_far_as("raw/quay/1@square.xmp")
+    remove_file("raw/quay/1@square.xmp")
+    write_file("raw/quay/1.CR2.pp3", "settings")
+    scenarios.move_clock(24h)
+    expect run_command(apply).exit_code == 0
+    expect files_in("held") == "{today}/quay/1.xmp 2027-03-02/quay/1.CR2 2027-03-02/quay/1.CR2.pp3"
+    expect rehearse_and_restore("--picture quay/1").exit_code == 0
+    expect files_in("raw/quay") == "1.CR2 1.CR2.pp3 1.xmp 2.CR2"
+  })
+}
+
+test "sidecars follow a picture that an older version moved before it was cut short"
+    with scenarios {
+  with_tool(() => {
+    reject_after_edits()
+    write_file("raw/quay/1.CR2.pp3", "settings")
+    before = originals_now()
+    scenarios.main_host().run_function(() => {
+      io.make_folders("held/2027-02-01/quay")
+      io.rename("raw/quay/1.CR2", "held/2027-02-01/quay/1.CR2")
+    })
+
+    expect run_command(apply).exit_code == 0 and files_in("raw") == "quay/2.CR2"
+    expect rehearse_and_restore("--picture quay/1").exit_code == 0
+    expect originals_now() == before
+  })
+}
+
+test "a sidecar that has moved isn't forgotten for a different one of its name" with scenarios {
+  with_tool(() => {
+    reject_after_edits()
+    apply_as_far_as("raw/quay/1.CR2")
+    scenarios.move_clock(each(1m, 24h))
+    write_file("raw/quay/1.xmp", "blank")
+    expect run_command(apply).stdout
+      .lines()
+      .has("stuck        quay/1.xmp would replace a file in the holding tree")
+
+    write_file("raw/quay/1.xmp", "keywords")
+    expect run_command(apply).exit_code == 0 and files_in("raw") == "quay/2.CR2"
+    expect rehearse_and_restore("--picture quay/1").exit_code == 0
+    expect read_file("raw/quay/1.xmp") == "keywords"
+  })
+}
+
+test "recording sidecars loses nothing that another run records" with scenarios {
+  with_tool(() => {
+    reject_after_edits()
+    spare("quay/2")
+    scenarios.main_host().run_function(() => io.make_folders("held"))
+    others: List<Text> = [apply, "{release} --picture quay/2", "{restore} --picture quay/1"]
+    check_concurrent(apply, others[each(0..3)])
+  })
+}
