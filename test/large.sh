@@ -14,6 +14,11 @@ done
 mv out laptop
 "$PROGRAM" arrive batch.json --received laptop
 
+# Every picture gains a crop's sidecar while the batch is out.
+for file in raw/*/*.CR2; do echo "crop $file" > "${file%.CR2}@square.xmp"; done
+list_originals() { find raw -type f -printf '%p %s %T@\n' | sort; }
+list_originals > before
+
 rm laptop/*/*3.jpg
 mv laptop/100 laptop/done
 code=0
@@ -27,19 +32,21 @@ code=0
   || code=$?
 [ "$code" = 1 ]
 grep -qx '18000 kept, 0 undelivered, 50 waiting, 1950 rejected' said
-[ "$(find raw/100 -type f | wc -l)" -eq 500 ]
+[ "$(find raw/100 -type f | wc -l)" -eq 1000 ]
 
 "$PROGRAM" apply batch.json --returned laptop --originals raw --holding held --confirm-shoot=100 \
   > said
 grep -qx '18000 kept, 0 undelivered, 0 waiting, 2000 rejected' said
 [ "$(find held -name '*3.CR2' | wc -l)" -eq 2000 ]
-[ "$(find raw -type f ! -name '*3.CR2' | wc -l)" -eq 18000 ]
+[ "$(find held -name '*3@square.xmp' | wc -l)" -eq 2000 ]
+[ "$(find raw -type f ! -name '*3.CR2' | wc -l)" -eq 36000 ]
 [ -z "$(find raw -name '*3.CR2')" ]
 
 # All of them go back, and stay until they're released.
 shoots=$(seq -f '--shoot=%g' 100 139)
 "$PROGRAM" restore batch.json --originals raw --holding held $shoots > said
 grep -qx '2000 restored, 18000 in place, 0 stuck' said
+list_originals | cmp - before
 "$PROGRAM" apply batch.json --returned laptop --originals raw --holding held > said
 grep -qx '20000 kept, 0 undelivered, 0 waiting, 0 rejected' said
 [ -z "$(find held -type f)" ]
