@@ -168,10 +168,12 @@ pub fn apply(
   tree: Path,
 ) -> Outcome {
   // An original moves only if that's safe, by the record and the folder that this run has read.
-  claim before Holding.move_in(_, original) {
+  claim before Holding.move_in(_, moving) {
     last read_delivered(record) returned sent
       and last survey.scan(folder) returned files
-      and rules.is_safe_to_move(original, sent, files, confirmed)
+      and any Holding.plan_move(_, original, _) returned planned {
+        planned == moving and rules.is_safe_to_move(original, sent, files, confirmed)
+      }
   }
 
   // A copy that may have failed anywhere may have lost a favorite from any shoot.
@@ -194,15 +196,16 @@ pub fn apply(
   claim if succeeds {
     last read_delivered(record) returned sent
       and last survey.scan(folder) returned files
+      and last plan_moves(_, _) returned moves
       and every shoot in sent.shoots {
         every original in shoot.originals {
           not rules.is_rejected(original, shoot, sent, files, confirmed)
-            or Holding.move_in(_, original) called
+            or any move in moves { move.ruling.original == original and was_tried(move) }
         }
       }
   }
 
-  claim if succeeds and result is :done { Holding.move_in never failed }
+  claim if succeeds and result is :done { Holding.move_in never failed and was_all_planned() }
 
   require_outside(originals, folder, "the originals")
   require_outside(tree, folder, "the holding tree")
@@ -246,9 +249,29 @@ type Plan = ready(Original) | stuck(Text)
 
 // Lists each shoot's folder once.
 fn plan_moves(destination: Holding, rulings: [Ruling]) -> List<Move> {
+  claim every ruling in rulings {
+    ruling.verdict is not :rejected or any move in result { move.ruling == ruling }
+  }
+
+  claim every move in result {
+    rulings.has(move.ruling) and move.ruling.verdict is :rejected and was_planned(move)
+  }
+
+  claim are_ready(result) == was_all_planned()
+
   by_shoot = rulings.group_by(ruling => ruling.shoot)
   var moves = List<Move>(), listed: Text? = none, beside = Map<Text, List<OriginalFile>>()
-  for ruling in rulings {
+  for at, ruling in rulings {
+    invariant every done in rulings[..at] {
+      done.verdict is not :rejected or any move in moves { move.ruling == done }
+    }
+
+    invariant every move in moves {
+      rulings.has(move.ruling) and move.ruling.verdict is :rejected and was_planned(move)
+    }
+
+    invariant are_ready(moves) == was_all_planned()
+
     if ruling.verdict is not :rejected { continue }
 
     plan: Plan = {
@@ -272,6 +295,30 @@ fn plan_moves(destination: Holding, rulings: [Ruling]) -> List<Move> {
   moves
 }
 
+// An original is only stuck if its own plan failed, or its own folder couldn't be listed.
+spec fn was_planned(move: Move) -> Bool {
+  if move.plan is :ready(moving) {
+    any Holding.plan_move(_, original, _) returned planned {
+      original == move.ruling.original and planned == moving
+    }
+  } else {
+    Holding.plan_move(_, move.ruling.original) failed
+      or Holding.list_sidecars(_, move.ruling.shoot) failed
+  }
+}
+
+spec fn was_all_planned() -> Bool {
+  Holding.list_sidecars never failed and Holding.plan_move never failed
+}
+
+spec fn are_ready(moves: [Move]) -> Bool {
+  every move in moves { move.plan is :ready(_) }
+}
+
+spec fn was_tried(move: Move) -> Bool {
+  move.plan is not :ready(original) or Holding.move_in(_, original) called
+}
+
 // This comes before any move, so that `restore` knows whatever has moved if the run is cut short.
 fn record_sidecars(record: Path, moves: [Move]) {
   var changes = Map<Text, List<OriginalFile>>()
@@ -293,21 +340,14 @@ fn record_sidecars(record: Path, moves: [Move]) {
 
 // Goes on past an original that can't be moved, and returns false if there was one.
 fn move_rejected(edit destination: Holding, moves: [Move]) -> Bool {
-  claim every move in moves {
-    move.plan is not :ready(original) or Holding.move_in(_, original) called
-  }
-
-  claim result == (Holding.move_in never failed and moves.all(move => move.plan is :ready(_)))
+  claim every move in moves { was_tried(move) }
+  claim result == (Holding.move_in never failed and are_ready(moves))
 
   var moved = 0, earlier = 0, stuck = 0
   for at, move in moves {
-    invariant every done in moves[..at] {
-      done.plan is not :ready(original) or Holding.move_in(_, original) called
-    }
-
+    invariant every done in moves[..at] { was_tried(done) }
     invariant stuck >= 0
-      and (stuck == 0)
-        == (Holding.move_in never failed and moves[..at].all(done => done.plan is :ready(_)))
+      and (stuck == 0) == (Holding.move_in never failed and are_ready(moves[..at]))
 
     original = match move.plan {
       :ready(planned) => planned
