@@ -176,6 +176,13 @@ pub fn apply(
       }
   }
 
+  // Rule 12. Nothing moves until the record has the files that it moves with.
+  claim before Holding.move_in(_, moving) {
+    any record_sidecars(path, moves) returned _ {
+      path == record and any move in moves { move.plan is :ready(planned) and planned == moving }
+    }
+  }
+
   // A copy that may have failed anywhere may have lost a favorite from any shoot.
   claim before Holding.move_in(_, _) {
     confirmed.is_partial
@@ -319,10 +326,18 @@ spec fn was_tried(move: Move) -> Bool {
   move.plan is not :ready(original) or Holding.move_in(_, original) called
 }
 
+spec fn changes_files(move: Move) -> Bool {
+  move.plan is :ready(original) and original.files != move.ruling.original.files
+}
+
 // This comes before any move, so that `restore` knows whatever has moved if the run is cut short.
 fn record_sidecars(record: Path, moves: [Move]) {
+  claim if succeeds and any move in moves { changes_files(move) } { io.update(record) returned _ }
+
   var changes = Map<Text, List<OriginalFile>>()
-  for move in moves {
+  for at, move in moves {
+    invariant not changes.is_empty() or every done in moves[..at] { not changes_files(done) }
+
     if move.plan is :ready(original) and original != move.ruling.original {
       changes[names.join(move.ruling.shoot, original.name)] = original.files
     }

@@ -19,17 +19,46 @@ pub fn Holding.list_sidecars(
 
 // Returns the original as it's to be recorded and moved, given the sidecars that are beside it.
 pub fn Holding.plan_move(self, original: Original, beside: [OriginalFile]) -> Original {
+  // Rule 11. It takes every sidecar, unless all of it had moved already.
+  claim if succeeds {
+    Holding.has_left(_, original) returned true or every file in beside { result.files.has(file) }
+  }
+
+  // It gains nothing else, and its other files are still held to what was recorded.
+  claim if succeeds {
+    (every file in result.files { original.files.has(file) or beside.has(file) })
+      and every file in original.files { names.is_sidecar(file.path) or result.files.has(file) }
+  }
+
+  // Rule 12. A file that's found held stays recorded, unless one with the same bytes is to move.
+  claim if succeeds {
+    every file in original.files { result.files.has(file) or is_safe_to_forget(file) }
+  }
+
   fresh = beside.filter(file => not original.files.has(file))
   gone = original.files.filter(file => names.is_sidecar(file.path) and not beside.has(file))
   if (fresh.is_empty() and gone.is_empty()) or @has_left(original) { return original }
 
-  var files = copy fresh
-  for file in original.files {
+  var files = List<OriginalFile>()
+  for at, file in original.files {
+    invariant every each in files { original.files.has(each) }
+    invariant every done in original.files[..at] {
+      files.has(done) or (gone.has(done) and is_safe_to_forget(done))
+    }
+
     if not gone.has(file) or not @may_forget(file, fresh) { files.push(file) }
   }
 
-  // An original that's stuck keeps its record.
+  files.extend(fresh)
+  prove every file in beside {
+    not gone.has(file) and (original.files.has(file) or fresh.has(file))
+  }
+
+  prove every file in beside { files.has(file) }
   files.sort_by(file => file.path)
+  prove every file in beside { files.has(file) }
+
+  // This fails if the original is stuck, so that its record stays as it is.
   for file in files { _ = @check_move(file) }
   Original { ..original, files }
 }
@@ -54,4 +83,8 @@ fn Holding.may_forget(self, file: OriginalFile, fresh: [OriginalFile]) -> Bool {
   if not fresh.any(other => other.path == file.path) { return false }
   if not @has_copy_of(file.path, held.day) { fail Stuck { path: file.path, obstacle: :taken } }
   true
+}
+
+spec fn is_safe_to_forget(file: OriginalFile) -> Bool {
+  Holding.locate_twin(_, file) returned none or Holding.has_copy_of(_, file.path) returned true
 }

@@ -197,7 +197,7 @@ spec fn is_file_of(picture: Str, file: OriginalFile, folder: Str, entries: [io.E
   }
 }
 
-spec fn records(file: OriginalFile, folder: Str, entry: io.Entry) -> Bool {
+pub spec fn records(file: OriginalFile, folder: Str, entry: io.Entry) -> Bool {
   file.path == (if folder == names.top { entry.name } else { "{folder}/{entry.name}" })
     and file.size == entry.stat.size
     and file.modified == entry.stat.modified

@@ -2,6 +2,7 @@
 import io
 import ./batch { Original, OriginalFile }
 import ./names
+import ./pairing
 
 // Groups the sidecars among the folder's entries by their picture's name. `recorded` is all of the
 // shoot's originals, whose files still count after they've moved.
@@ -10,10 +11,36 @@ pub fn by_picture(
   recorded: [Original],
   entries: [io.Entry],
 ) -> Map<Text, List<OriginalFile>> {
+  // Nothing passes for a sidecar but a regular file in this folder that has a sidecar's name.
+  claim every _, group in result {
+    every file in group {
+      any entry in entries { describes(file, folder, entry) }
+    }
+  }
+
+  // None is overlooked.
+  claim every entry in entries {
+    entry.stat.kind is not :file or not names.is_sidecar(entry.name) or any _, group in result {
+      any file in group { describes(file, folder, entry) }
+    }
+  }
+
   files = entries.filter(entry => entry.stat.kind is :file)
   owners = Owners(recorded, files)
   var found = Map<Text, List<OriginalFile>>()
-  for entry in files {
+  for at, entry in files {
+    invariant every _, group in found {
+      every file in group {
+        any each in entries { describes(file, folder, each) }
+      }
+    }
+
+    invariant every done in files[..at] {
+      not names.is_sidecar(done.name) or any _, group in found {
+        any file in group { describes(file, folder, done) }
+      }
+    }
+
     if not names.is_sidecar(entry.name) { continue }
 
     found.get_or_insert(owners.of(entry.name), []).push(OriginalFile {
@@ -24,6 +51,12 @@ pub fn by_picture(
   }
 
   found
+}
+
+spec fn describes(sidecar: OriginalFile, folder: Str, entry: io.Entry) -> Bool {
+  entry.stat.kind is :file
+    and names.is_sidecar(entry.name)
+    and pairing.records(sidecar, folder, entry)
 }
 
 // The names in one folder that a sidecar can be named after.

@@ -1,5 +1,4 @@
 import system { FileTime }
-import ./pairing
 import ./survey { Found }
 
 fn listing(files: Str) -> List<io.Entry> {
