@@ -55,6 +55,27 @@ If an unknown file does show one of the pictures, give it that preview's name, a
 
 The exit code is 0 when all is done, 1 when something needs a person, and 2 after an error.
 
+## Which sidecars move
+
+A rejected original takes the sidecars that are beside it when `apply` runs, whatever was there at
+`send`. They may have been rewritten or added, and one that was deleted is no obstacle.
+
+A sidecar is a regular file, and not a link, that ends in `.xmp`, `.txt`, `.json`, `.aae`, `.acr`,
+`.arp`, `.dop`, `.on1` or `.pp3`, in either case. Those of `quay/4.CR2` are in `quay`, and are named
+after one of these:
+
+- The picture, as `4.xmp`.
+- One of its files, as `4.CR2.pp3`.
+- A crop, as `4@square.xmp`, whether or not that crop went out. But if there's a picture such as
+  `4@square.tif` among the originals, that's an original of its own, and keeps its sidecars.
+
+If any other recorded file has changed or vanished, or any file would replace a different one in the
+holding tree, the original is *stuck*, and its sidecars stay too. An added file that isn't a sidecar
+stays behind, as does a sidecar that appears once all of its original has moved.
+
+`apply` saves changed sidecars' names, sizes and times in the record before anything moves, so it
+needs to be able to write it. `restore` puts each back as it was when it moved.
+
 ## Putting originals back
 
     cull restore batch.json --originals photos --holding holding --picture quay/IMG_2
@@ -82,6 +103,10 @@ copy. These can look just like her deletions, and cost her keepers unasked:
 - A folder of favorites that's lost when nothing else is.
 
 So when a copy may have failed, repeat it before you run `apply`.
+
+`apply` looks for sidecars once, before its first move. One that's added while it runs stays behind,
+and one that's rewritten before its turn makes its original stuck until the next run. Sidecars move
+before their picture, so a crash or a full disk can part them until `apply` or `restore` is run.
 
 The holding tree's disk has to keep files' times. If it doesn't, a second `apply` calls the originals
 that the first one moved stuck. A move to another disk keeps neither a file's owner nor its extended
@@ -111,8 +136,15 @@ defined in src/rules.stet.
 - Whether an original is rejected doesn't depend on which others are spared.
 - Unless it stops with an error, `apply` tries to move every rejected original, and doesn't count the
   run as done if one of those moves failed.
-- A move that succeeds leaves none of the original's recorded files behind: each was moved, or was
-  found in the holding tree already, with its path, size and time.
+- Only a regular file with a sidecar's name in a folder's listing is taken for a sidecar, and each is
+  given to some picture. Which picture that is, and that its move gets that list, are only tested.
+- Given that list, an original's files come to include all of it, unless the original was found to
+  have moved already, and nothing else that's new. Only a sidecar is ever dropped, and only if it
+  wasn't found in the holding tree, or the file in its place has the same bytes.
+- If that changes an original's files, none of them moves until the record has been saved. What's
+  saved, and that `restore` can then put everything back, are only tested.
+- A move that succeeds leaves none of those files behind: each was moved, or was found in the holding
+  tree already, with its path, size and time.
 - A file is only ever renamed or copied to its old path under the run's date in the holding tree, by
   calls that don't replace a file.
 - A file is removed from its old place only after its copy there has been synced and found equal,
@@ -147,4 +179,5 @@ a folder of previews is listed again after it's read, to see that it hasn't chan
 - What the moves leave on disk, under simulated kills, power cuts, failing disks and two runs at once.
 
 A batch of 100,000 previews (3 GB, cached) took under 3 seconds and 200 MB to record or review. Moving
-50,000 originals on one disk took 40 seconds, since each move is synced.
+50,000 originals on one disk took 40 seconds, since each move is synced. Looking for sidecars among
+200,000 files adds about half a second to `apply`.
