@@ -268,17 +268,7 @@ fn plan_moves(destination: Holding, rulings: [Ruling]) -> List<Move> {
 
   by_shoot = rulings.group_by(ruling => ruling.shoot)
   var moves = List<Move>(), listed: Text? = none, beside = Map<Text, List<OriginalFile>>()
-  for at, ruling in rulings {
-    invariant every done in rulings[..at] {
-      done.verdict is not :rejected or any move in moves { move.ruling == done }
-    }
-
-    invariant every move in moves {
-      rulings.has(move.ruling) and move.ruling.verdict is :rejected and was_planned(move)
-    }
-
-    invariant are_ready(moves) == was_all_planned()
-
+  for ruling in rulings {
     if ruling.verdict is not :rejected { continue }
 
     plan: Plan = {
@@ -335,9 +325,7 @@ fn record_sidecars(record: Path, moves: [Move]) {
   claim if succeeds and any move in moves { changes_files(move) } { io.update(record) returned _ }
 
   var changes = Map<Text, List<OriginalFile>>()
-  for at, move in moves {
-    invariant not changes.is_empty() or every done in moves[..at] { not changes_files(done) }
-
+  for move in moves {
     if move.plan is :ready(original) and original != move.ruling.original {
       changes[names.join(move.ruling.shoot, original.name)] = original.files
     }

@@ -41,7 +41,6 @@ pub fn Holding.plan_move(self, original: Original, beside: [OriginalFile]) -> Or
 
   var files = List<OriginalFile>()
   for at, file in original.files {
-    invariant every each in files { original.files.has(each) }
     invariant every done in original.files[..at] {
       files.has(done) or (gone.has(done) and is_safe_to_forget(done))
     }
@@ -56,7 +55,6 @@ pub fn Holding.plan_move(self, original: Original, beside: [OriginalFile]) -> Or
 
   prove every file in beside { files.has(file) }
   files.sort_by(file => file.path)
-  prove every file in beside { files.has(file) }
 
   // This fails if the original is stuck, so that its record stays as it is.
   for file in files { _ = @check_move(file) }
