@@ -136,20 +136,22 @@ defined in src/rules.stet.
 - Whether an original is rejected doesn't depend on which others are spared.
 - Unless it stops with an error, `apply` tries to move every rejected original, and doesn't count the
   run as done if one of those moves failed.
-- Only a regular file with a sidecar's name in a folder's listing is taken for a sidecar, and each is
-  given to some picture. Which picture that is, and that its move gets that list, are only tested.
-- Given that list, an original's files come to include all of it, unless the original was found to
-  have moved already, and nothing else that's new. Only a sidecar is ever dropped, and only if it
-  wasn't found in the holding tree, or the file in its place has the same bytes.
-- If that changes an original's files, none of them moves until the record has been saved. What's
-  saved, and that `restore` can then put everything back, are only tested.
-- A move that succeeds leaves none of those files behind: each was moved, or was found in the holding
-  tree already, with its path, size and time.
+- Only a regular file with a sidecar's name is taken for a sidecar.
+- An original that still has to move takes all the sidecars that were found for it, and no other file
+  that wasn't recorded. Finding them is only tested, so it isn't proved that none is left behind.
+- Only a sidecar is ever dropped from an original's files. One that's recognized in the holding tree
+  isn't dropped, unless the one beside its picture has the same bytes. One that's held with another
+  time, behind a link or in another holding tree isn't recognized, and can be dropped.
+- If an original's sidecars have changed, none of its files moves until the record has been saved.
+  What's saved, and that `restore` can then put everything back, are only tested.
+- When a move succeeds, each of the original's files was moved, or one with its path, size and time
+  was in the holding tree already. Telling whether a file has left its old place, and so whether an
+  original still has to move, is only tested.
 - A file is only ever renamed or copied to its old path under the run's date in the holding tree, by
   calls that don't replace a file.
-- A file is removed from its old place only after its copy there has been synced and found equal,
-  byte for byte. That holds if nothing else is writing to either. Nothing else is ever removed.
-  That a file is never taken for its own copy is only tested.
+- A file is removed from its old place only after its copy in the holding tree has been synced and
+  found equal, byte for byte. That holds if nothing else is writing to either. Nothing else is ever
+  removed. That a file is never taken for its own copy is only tested.
 
 **Proved of the other commands:**
 - `send` lists each preview that it read under exactly one original. Given a folder's listing, that's
@@ -164,8 +166,10 @@ defined in src/rules.stet.
   in its place has been synced and found equal. With `--dry-run` it spares and moves nothing.
   Which originals it chooses, and saving what's spared or released, are only tested.
 
-**Checked on every call:** a file's size and time are compared with the record before it moves, and
-a folder of previews is listed again after it's read, to see that it hasn't changed.
+**Checked on every call:**
+- Just before an original starts to move, its files' sizes and times are compared with the record. A
+  file that's rewritten after that can still move, and `restore` then won't recognize it.
+- A folder of previews is listed again after it's read, to see that it hasn't changed.
 
 **Only tested:**
 - Reading folders, and taking fingerprints. That's tried on five real JPEGs, which the tests tag, cut
