@@ -1944,3 +1944,52 @@ test "recording sidecars loses nothing that another run records" with scenarios 
     check_concurrent(apply, others[each(0..3)])
   })
 }
+
+const six = "quay/1 quay/2 quay/3 quay/4 quay/5 quay/6"
+
+test "a crop keeps its original, although its sidecar has a backup" with scenarios {
+  with_tool(() => {
+    stray = each("4@square.xmp_original", "4@square.pp3~", "4@square.xml")
+    for name in ["4.xmp", "4@square.xmp", stray] { write_file("raw/quay/{name}", "x") }
+    deliver("{six} quay/4@square")
+    delete("quay/4")
+    expect run_command(review) == prints(["6 kept, 0 undelivered, 0 waiting, 0 rejected"])
+
+    delete("quay/4@square")
+    expect run_command(apply).exit_code == 0
+    expect files_in("held/{today}/quay") == "4.CR2 4.xmp 4@square.xmp"
+  })
+}
+
+test "only a picture makes an original of a crop's name, at send or later" with scenarios {
+  with_tool(() => {
+    crops = "quay/2@b quay/4@square quay/5@wide"
+    export("{six} {crops}")
+    for name in ["2@b.TIF", "4@square.xmp", "4@square.xmp_original", "5@wide.xml"] {
+      write_file("raw/quay/{name}", "x")
+    }
+
+    expect run_command(send) == prints(["recorded 9 previews of 7 originals in 1 shoot"])
+    expect run_command("arrive batch.json --received out") == prints(["9 of 9 previews arrived"])
+    copy_to_laptop("quay/1 quay/2@b quay/4@square quay/5 quay/6")
+    expect run_command(review) == prints([
+      "rejected     quay/2",
+      "rejected     quay/3",
+      "5 kept, 0 undelivered, 0 waiting, 2 rejected",
+    ])
+
+    for name in ["3@wide.pp3", "3@wide.pp3~"] { write_file("raw/quay/{name}", "wide crop") }
+    expect run_command(apply).exit_code == 0
+    expect files_in("held/{today}/quay") == "2.CR2 3.CR2 3@wide.pp3"
+
+    write_file("raw/quay/3@wide.pp3", "some other crop")
+    expect rehearse_and_restore("--shoot quay") == prints(
+      [
+        "restored     quay/2",
+        "stuck        quay/3@wide.pp3 would replace a file among the originals",
+        "1 restored, 5 in place, 1 stuck",
+      ],
+      exit_code: 1,
+    )
+  })
+}
