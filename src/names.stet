@@ -6,6 +6,12 @@ import ./rules
 // The name of the shoot whose files are at the top of a tree.
 pub const top = "."
 
+const picture_extensions: Set<Text> = Set.of([
+  "jpg", "jpeg", "png", "gif", "bmp", "webp", "avif", "heic", "heif", "jxl", "tif", "tiff", "psd",
+  "psb", "dng", "crw", "cr2", "cr3", "nef", "nrw", "arw", "raf", "orf", "rw2", "pef", "srw", "x3f",
+  "iiq", "3fr", "fff",
+])
+
 pub fn folder_of(path: Str) -> Str {
   claim if path.has('/') {
     path.starts_with(result)
@@ -63,6 +69,11 @@ pub fn is_clutter(path: Str) -> Bool {
     or name.cut_last('.').1 is some("txt" | "xmp" | "json")
 }
 
+pub fn is_picture(path: Str) -> Bool {
+  extension = file_name(path).cut_last('.').1 else return false
+  picture_extensions.has(extension.lower_ascii()) and not is_clutter(path)
+}
+
 // Whether a file among the originals only says something about a picture, as clutter and a raw
 // converter's settings do.
 pub fn is_sidecar(path: Str) -> Bool {
@@ -81,3 +92,8 @@ expect picture_name("best/ÉTÉ.2@Square.PNG") == "e\u{301}te\u{301}.2"
 
 expect ["x/.DS_Store", "._a.jpg", "Thumbs.db", "a.XMP", "brief.txt"].all(path => is_clutter(path))
 expect not ["a.jpg", ".a.jpg.icloud", "keepers.zip", "txt"].any(path => is_clutter(path))
+expect ["a.jpg", "x/a@b.TIF", "a.xmp.3fr", ".a.Heic"].all(path => is_picture(path))
+
+expect not ["._a.jpg", "jpg", "a.jpg/b", "a.jpg~", "a.tif.xmp", "a.mov"].any(
+  path => is_picture(path)
+)

@@ -23,7 +23,7 @@ pub fn pair(folder: Str, previews: [Found], beside: [io.Entry]) -> (Shoot, List<
     are_files_of(original.name, original.files, folder, beside)
   }
 
-  claim every original in result.0.originals { has_a_picture(original.files) }
+  claim every original in result.0.originals { is_more_than_sidecars(original.files) }
   claim every index, original in result.0.originals {
     every other in result.0.originals[..index] { are_apart(original, other) }
   }
@@ -38,6 +38,11 @@ pub fn pair(folder: Str, previews: [Found], beside: [io.Entry]) -> (Shoot, List<
 
   claim every original in result.0.originals {
     every preview in original.previews { shows(preview, original.name, previews) }
+  }
+
+  // Rule 1. Whatever else is in the folder, no picture loses a preview to what isn't a picture.
+  claim every original in result.0.originals {
+    every preview in original.previews { is_with_its_picture(preview, original.name, beside) }
   }
 
   pictures = group_into_pictures(folder, beside)
@@ -89,7 +94,7 @@ fn identify(file: Found, pictures: Map<Text, List<OriginalFile>>) -> (Text, Prev
 // IMG_1.CR2, IMG_1.JPG, IMG_1.xmp and IMG_1.CR2.xmp are all files of the picture IMG_1.
 fn group_into_pictures(folder: Str, entries: [io.Entry]) -> Map<Text, List<OriginalFile>> {
   claim every name, group in result { are_files_of(name, group, folder, entries) }
-  claim every _, group in result { has_a_picture(group) }
+  claim every _, group in result { is_more_than_sidecars(group) }
 
   files = entries.filter(entry => entry.stat.kind is :file)
   file_names = Set.of(files.map(entry => entry.name))
@@ -172,6 +177,24 @@ pub spec fn shows(preview: Preview, picture: Str, found: [Found]) -> Bool {
     and rules.is_in_place(preview, found)
 }
 
+// It goes to the picture of its exact name, or else to the one that it's a crop of, if there is
+// one.
+spec fn is_with_its_picture(preview: Preview, original: Str, entries: [io.Entry]) -> Bool {
+  stem = names.stem(preview.path)
+  uncropped = names.without_crop_label(stem)
+  if has_picture(stem, entries) {
+    original == stem
+  } else {
+    not has_picture(uncropped, entries) or original == uncropped
+  }
+}
+
+spec fn has_picture(name: Str, entries: [io.Entry]) -> Bool {
+  any entry in entries {
+    entry.stat.kind is :file and names.is_picture(entry.name) and names.stem(entry.name) == name
+  }
+}
+
 pub spec fn are_files_of(
   picture: Str,
   files: [OriginalFile],
@@ -185,7 +208,7 @@ pub spec fn are_files_of(
   }
 }
 
-pub spec fn has_a_picture(files: [OriginalFile]) -> Bool {
+pub spec fn is_more_than_sidecars(files: [OriginalFile]) -> Bool {
   any file in files { not names.is_sidecar(file.path) }
 }
 

@@ -37,3 +37,54 @@ test "a picture that's named like a crop keeps its own, whether it has moved or 
 
 // A new file doesn't take a recorded sidecar from its original.
 expect sidecars_of("4.5", "4.CR2 4.5.CR2 4.5.xmp", "4.CR2 4.5 4.5.CR2 4.5.xmp") == "4.5.xmp"
+
+// Files that are neither pictures nor sidecars, and are named after a picture, its file or its
+// crop.
+table Owner | stem: Str {
+  plain     | "4"
+  dotted    | "st.ives"
+  labeled   | "Dawn@Pier"
+  like_crop | "4@2x"
+}
+
+table Infix | text: Str {
+  bare      | ""
+  raw_file  | ".CR2"
+  crop      | "@square"
+  crop_file | "@square.jpg"
+}
+
+table Ending | text: Str {
+  exiftool   | ".xmp_original"
+  tilde      | ".pp3~"
+  caption    | ".xml"
+  video      | ".MOV"
+  near_miss  | ".jpgs"
+}
+
+data Stray { owner: Owner, infix: Infix, ending: Ending, is_there_at_send: Bool }
+
+fn Stray.name(self) -> Text { "{@owner.stem}{@infix.text}{@ending.text}" }
+
+fn Owner.previews(self) -> List<Text> { ["{@stem}.jpg", "{@stem}@square.jpg"] }
+
+fn Owner.sidecars(self) -> List<Text> { Infix.all.map(infix => "{@stem}{infix.text}.xmp") }
+
+test "whatever stray files are beside it, a picture has just its own previews and sidecars" (
+  strays: List<Stray>,
+) {
+  own = Owner.all.flat_map(owner => owner.sidecars() + ["{owner.stem}.CR2"])
+  at_send = own + strays.filter(stray => stray.is_there_at_send).map(stray => stray.name())
+  now = own + strays.map(stray => stray.name())
+  previews = Owner.all
+    .flat_map(owner => owner.previews())
+    .map(path => Found { path, size: 9, fingerprint: path })
+  (shoot, _) = pairing.pair(names.top, previews, listing(Set.of(at_send).keys().join(" ")))
+  found = by_picture(names.top, shoot.originals, listing(Set.of(now).keys().join(" ")))
+
+  expect shoot.originals.map(original => original.previews.map(preview => preview.path))
+    == Owner.all.map(owner => owner.previews())
+  for owner in Owner.all {
+    expect (found.get(owner.stem) else []).map(file => file.path) == owner.sidecars()
+  }
+}
