@@ -1,7 +1,6 @@
 # Notes
 
 ## Open questions
-- **Whose is `4@square.xmp` if there's a picture `4@square.tif` among the originals?** For now it's that picture's, in the batch or not, so it stays when `4` moves.
 - **What if `apply` is cut short after a sidecar has moved, and a different one takes its place?** `restore` couldn't put both back. So for now the original is stuck, on any date, until a person removes one.
 - **What if a recorded sidecar is in neither tree once the rest of its original has moved?** For now the original is stuck, since the sidecar may have been lost from the holding tree. It looks the same if the sidecar was rewritten or deleted, and then another batch moved the original. That batch's record restores it.
 
@@ -10,6 +9,7 @@ SPEC.md leaves these open, and the owner has agreed to each answer.
 
 - **How is a preview tied to its original?** By its place and name: `harbour/IMG_1.jpg` and the crop `harbour/IMG_1@square.jpg` both show `harbour/IMG_1.CR2`. A looser rule, such as any suffix, would take `IMG_1-2.jpg` for a crop of a different picture.
 - **Are files that differ only in their extension one original?** Yes. A raw file, its camera JPEG and its sidecar stay or move together.
+- **Whose is `4@square.xmp` if there's a picture `4@square.tif` among the originals?** That picture's, in the batch or not, so it stays when `4` moves.
 - **What is a shoot?** Each folder that directly holds previews.
 - **When is a missing tail abrupt?** When the last three or more delivered previews of a shoot, or of the whole batch, are missing, in either order of names: byte by byte, or a file manager's. One or two count as rejections.
 - **What if only some crops of an original reached the editor?** It stays, since she might have kept the crop that she never saw.
@@ -26,7 +26,7 @@ SPEC.md leaves these open, and the owner has agreed to each answer.
 - **Is an interrupted move finished under its first date?** No, so a picture's files can end up under two dates.
 
 ## Rules that must always hold
-1. An original stays if any of its previews survives anywhere in the returned folder, under any name.
+1. An original stays if any of its previews survives anywhere in the returned folder, under any name, whatever stray files are beside it.
 2. An original is never rejected if one of its previews didn't reach the editor.
 3. Nothing in a missing shoot moves until a person confirms that shoot. A shoot is missing unless one of its previews is found for certain directly in its own folder, under any name. So a shoot waits if a copy in order of name broke off before its folder, wherever the editor put her favorites.
 4. Nothing in an abruptly missing tail moves until a person confirms that tail. So if a copy in either order of names loses the last three or more delivered previews of a shoot, by the names that they went out under, and they survive nowhere, none of their originals moves unasked.
@@ -42,6 +42,8 @@ SPEC.md leaves these open, and the owner has agreed to each answer.
 ## Other rules that a user would notice
 - `send` records nothing if a preview is empty, is a link or has no original, and never replaces a record. An original that has no preview is no part of the batch.
 - Among the originals, a sidecar is a note or clutter (see the next line), or ends in `.aae`, `.acr`, `.arp`, `.dop`, `.on1` or `.pp3`. It goes with the picture that it's named after, as `IMG_1.pp3` or `IMG_1.CR2.pp3`, and is never an original by itself. One that's named after a crop, as `IMG_1@square.xmp`, goes with the crop's original. As in a preview's name, the label is what follows the last `@`. A sidecar that's recorded for one original never goes with another.
+- A crop's name that isn't an original has no crops of its own. So `4@a@b.jpg` has no original beside `4.CR2`, with or without a `4@a.xml`.
+- A record keeps its pairing. An original that it lists still takes its sidecars, even if `send` would now take its name for a crop's.
 - Notes and desktop clutter aren't previews or unknown files: `*.txt`, `*.xmp`, `*.json`, `._*`, `.DS_Store`, `Thumbs.db`, `desktop.ini` and `.directory`. One that has a preview's contents still keeps its original.
 - A preview arrives only whole and at its own path. `arrive` can be run again, and never takes an arrival back. Until something has arrived, `review` and `apply` refuse to run.
 - A preview is traced by its contents, leaving out the metadata in a JPEG's header. So one that's renamed over another keeps its own original, and not the other's.

@@ -12,6 +12,15 @@ The folder of previews mirrors the tree of originals. `quay/IMG_1.jpg` and the c
 `quay/IMG_1@square.jpg` both show `quay/IMG_1.CR2`, whose sidecars go wherever it goes. Each folder
 is a shoot. A batch's record is one JSON file, which every command needs.
 
+A *picture* is a file that ends in one of these, in either case, and isn't clutter like `._IMG_1.jpg`:
+jpg, jpeg, png, gif, bmp, webp, avif, heic, heif, jxl, tif, tiff, psd, psb, dng, crw, cr2, cr3, nef,
+nrw, arw, raf, orf, rw2, pef, srw, x3f, iiq, 3fr, fff.
+
+Where `4` has a picture, `4@square` is an original of its own only if it has one too, such as
+`4@square.tif`. Otherwise its previews and sidecars are `4`'s, and its other files, such as
+`4@square.xmp_original`, stay behind. Where `4` has no picture, as with `4.mov`, any file but a sidecar
+makes `4@square` an original.
+
     # When the batch goes out
     cull send batch.json --previews outgoing --originals photos
 
@@ -156,6 +165,8 @@ defined in src/rules.stet.
 **Proved of the other commands:**
 - `send` lists each preview that it read under exactly one original. Given a folder's listing, that's
   an original that the preview is named after, and it has all of that picture's files and no others.
+  Whatever else is in the folder, a preview goes to the picture of its exact name if there is one, or
+  else to the picture that it's a crop of, if there is one.
   A sidecar alone is never an original. No two originals share a file, given that no file's name
   contains a slash. That isn't checked again when a record is read, so don't edit one by hand.
 - `arrive` marks a preview as arrived exactly when a file had its path and its fingerprint, or it had
@@ -174,10 +185,11 @@ defined in src/rules.stet.
 **Only tested:**
 - Reading folders, and taking fingerprints. That's tried on five real JPEGs, which the tests tag, cut
   and damage. None of them came from a camera or was tagged by a real photo browser.
-- Telling clutter and sidecars by their names, splitting off extensions and crop labels, the two
-  orders of names, and the orders in which tools copy a tree. The proofs use those same functions. The
-  orders are tried on imitations of the tools.
-- That a preview goes to the original of its exact name before one that it could be a crop of.
+- Telling pictures, clutter and sidecars by their names, splitting off extensions and crop labels, the
+  two orders of names, and the orders in which tools copy a tree. The proofs use those same functions.
+  The orders are tried on imitations of the tools.
+- Where neither has a picture, that a preview goes to the original of its exact name before one that it
+  could be a crop of.
 - Options, the local date, the record's JSON, the report and exit codes.
 - That a valid command isn't refused, and that a move succeeds when nothing is in its way.
 - What the moves leave on disk, under simulated kills, power cuts, failing disks and two runs at once.

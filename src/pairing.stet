@@ -56,6 +56,10 @@ pub fn pair(folder: Str, previews: [Found], beside: [io.Entry]) -> (Shoot, List<
       every preview in original.previews { shows(preview, name, previews) }
     }
 
+    invariant every name, original in originals {
+      every preview in original.previews { is_with_its_picture(preview, name, beside) }
+    }
+
     invariant every path: Text {
       originals.values().sum(original => original.previews.count(preview => preview.path == path))
           + unusable.count(each => each.path == path)
@@ -95,6 +99,10 @@ fn identify(file: Found, pictures: Map<Text, List<OriginalFile>>) -> (Text, Prev
 fn group_into_pictures(folder: Str, entries: [io.Entry]) -> Map<Text, List<OriginalFile>> {
   claim every name, group in result { are_files_of(name, group, folder, entries) }
   claim every _, group in result { is_more_than_sidecars(group) }
+  claim every name: Text { not has_picture(name, entries) or result.has(name) }
+  claim every name, _ in result {
+    has_picture(name, entries) or not has_picture(names.without_crop_label(name), entries)
+  }
 
   files = entries.filter(entry => entry.stat.kind is :file)
   file_names = Set.of(files.map(entry => entry.name))
@@ -124,7 +132,35 @@ fn group_into_pictures(folder: Str, entries: [io.Entry]) -> Map<Text, List<Origi
     pictures.get_or_insert(picture, []).push(file)
   }
 
-  pictures.retain((_, group) => group.any(file => not names.is_sidecar(file.path)))
+  pictured = names.with_pictures(files.map(entry => entry.name))
+  prove every entry in files {
+    not names.is_picture(entry.name) or pictured.has(names.stem(entry.name))
+  }
+
+  prove every name in pictured { has_picture(name, entries) }
+  prove every name: Text { not has_picture(name, entries) or pictured.has(name) }
+  prove every entry in files {
+    not names.is_picture(entry.name) or picture_of(entry.name, entries) == names.stem(entry.name)
+  }
+
+  prove every entry in files {
+    not names.is_picture(entry.name) or not names.is_sidecar(names.join(folder, entry.name))
+  }
+
+  prove every entry in files {
+    not names.is_picture(entry.name)
+      or (pictures.get(names.stem(entry.name)) is some(group) and is_more_than_sidecars(group))
+  }
+
+  prove every name in pictured {
+    pictures.get(name) is some(group) and is_more_than_sidecars(group)
+  }
+
+  pictures.retain((name, group) => {
+    group.any(file => not names.is_sidecar(file.path)) and not names.is_mere_crop(name, pictured)
+  })
+
+  prove every name in pictured { pictures.has(name) }
   pictures
 }
 

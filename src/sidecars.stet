@@ -60,7 +60,7 @@ spec fn describes(sidecar: OriginalFile, folder: Str, entry: io.Entry) -> Bool {
 }
 
 // The names in one folder that a sidecar can be named after.
-type Owners { by_recorded_file: Map<Text, Text>, files: Set<Text>, pictures: Set<Text> }
+type Owners { by_recorded_file: Map<Text, Text>, files: Set<Text>, originals: Set<Text> }
 
 fn Owners.new(recorded: [Original], present: [io.Entry]) -> Owners {
   var by_recorded_file = Map<Text, Text>()
@@ -69,15 +69,20 @@ fn Owners.new(recorded: [Original], present: [io.Entry]) -> Owners {
   }
 
   files = by_recorded_file.keys() + present.map(entry => entry.name)
-  pictures = files.filter(name => not names.is_sidecar(name)).map(name => Text(names.stem(name)))
-  Owners { by_recorded_file, files: Set.of(files), pictures: Set.of(pictures) }
+  pictured = names.with_pictures(files)
+  stems = files.filter(name => not names.is_sidecar(name)).map(name => Text(names.stem(name)))
+
+  // A recorded original keeps its sidecars, even if its name would now be taken for a crop's.
+  originals = recorded.map(original => original.name)
+    + stems.filter(stem => not names.is_mere_crop(stem, pictured))
+  Owners { by_recorded_file, files: Set.of(files), originals: Set.of(originals) }
 }
 
-// As with previews, a picture of the exact name wins over one that it could be a crop of.
+// As with previews, an original of the exact name wins over one that it could be a crop of.
 fn Owners.of(self, sidecar: Str) -> Text {
   if @by_recorded_file.get(sidecar) is some(owner) { return owner }
 
   stem = names.stem(sidecar)
   picture = if @files.has(stem) { names.stem(stem) } else { stem }
-  if @pictures.has(picture) { picture } else { names.without_crop_label(picture) }
+  if @originals.has(picture) { picture } else { names.without_crop_label(picture) }
 }

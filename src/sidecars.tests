@@ -38,6 +38,13 @@ test "a picture that's named like a crop keeps its own, whether it has moved or 
 // A new file doesn't take a recorded sidecar from its original.
 expect sidecars_of("4.5", "4.CR2 4.5.CR2 4.5.xmp", "4.CR2 4.5 4.5.CR2 4.5.xmp") == "4.5.xmp"
 
+// Where 4 has no picture, any file but a sidecar makes an original of 4@b.
+expect sidecars_of("4@b", "4.mov 4@b.mov", "4.mov 4@b.mov 4@b.xmp") == "4@b.xmp"
+expect sidecars_of("4", "4.mov", "4.mov 4@b.mov 4@b.xmp 4@c.xmp") == "4@c.xmp"
+
+// A record keeps its pairing, although 4@b wouldn't be an original if it were sent now.
+expect sidecars_of("4@b", "4@b.xml", "4.CR2 4@b.xml 4@b.xmp") == "4@b.xmp"
+
 // Files that are neither pictures nor sidecars, and are named after a picture, its file or its
 // crop.
 table Owner | stem: Str {
