@@ -1993,3 +1993,31 @@ test "only a picture makes an original of a crop's name, at send or later" with 
     )
   })
 }
+
+test "send refuses a file that isn't a picture, which could pass for a shoot that came back"
+    with scenarios {
+  with_tool(() => {
+    export(six)
+    name = each("SHA256SUMS", "release.pdf", ".BridgeSort")
+    for tree in ["raw", "out"] { write_file("{tree}/quay/{name}", "about {tree}") }
+    expect run_command(send) == refuses("quay/{name} isn't a picture\ncull: nothing was recorded")
+    expect read_file("batch.json") is none
+  })
+}
+
+test "any other refusal comes instead of saying that a file isn't a picture" with scenarios {
+  with_tool(() => {
+    export("quay/1")
+    write_file("out/quay/SHA256SUMS", "sums")
+    expect run_command(send)
+      == refuses("quay/SHA256SUMS has no original\ncull: nothing was recorded")
+
+    write_file("raw/quay/SHA256SUMS", "sums")
+    write_file("out/quay/SHA256SUMS", "")
+    expect run_command(send) == refuses("quay/SHA256SUMS is empty\ncull: nothing was recorded")
+
+    write_file("out/quay/SHA256SUMS", "sums")
+    write_file("batch.json", "earlier")
+    expect run_command(send) == refuses("batch.json: it already exists")
+  })
+}
