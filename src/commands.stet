@@ -41,6 +41,11 @@ pub fn send(record: Path, previews: Path, originals: Path) -> Outcome {
     not are_listed_names_plain() or pairing.share_no_file(sent.shoots)
   }
 
+  // Rules 3 and 4. Only a picture can show that a shoot or a tail came back.
+  claim before Batch.encode(sent) {
+    every shoot in sent.shoots { pairing.are_previews_pictures(shoot) }
+  }
+
   tree = io.Folder.open_to_read(originals)
   require_outside(originals, previews, "the originals")
   files = survey.scan(previews).filter(file => not names.is_clutter(file.path))
@@ -77,6 +82,10 @@ fn pair_by_folder(files: [Found], tree: io.Folder) -> (List<Shoot>, List<Unusabl
   }
 
   claim if succeeds and are_listed_names_plain() { pairing.share_no_file(result.0) }
+  claim if succeeds {
+    every shoot in result.0 { pairing.are_previews_pictures(shoot) }
+  }
+
   claim if succeeds {
     every index in 1..result.0.size { result.0[index - 1].folder < result.0[index].folder }
   }

@@ -40,6 +40,8 @@ pub fn pair(folder: Str, previews: [Found], beside: [io.Entry]) -> (Shoot, List<
     every preview in original.previews { shows(preview, original.name, previews) }
   }
 
+  claim are_previews_pictures(result.0)
+
   // Rule 1. Whatever else is in the folder, no picture loses a preview to what isn't a picture.
   claim every original in result.0.originals {
     every preview in original.previews { is_with_its_picture(preview, original.name, beside) }
@@ -166,6 +168,12 @@ fn group_into_pictures(folder: Str, entries: [io.Entry]) -> Map<Text, List<Origi
 
 pub spec fn times_listed(path: Str, shoot: Shoot) -> Int {
   shoot.originals.sum(original => original.previews.count(preview => preview.path == path))
+}
+
+pub spec fn are_previews_pictures(shoot: Shoot) -> Bool {
+  every original in shoot.originals {
+    every preview in original.previews { names.is_picture(preview.path) }
+  }
 }
 
 // No two originals share a file, whether they're of one shoot or of two.
