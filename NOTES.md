@@ -40,7 +40,7 @@ SPEC.md leaves these open, and the owner has agreed to each answer.
 12. Whatever `apply` has moved, `restore` can put back, even if that `apply` was cut short. So the record lists each sidecar, with the size and time that it has now, before it moves.
 
 ## Other rules that a user would notice
-- `send` records nothing if a preview is empty, is a link or has no original, and never replaces a record. An original that has no preview is no part of the batch.
+- `send` records nothing if a preview is empty, is a link, has no original or isn't a picture, and never replaces a record. A file gets the first of those refusals that applies, and a record that exists is reported instead of files that only aren't pictures. An original that has no preview is no part of the batch.
 - Among the originals, a sidecar is a note or clutter (see the next line), or ends in `.aae`, `.acr`, `.arp`, `.dop`, `.on1` or `.pp3`. It goes with the picture that it's named after, as `IMG_1.pp3` or `IMG_1.CR2.pp3`, and is never an original by itself. One that's named after a crop, as `IMG_1@square.xmp`, goes with the crop's original. As in a preview's name, the label is what follows the last `@`. A sidecar that's recorded for one original never goes with another.
 - A crop's name that isn't an original has no crops of its own. So `4@a@b.jpg` has no original beside `4.CR2`, with or without a `4@a.xml`.
 - A record keeps its pairing. An original that it lists still takes its sidecars, even if `send` would now take its name for a crop's.

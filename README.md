@@ -14,7 +14,8 @@ is a shoot. A batch's record is one JSON file, which every command needs.
 
 A *picture* is a file that ends in one of these, in either case, and isn't clutter like `._IMG_1.jpg`:
 jpg, jpeg, png, gif, bmp, webp, avif, heic, heif, jxl, tif, tiff, psd, psb, dng, crw, cr2, cr3, nef,
-nrw, arw, raf, orf, rw2, pef, srw, x3f, iiq, 3fr, fff.
+nrw, arw, raf, orf, rw2, pef, srw, x3f, iiq, 3fr, fff. `send` refuses a file among the previews that's
+neither a picture nor clutter, such as `SHA256SUMS`.
 
 Where `4` has a picture, `4@square` is an original of its own only if it has one too, such as
 `4@square.tif`. Otherwise its previews and sidecars are `4`'s, and its other files, such as
@@ -169,6 +170,7 @@ defined in src/rules.stet.
   else to the picture that it's a crop of, if there is one.
   A sidecar alone is never an original. No two originals share a file, given that no file's name
   contains a slash. That isn't checked again when a record is read, so don't edit one by hand.
+- `send` records only pictures as previews. A record from before that rule may list other files.
 - `arrive` marks a preview as arrived exactly when a file had its path and its fingerprint, or it had
   arrived before, and changes nothing else in the shoots. Saving that is only tested.
 - `review` changes no file.

@@ -55,6 +55,10 @@ pub fn send(record: Path, previews: Path, originals: Path) -> Outcome {
 
   (shoots, unusable) = pair_by_folder(files, tree)
 
+  // Any other refusal comes instead of saying that a file isn't a picture, even the save's.
+  flaws = Set.of(unusable.map(file => file.flaw))
+  if flaws.keys() == [:not_a_picture] and io.exists(record) { fail io.error(record, :exists) }
+
   // A preview that belongs to nothing may be a misnamed crop, which should keep its original.
   for file in unusable { warn("{file.path} {file.flaw.message}") }
   if not unusable.is_empty() { fail Refusal { message: "nothing was recorded" } }

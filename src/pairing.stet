@@ -5,10 +5,11 @@ import ./names
 import ./rules
 import ./survey { Found }
 
-pub table Flaw | message: Str {
-  not_a_file   | "isn't a regular file"
-  empty        | "is empty"
-  no_original  | "has no original"
+pub table Flaw  | message: Str {
+  not_a_file    | "isn't a regular file"
+  empty         | "is empty"
+  no_original   | "has no original"
+  not_a_picture | "isn't a picture"
 }
 
 pub data Unusable { path: Text, flaw: Flaw }
@@ -59,7 +60,9 @@ pub fn pair(folder: Str, previews: [Found], beside: [io.Entry]) -> (Shoot, List<
     }
 
     invariant every name, original in originals {
-      every preview in original.previews { is_with_its_picture(preview, name, beside) }
+      every preview in original.previews {
+        names.is_picture(preview.path) and is_with_its_picture(preview, name, beside)
+      }
     }
 
     invariant every path: Text {
@@ -94,6 +97,9 @@ fn identify(file: Found, pictures: Map<Text, List<OriginalFile>>) -> (Text, Prev
   stem = names.stem(file.path)
   name = if pictures.has(stem) { stem } else { names.without_crop_label(stem) }
   if not pictures.has(name) { fail Flaw.no_original }
+
+  // Any other file could come back alone, and hide that its shoot is missing.
+  if not names.is_picture(file.path) { fail Flaw.not_a_picture }
   (name, Preview { path: file.path, fingerprint })
 }
 

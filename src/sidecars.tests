@@ -9,7 +9,8 @@ fn listing(files: Str) -> List<io.Entry> {
 // The picture's sidecars, if every picture among `sent` went out, and the folder holds `now`.
 fn sidecars_of(picture: Str, sent: Str, now: Str) -> Text {
   pictures = sent.words().filter(path => not names.is_sidecar(path))
-  previews = pictures.map(path => Found { path, size: 9, fingerprint: path })
+  previews =
+    pictures.map(path => Found { path: "{names.stem(path)}.jpg", size: 9, fingerprint: path })
   (shoot, _) = pairing.pair(names.top, previews, listing(sent))
   found = by_picture(names.top, shoot.originals, listing(now))
   files = found.get(picture) else return ""
