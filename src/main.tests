@@ -2021,3 +2021,12 @@ test "any other refusal comes instead of saying that a file isn't a picture" wit
     expect run_command(send) == refuses("batch.json: it already exists")
   })
 }
+
+test "a tail waits if the copy went by bytes, and a name isn't UTF-8" with scenarios {
+  with_tool(() => {
+    latin_1 = system.decode_file_name([0x61, 0xa9])
+    deliver("quay/Z quay/{latin_1} quay/aé1 quay/aé2 quay/aé3")
+    delete("quay/aé1 quay/aé2 quay/aé3")
+    expect judged("waiting") == "quay/aé1 quay/aé2 quay/aé3"
+  })
+}
