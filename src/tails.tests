@@ -147,6 +147,7 @@ table Piece | text: Str {
   low_line  | "_"
   accent    | "é"
   capital   | "É"
+  latin_1   | "\u{10FEA9}"  // stands for the byte A9, which sorts before any accent in UTF-8
 }
 
 type Spelling = List<Piece> where 1 <= it.size <= 4
