@@ -44,10 +44,10 @@ pub fn Sorting.key(self, path: Str) -> List<u8> {
 
 // A tie is settled right after its name, so that what's in Pier/ isn't mixed with what's in pier/.
 fn Sorting.add_name(self, edit key: List<u8>, name: Str, ending: Str) {
+  bytes = system.raw_name_bytes(name)  // These differ from the text's if the name isn't UTF-8.
   match self {
-    :by_bytes => key.extend(name)
+    :by_bytes => key.extend(bytes)
     :file_manager => {
-      bytes = system.raw_name_bytes(name)
       add_folded(edit key, bytes)
       key.extend(ending)
       key.extend(bytes)
