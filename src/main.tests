@@ -2030,3 +2030,77 @@ test "a tail waits if the copy went by bytes, and a name isn't UTF-8" with scena
     expect judged("waiting") == "quay/aé1 quay/aé2 quay/aé3"
   })
 }
+
+// quay/4 is rejected, and has these sidecars.
+fn reject_four(sidecars: Str = "4.xmp") {
+  for name in sidecars.words() { write_file("raw/quay/{name}", "no keywords") }
+  deliver(six)
+  delete("quay/4")
+}
+
+const restored_four = "restored     quay/4\n1 restored, 0 in place, 0 stuck"
+
+test "a sidecar that's keyworded in the holding tree goes back as it is" with scenarios {
+  with_tool(() => {
+    if each(false, true) { hold_on_another_disk() }
+    reject_four()
+    expect run_command(apply).exit_code == 0
+    keywords = each("keywords: boats, dawn, harbour", "NO KEYWORDS")
+    write_file("held/{today}/quay/4.xmp", keywords)
+    set_time("held/{today}/quay/4.xmp", sent_time)
+    expect run_command(apply).stdout.ends_with("0 moved to {today}, 1 moved earlier, 0 stuck\n")
+
+    expect rehearse_and_restore("--picture quay/4") == prints([restored_four])
+    expect read_file("raw/quay/4.xmp") == keywords and time_of("raw/quay/4.xmp") == sent_time
+    expect files_in("held") == ""
+  })
+}
+
+test "a sidecar that another batch moved rewritten goes back" with scenarios {
+  with_tool(() => {
+    reject_four()
+    write_file("other.json", read_file("batch.json") else "")
+    write_file("raw/quay/4.xmp", "keywords")
+    expect run_command(apply.replace("batch.json", "other.json")).exit_code == 0
+    expect run_command(apply).stdout.ends_with("0 moved to {today}, 1 moved earlier, 0 stuck\n")
+    expect rehearse_and_restore("--picture quay/4") == prints([restored_four])
+    expect read_file("raw/quay/4.xmp") == "keywords"
+  })
+}
+
+test "restore names the sidecars that are missing, and puts the rest back" with scenarios {
+  with_tool(() => {
+    export("quay/1 quay/2 quay/3 quay/4")
+    for name in ["1", "2", "3", "4"] { write_file("raw/quay/{name}.xmp", "no keywords") }
+    for name in ["2", "3", "4"] {
+      write_file("held/2026-12-01/quay/{name}.CR2", "raw quay/{name}")
+    }
+
+    write_file("held/2026-12-01/quay/2.xmp", "keywords: boats, dawn, harbour")
+    write_file("held/2026-11-01/quay/4.xmp", "keywords of some other picture")
+    expect run_command(send) == prints(["recorded 4 previews of 4 originals in 1 shoot"])
+    scenarios.main_host().run_function(() => io.remove_tree("raw"))
+    write_file("raw/quay/1.CR2", "raw quay/1")
+    expect rehearse_and_restore("--shoot quay") == prints(
+      [
+        "restored     quay/2",
+        "missing      quay/3.xmp",
+        "restored     quay/3",
+        "missing      quay/4.xmp",
+        "restored     quay/4",
+        "3 restored, 1 in place, 0 stuck",
+      ],
+      exit_code: 1,
+    )
+    expect files_in("held") == "2026-11-01/quay/4.xmp"
+  })
+}
+
+test "a keeper whose sidecar was deleted is in place" with scenarios {
+  with_tool(() => {
+    reject_four()
+    scenarios.main_host().run_function(() => io.make_folders("held"))
+    remove_file("raw/quay/4.xmp")
+    expect rehearse_and_restore("--picture quay/4") == prints(["0 restored, 1 in place, 0 stuck"])
+  })
+}
