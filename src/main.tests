@@ -2104,3 +2104,70 @@ test "a keeper whose sidecar was deleted is in place" with scenarios {
     expect rehearse_and_restore("--picture quay/4") == prints(["0 restored, 1 in place, 0 stuck"])
   })
 }
+
+// What becomes of a sidecar in the holding tree.
+table Stay  | contents: Str? {
+  untouched | "as sent"
+  touched   | "as sent"
+  same_size | "AS SENT"
+  keyworded | "keywords: boats"
+  deleted   | none
+}
+
+// Each file below the folder, with its time and contents.
+fn contents_of(folder: Str) -> List<(Text, system.FileTime, Text?)> {
+  all_entries().filter(entry => entry.stat.kind is :file).filter_map(entry => {
+    (Text(try entry.name.strip_prefix("{folder}/")), entry.stat.modified, read_file(entry.name))
+  })
+}
+
+test "whatever became of its held sidecars, an original comes back with all that are left" (
+  stays: [Stay; 4],
+  is_on_another_disk: Bool,
+) with scenarios {
+  with_tool(() => {
+    if is_on_another_disk { hold_on_another_disk() }
+    for name in sidecar_names { write_file("raw/pier/{name}", "as sent") }
+    deliver("pier/1 quay/1")
+    delete("pier/1")
+    command = "{apply} --confirm-shoot pier"
+    expect run_command(command).exit_code == 0
+
+    var missing = List<Text>()
+    for at, name in sidecar_names {
+      if stays[at] is :untouched { continue }
+      if stays[at].contents is some(contents) {
+        write_file("held/{today}/pier/{name}", contents)
+        set_time("held/{today}/pier/{name}", sent_time)
+      } else {
+        remove_file("held/{today}/pier/{name}")
+        missing.push("missing      pier/{name}\n")
+      }
+    }
+
+    held = contents_of("held/{today}/pier")
+    expect run_command(command).stdout.ends_with(", 1 moved earlier, 0 stuck\n")
+    expect rehearse_and_restore("--shoot pier") == prints(
+      ["{missing.sorted().join("")}restored     pier/1", "1 restored, 0 in place, 0 stuck"],
+      exit_code: Int(not missing.is_empty()),
+    )
+    expect contents_of("raw/pier") == held and files_in("held") == ""
+    expect rehearse_and_restore("--shoot pier") == prints(["0 restored, 1 in place, 0 stuck"])
+  })
+}
+
+test "wherever restore is cut short, another run brings back the rewritten sidecars"
+    with scenarios {
+  with_tool(() => {
+    if each(false, true) { hold_on_another_disk() }
+    reject_four("4.AAE 4.xmp")
+    expect run_command(apply).exit_code == 0
+    for name in ["4.AAE", "4.xmp"] { write_file("held/{today}/quay/{name}", "keywords") }
+    expected = (contents_of("raw") + contents_of("held/{today}")).sorted_by(file => file.0)
+    command = "{restore} --picture quay/4"
+    simulate(() => _ = run_command(command))
+
+    expect run_command(command).exit_code == 0
+    expect contents_of("raw") == expected and files_in("held") == ""
+  })
+}
