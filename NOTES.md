@@ -1,15 +1,13 @@
 # Notes
 
-## Open questions
-- **What if `apply` is cut short after a sidecar has moved, and a different one takes its place?** `restore` couldn't put both back. So for now the original is stuck, on any date, until a person removes one.
-- **What if a recorded sidecar is in neither tree once the rest of its original has moved?** For now the original is stuck, since the sidecar may have been lost from the holding tree. It looks the same if the sidecar was rewritten or deleted, and then another batch moved the original. That batch's record restores it.
-
 ## Settled questions
 SPEC.md leaves these open, and the owner has agreed to each answer.
 
 - **How is a preview tied to its original?** By its place and name: `harbour/IMG_1.jpg` and the crop `harbour/IMG_1@square.jpg` both show `harbour/IMG_1.CR2`. A looser rule, such as any suffix, would take `IMG_1-2.jpg` for a crop of a different picture.
 - **Are files that differ only in their extension one original?** Yes. A raw file, its camera JPEG and its sidecar stay or move together.
 - **Whose is `4@square.xmp` if there's a picture `4@square.tif` among the originals?** That picture's, in the batch or not, so it stays when `4` moves.
+- **What if `apply` is cut short after a sidecar has moved, and a different one takes its place?** `restore` couldn't put both back. So the original is stuck, on any date, until a person removes one.
+- **What if a recorded sidecar is in neither tree?** It holds nothing back, and `restore` says that it's missing.
 - **What is a shoot?** Each folder that directly holds previews.
 - **When is a missing tail abrupt?** When the last three or more delivered previews of a shoot, or of the whole batch, are missing, in either order of names: byte by byte, or a file manager's. One or two count as rejections.
 - **What if only some crops of an original reached the editor?** It stays, since she might have kept the crop that she never saw.
@@ -37,7 +35,7 @@ SPEC.md leaves these open, and the owner has agreed to each answer.
 9. No `apply` with that record moves a spared original until it's released.
 10. Sparing one original changes no other's verdict, so it never makes another move.
 11. An original that moves leaves none of its sidecars behind.
-12. Whatever `apply` has moved, `restore` can put back, even if that `apply` was cut short. So the record lists each sidecar, with the size and time that it has now, before it moves.
+12. Whatever `apply` has moved, `restore` can put back, even if either was cut short. So the record lists each sidecar, with the size and time that it has now, before it moves.
 
 ## Other rules that a user would notice
 - `send` records nothing if a preview is empty, is a link, has no original or isn't a picture, and never replaces a record. A file gets the first of those refusals that applies, and a record that exists is reported instead of files that only aren't pictures. An original that has no preview is no part of the batch.
@@ -60,14 +58,16 @@ SPEC.md leaves these open, and the owner has agreed to each answer.
 - An original moves with the sidecars that are beside it now, and they're its recorded files from then on. One that was deleted before the move, or replaced by a link or a folder, leaves the record.
 - An added file that isn't a sidecar stays behind, and so do emptied folders. So does a sidecar that appears once all of its original has moved, even under the name of one that moved.
 - `apply` writes the record only if the sidecars of an original that's about to move have changed. If it can't, it stops, and nothing moves. If the move then fails, those sidecars stay recorded.
-- Sidecars move before their picture. If `restore` finds some held while the picture is still in place, it puts them back even if another is in neither tree.
+- Sidecars move before their picture, in both directions.
+- A recorded sidecar is recognized whatever its size and time under any date where one of its original's other files is, so `apply` counts it as moved, or says to put it back. Under another date it's known like any file.
+- `restore` only calls a sidecar missing if its place is empty, and something else goes back. An original whose picture is in neither tree is stuck.
 - A file with the same bytes that's already in an original's place in the holding tree gets the recorded time, so that `restore` knows it.
 - The holding folder is named for the local date of the run. It may be on another disk, but neither it nor the originals may be inside the folder of previews.
 - An original that has left its place is known in the holding tree by its path, its size and its time, to within two seconds. If just the time differs, as when the tree was copied without times, a rejected original is stuck.
 - If a preview turns up after its original has moved, `apply` says what to put back, or to check if just the time differs, and doesn't move it. It says the same of any spared original that's still held, and then the reason is `since it is spared`.
 - A spared original is reported as `spared` only in place of `rejected` or `waiting`. While anything waits, its missing shoot or tail is still asked about, but it brings no `confirm` line about unknown files or `--partial`.
 - `restore --returned` also chooses a kept original whose held file's place is taken, so that it finishes an interrupted move or says what's in the way.
-- A file that has the held file's bytes in its old place gets the recorded time, and counts as restored. A link or a folder there is in the way, and so is a file where one of its folders should be.
-- A file that's in its place, even changed, has nothing to put back unless the holding tree has one of its recorded size and time.
+- A file that has the held file's bytes in its old place gets the recorded time, or a rewritten sidecar's own, and counts as restored. A link or a folder there is in the way, and so is a file where one of its folders should be.
+- A file that's in its place, even changed, has nothing to put back unless it's recognized in the holding tree.
 - If one file is recognized under two dates, `restore` takes the newer and leaves the older. Another run removes that if it has the same bytes, and otherwise calls the original stuck.
 - `restore` and `release` don't need any preview to have arrived.

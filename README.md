@@ -84,7 +84,7 @@ holding tree, the original is *stuck*, and its sidecars stay too. An added file 
 stays behind, as does a sidecar that appears once all of its original has moved.
 
 `apply` saves changed sidecars' names, sizes and times in the record before anything moves, so it
-needs to be able to write it. `restore` puts each back as it was when it moved.
+needs to be able to write it.
 
 ## Putting originals back
 
@@ -96,6 +96,16 @@ needs to be able to write it. `restore` puts each back as it was when it moved.
 its subfolders. Both can be repeated. `restore --returned` adds each held original that a preview in
 that folder keeps. If one of an original's files can't go back, it's stuck and none of them moves.
 After a crash or a failing disk, run it again. `--dry-run` prints the same, and changes nothing.
+
+A recorded sidecar that's held under the same date as its picture goes back as it is now, so it may be
+keyworded in the holding tree. One that's in neither tree doesn't hold the rest back. `restore` names
+it, and exits with 1:
+
+    missing      quay/4.xmp
+    restored     quay/4
+
+An original with nothing to put back is in place. A different file in a held sidecar's old place makes
+its original stuck, until you remove one of the two.
 
 Every chosen original is *spared*, so `apply` leaves it alone until `release`. A missing shoot or
 tail holds back the other deletions even if all of it is spared.
@@ -155,8 +165,9 @@ defined in src/rules.stet.
 - If an original's sidecars have changed, none of its files moves until the record has been saved.
   What's saved, and that `restore` can then put everything back, are only tested.
 - When a move succeeds, each of the original's files was moved, or one with its path, size and time
-  was in the holding tree already. Telling whether a file has left its old place, and so whether an
-  original still has to move, is only tested.
+  was in the holding tree already. A sidecar may instead have been held under its picture's date, or
+  been found in neither tree. Telling whether a file has left its old place, and so whether an original
+  still has to move, is only tested.
 - A file is only ever renamed or copied to its old path under the run's date in the holding tree, by
   calls that don't replace a file.
 - A file is removed from its old place only after its copy in the holding tree has been synced and
@@ -181,7 +192,8 @@ defined in src/rules.stet.
 
 **Checked on every call:**
 - Just before an original starts to move, its files' sizes and times are compared with the record. A
-  file that's rewritten after that can still move, and `restore` then won't recognize it.
+  file that's rewritten after that can still move. `restore` then only recognizes it if it's a sidecar
+  that's under its picture's date.
 - A folder of previews is listed again after it's read, to see that it hasn't changed.
 
 **Only tested:**

@@ -468,13 +468,13 @@ fn spare(record: Path, chosen: Set<Text>) {
 
 // Goes on past an original that's stuck.
 fn put_back(edit source: Holding, sent: Batch, chosen: Set<Text>, is_dry_run: Bool) -> Outcome {
-  var restored = 0, in_place = 0, stuck = 0
+  var restored = 0, in_place = 0, stuck = 0, is_any_missing = false
   for shoot in sent.shoots {
     for original in shoot.originals {
       name = shoot.name_of(original)
       if not chosen.has(name) { continue }
 
-      was_held = (if is_dry_run {
+      restoration = (if is_dry_run {
         source.would_move_back(original)
       } else {
         source.move_back(original)
@@ -488,17 +488,20 @@ fn put_back(edit source: Holding, sent: Batch, chosen: Set<Text>, is_dry_run: Bo
         continue
       }
 
-      if was_held {
-        say(report.line("restored", name))
-        restored += 1
-      } else {
-        in_place += 1
+      match restoration {
+        :restored(missing) => {
+          for path in missing { say(report.line("missing", path)) }
+          say(report.line("restored", name))
+          if not missing.is_empty() { is_any_missing = true }
+          restored += 1
+        }
+        :in_place => in_place += 1
       }
     }
   }
 
   say("{restored} restored, {in_place} in place, {stuck} stuck")
-  if stuck == 0 { :done } else { :needs_attention }
+  if stuck == 0 and not is_any_missing { :done } else { :needs_attention }
 }
 
 pub fn release(record: Path, named: Choice) -> Outcome {

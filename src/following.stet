@@ -45,7 +45,7 @@ pub fn Holding.plan_move(self, original: Original, beside: [OriginalFile]) -> Or
       files.has(done) or (gone.has(done) and is_safe_to_forget(done))
     }
 
-    if not gone.has(file) or not @may_forget(file, fresh) { files.push(file) }
+    if not gone.has(file) or not @may_forget(file, original, fresh) { files.push(file) }
   }
 
   files.extend(fresh)
@@ -57,27 +57,39 @@ pub fn Holding.plan_move(self, original: Original, beside: [OriginalFile]) -> Or
   files.sort_by(file => file.path)
 
   // This fails if the original is stuck, so that its record stays as it is.
-  for file in files { _ = @check_move(file) }
-  Original { ..original, files }
+  planned = Original { ..original, files }
+  for file in files { _ = @check_move(file, planned) }
+  planned
 }
 
 // Whether none of its recorded files is still to move.
 fn Holding.has_left(self, original: Original) -> Bool {
-  original.files.all(file => @stat_unmoved(file) is none)
+  original.files.all(file => @stat_unmoved(file, original) is none)
 }
 
 // Describes what's in the file's old place, unless that only has the name of a sidecar: it's no
 // regular file, or it appeared after the recorded one had moved.
-fn Holding.stat_unmoved(self, file: OriginalFile) -> io.Stat? {
+fn Holding.stat_unmoved(self, file: OriginalFile, original: Original) -> io.Stat? {
   stat = try @originals.stat(file.path)
-  if not names.is_sidecar(file.path) or is_as_recorded(file, stat) { return stat }
-  if stat.kind is :file and @locate_twin(file) is none { stat } else { none }
+  if not names.is_sidecar(file.path) { return stat }
+  if stat.kind is not :file { return none }
+
+  is_unchanged = is_as_recorded(file, stat)
+  if is_unchanged and @is_picture_in_place(original) { return stat }
+
+  // An interrupted move leaves the same file in both trees.
+  held = @locate_twin(file, original) else return stat
+  if is_unchanged and held.rewritten_at is none { stat } else { none }
+}
+
+fn Holding.is_picture_in_place(self, original: Original) -> Bool {
+  original.files.any(file => not names.is_sidecar(file.path) and @originals.exists(file.path))
 }
 
 // A sidecar that's no longer beside its picture stays recorded if an earlier run moved it. If a
 // different one has taken its place since, `restore` couldn't put both back.
-fn Holding.may_forget(self, file: OriginalFile, fresh: [OriginalFile]) -> Bool {
-  held = @locate_twin(file) else return true
+fn Holding.may_forget(self, file: OriginalFile, original: Original, fresh: [OriginalFile]) -> Bool {
+  held = @locate_twin(file, original) else return true
   if not fresh.any(other => other.path == file.path) { return false }
   if not @has_copy_of(file.path, held.day) { fail Stuck { path: file.path, obstacle: :taken } }
   true

@@ -7,6 +7,7 @@ import system { FileTime }
 import time
 import ./batch { Original, OriginalFile }
 import ./names
+import ./orders { Sorting }
 import ./sidecars
 
 const piece_size = 1 << 20
@@ -38,8 +39,16 @@ pub data Stuck { path: Text, obstacle: Obstacle }
 pub fn Stuck.message(self) -> Text { "{@path} {@obstacle.message}" }
 
 // A file in the holding tree with an original's path and size. If its time differs, it's either
-// another picture or a copy that lost its time.
-pub data Held { day: Text, path: Text, is_certain: Bool }
+// another picture or a copy that lost its time. A sidecar is also certain if it's with its picture.
+pub data Held {
+  day: Text,
+  path: Text,
+  is_certain: Bool,
+  rewritten_at: FileTime? = none,  // the time of a sidecar that's only known by its picture
+}
+
+// How far one file of a rejected original has got. Only a sidecar can be missing.
+type Progress = pending | moved(day: Text) | missing
 
 // Waits for any other run that's moving the same originals.
 pub fn Holding.open(originals_path: Path, tree_path: Path, today: time.Date) -> Holding {
@@ -93,7 +102,7 @@ pub fn Holding.move_in(edit self, original: Original) -> Bool {
   // No file is left behind.
   claim if succeeds {
     every file in original.files {
-      Holding.move_file(_, file) returned _ or was_found_held(file)
+      Holding.move_file(_, file) returned _ or was_found_held(file) or was_missed(file)
     }
   }
 
@@ -109,17 +118,18 @@ pub fn Holding.move_in(edit self, original: Original) -> Bool {
 
   var pending = List<OriginalFile>()
   for at, file in original.files {
-    invariant every done in original.files[..at] { pending.has(done) or was_found_held(done) }
+    invariant every done in original.files[..at] {
+      pending.has(done) or was_found_held(done) or was_missed(done)
+    }
 
-    if @check_move(file) is some(held) {
-      @sync_earlier_move(file.path, held.day)
-    } else {
-      pending.push(file)
+    match @check_move(file, original) {
+      :pending => pending.push(file)
+      :moved(day) => @sync_earlier_move(file.path, day)
+      :missing => {}
     }
   }
 
-  // Sidecars go first, so that one that's in neither tree once its picture has moved is known to
-  // have been lost from the holding tree, and not deleted after a run was cut short.
+  // Sidecars go first, so that a picture that has moved has left none behind.
   pending.sort_by(file => not names.is_sidecar(file.path))
   for at, file in pending {
     invariant every done in pending[..at] { Holding.move_file(_, done) returned _ }
@@ -132,18 +142,28 @@ pub fn Holding.move_in(edit self, original: Original) -> Bool {
 
 // Returns where in the holding tree the original's files are, for those that have left their place.
 pub fn Holding.find(self, original: Original) -> List<Held> {
-  original.files.filter(file => not @originals.exists(file.path)).filter_map(file => @locate(file))
+  original.files
+    .filter(file => not @originals.exists(file.path))
+    .filter_map(file => @locate(file, original))
 }
 
-fn Holding.require_held(self, file: OriginalFile) -> Held {
-  held = @locate(file) else fail Stuck { path: file.path, obstacle: :missing }
+// Returns none for a sidecar that's in neither tree, since that holds nothing back.
+fn Holding.require_held(self, file: OriginalFile, original: Original) -> Held? {
+  held = @locate(file, original) else {
+    if names.is_sidecar(file.path) { return none }
+    fail Stuck { path: file.path, obstacle: :missing }
+  }
+
   if not held.is_certain { fail Stuck { path: file.path, obstacle: :unrecognized } }
   held
 }
 
-// Returns where the file is held, or none if it has yet to move. Fails if it can't.
-fn Holding.check_move(self, file: OriginalFile) -> Held? {
-  stat = @stat_unmoved(file) else return @require_held(file)
+// Fails if the file keeps its original from moving.
+fn Holding.check_move(self, file: OriginalFile, original: Original) -> Progress {
+  stat = @stat_unmoved(file, original) else {
+    held = @require_held(file, original) else return :missing
+    return :moved(held.day)
+  }
 
   // The editor judged the picture as it was, and not whatever has taken its place.
   if not is_as_recorded(file, stat) { fail Stuck { path: file.path, obstacle: :changed } }
@@ -152,7 +172,7 @@ fn Holding.check_move(self, file: OriginalFile) -> Held? {
     fail Stuck { path: file.path, obstacle: :taken }
   }
 
-  none
+  :pending
 }
 
 fn is_as_recorded(file: OriginalFile, stat: io.Stat) -> Bool {
@@ -208,23 +228,44 @@ fn has_same_bytes(first: io.File, second: io.File) -> Bool {
 }
 
 // Returns the newest file that's certainly this one, or else the newest that may be.
-fn Holding.locate(self, file: OriginalFile) -> Held? {
+fn Holding.locate(self, file: OriginalFile, original: Original) -> Held? {
   claim if succeeds and result is some(held) and held.is_certain {
-    held.path == file.path and was_seen_in(@tree, held.day, file)
+    held.path == file.path and was_known_in(@tree, held.day, file, original)
   }
 
   var lookalike: Held? = none
   for day in @days {
     stat = @tree.stat("{day}/{file.path}") else continue
-    if stat.kind is not :file or stat.size != file.size { continue }
+    if stat.kind is not :file { continue }
 
-    is_certain = is_about(stat.modified, file.modified)
-    held = Held { day, path: file.path, is_certain }
-    if is_certain { return held }
-    if lookalike is none { lookalike = held }
+    held = Held { day, path: file.path, is_certain: true }
+    if is_recognized(file, stat) { return held }
+    if names.is_sidecar(file.path) and @holds_picture(original, day) {
+      return Held { ..held, rewritten_at: stat.modified }
+    }
+
+    if lookalike is none and stat.size == file.size {
+      lookalike = Held { ..held, is_certain: false }
+    }
   }
 
   lookalike
+}
+
+// Whether one of its files that isn't a sidecar is under this date.
+fn Holding.holds_picture(self, original: Original, day: Str) -> Bool {
+  claim if succeeds and result { was_picture_seen_in(@tree, day, original) }
+
+  for file in original.files {
+    if names.is_sidecar(file.path) { continue }
+    if @tree.stat("{day}/{file.path}") is some(stat) and is_recognized(file, stat) { return true }
+  }
+
+  false
+}
+
+fn is_recognized(file: OriginalFile, held: io.Stat) -> Bool {
+  held.kind is :file and held.size == file.size and is_about(held.modified, file.modified)
 }
 
 fn is_about(found: FileTime, recorded: FileTime) -> Bool {
@@ -305,6 +346,29 @@ spec fn is_synced(tree: io.Folder, path: Str) -> Bool {
 
 spec fn was_found_held(file: OriginalFile) -> Bool {
   any Holding.locate(_, sought) returned some(held) { sought == file and held.is_certain }
+}
+
+// It's a sidecar that's neither still to move nor in the holding tree.
+spec fn was_missed(file: OriginalFile) -> Bool {
+  names.is_sidecar(file.path)
+    and Holding.stat_unmoved(_, file) returned none
+    and Holding.locate(_, file) returned none
+}
+
+// The file was under this date as recorded, or it's a sidecar that was there with its picture.
+spec fn was_known_in(tree: io.Folder, day: Str, file: OriginalFile, original: Original) -> Bool {
+  was_seen_in(tree, day, file)
+    or (names.is_sidecar(file.path)
+      and was_picture_seen_in(tree, day, original)
+      and any io.Folder.stat(folder, path) returned some(stat) {
+        identical(folder, tree) and path == "{day}/{file.path}" and stat.kind is :file
+      })
+}
+
+spec fn was_picture_seen_in(tree: io.Folder, day: Str, original: Original) -> Bool {
+  any file in original.files {
+    not names.is_sidecar(file.path) and was_seen_in(tree, day, file)
+  }
 }
 
 // A regular file with the recorded size and time was at the old path under this date. Some disks

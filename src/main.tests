@@ -1407,7 +1407,6 @@ test "each file comes back from the newest date that it's recognized under" with
 
 // What may have happened to the held sidecar of quay/1, or to its place.
 table Mishap | message: Str {
-  vanished   | "is in neither tree"
   lost_time  | "is gone, and the held file of its name and size has another time"
   other_file | "would replace a file among the originals"
   folder     | "would replace a file among the originals"
@@ -1418,8 +1417,12 @@ fn Mishap.happen(self) {
   held: Path = "held/{today}/quay/1.xmp"
   home: Path = "raw/quay/1.xmp"
   scenarios.main_host().run_function(() => match self {
-    :vanished => io.remove(held)
-    :lost_time => io.save(held, "sidecar")
+    :lost_time => {
+      // Under its picture's date, it would go back whatever its time.
+      io.remove(held)
+      io.make_folders("held/2027-02-01/quay")
+      io.save("held/2027-02-01/quay/1.xmp", "sidecar")
+    }
     :other_file => {
       io.save(home, "SIDECAR")
       file_details.set_times(home, sent_time, sent_time)
@@ -1434,6 +1437,7 @@ test "if one file can't go back, its original is stuck whole, and is spared anyw
     reject_two()
     mishap = each(Mishap.all)
     mishap.happen()
+    others = files_in("held").words().filter(path => not path.ends_with("/2.CR2")).join(" ")
     expect rehearse_and_restore("--shoot quay") == prints(
       [
         "stuck        quay/1.xmp {mishap.message}",
@@ -1442,10 +1446,21 @@ test "if one file can't go back, its original is stuck whole, and is spared anyw
       ],
       exit_code: 1,
     )
-    expect files_in("held/{today}/quay")
-      == if mishap is :vanished { "1.CR2" } else { "1.CR2 1.xmp" }
+    expect files_in("held") == others
     expect read_file("raw/quay/1.CR2") is none
     expect judged("spared") == "quay/1 quay/2"
+  })
+}
+
+test "a picture that's in neither tree is stuck, and its sidecar stays held" with scenarios {
+  with_tool(() => {
+    reject_two()
+    remove_file("held/{today}/quay/1.CR2")
+    expect rehearse_and_restore("--picture quay/1") == prints(
+      ["stuck        quay/1.CR2 is in neither tree", "0 restored, 0 in place, 1 stuck"],
+      exit_code: 1,
+    )
+    expect files_in("held/{today}/quay") == "1.xmp 2.CR2"
   })
 }
 
@@ -1598,7 +1613,8 @@ test "--returned finishes an interrupted move, and says what's stuck" with scena
       ],
       exit_code: 1,
     )
-    expect files_in("held/{today}") == "quay/1.xmp"
+    expect files_in("held")
+      == "{if mishap is :lost_time { "2027-02-01" } else { today }}/quay/1.xmp"
   })
 }
 
@@ -1677,8 +1693,10 @@ test "a sidecar that's deleted after a move was cut short doesn't keep the other
     expect files_in("held/{today}") == "quay/1.pp3"
 
     remove_file("raw/quay/1.xmp")
-    expect rehearse_and_restore("--picture quay/1")
-      == prints(["restored     quay/1", "1 restored, 0 in place, 0 stuck"])
+    expect rehearse_and_restore("--picture quay/1") == prints(
+      ["missing      quay/1.xmp", "restored     quay/1", "1 restored, 0 in place, 0 stuck"],
+      exit_code: 1,
+    )
     expect files_in("raw/quay") == "1.CR2 1.pp3 2.CR2"
   })
 }
@@ -1826,14 +1844,16 @@ test "a sidecar that appears after the move stays behind, under any name" with s
   })
 }
 
-test "a sidecar that's lost after the move is missed like any recorded file" with scenarios {
+test "a sidecar that's lost after the move is missed, and holds nothing back" with scenarios {
   with_tool(() => {
     reject_after_edits()
     expect run_command(apply).exit_code == 0
     remove_file("held/{today}/quay/1@square.xmp")
-    line = "stuck        quay/1@square.xmp is in neither tree"
-    expect run_command(apply).stdout.lines().has(line)
-    expect rehearse_and_restore("--picture quay/1").stdout.lines().has(line)
+    expect run_command(apply).stdout.ends_with("0 moved to {today}, 1 moved earlier, 0 stuck\n")
+    expect rehearse_and_restore("--picture quay/1") == prints(
+      ["missing      quay/1@square.xmp", "restored     quay/1", "1 restored, 0 in place, 0 stuck"],
+      exit_code: 1,
+    )
   })
 }
 
@@ -2169,5 +2189,40 @@ test "wherever restore is cut short, another run brings back the rewritten sidec
 
     expect run_command(command).exit_code == 0
     expect contents_of("raw") == expected and files_in("held") == ""
+  })
+}
+
+test "a different file in a rewritten sidecar's place stays there, and stops its restore"
+    with scenarios {
+  with_tool(() => {
+    write_file("raw/quay/4.xmp", "as sent")
+    set_time("raw/quay/4.xmp", sent_time)
+    reject_four(sidecars: "")
+    expect run_command(apply).exit_code == 0
+    write_file("held/{today}/quay/4.xmp", "keywords")
+    write_file("raw/quay/4.xmp", each("as sent", "blank"))
+    set_time("raw/quay/4.xmp", sent_time)
+    scenarios.move_clock(each(1m, 24h))
+    expect run_command(apply).stdout.ends_with(", 1 moved earlier, 0 stuck\n")
+    expect rehearse_and_restore("--picture quay/4") == prints(
+      [
+        "stuck        quay/4.xmp would replace a file among the originals",
+        "0 restored, 0 in place, 1 stuck",
+      ],
+      exit_code: 1,
+    )
+    expect files_in("held") == "{today}/quay/4.CR2 {today}/quay/4.xmp"
+  })
+}
+
+test "a rewritten sidecar is among what's to be put back when a preview turns up" with scenarios {
+  with_tool(() => {
+    reject_four()
+    expect run_command(apply).exit_code == 0
+    write_file("held/{today}/quay/4.xmp", "keywords")
+    copy_to_laptop("quay/4")
+    expect run_command(apply).stdout.lines().last()
+      == "put back     {today}/quay/4.xmp, since its preview has turned up"
+    expect rehearse_and_restore("--returned laptop") == prints([restored_four])
   })
 }

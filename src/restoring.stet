@@ -1,8 +1,19 @@
 // Moves originals from the holding tree back to their old places.
 part of holding
 
-// Returns false if it had nothing to put back. Every file is checked before the first one moves.
-pub fn Holding.move_back(edit self, original: Original) -> Bool {
+pub type Restoration =
+  | in_place                       // There was nothing to put back.
+  | restored(missing: List<Text>)  // These sidecars are in neither tree.
+
+// The files that have to go back, in order, and the paths of the sidecars that can't.
+data Return { pending: List<(OriginalFile, Held)>, missing: List<Text> }
+
+fn Return.outcome(self) -> Restoration {
+  if @pending.is_empty() { :in_place } else { :restored(@missing) }
+}
+
+// Every file is checked before the first one moves.
+pub fn Holding.move_back(edit self, original: Original) -> Restoration {
   // Only its recorded files move, each from under a date to its old place.
   claim before Holding.return_file(holding, file, _) {
     original.files.has(file)
@@ -21,71 +32,65 @@ pub fn Holding.move_back(edit self, original: Original) -> Bool {
     Holding.return_file,
   ]
 
-  pending = @plan_return(original)
+  plan = @plan_return(original)
   for file in original.files { @prepare_home(file.path) }
-  for (file, day) in pending { @return_file(file, day) }
-  not pending.is_empty()
+  for (file, held) in plan.pending {
+    @return_file(file, held.day, held.rewritten_at else file.modified)
+  }
+
+  plan.outcome()
 }
 
 // Answers or fails as `move_back` would, and changes nothing.
-pub fn Holding.would_move_back(self, original: Original) -> Bool {
-  not @plan_return(original).is_empty()
+pub fn Holding.would_move_back(self, original: Original) -> Restoration {
+  @plan_return(original).outcome()
 }
 
 // Whether it has files to put back or check. Unlike `find`, this counts one whose place isn't
 // empty, as after an interrupted move.
 pub fn Holding.holds_any_of(self, original: Original) -> Bool {
-  original.files.any(file => @locate_twin(file) is not none) or not @find(original).is_empty()
+  original.files.any(file => @locate_twin(file, original) is not none)
+    or not @find(original).is_empty()
 }
 
-// Lists the files that have to go back, each with the date that it's held under. Fails at the first
-// one that can't.
-fn Holding.plan_return(self, original: Original) -> List<(OriginalFile, Text)> {
+// Fails at the first file that keeps the original from going back.
+fn Holding.plan_return(self, original: Original) -> Return {
   claim if succeeds {
-    every entry in result {
-      original.files.has(entry.0) and was_seen_in(@tree, entry.1, entry.0)
+    every entry in result.pending {
+      original.files.has(entry.0) and was_known_in(@tree, entry.1.day, entry.0, original)
     }
   }
 
-  var pending = List<(OriginalFile, Text)>()
+  var pending = List<(OriginalFile, Held)>(), missing = List<Text>()
   for file in original.files {
     held = if @originals.stat(file.path) is some(stat) {
-      twin = @locate_twin(file) else continue
+      twin = @locate_twin(file, original) else continue
       if stat.kind is not :file or not @has_copy_of(file.path, twin.day) {
         fail Stuck { path: file.path, obstacle: :occupied }
       }
 
       twin
-    } else {
-      if @was_deleted_during_move(file, original) { continue }
-
-      found = @require_held(file)
+    } else if @require_held(file, original) is some(found) {
       @require_way_home(file.path)
       found
+    } else {
+      missing.push(file.path)
+      continue
     }
 
     require_writable(@tree.subfolder(names.folder_of("{held.day}/{file.path}")))
-    pending.push((file, held.day))
+    pending.push((file, held))
   }
 
-  pending
-}
-
-// Whether it's a sidecar that's in neither tree, of an original whose move stopped among its
-// sidecars. That mustn't keep the others from going back.
-fn Holding.was_deleted_during_move(self, file: OriginalFile, original: Original) -> Bool {
-  names.is_sidecar(file.path)
-    and original.files.all(other => names.is_sidecar(other.path) or @originals.exists(other.path))
-    and @locate(file) is none
-    and original.files.any(
-      other => names.is_sidecar(other.path) and @locate_twin(other) is not none
-    )
+  // Sidecars go first, since a rewritten one is only known while its picture is still held.
+  pending.sort_by(((file, _)) => not names.is_sidecar(file.path))
+  Return { pending, missing: missing.sorted_by(path => Sorting.by_bytes.key(path)) }
 }
 
 // Returns the recognized held file, for one whose place isn't empty. That's asked of originals that
 // never moved too, so a link in the holding tree is no error here.
-fn Holding.locate_twin(self, file: OriginalFile) -> Held? {
-  held = try (@locate(file) catch io.Error { reason: :link, .. } { none })
+fn Holding.locate_twin(self, file: OriginalFile, original: Original) -> Held? {
+  held = try (@locate(file, original) catch io.Error { reason: :link, .. } { none })
   if held.is_certain { held } else { none }
 }
 
@@ -121,7 +126,7 @@ fn Holding.prepare_home(edit self, path: Str) {
   @homes.add(folder)
 }
 
-fn Holding.return_file(self, file: OriginalFile, day: Str) {
+fn Holding.return_file(self, file: OriginalFile, day: Str, modified: FileTime) {
   claim before io.Folder.rename_new(folder, from, to, _, into) {
     from == "{day}/{file.path}"
       and to == file.path
@@ -148,13 +153,13 @@ fn Holding.return_file(self, file: OriginalFile, day: Str) {
   // The time is set before a rename, since a later run couldn't tell that it was left to do.
   home = @originals.stat(names.folder_to_list(names.folder_of(file.path)))
   if home?.device == @tree.stat(names.folder_of(source))?.device {
-    set_time(@tree, source, file.modified)
+    set_time(@tree, source, modified)
   }
 
   @tree.rename_new(source, file.path, into: @originals) catch e {
     if e.reason is not :cross_device | :exists { fail e }
     if not @originals.exists(file.path) { @copy_back(source, file.path) }
-    @remove_held(file, day)
+    @remove_held(file, day, modified)
   }
 }
 
@@ -170,7 +175,7 @@ fn Holding.copy_back(self, source: Str, path: Str) {
 }
 
 // Finishes a move once the file is in both trees. Nothing else removes a held file.
-fn Holding.remove_held(self, file: OriginalFile, day: Str) {
+fn Holding.remove_held(self, file: OriginalFile, day: Str, modified: FileTime) {
   claim before io.Folder.remove(folder, removed, _) {
     identical(folder, @tree)
       and removed == "{day}/{file.path}"
@@ -192,7 +197,7 @@ fn Holding.remove_held(self, file: OriginalFile, day: Str) {
 
   if not @has_copy_of(file.path, day) { fail Stuck { path: file.path, obstacle: :occupied } }
 
-  set_time(@originals, file.path, file.modified)
+  set_time(@originals, file.path, modified)
   @originals.sync(file.path)
   @originals.sync(names.folder_to_list(names.folder_of(file.path)))
   @tree.remove("{day}/{file.path}")
