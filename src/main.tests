@@ -2226,3 +2226,67 @@ test "a rewritten sidecar is among what's to be put back when a preview turns up
     expect rehearse_and_restore("--returned laptop") == prints([restored_four])
   })
 }
+
+const missed_four = "missing      quay/4.xmp\n{restored_four}"
+
+// The holding disk fills up once quay/4.xmp has moved, and a day passes.
+fn part_four_from_its_sidecar() {
+  reject_four()
+  apply_as_far_as("raw/quay/4.CR2")
+  expect files_in("held") == "{today}/quay/4.xmp"
+  scenarios.move_clock(24h)
+}
+
+test "a sidecar comes back from the first tree, after its picture went to another" with scenarios {
+  with_tool(() => {
+    part_four_from_its_sidecar()
+    for totals in [
+      "1 moved to 2027-03-02, 0 moved earlier",
+      "0 moved to 2027-03-02, 1 moved earlier",
+    ] {
+      expect run_command(apply.replace("held", "second")).stdout.ends_with("{totals}, 0 stuck\n")
+    }
+
+    expect run_command("{restore.replace("held", "second")} --picture quay/4")
+      == prints([missed_four], exit_code: 1)
+    expect rehearse_and_restore("--picture quay/4") == prints([restored_four])
+    expect read_file("raw/quay/4.xmp") == "no keywords"
+  })
+}
+
+test "a sidecar behind a link is no obstacle, and comes back from where the link leads"
+    with scenarios {
+  with_tool(() => {
+    part_four_from_its_sidecar()
+    scenarios.main_host().run_function(() => {
+      io.make_folders("held/away")
+      io.rename("held/{today}", "held/away/{today}")
+      file_details.make_symlink("away/2027-03-01", "held/{today}")
+    })
+
+    for _ in 0..2 { expect run_command(apply).exit_code == 0 }
+    expect rehearse_and_restore("--picture quay/4") == prints([missed_four], exit_code: 1)
+    expect run_command(apply).exit_code == 0
+    expect run_command("{restore}/away --picture quay/4") == prints([restored_four])
+    expect read_file("raw/quay/4.xmp") == "no keywords"
+  })
+}
+
+test "a picture doesn't move away from a held sidecar that has only lost its time" with scenarios {
+  with_tool(() => {
+    part_four_from_its_sidecar()
+    set_time("held/{today}/quay/4.xmp", sent_time)
+    is_replaced = each(false, true)
+    if is_replaced { write_file("raw/quay/4.xmp", "blank") }
+    reason = if is_replaced {
+      "would replace a file in the holding tree"
+    } else {
+      "is gone, and the held file of its name and size has another time"
+    }
+
+    before = (read_file("batch.json"), originals_now())
+    expect run_command(apply).stdout.lines().last_items(2)
+      == ["stuck        quay/4.xmp {reason}", "0 moved to 2027-03-02, 0 moved earlier, 1 stuck"]
+    expect (read_file("batch.json"), originals_now()) == before
+  })
+}
