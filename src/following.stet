@@ -35,6 +35,14 @@ pub fn Holding.plan_move(self, original: Original, beside: [OriginalFile]) -> Or
     every file in original.files { result.files.has(file) or is_safe_to_forget(file) }
   }
 
+  // One that isn't found may be in another holding tree, so it only gives way to one of its name.
+  claim if succeeds {
+    every file in original.files {
+      (any kept in result.files { is_same_version(kept, file) })
+        or any other in beside { other.path == file.path }
+    }
+  }
+
   fresh = beside.filter(file => not original.files.has(file))
   gone = original.files.filter(file => names.is_sidecar(file.path) and not beside.has(file))
   if (fresh.is_empty() and gone.is_empty()) or @has_left(original) { return original }
@@ -97,4 +105,8 @@ fn Holding.may_forget(self, file: OriginalFile, original: Original, fresh: [Orig
 
 spec fn is_safe_to_forget(file: OriginalFile) -> Bool {
   Holding.locate_twin(_, file) returned none or Holding.has_copy_of(_, file.path) returned true
+}
+
+spec fn is_same_version(first: OriginalFile, second: OriginalFile) -> Bool {
+  first.path == second.path and first.size == second.size and first.modified == second.modified
 }

@@ -2290,3 +2290,74 @@ test "a picture doesn't move away from a held sidecar that has only lost its tim
     expect (read_file("batch.json"), originals_now()) == before
   })
 }
+
+type Tree = held | second
+
+table Part | path: Str {
+  settings | "1.pp3"
+  keywords | "1.xmp"
+  picture  | "1.CR2"
+}
+
+type Event =
+  | apply(to: Tree, stopped_at: Part?)
+  | restore_and_release(from: Tree)
+  | rewrite_in_place(Part)
+  | delete_in_place(Part)
+  | next_day
+
+type History = List<Event> where it.size <= 8
+
+fn set_mode(path: Str, mode: u32) {
+  if read_file("raw/{path}") is none { return }
+  scenarios.main_host().run_function(() => file_details.chmod("raw/{path}", mode))
+}
+
+fn restore_from(tree: Tree) {
+  _ = run_command("{restore.replace("held", tree.name)} --picture 1")
+}
+
+test "whichever trees it was moved to, and however far, all of an original comes back" (
+  history: History,
+) with scenarios {
+  with_tool(() => {
+    for tree in Tree.all {
+      scenarios.main_host().run_function(() => io.make_folders("./{tree.name}"))
+      scenarios.main_host().edit_disk(disk => disk.mount(tree.name))
+    }
+
+    for name in ["1.pp3", "1.xmp"] { write_file("raw/{name}", "as sent") }
+    deliver("1 2")
+    delete("1")
+    var expected = Map.of(Part.all, part => (part, read_file("raw/{part.path}")))
+    for at, event in history {
+      match event {
+        :apply(tree, stopped_at) => {
+          if stopped_at is some(part) { set_mode(part.path, 0) }
+          _ = run_command(apply.replace("held", tree.name))
+          if stopped_at is some(part) { set_mode(part.path, 0o644) }
+        }
+        :restore_and_release(tree) => {
+          restore_from(tree)
+          expect run_command("{release} --picture 1") == prints(["1 released"])
+        }
+        :rewrite_in_place(part) | :delete_in_place(part) => {
+          if part is :picture or read_file("raw/{part.path}") is none { continue }
+
+          remove_file("raw/{part.path}")
+          if event is :rewrite_in_place(_) {
+            write_file("raw/{part.path}", "keyword ".repeat(at + 1))
+          }
+
+          expected[part] = read_file("raw/{part.path}")
+        }
+        :next_day => scenarios.move_clock(24h)
+      }
+    }
+
+    // The picture has to come first, and may be in either tree.
+    for tree in [Tree.held, :second, :held] { restore_from(tree) }
+    for part, contents in expected { expect read_file("raw/{part.path}") == contents }
+    expect files_in("held") == "" and files_in("second") == ""
+  })
+}
