@@ -1,5 +1,10 @@
 # Notes
 
+## Open questions
+- **What if a sidecar is rewritten, and isn't under its picture's date?** That takes an `apply` that stops before the picture, and a sidecar that's saved as it moves or in the holding tree. Unless the picture follows on the same day, it looks like another picture's, so for now it stays held, against rule 12. `restore` calls it missing if it puts the picture back.
+- **Should a stray file split off the crop of an original that has no picture?** For now `4@square.xmp_original` beside `4.mov` does, since such originals are to work as before. So `4` can move though that crop came back, against rule 1.
+- **Should `restore` stay quiet about a sidecar that was simply deleted before its picture moved?** That looks just like one that went to another holding tree, so for now it's missing too, with exit 1.
+
 ## Settled questions
 SPEC.md leaves these open, and the owner has agreed to each answer.
 
@@ -35,7 +40,7 @@ SPEC.md leaves these open, and the owner has agreed to each answer.
 9. No `apply` with that record moves a spared original until it's released.
 10. Sparing one original changes no other's verdict, so it never makes another move.
 11. An original that moves leaves none of its sidecars behind.
-12. Whatever `apply` has moved, `restore` can put back, even if either was cut short. So the record lists each sidecar, with the size and time that it has now, before it moves.
+12. Whatever `apply` has moved, `restore` can put back, even if either was cut short. So the record lists each sidecar, with the size and time that it has now, before it moves, and only drops one for another of its name.
 
 ## Other rules that a user would notice
 - `send` records nothing if a preview is empty, is a link, has no original or isn't a picture, and never replaces a record. A file gets the first of those refusals that applies, and a record that exists is reported instead of files that only aren't pictures. An original that has no preview is no part of the batch.
@@ -55,15 +60,15 @@ SPEC.md leaves these open, and the owner has agreed to each answer.
 - The `confirm` line that offers `--partial` comes once, after the others, and only if that option would reject something. A shoot or a tail in which no original waits holds nothing back, unless that's because they're spared.
 - A confirmation lasts for one run, as does `--partial`. Confirming a missing shoot settles its tail too. A shoot at the top of the folder is named `.`.
 - A rejected original is stuck, and stays whole, if a file of it that isn't a sidecar has vanished or has another size or time than when the batch went out, or if any would replace a different file in the holding tree. Its record then stays as it was. The others still move.
-- An original moves with the sidecars that are beside it now, and they're its recorded files from then on. One that was deleted before the move, or replaced by a link or a folder, leaves the record.
-- An added file that isn't a sidecar stays behind, and so do emptied folders. So does a sidecar that appears once all of its original has moved, even under the name of one that moved.
+- An original moves with the sidecars that are beside it now, and they're its recorded files from then on. A recorded one that's in neither tree, or was replaced by a link or a folder, stays in the record, marked as gone. One that's only behind a link in the holding tree counts as being in neither.
+- An added file that isn't a sidecar stays behind, and so do emptied folders. So does a sidecar that appears once all of its original has moved, even under the name of one that moved or was gone.
 - `apply` writes the record only if the sidecars of an original that's about to move have changed. If it can't, it stops, and nothing moves. If the move then fails, those sidecars stay recorded.
 - Sidecars move before their picture, in both directions.
 - A recorded sidecar is recognized whatever its size and time under any date where one of its original's other files is, so `apply` counts it as moved, or says to put it back. Under another date it's known like any file.
-- `restore` only calls a sidecar missing if its place is empty, and something else goes back. An original whose picture is in neither tree is stuck.
+- `restore` only calls a sidecar missing if its place is empty, and something else goes back. An original whose picture is in neither tree is stuck, so one that's split over two holding trees is restored from its picture's first.
 - A file with the same bytes that's already in an original's place in the holding tree gets the recorded time, so that `restore` knows it.
 - The holding folder is named for the local date of the run. It may be on another disk, but neither it nor the originals may be inside the folder of previews.
-- An original that has left its place is known in the holding tree by its path, its size and its time, to within two seconds. If just the time differs, as when the tree was copied without times, a rejected original is stuck.
+- An original that has left its place is known in the holding tree by its path, its size and its time, to within two seconds. If just the time differs, as when the tree was copied without times, a rejected original is stuck. That goes for a sidecar too, unless it's under its picture's date, and even if a different one has taken its place.
 - If a preview turns up after its original has moved, `apply` says what to put back, or to check if just the time differs, and doesn't move it. It says the same of any spared original that's still held, and then the reason is `since it is spared`.
 - A spared original is reported as `spared` only in place of `rejected` or `waiting`. While anything waits, its missing shoot or tail is still asked about, but it brings no `confirm` line about unknown files or `--partial`.
 - `restore --returned` also chooses a kept original whose held file's place is taken, so that it finishes an interrupted move or says what's in the way.

@@ -68,7 +68,8 @@ The exit code is 0 when all is done, 1 when something needs a person, and 2 afte
 ## Which sidecars move
 
 A rejected original takes the sidecars that are beside it when `apply` runs, whatever was there at
-`send`. They may have been rewritten or added, and one that was deleted is no obstacle.
+`send`. They may have been rewritten or added. One that's in neither tree, or only behind a link, is no
+obstacle. It stays in the record, since an earlier run may have moved it to another holding tree.
 
 A sidecar is a regular file, and not a link, that ends in `.xmp`, `.txt`, `.json`, `.aae`, `.acr`,
 `.arp`, `.dop`, `.on1` or `.pp3`, in either case. Those of `quay/4.CR2` are in `quay`, and are named
@@ -80,8 +81,9 @@ after one of these:
   `4@square.tif` among the originals, that's an original of its own, and keeps its sidecars.
 
 If any other recorded file has changed or vanished, or any file would replace a different one in the
-holding tree, the original is *stuck*, and its sidecars stay too. An added file that isn't a sidecar
-stays behind, as does a sidecar that appears once all of its original has moved.
+holding tree, the original is *stuck*, and its sidecars stay too. So is one whose picture has yet to
+move, if a held sidecar differs only in its time. An added file that isn't a sidecar stays behind, as
+does a sidecar that appears once all of its original has moved.
 
 `apply` saves changed sidecars' names, sizes and times in the record before anything moves, so it
 needs to be able to write it.
@@ -104,6 +106,7 @@ it, and exits with 1:
     missing      quay/4.xmp
     restored     quay/4
 
+If it went to another holding tree, run `restore` again with that one, now that the picture is back.
 An original with nothing to put back is in place. A different file in a held sidecar's old place makes
 its original stuck, until you remove one of the two.
 
@@ -127,6 +130,12 @@ So when a copy may have failed, repeat it before you run `apply`.
 `apply` looks for sidecars once, before its first move. One that's added while it runs stays behind,
 and one that's rewritten before its turn makes its original stuck until the next run. Sidecars move
 before their picture, so a crash or a full disk can part them until `apply` or `restore` is run.
+
+`restore` leaves these sidecars held:
+
+- One that the record never listed, as when it was added in the holding tree or by another batch.
+- One that was replaced before its picture went to another holding tree, or while it was behind a link.
+- One that was rewritten as it moved or afterwards, and isn't under the same date as its picture.
 
 The holding tree's disk has to keep files' times. If it doesn't, a second `apply` calls the originals
 that the first one moved stuck. A move to another disk keeps neither a file's owner nor its extended
@@ -159,15 +168,15 @@ defined in src/rules.stet.
 - Only a regular file with a sidecar's name is taken for a sidecar.
 - An original that still has to move takes all the sidecars that were found for it, and no other file
   that wasn't recorded. Finding them is only tested, so it isn't proved that none is left behind.
-- Only a sidecar is ever dropped from an original's files. One that's recognized in the holding tree
-  isn't dropped, unless the one beside its picture has the same bytes. One that's held with another
-  time, behind a link or in another holding tree isn't recognized, and can be dropped.
+- A file is only ever dropped from an original's files if it's a sidecar, and one of its name is beside
+  the picture. If it was found in the holding tree, even with another time, the two have to have the
+  same bytes. That it's found whenever it's there is only tested.
 - If an original's sidecars have changed, none of its files moves until the record has been saved.
   What's saved, and that `restore` can then put everything back, are only tested.
 - When a move succeeds, each of the original's files was moved, or one with its path, size and time
   was in the holding tree already. A sidecar may instead have been held under its picture's date, or
-  been found in neither tree. Telling whether a file has left its old place, and so whether an original
-  still has to move, is only tested.
+  been found in neither tree, by this run or an earlier one. Telling whether a file has left its old
+  place, and so whether an original still has to move, is only tested.
 - A file is only ever renamed or copied to its old path under the run's date in the holding tree, by
   calls that don't replace a file.
 - A file is removed from its old place only after its copy in the holding tree has been synced and
@@ -188,7 +197,8 @@ defined in src/rules.stet.
 - `restore` moves only the recorded files of originals that it has first asked the record to spare,
   each to its old path, by calls that don't replace a file. It removes a held file only after the one
   in its place has been synced and found equal. With `--dry-run` it spares and moves nothing.
-  Which originals it chooses, and saving what's spared or released, are only tested.
+  Which originals it chooses, which sidecars it calls missing, and saving what's spared or released, are
+  only tested.
 
 **Checked on every call:**
 - Just before an original starts to move, its files' sizes and times are compared with the record. A

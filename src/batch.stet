@@ -9,7 +9,12 @@ pub type Fingerprint = Text
 pub data Preview { path: Text, fingerprint: Fingerprint, has_arrived: Bool = false }
 
 // Originals are too large to read, so they're known by their size and time.
-pub data OriginalFile { path: Text, size: Int, modified: FileTime }
+pub data OriginalFile {
+  path: Text,
+  size: Int,
+  modified: FileTime,
+  was_gone: Bool = false,  // It's a sidecar that was in neither tree when its picture was to move.
+}
 
 // One picture. It may have several files, such as a raw file and its sidecar, and several crops.
 pub data Original { name: Text, files: List<OriginalFile>, previews: List<Preview> }

@@ -26,21 +26,22 @@ pub fn Holding.plan_move(self, original: Original, beside: [OriginalFile]) -> Or
 
   // It gains nothing else, and its other files are still held to what was recorded.
   claim if succeeds {
-    (every file in result.files { original.files.has(file) or beside.has(file) })
-      and every file in original.files { names.is_sidecar(file.path) or result.files.has(file) }
+    (every file in result.files {
+      beside.has(file) or any recorded in original.files { is_same_version(file, recorded) }
+    }) and every file in original.files { names.is_sidecar(file.path) or result.files.has(file) }
   }
 
-  // Rule 12. A file that's found held stays recorded, unless one with the same bytes is to move.
+  // Only a sidecar that wasn't found in the holding tree is newly marked as gone.
   claim if succeeds {
-    every file in original.files { result.files.has(file) or is_safe_to_forget(file) }
-  }
-
-  // One that isn't found may be in another holding tree, so it only gives way to one of its name.
-  claim if succeeds {
-    every file in original.files {
-      (any kept in result.files { is_same_version(kept, file) })
-        or any other in beside { other.path == file.path }
+    every file in result.files {
+      not file.was_gone or original.files.has(file) or beside.has(file) or was_sought_in_vain(file)
     }
+  }
+
+  // Rule 12. A file that isn't found may be in another holding tree, so it only gives way to one of
+  // its name. If it's found, or may have been, that one has to have the same bytes.
+  claim if succeeds {
+    every file in original.files { is_accounted_for(file, result.files, beside) }
   }
 
   fresh = beside.filter(file => not original.files.has(file))
@@ -50,10 +51,21 @@ pub fn Holding.plan_move(self, original: Original, beside: [OriginalFile]) -> Or
   var files = List<OriginalFile>()
   for at, file in original.files {
     invariant every done in original.files[..at] {
-      files.has(done) or (gone.has(done) and is_safe_to_forget(done))
+      (gone.has(done) or files.has(done)) and is_accounted_for(done, files, beside)
     }
 
-    if not gone.has(file) or not @may_forget(file, original, fresh) { files.push(file) }
+    invariant every kept in files {
+      (any recorded in original.files { is_same_version(kept, recorded) })
+        and (not kept.was_gone or original.files.has(kept) or was_sought_in_vain(kept))
+    }
+
+    if not gone.has(file) {
+      files.push(file)
+    } else if fresh.any(other => other.path == file.path) {
+      @require_replaceable(file, original)
+    } else {
+      files.push(OriginalFile { ..file, was_gone: @locate(file, original) is none })
+    }
   }
 
   files.extend(fresh)
@@ -76,11 +88,11 @@ fn Holding.has_left(self, original: Original) -> Bool {
 }
 
 // Describes what's in the file's old place, unless that only has the name of a sidecar: it's no
-// regular file, or it appeared after the recorded one had moved.
+// regular file, or it appeared after the recorded one had moved or gone.
 fn Holding.stat_unmoved(self, file: OriginalFile, original: Original) -> io.Stat? {
   stat = try @originals.stat(file.path)
   if not names.is_sidecar(file.path) { return stat }
-  if stat.kind is not :file { return none }
+  if stat.kind is not :file or file.was_gone { return none }
 
   is_unchanged = is_as_recorded(file, stat)
   if is_unchanged and @is_picture_in_place(original) { return stat }
@@ -94,17 +106,29 @@ fn Holding.is_picture_in_place(self, original: Original) -> Bool {
   original.files.any(file => not names.is_sidecar(file.path) and @originals.exists(file.path))
 }
 
-// A sidecar that's no longer beside its picture stays recorded if an earlier run moved it. If a
-// different one has taken its place since, `restore` couldn't put both back.
-fn Holding.may_forget(self, file: OriginalFile, original: Original, fresh: [OriginalFile]) -> Bool {
-  held = @locate_twin(file, original) else return true
-  if not fresh.any(other => other.path == file.path) { return false }
+// If an earlier run moved the sidecar, and a different one has taken its place since, `restore`
+// couldn't put both back.
+fn Holding.require_replaceable(self, file: OriginalFile, original: Original) {
+  held = @locate(file, original) else return
   if not @has_copy_of(file.path, held.day) { fail Stuck { path: file.path, obstacle: :taken } }
-  true
+}
+
+spec fn is_accounted_for(
+  file: OriginalFile,
+  planned: [OriginalFile],
+  beside: [OriginalFile],
+) -> Bool {
+  (any kept in planned { is_same_version(kept, file) })
+    or ((any other in beside { other.path == file.path }) and is_safe_to_forget(file))
 }
 
 spec fn is_safe_to_forget(file: OriginalFile) -> Bool {
-  Holding.locate_twin(_, file) returned none or Holding.has_copy_of(_, file.path) returned true
+  Holding.locate(_, file) returned none or Holding.has_copy_of(_, file.path) returned true
+}
+
+spec fn was_sought_in_vain(file: OriginalFile) -> Bool {
+  names.is_sidecar(file.path)
+    and any Holding.locate(_, sought) returned none { is_same_version(sought, file) }
 }
 
 spec fn is_same_version(first: OriginalFile, second: OriginalFile) -> Bool {

@@ -160,6 +160,8 @@ fn Holding.require_held(self, file: OriginalFile, original: Original) -> Held? {
 
 // Fails if the file keeps its original from moving.
 fn Holding.check_move(self, file: OriginalFile, original: Original) -> Progress {
+  if file.was_gone { return :missing }
+
   stat = @stat_unmoved(file, original) else {
     held = @require_held(file, original) else return :missing
     return :moved(held.day)
@@ -235,7 +237,13 @@ fn Holding.locate(self, file: OriginalFile, original: Original) -> Held? {
 
   var lookalike: Held? = none
   for day in @days {
-    stat = @tree.stat("{day}/{file.path}") else continue
+    found = @tree.stat("{day}/{file.path}") catch e {
+      // No link is followed, so a sidecar that's behind one counts as being in another tree.
+      if e.reason is :link and names.is_sidecar(file.path) { continue }
+      fail e
+    }
+
+    stat = found else continue
     if stat.kind is not :file { continue }
 
     held = Held { day, path: file.path, is_certain: true }
@@ -348,11 +356,12 @@ spec fn was_found_held(file: OriginalFile) -> Bool {
   any Holding.locate(_, sought) returned some(held) { sought == file and held.is_certain }
 }
 
-// It's a sidecar that's neither still to move nor in the holding tree.
+// It's a sidecar that was found in neither tree, now or when its move was planned.
 spec fn was_missed(file: OriginalFile) -> Bool {
-  names.is_sidecar(file.path)
-    and Holding.stat_unmoved(_, file) returned none
-    and Holding.locate(_, file) returned none
+  file.was_gone
+    or (names.is_sidecar(file.path)
+      and Holding.stat_unmoved(_, file) returned none
+      and Holding.locate(_, file) returned none)
 }
 
 // The file was under this date as recorded, or it's a sidecar that was there with its picture.

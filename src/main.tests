@@ -1793,8 +1793,12 @@ test "whatever became of its sidecars, an original moves and comes back with tho
       expect read_file("held/{today}/{name}") == fates[at].contents
     }
 
-    expect rehearse_and_restore("--picture 1")
-      == prints(["restored     1", "1 restored, 0 in place, 0 stuck"])
+    deleted = [0, 1, 2, 3].filter(at => fates[at] is :deleted).map(at => sidecar_names[at])
+    missing = deleted.sorted().map(name => "missing      {name}\n").join("")
+    expect rehearse_and_restore("--picture 1") == prints(
+      ["{missing}restored     1", "1 restored, 0 in place, 0 stuck"],
+      exit_code: Int(not deleted.is_empty()),
+    )
     expect originals_now() == before and files_in("held") == ""
   })
 }
@@ -1814,6 +1818,14 @@ fn reject_after_edits() {
   remove_file("raw/quay/1.pp3")
   write_file("raw/quay/1.xmp", "keywords")
   write_file("raw/quay/1@square.xmp", "crop")
+}
+
+// What restore says of that original, since the deleted sidecar may be in another holding tree.
+fn restored_after_edits() -> CommandResult {
+  prints(
+    ["missing      quay/1.pp3", "restored     quay/1", "1 restored, 0 in place, 0 stuck"],
+    exit_code: 1,
+  )
 }
 
 test "a stuck original keeps its sidecars and its record" with scenarios {
@@ -1851,7 +1863,12 @@ test "a sidecar that's lost after the move is missed, and holds nothing back" wi
     remove_file("held/{today}/quay/1@square.xmp")
     expect run_command(apply).stdout.ends_with("0 moved to {today}, 1 moved earlier, 0 stuck\n")
     expect rehearse_and_restore("--picture quay/1") == prints(
-      ["missing      quay/1@square.xmp", "restored     quay/1", "1 restored, 0 in place, 0 stuck"],
+      [
+        "missing      quay/1.pp3",
+        "missing      quay/1@square.xmp",
+        "restored     quay/1",
+        "1 restored, 0 in place, 0 stuck",
+      ],
       exit_code: 1,
     )
   })
@@ -1880,7 +1897,7 @@ test "wherever apply is cut short, restore puts back all that it moved" with sce
     simulate(() => _ = run_command(apply))
 
     if originals_now() != before {
-      expect run_command("{restore} --picture quay/1").exit_code == 0
+      expect run_command("{restore} --picture quay/1") == restored_after_edits()
     }
 
     expect originals_now() == before
@@ -1900,9 +1917,8 @@ test "wherever apply is cut short, another run takes every sidecar, and its reco
     expect run_command(command).exit_code == 0
     scenarios.power_loss()
     expect files_in("raw") == "quay/2.CR2"
-    expect run_command(
-      "{restore.replace("batch.json", "filed/batch.json")} --picture quay/1"
-    ).exit_code == 0
+    expect run_command("{restore.replace("batch.json", "filed/batch.json")} --picture quay/1")
+      == restored_after_edits()
     expect originals_now() == before
   })
 }
@@ -1916,7 +1932,15 @@ test "a move that was cut short is finished with the sidecars as they are by the
     scenarios.move_clock(24h)
     expect run_command(apply).exit_code == 0
     expect files_in("held") == "{today}/quay/1.xmp 2027-03-02/quay/1.CR2 2027-03-02/quay/1.CR2.pp3"
-    expect rehearse_and_restore("--picture quay/1").exit_code == 0
+    expect rehearse_and_restore("--picture quay/1") == prints(
+      [
+        "missing      quay/1.pp3",
+        "missing      quay/1@square.xmp",
+        "restored     quay/1",
+        "1 restored, 0 in place, 0 stuck",
+      ],
+      exit_code: 1,
+    )
     expect files_in("raw/quay") == "1.CR2 1.CR2.pp3 1.xmp 2.CR2"
   })
 }
@@ -1933,7 +1957,7 @@ test "sidecars follow a picture that an older version moved before it was cut sh
     })
 
     expect run_command(apply).exit_code == 0 and files_in("raw") == "quay/2.CR2"
-    expect rehearse_and_restore("--picture quay/1").exit_code == 0
+    expect rehearse_and_restore("--picture quay/1") == restored_after_edits()
     expect originals_now() == before
   })
 }
@@ -1950,7 +1974,7 @@ test "a sidecar that has moved isn't forgotten for a different one of its name" 
 
     write_file("raw/quay/1.xmp", "keywords")
     expect run_command(apply).exit_code == 0 and files_in("raw") == "quay/2.CR2"
-    expect rehearse_and_restore("--picture quay/1").exit_code == 0
+    expect rehearse_and_restore("--picture quay/1") == restored_after_edits()
     expect read_file("raw/quay/1.xmp") == "keywords"
   })
 }
@@ -2359,5 +2383,40 @@ test "whichever trees it was moved to, and however far, all of an original comes
     for tree in [Tree.held, :second, :held] { restore_from(tree) }
     for part, contents in expected { expect read_file("raw/{part.path}") == contents }
     expect files_in("held") == "" and files_in("second") == ""
+  })
+}
+
+test "a new sidecar doesn't take the place of one whose picture has gone to another tree"
+    with scenarios {
+  with_tool(() => {
+    part_four_from_its_sidecar()
+    command = apply.replace("held", "second")
+    expect run_command(command).exit_code == 0
+    write_file("raw/quay/4.xmp", "blank")
+    expect run_command(command).stdout.ends_with(", 1 moved earlier, 0 stuck\n")
+
+    remove_file("raw/quay/4.xmp")
+    expect run_command("{restore.replace("held", "second")} --picture quay/4")
+      == prints([missed_four], exit_code: 1)
+    expect rehearse_and_restore("--picture quay/4") == prints([restored_four])
+  })
+}
+
+test "a sidecar that was gone, and is back before its picture moves, goes with it" with scenarios {
+  with_tool(() => {
+    reject_four()
+    scenarios.main_host().run_function(() => io.rename("raw/quay/4.xmp", "4.xmp"))
+    apply_as_far_as("raw/quay/4.CR2")
+    scenarios.main_host().run_function(() => io.rename("4.xmp", "raw/quay/4.xmp"))
+    expect run_command(apply).exit_code == 0
+    expect files_in("held/{today}/quay") == "4.CR2 4.xmp"
+  })
+}
+
+test "a link under a later date doesn't hide a held sidecar" with scenarios {
+  with_tool(() => {
+    part_four_from_its_sidecar()
+    scenarios.main_host().run_function(() => file_details.make_symlink("../out", "held/2027-03-02"))
+    expect rehearse_and_restore("--picture quay/4") == prints([restored_four])
   })
 }

@@ -274,6 +274,7 @@ pub spec fn records(file: OriginalFile, folder: Str, entry: io.Entry) -> Bool {
   file.path == (if folder == names.top { entry.name } else { "{folder}/{entry.name}" })
     and file.size == entry.stat.size
     and file.modified == entry.stat.modified
+    and not file.was_gone
 }
 
 // A file's picture is its name without the extension. A sidecar that adds an extension to another
