@@ -20,7 +20,7 @@ neither a picture nor clutter, such as `SHA256SUMS`.
 Where `4` has a picture, `4@square` is an original of its own only if it has one too, such as
 `4@square.tif`. Otherwise its previews and sidecars are `4`'s, and its other files, such as
 `4@square.xmp_original`, stay behind. Where `4` has no picture, as with `4.mov`, any file but a sidecar
-makes `4@square` an original.
+makes `4@square` an original. A record keeps the pairing that `send` gave it, even in an older version.
 
     # When the batch goes out
     cull send batch.json --previews outgoing --originals photos
@@ -82,8 +82,8 @@ after one of these:
 
 If any other recorded file has changed or vanished, or any file would replace a different one in the
 holding tree, the original is *stuck*, and its sidecars stay too. So is one whose picture has yet to
-move, if a held sidecar differs only in its time. An added file that isn't a sidecar stays behind, as
-does a sidecar that appears once all of its original has moved.
+move, if a held sidecar differs only in its time, until you put that back by hand. An added file that
+isn't a sidecar stays behind, as does a sidecar that appears once all of its original has moved.
 
 `apply` saves changed sidecars' names, sizes and times in the record before anything moves, so it
 needs to be able to write it.
@@ -185,11 +185,11 @@ defined in src/rules.stet.
 
 **Proved of the other commands:**
 - `send` lists each preview that it read under exactly one original. Given a folder's listing, that's
-  an original that the preview is named after, and it has all of that picture's files and no others.
+  an original that the preview is named after, and it has all the files of that name and no others.
   Whatever else is in the folder, a preview goes to the picture of its exact name if there is one, or
-  else to the picture that it's a crop of, if there is one.
-  A sidecar alone is never an original. No two originals share a file, given that no file's name
-  contains a slash. That isn't checked again when a record is read, so don't edit one by hand.
+  else to the picture that it's a crop of, if there is one. A sidecar alone is never an original.
+  No two originals share a file, given that no file's name contains a slash. That isn't checked again
+  when a record is read, so don't edit one by hand.
 - `send` records only pictures as previews. A record from before that rule may list other files.
 - `arrive` marks a preview as arrived exactly when a file had its path and its fingerprint, or it had
   arrived before, and changes nothing else in the shoots. Saving that is only tested.
