@@ -64,8 +64,8 @@ SPEC.md leaves these open, and the owner has agreed to each answer.
 - An added file that isn't a sidecar stays behind, and so do emptied folders. So does a sidecar that appears once all of its original has moved, even under the name of one that moved or was gone.
 - `apply` writes the record only if the sidecars of an original that's about to move have changed. If it can't, it stops, and nothing moves. If the move then fails, those sidecars stay recorded.
 - Sidecars move before their picture, in both directions.
-- A recorded sidecar is recognized whatever its size and time under any date where one of its original's other files is, so `apply` counts it as moved, or says to put it back. Under another date it's known like any file.
-- `restore` only calls a sidecar missing if its place is empty, and something else goes back. An original whose picture is in neither tree is stuck, so one that's split over two holding trees is restored from its picture's first.
+- A recorded sidecar is recognized whatever its size and time under any date that has a file of its original that isn't a sidecar, so `apply` counts it as moved, or says to put it back. Under another date it's known like any file.
+- `restore` only calls a sidecar missing if its place is empty, and something else goes back. A crop's sidecar isn't recorded until its picture is about to move, so it isn't missed if it was deleted before. An original whose picture is in neither tree is stuck, so one that's split over two holding trees is restored from its picture's first.
 - A file with the same bytes that's already in an original's place in the holding tree gets the recorded time, so that `restore` knows it.
 - The holding folder is named for the local date of the run. It may be on another disk, but neither it nor the originals may be inside the folder of previews.
 - An original that has left its place is known in the holding tree by its path, its size and its time, to within two seconds. If just the time differs, as when the tree was copied without times, a rejected original is stuck. That goes for a sidecar too, unless it's under its picture's date, and even if a different one has taken its place.

@@ -20,7 +20,7 @@ neither a picture nor clutter, such as `SHA256SUMS`.
 Where `4` has a picture, `4@square` is an original of its own only if it has one too, such as
 `4@square.tif`. Otherwise its previews and sidecars are `4`'s, and its other files, such as
 `4@square.xmp_original`, stay behind. Where `4` has no picture, as with `4.mov`, any file but a sidecar
-makes `4@square` an original. A record keeps the pairing that `send` gave it, even in an older version.
+makes `4@square` an original. A record from an older version keeps the pairing that it has.
 
     # When the batch goes out
     cull send batch.json --previews outgoing --originals photos

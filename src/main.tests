@@ -1793,7 +1793,8 @@ test "whatever became of its sidecars, an original moves and comes back with tho
       expect read_file("held/{today}/{name}") == fates[at].contents
     }
 
-    deleted = [0, 1, 2, 3].filter(at => fates[at] is :deleted).map(at => sidecar_names[at])
+    // The last is a crop's, which send doesn't record, so nothing misses it.
+    deleted = [0, 1, 2].filter(at => fates[at] is :deleted).map(at => sidecar_names[at])
     missing = deleted.sorted().map(name => "missing      {name}\n").join("")
     expect rehearse_and_restore("--picture 1") == prints(
       ["{missing}restored     1", "1 restored, 0 in place, 0 stuck"],
