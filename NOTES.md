@@ -1,10 +1,5 @@
 # Notes
 
-## Open questions
-- **What if a sidecar is rewritten, and isn't under its picture's date?** That takes an `apply` that stops before the picture, and a sidecar that's saved as it moves or in the holding tree. Unless the picture follows on the same day, it looks like another picture's, so for now it stays held, against rule 12. `restore` calls it missing if it puts the picture back.
-- **Should a stray file split off the crop of an original that has no picture?** For now `4@square.xmp_original` beside `4.mov` does, since such originals are to work as before. So `4` can move though that crop came back, against rule 1.
-- **Should `restore` stay quiet about a sidecar that was simply deleted before its picture moved?** That looks just like one that went to another holding tree, so for now it's missing too, with exit 1.
-
 ## Settled questions
 SPEC.md leaves these open, and the owner has agreed to each answer.
 
@@ -29,7 +24,7 @@ SPEC.md leaves these open, and the owner has agreed to each answer.
 - **Is an interrupted move finished under its first date?** No, so a picture's files can end up under two dates.
 
 ## Rules that must always hold
-1. An original stays if any of its previews survives anywhere in the returned folder, under any name, whatever stray files are beside it.
+1. An original stays if any of its previews survives anywhere in the returned folder, under any name, whatever stray files are beside it. This is subject to README.md's limits under "Mistaken originals": a stray file beside an original that has no picture, such as `4.mov`, and originals that swap names.
 2. An original is never rejected if one of its previews didn't reach the editor.
 3. Nothing in a missing shoot moves until a person confirms that shoot. A shoot is missing unless one of its previews is found for certain directly in its own folder, under any name. So a shoot waits if a copy in order of name broke off before its folder, wherever the editor put her favorites.
 4. Nothing in an abruptly missing tail moves until a person confirms that tail. So if a copy in either order of names loses the last three or more delivered previews of a shoot, by the names that they went out under, and they survive nowhere, none of their originals moves unasked.
@@ -39,8 +34,8 @@ SPEC.md leaves these open, and the owner has agreed to each answer.
 8. `restore` never loses or overwrites a file, and moves only the chosen originals' recorded files. The record marks them all as spared before anything moves.
 9. No `apply` with that record moves a spared original until it's released.
 10. Sparing one original changes no other's verdict, so it never makes another move.
-11. An original that moves leaves none of its sidecars behind.
-12. Whatever `apply` has moved, `restore` can put back, even if either was cut short. So the record lists each sidecar, with the size and time that it has now, before it moves, and only drops one for another of its name.
+11. An original that moves leaves none of its sidecars behind. This is subject to README.md's limits under "Sidecars that stay behind", which are those added during the run and near sidecars, and to the stray file of rule 1.
+12. Whatever `apply` has moved, `restore` can put back, even if either was cut short. So the record lists each sidecar, with the size and time that it has now, before it moves, and only drops one for another of its name. This is subject to README.md's limits under "Sidecars that stay held", such as a rewritten one under another date, and under "The two trees": lost times, a linked dated folder, and one holding tree for two copies of the originals.
 
 ## Other rules that a user would notice
 - `send` records nothing if a preview is empty, is a link, has no original or isn't a picture, and never replaces a record. A file gets the first of those refusals that applies, and a record that exists is reported instead of files that only aren't pictures. An original that has no preview is no part of the batch.

@@ -115,6 +115,8 @@ tail holds back the other deletions even if all of it is spared.
 
 ## Limits
 
+### Failed copies
+
 Tails are looked for in two orders of names: byte by byte, as in rsync, and a file manager's, where
 `IMG_9` comes before `IMG_10` and `a` before `Z`. But the returned folder can't reveal every failed
 copy. These can look just like her deletions, and cost her keepers unasked:
@@ -125,21 +127,63 @@ copy. These can look just like her deletions, and cost her keepers unasked:
 - A tail that's under three previews once the favorites that are found in another folder are left out.
 - A folder of favorites that's lost when nothing else is.
 
-So when a copy may have failed, repeat it before you run `apply`.
+Confirming a shoot whose folder was renamed also confirms a failed copy of it, since no tail is
+looked for there. So when a copy may have failed, repeat it before you run `apply`.
 
-`apply` looks for sidecars once, before its first move. One that's added while it runs stays behind,
-and one that's rewritten before its turn makes its original stuck until the next run. Sidecars move
-before their picture, so a crash or a full disk can part them until `apply` or `restore` is run.
+### Mistaken originals
 
-`restore` leaves these sidecars held:
+- A stray file beside `4.mov` can make it move although its crop came back. `4.mov` isn't a picture,
+  so even a backup such as `4@square.xmp_original` makes `4@square` an original of its own, which
+  then takes the crop's preview and its sidecars.
+- Nothing notices originals of one size and time that swap names, so the one that she kept can move.
+- Nothing notices a preview that was cut short before `send`, unless it's empty. If she deletes it
+  because it won't open, its original moves.
+
+### Sidecars that stay behind
+
+- `apply` looks for sidecars once, before its first move. One that's added while it runs stays behind,
+  and one that's rewritten before its turn makes its original stuck until the next run.
+- Near sidecars, such as `._4.CR2` and `4.cr2.pp3` beside `4.CR2`, stay behind with no warning.
+- Sidecars move before the rest of their original, so a crash or a full disk can part them until
+  `apply` or `restore` is run.
+
+### Sidecars that stay held
+
+`restore` leaves these sidecars in the holding tree:
 
 - One that the record never listed, as when it was added in the holding tree or by another batch.
-- One that was replaced before its picture went to another holding tree, or while it was behind a link.
-- One that was rewritten as it moved or afterwards, and isn't under the same date as its picture.
+- One that was replaced before the rest of its original went to another holding tree, or while it was
+  behind a link.
+- One that was rewritten as it moved or afterwards, and isn't under the same date as the rest of its
+  original. That takes an `apply` that stopped between the two, and was finished on a later day or
+  not at all. `restore` calls the sidecar missing if it puts the rest back.
 
-The holding tree's disk has to keep files' times. If it doesn't, a second `apply` calls the originals
-that the first one moved stuck. A move to another disk keeps neither a file's owner nor its extended
-attributes.
+A sidecar that was simply deleted before its original moved looks just like one that went to another
+holding tree. So `restore` calls it missing too, and exits with 1.
+
+### The two trees
+
+- `restore` moves files into whatever folder is given as `--originals`, even an empty mount point.
+- One holding tree can't serve two copies of the originals. If the same file moves out of both on one
+  day, it's held once, and only one of the two gets it back.
+- A dated folder that's a link isn't followed. It can make originals stuck, even those that are held
+  under an earlier date, or stop a command with an error.
+- The holding tree's disk has to keep files' times. If it doesn't, a second `apply` calls the originals
+  that the first one moved stuck. Originals that were copied without their times after `send` are
+  stuck too, since they seem to have changed.
+- A move to another disk keeps a file's contents, its times and the permissions that the umask allows,
+  but neither its owner nor its extended attributes. If the copy is killed, it can leave a hidden
+  partial file.
+- A preview that turns up after its held original was deleted gets no warning. The original counts
+  as kept.
+
+### Names and speed
+
+- A laptop that respells accents, as a Mac may, makes those previews missing at `arrive`, so their
+  originals are never rejected.
+- The report escapes a name that isn't UTF-8 or has an invisible character, as in `caf\x{e9}`. An
+  option has to be given that name in its raw form, such as `$'caf\351'` in bash.
+- `restore --returned` can take minutes with a huge batch and hundreds of dated folders.
 
 ## How far it's checked
 
