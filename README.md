@@ -1,56 +1,111 @@
 # cull
 
-An editor rejects pictures by deleting their previews. `cull` works out which originals she really
-rejected, and moves them to a dated holding tree. Previews that were renamed, moved, never delivered
-or lost in a failed copy don't count as rejections.
+At a stock photography agency, an editor rejects pictures by deleting their small previews on her
+laptop. `cull` carries those deletions over to the large originals. It records a batch of previews as
+it goes out, compares the folder that comes back with that record, and moves the rejected originals to
+a dated holding tree, from which they can be put back.
 
-Build it with `stet release -o out/cull`.
+A preview that was renamed, moved or never delivered isn't a rejection. Where previews seem to have
+been lost in a failed copy, `cull` asks before it moves anything.
 
-## Using it
+The rules that decide which originals move are proved, and so is the rule that a file is only removed
+once an equal copy is safe. Reading folders, telling files by their names, the report, and what a crash
+leaves on disk are only tested. [How far it's checked](#how-far-its-checked) gives the exact terms,
+and [Limits](#limits) says what `cull` can't notice.
 
-The folder of previews mirrors the tree of originals. `quay/IMG_1.jpg` and the crop
-`quay/IMG_1@square.jpg` both show `quay/IMG_1.CR2`, whose sidecars go wherever it goes. Each folder
-is a shoot. A batch's record is one JSON file, which every command needs.
+It runs on Linux. Build it with `stet release -o out/cull`, and put `out` on your `PATH`.
 
-A *picture* is a file that ends in one of these, in either case, and isn't clutter like `._IMG_1.jpg`:
-jpg, jpeg, png, gif, bmp, webp, avif, heic, heif, jxl, tif, tiff, psd, psb, dng, crw, cr2, cr3, nef,
-nrw, arw, raf, orf, rw2, pef, srw, x3f, iiq, 3fr, fff. `send` refuses a file among the previews that's
-neither a picture nor clutter, such as `SHA256SUMS`.
+## An example
 
-Where `4` has a picture, `4@square` is an original of its own only if it has one too, such as
-`4@square.tif`. Otherwise its previews and sidecars are `4`'s, and its other files, such as
-`4@square.xmp_original`, stay behind. Where `4` has no picture, as with `4.mov`, any file but a sidecar
-makes `4@square` an original. A record from an older version keeps the pairing that it has.
+Start in an empty folder. Make four originals, a file of keywords for one of them, and a preview of
+each. The folder of previews mirrors the tree of originals. Any contents will do here, so long as no
+two previews are alike.
 
-    # When the batch goes out
-    cull send batch.json --previews outgoing --originals photos
+```sh
+mkdir -p photos/quay outgoing/quay
+for n in 1 2 3 4; do
+  echo "original $n" > photos/quay/IMG_$n.CR2
+  echo "preview $n" > outgoing/quay/IMG_$n.jpg
+done
+echo "keywords" > photos/quay/IMG_2.xmp
+```
 
-    # On the editor's copy, before she deletes anything
-    cull arrive batch.json --received laptop
+Run `send` when the batch goes out. It writes the batch's record, a JSON file that every other command
+needs. Then run `arrive` on the editor's copy, before she deletes anything.
 
-    # When it comes back: look first, and then move
-    cull review batch.json --returned returned
-    cull apply batch.json --returned returned --originals photos --holding holding
+```sh
+cull send batch.json --previews outgoing --originals photos
+cp -r outgoing laptop
+cull arrive batch.json --received laptop
+```
 
-`apply` prints the same report as `review`, and then moves what's rejected, so `photos/quay/IMG_2.CR2`
-becomes `holding/2027-01-08/quay/IMG_2.CR2`. It's safe to run again, even after a crash.
+```text
+recorded 4 previews of 4 originals in 1 shoot
+4 of 4 previews arrived
+```
 
-    waiting      pier/IMG_1
-    traced       quay/IMG_1.jpg is now picks/cover.jpg
-    waiting      quay/IMG_2
-    undelivered  quay/IMG_3
-    confirm      all of pier is missing. If she deleted it, add --confirm-shoot=pier
-    confirm      the other deletions wait, as a failed copy may have lost her favorites. To reject them anyway, add --partial
-    2 kept, 1 undelivered, 2 waiting, 0 rejected
-    0 moved to 2027-01-08, 0 moved earlier, 0 stuck
+The editor deletes one preview, and renames another. When her folder comes back, `review` says what
+she rejected, and changes nothing.
 
-An original is *waiting* when its previews may have been lost and not deleted. Copy the folder
-again, or ask the editor and add an option to `review` or `apply`. Each `--confirm` can be repeated.
+```sh
+rm laptop/quay/IMG_2.jpg
+mv laptop/quay/IMG_1.jpg laptop/quay/cover.jpg
+cull review batch.json --returned laptop
+```
+
+```text
+traced       quay/IMG_1.jpg is now quay/cover.jpg
+rejected     quay/IMG_2
+3 kept, 0 undelivered, 0 waiting, 1 rejected
+```
+
+`apply` prints the same report, and then moves what's rejected to a folder that's named for today's
+date. It's safe to run again, even after a crash.
+
+```sh
+cull apply batch.json --returned laptop --originals photos --holding holding
+ls holding/*/quay/*
+```
+
+```text
+traced       quay/IMG_1.jpg is now quay/cover.jpg
+rejected     quay/IMG_2
+3 kept, 0 undelivered, 0 waiting, 1 rejected
+1 moved to 2027-01-09, 0 moved earlier, 0 stuck
+holding/2027-01-09/quay/IMG_2.CR2
+holding/2027-01-09/quay/IMG_2.xmp
+```
+
+If that original is wanted after all, `restore` puts it back, and `apply` leaves it alone from then on.
+
+```sh
+cull restore batch.json --originals photos --holding holding --picture quay/IMG_2
+ls photos/quay/IMG_2.*
+```
+
+```text
+restored     quay/IMG_2
+1 restored, 0 in place, 0 stuck
+photos/quay/IMG_2.CR2
+photos/quay/IMG_2.xmp
+```
+
+Every command exits with 0 when all is done, 1 when something needs a person, and 2 after an error.
+
+## When an original waits
+
+An original is *kept* if any of its previews came back, anywhere in the folder and under any name.
+Otherwise it's *undelivered* if one of them never reached the editor, and it stays too.
+
+It's *waiting* when its previews may have been lost and not deleted. The report then says what's wrong,
+and which option to add. Copy the folder again, or ask the editor and add that option to `review` or
+`apply`. Each `--confirm` can be repeated. A *shoot* is a folder that directly holds previews, and the
+one at the top is named `.`.
 
 | What's wrong | What waits | To go ahead |
 |-|-|-|
 | None of a shoot's previews is directly in its own folder | That shoot | `--confirm-shoot SHOOT` |
-| The last three or more previews of a shoot, or of the batch, are missing | That tail | `--confirm-tail SHOOT` |
+| The last three or more delivered previews of a shoot, or of the batch, are missing | That tail | `--confirm-tail SHOOT` |
 | A file matches no preview, and could be one that was edited, cut short or zipped | Every rejection | `--confirm-file PATH`, for a file, a folder or `.` |
 | An original waits for its shoot or its tail, so the copy may have lost her favorites too | Every other rejection | Confirm that shoot or tail, or `--partial` |
 
@@ -61,57 +116,72 @@ A preview that's found only outside its shoot's folder keeps its original, but s
 far the copy got. So a shoot whose folder was renamed needs `--confirm-shoot` too, under its old name.
 It looks just like a folder of favorites from a shoot that the copy never reached.
 
-If an unknown file does show one of the pictures, give it that preview's name, and the original stays.
+If an unknown file does show one of the originals, give it that preview's name, and the original stays.
 
-The exit code is 0 when all is done, 1 when something needs a person, and 2 after an error.
+## Putting originals back
 
-## Which sidecars move
+`restore` has three ways to choose originals. `--picture` takes an original's name in the report, and
+`--shoot` takes all of a shoot's originals, without its subfolders. Both can be repeated. `--returned`
+takes a folder of previews, and adds each held original that a preview there keeps.
+
+If one of an original's files can't go back, the original is *stuck*, and none of them moves. An
+original with nothing to put back is *in place*. After a crash or a failing disk, run `restore` again.
+With `--dry-run`, it prints the same and changes nothing.
+
+Every chosen original is *spared*, so `apply` leaves it alone until it's released, as by
+`cull release batch.json --picture quay/IMG_2`. `release` takes `--shoot` too. A missing shoot or tail
+holds back the other deletions even if all of it is spared.
+
+## Which files make up an original
+
+Files whose names differ only in their extension are one *original*, and they stay or move together.
+The preview `quay/4.jpg` and the crop `quay/4@square.jpg` both show the original `quay/4`, whose files
+might be `4.CR2`, `4.JPG` and `4.xmp`. There are three words for such files:
+
+- A *sidecar* only says something about an original. It's a regular file, and not a link, that ends in
+  `.xmp`, `.txt`, `.json`, `.aae`, `.acr`, `.arp`, `.dop`, `.on1` or `.pp3`, in either case.
+- A *main file* is any other, such as `4.CR2` or `4.mov`. Every original has at least one.
+- A *picture* is a file that ends in one of these, in either case, and isn't clutter like `._4.jpg`:
+  jpg, jpeg, png, gif, bmp, webp, avif, heic, heif, jxl, tif, tiff, psd, psb, dng, crw, cr2, cr3, nef,
+  nrw, arw, raf, orf, rw2, pef, srw, x3f, iiq, 3fr, fff.
+
+`send` refuses a file among the previews that's neither a picture nor clutter, such as `SHA256SUMS`.
+
+Where `4` has a picture, `4@square` is an original of its own only if it has one too, such as
+`4@square.tif`. Otherwise its previews and sidecars are `4`'s, and its other files, such as
+`4@square.xmp_original`, stay behind. Where `4` has no picture, as with `4.mov`, any file but a sidecar
+makes `4@square` an original. A record from an older version keeps the pairing that it has.
+
+### Which sidecars move
 
 A rejected original takes the sidecars that are beside it when `apply` runs, whatever was there at
 `send`. They may have been rewritten or added. One that's in neither tree, or only behind a link, is no
 obstacle. It stays in the record, since an earlier run may have moved it to another holding tree.
 
-A sidecar is a regular file, and not a link, that ends in `.xmp`, `.txt`, `.json`, `.aae`, `.acr`,
-`.arp`, `.dop`, `.on1` or `.pp3`, in either case. Those of `quay/4.CR2` are in `quay`, and are named
-after one of these:
+The sidecars of `quay/4` are in `quay`, and are named after one of these:
 
-- The picture, as `4.xmp`.
-- One of its files, as `4.CR2.pp3`.
-- A crop, as `4@square.xmp`, whether or not that crop went out. But if there's a picture such as
-  `4@square.tif` among the originals, that's an original of its own, and keeps its sidecars.
+- The original, as `4.xmp` is.
+- One of its files, as `4.CR2.pp3` is.
+- A crop, as `4@square.xmp` is, whether or not that crop went out. But if `4@square` is an original of
+  its own, in the batch or not, it keeps its sidecars.
 
-If any other recorded file has changed or vanished, or any file would replace a different one in the
-holding tree, the original is *stuck*, and its sidecars stay too. So is one whose picture has yet to
-move, if a held sidecar differs only in its time, until you put that back by hand. An added file that
+If a recorded main file has changed or vanished, or any file would replace a different one in the
+holding tree, the original is stuck, and its sidecars stay too. If its main files have yet to move, and
+a held sidecar differs only in its time, it's stuck until you put that back by hand. An added file that
 isn't a sidecar stays behind, as does a sidecar that appears once all of its original has moved.
 
 `apply` saves changed sidecars' names, sizes and times in the record before anything moves, so it
 needs to be able to write it.
 
-## Putting originals back
+### Which sidecars go back
 
-    cull restore batch.json --originals photos --holding holding --picture quay/IMG_2
-    cull restore batch.json --originals photos --holding holding --returned favorites --dry-run
-    cull release batch.json --shoot quay
+A recorded sidecar that's held under the same date as one of its original's main files goes back as it
+is now, so it may be keyworded in the holding tree. A different file in a held sidecar's old place
+makes its original stuck, until you remove one of the two.
 
-`--picture` chooses an original by its name in the report, and `--shoot` all of a shoot's, without
-its subfolders. Both can be repeated. `restore --returned` adds each held original that a preview in
-that folder keeps. If one of an original's files can't go back, it's stuck and none of them moves.
-After a crash or a failing disk, run it again. `--dry-run` prints the same, and changes nothing.
-
-A recorded sidecar that's held under the same date as its picture goes back as it is now, so it may be
-keyworded in the holding tree. One that's in neither tree doesn't hold the rest back. `restore` names
-it, and exits with 1:
-
-    missing      quay/4.xmp
-    restored     quay/4
-
-If it went to another holding tree, run `restore` again with that one, now that the picture is back.
-An original with nothing to put back is in place. A different file in a held sidecar's old place makes
-its original stuck, until you remove one of the two.
-
-Every chosen original is *spared*, so `apply` leaves it alone until `release`. A missing shoot or
-tail holds back the other deletions even if all of it is spared.
+A sidecar that's in neither tree doesn't hold the rest back. `restore` names it in a `missing` line,
+and exits with 1. If it went to another holding tree, run `restore` again with that one, now that the
+main files are back.
 
 ## Limits
 
@@ -213,12 +283,12 @@ defined in src/rules.stet.
 - An original that still has to move takes all the sidecars that were found for it, and no other file
   that wasn't recorded. Finding them is only tested, so it isn't proved that none is left behind.
 - A file is only ever dropped from an original's files if it's a sidecar, and one of its name is beside
-  the picture. If it was found in the holding tree, even with another time, the two have to have the
+  the original. If it was found in the holding tree, even with another time, the two have to have the
   same bytes. That it's found whenever it's there is only tested.
 - If an original's sidecars have changed, none of its files moves until the record has been saved.
   What's saved, and that `restore` can then put everything back, are only tested.
 - When a move succeeds, each of the original's files was moved, or one with its path, size and time
-  was in the holding tree already. A sidecar may instead have been held under its picture's date, or
+  was in the holding tree already. A sidecar may instead have been held under a main file's date, or
   been found in neither tree, by this run or an earlier one. Telling whether a file has left its old
   place, and so whether an original still has to move, is only tested.
 - A file is only ever renamed or copied to its old path under the run's date in the holding tree, by
@@ -247,7 +317,7 @@ defined in src/rules.stet.
 **Checked on every call:**
 - Just before an original starts to move, its files' sizes and times are compared with the record. A
   file that's rewritten after that can still move. `restore` then only recognizes it if it's a sidecar
-  that's under its picture's date.
+  that's under a main file's date.
 - A folder of previews is listed again after it's read, to see that it hasn't changed.
 
 **Only tested:**
