@@ -23,24 +23,30 @@ fn with_tool(scene: fn()) { scenarios.run(main, autostart: false, scene) }
 
 // Makes an original and a preview for each name, such as "quay/1", or a further crop for
 // "quay/1@b".
-fn export(pictures: Str) {
-  for name in pictures.words() {
+fn export(names: Str) {
+  for name in names.words() {
     original = name.cut('@').0
     write_file("raw/{original}.CR2", "raw {original}")
     write_file("out/{name}.jpg", "preview {name}")
   }
 }
 
-fn copy_to_laptop(pictures: Str) {
-  for name in pictures.words() { write_file("laptop/{name}.jpg", "preview {name}") }
+fn copy_to_laptop(names: Str) {
+  for name in names.words() { write_file("laptop/{name}.jpg", "preview {name}") }
 }
 
 // Sends a batch, all of which arrives.
-fn deliver(pictures: Str) {
-  export(pictures)
+fn deliver(names: Str) {
+  export(names)
   expect run_command(send).exit_code == 0
-  copy_to_laptop(pictures)
+  copy_to_laptop(names)
   expect run_command(arrive).exit_code == 0
+}
+
+// Sends what has been exported, and records that all of it arrived. It puts nothing on the laptop.
+fn deliver_as_exported() {
+  expect run_command(send).exit_code == 0
+  expect run_command("arrive batch.json --received out").exit_code == 0
 }
 
 fn rename(from: Str, to: Str) {
@@ -66,22 +72,49 @@ fn files_in(folder: Str) -> Text {
 }
 
 // Only a folder that exists can be mounted.
-fn hold_on_another_disk() {
-  scenarios.main_host().run_function(() => io.make_folders("held"))
-  scenarios.main_host().edit_disk(disk => disk.mount("held"))
+fn hold_on_another_disk(tree: Str = "held") {
+  make_folders("./{tree}")
+  scenarios.main_host().edit_disk(disk => disk.mount(tree))
 }
 
-fn delete(pictures: Str) {
-  for name in pictures.words() { remove_file("laptop/{name}.jpg") }
+fn make_folders(path: Path) {
+  scenarios.main_host().run_function(() => io.make_folders(path))
 }
+
+fn make_link(target: Path, at: Path) {
+  scenarios.main_host().run_function(() => file_details.make_symlink(target, at))
+}
+
+fn move_on_disk(from: Path, to: Path) {
+  scenarios.main_host().run_function(() => io.rename(from, to))
+}
+
+fn remove_tree(path: Path) {
+  scenarios.main_host().run_function(() => io.remove_tree(path))
+}
+
+fn set_mode(path: Path, mode: Int) {
+  scenarios.main_host().run_function(() => file_details.chmod(path, mode))
+}
+
+fn delete(names: Str) {
+  for name in names.words() { remove_file("laptop/{name}.jpg") }
+}
+
+fn read_record() -> Batch { json.decode<Batch>(read_file("batch.json") else "") }
 
 // Lists each recorded original as its files and then its previews.
 fn recorded() -> List<Text> {
-  saved = json.decode<Batch>(read_file("batch.json") else "")
+  saved = read_record()
   saved.shoots.flat_map(shoot => shoot.originals).map(original => {
     files = original.files.map(file => file.path).join(" ")
     "{files} <- {original.previews.map(preview => preview.path).join(" ")}"
   })
+}
+
+// A send that names these unusable previews, and stops.
+fn refuses_to_send(flaws: [Str]) -> CommandResult {
+  refuses("{flaws.join("\ncull: ")}\ncull: nothing was recorded")
 }
 
 test "send ties crops and sidecars to their original" with scenarios {
@@ -89,8 +122,7 @@ test "send ties crops and sidecars to their original" with scenarios {
     export("quay/1 quay/1@square quay/1-2 top")
     for name in ["1.JPG", "1.xmp", "1.CR2.xmp", "unsent.CR2"] { write_file("raw/quay/{name}", "x") }
     write_file("out/quay/.DS_Store", "x")
-    expect run_command(send)
-      == CommandResult { stdout: "recorded 4 previews of 3 originals in 2 shoots\n" }
+    expect run_command(send) == prints(["recorded 4 previews of 3 originals in 2 shoots"])
     expect recorded() == [
       "top.CR2 <- top.jpg",
       "quay/1-2.CR2 <- quay/1-2.jpg",
@@ -116,17 +148,12 @@ test "send records nothing if a preview is unusable" with scenarios {
     remove_file("raw/quay/3.CR2")
     write_file("raw/quay/3.xmp", "only a sidecar")
     write_file("out/stray/1.jpg", "x")
-    expect run_command(send) == CommandResult {
-      exit_code: 2,
-      stderr: """
-        cull: quay/1_square.jpg has no original
-        cull: quay/2.jpg is empty
-        cull: quay/3.jpg has no original
-        cull: stray/1.jpg has no original
-        cull: nothing was recorded
-
-        """,
-    }
+    expect run_command(send) == refuses_to_send([
+      "quay/1_square.jpg has no original",
+      "quay/2.jpg is empty",
+      "quay/3.jpg has no original",
+      "stray/1.jpg has no original",
+    ])
 
     expect read_file("batch.json") is none
   })
@@ -135,10 +162,8 @@ test "send records nothing if a preview is unusable" with scenarios {
 test "send never replaces a record, or takes originals for previews" with scenarios {
   with_tool(() => {
     export("quay/1")
-    expect run_command("send batch.json --previews raw --originals raw") == CommandResult {
-      exit_code: 2,
-      stderr: "cull: the originals can't be inside the folder of previews\n",
-    }
+    expect run_command("send batch.json --previews raw --originals raw")
+      == refuses("the originals can't be inside the folder of previews")
 
     write_file("batch.json", "earlier")
     expect run_command(send).exit_code == 2
@@ -153,22 +178,21 @@ test "a preview arrives only whole and in its place, and then stays arrived" wit
     copy_to_laptop("quay/1")
     write_file("laptop/quay/2.jpg", "prev")
     write_file("laptop/quay/.3.jpg.Xq9z", "preview quay/3")
-    expect run_command(arrive) == CommandResult {
+    expect run_command(arrive) == prints(
+      ["damaged      quay/2.jpg", "missing      quay/3.jpg", "1 of 3 previews arrived"],
       exit_code: 1,
-      stdout: "damaged      quay/2.jpg\nmissing      quay/3.jpg\n1 of 3 previews arrived\n",
-    }
+    )
 
     delete("quay/1")
     copy_to_laptop("quay/2 quay/3")
-    expect run_command(arrive) == CommandResult { stdout: "3 of 3 previews arrived\n" }
+    expect run_command(arrive) == prints(["3 of 3 previews arrived"])
   })
 }
 
 test "a missing or damaged record is reported and left alone" with scenarios {
   with_tool(() => {
     copy_to_laptop("quay/1")
-    expect run_command(arrive)
-      == CommandResult { exit_code: 2, stderr: "cull: batch.json: no such file or folder\n" }
+    expect run_command(arrive) == refuses("batch.json: no such file or folder")
 
     write_file("batch.json", "\{")
     result = run_command(arrive)
@@ -271,8 +295,7 @@ test "one of two identical previews keeps both originals" with scenarios {
   with_tool(() => {
     export("quay/1 quay/2")
     write_file("out/quay/1.jpg", "preview quay/2")
-    expect run_command(send).exit_code == 0
-    expect run_command("arrive batch.json --received out").exit_code == 0
+    deliver_as_exported()
     copy_to_laptop("quay/2")
     expect run_command(review) == prints([
       "traced       quay/1.jpg may be quay/2.jpg",
@@ -286,10 +309,8 @@ test "an original isn't rejected if any of its previews never arrived" with scen
     export("quay/1 quay/2 quay/2@b quay/3")
     expect run_command(send).exit_code == 0
     copy_to_laptop("quay/2 quay/3")
-    expect run_command(review) == CommandResult {
-      exit_code: 2,
-      stderr: "cull: no preview of this batch is recorded as having reached the editor\n",
-    }
+    expect run_command(review)
+      == refuses("no preview of this batch is recorded as having reached the editor")
 
     expect run_command(arrive).exit_code == 1
     delete("quay/2")
@@ -306,9 +327,8 @@ test "a part of the returned folder that can't be read stops the review" with sc
     deliver("quay/1 quay/2")
     rename("quay/1.jpg", "picks/1.jpg")
     denied: Path = each("laptop/picks", "laptop/picks/1.jpg")
-    scenarios.main_host().run_function(() => file_details.chmod(denied, 0))
-    expect run_command(review)
-      == CommandResult { exit_code: 2, stderr: "cull: {denied.display()}: access is denied\n" }
+    set_mode(denied, 0)
+    expect run_command(review) == refuses("{denied.display()}: access is denied")
   })
 }
 
@@ -329,7 +349,7 @@ test "a wholly missing shoot waits for its own confirmation" with scenarios {
     )
 
     expect run_command("{review} --confirm-shoot peir")
-      == CommandResult { exit_code: 2, stderr: "cull: this batch has no shoot named peir\n" }
+      == refuses("this batch has no shoot named peir")
   })
 }
 
@@ -423,8 +443,7 @@ test "a duplicate in another shoot doesn't hide that a shoot is missing" with sc
   with_tool(() => {
     export("pier/1 pier/2 quay/1")
     write_file("out/pier/2.jpg", "preview quay/1")
-    expect run_command(send).exit_code == 0
-    expect run_command("arrive batch.json --received out").exit_code == 0
+    deliver_as_exported()
     copy_to_laptop("quay/1")
     expect run_command(review) == prints(
       lines: [
@@ -443,8 +462,7 @@ test "of two identical previews, only one at its own path shows that a shoot cam
   with_tool(() => {
     export("pier/1 pier/2 quay/1")
     write_file("out/pier/2.jpg", "preview quay/1")
-    expect run_command(send).exit_code == 0
-    expect run_command("arrive batch.json --received out").exit_code == 0
+    deliver_as_exported()
     write_file("laptop/pier/cover.jpg", "preview quay/1")
     expect judged("waiting") == "pier/1"
 
@@ -924,11 +942,7 @@ test "an original that has changed, vanished or would replace a file stays whole
     for name in ["1", "2", "3"] { write_file("raw/quay/{name}.xmp", "sidecar") }
     deliver("quay/1 quay/2 quay/3 quay/4 quay/5")
     delete("quay/1 quay/2 quay/3 quay/4")
-    scenarios.main_host().run_function(() => {
-      later = system.FileTime.from_seconds(2_000_000_000)
-      file_details.set_times("raw/quay/1.CR2", later, later)
-    })
-
+    set_time("raw/quay/1.CR2", system.FileTime.from_seconds(2_000_000_000))
     remove_file("raw/quay/2.CR2")
     write_file("held/{today}/quay/3.xmp", "another")
 
@@ -950,11 +964,9 @@ test "another file isn't taken for an original, in its place or in the holding t
   with_tool(() => {
     deliver("quay/1 quay/2 quay/3 quay/4")
     delete("quay/1 quay/2 quay/3")
-    scenarios.main_host().run_function(() => {
-      sent_at = io.open("raw/quay/1.CR2").stat().modified
-      io.save("raw/quay/1.CR2", "a longer file with the same time")
-      file_details.set_times("raw/quay/1.CR2", sent_at, sent_at)
-    })
+    sent_at = time_of("raw/quay/1.CR2")
+    write_file("raw/quay/1.CR2", "a longer file with the same time")
+    set_time("raw/quay/1.CR2", sent_at)
 
     for name in ["2", "3"] { remove_file("raw/quay/{name}.CR2") }
     write_file("held/2027-02-01/quay/2.CR2", "from another batch")
@@ -1008,8 +1020,7 @@ test "a held original is known if its time was rounded, and pointed out if that 
   with_tool(() => {
     export("quay/1 quay/2")
     set_time("raw/quay/1.CR2", system.FileTime.from_seconds(1_000_000_000, 500))
-    expect run_command(send).exit_code == 0
-    expect run_command("arrive batch.json --received out").exit_code == 0
+    deliver_as_exported()
     copy_to_laptop("quay/2")
     expect run_command(apply).exit_code == 0
 
@@ -1092,10 +1103,8 @@ test "once every doubt is settled, just the deleted pictures' files move" (edits
 test "the holding tree can't be in the returned folder" with scenarios {
   with_tool(() => {
     deliver("quay/1 quay/2")
-    expect run_command(apply.replace("held", "laptop/held")) == CommandResult {
-      exit_code: 2,
-      stderr: "cull: the holding tree can't be inside the folder of previews\n",
-    }
+    expect run_command(apply.replace("held", "laptop/held"))
+      == refuses("the holding tree can't be inside the folder of previews")
   })
 }
 
@@ -1143,10 +1152,8 @@ test "an original isn't taken for its own copy" with scenarios {
   with_tool(() => {
     deliver("quay/1 quay/2")
     delete("quay/1")
-    scenarios.main_host().run_function(() => {
-      io.make_folders("held")
-      io.rename("raw", "held/{today}")
-    })
+    make_folders("held")
+    move_on_disk("raw", "held/{today}")
 
     expect run_command(apply.replace("raw", "held/{today}")).exit_code == 1
     expect files_in("held/{today}") == "quay/1.CR2 quay/2.CR2"
@@ -1171,9 +1178,9 @@ test "a preview that turns up after its original has moved is pointed out" with 
 }
 
 // Marks originals in the record, and moves nothing.
-fn spare(pictures: Str) {
-  var sent = json.decode<Batch>(read_file("batch.json") else "")
-  for name in pictures.words() { sent.spared.add(name) }
+fn spare(names: Str) {
+  var sent = read_record()
+  for name in names.words() { sent.spared.add(name) }
   write_file("batch.json", sent.encode())
 }
 
@@ -1333,13 +1340,12 @@ const sent_time = system.FileTime.from_seconds(1_100_000_000, 500)
 const rounded_time = system.FileTime.from_seconds(1_100_000_002)
 
 // Moves quay/1, which has a sidecar, and quay/2 to the holding tree. quay/3 stays.
-fn reject_two(is_on_another_disk: Bool = false) {
+fn apply_to_quay_1_and_2(is_on_another_disk: Bool = false) {
   if is_on_another_disk { hold_on_another_disk() }
   export("quay/1 quay/2 quay/3")
   write_file("raw/quay/1.xmp", "sidecar")
   for name in ["1.CR2", "1.xmp", "2.CR2"] { set_time("raw/quay/{name}", sent_time) }
-  expect run_command(send).exit_code == 0
-  expect run_command("arrive batch.json --received out").exit_code == 0
+  deliver_as_exported()
   copy_to_laptop("quay/3")
   expect run_command(apply).exit_code == 0
 }
@@ -1363,7 +1369,7 @@ fn time_of(path: Path) -> system.FileTime {
 
 test "a restored original has its recorded time, and stays until it's released" with scenarios {
   with_tool(() => {
-    reject_two(is_on_another_disk: each(false, true))
+    apply_to_quay_1_and_2(is_on_another_disk: each(false, true))
     set_time("held/{today}/quay/1.CR2", rounded_time)
     expect rehearse_and_restore("--picture quay/3 --picture quay/1 --picture quay/1")
       == prints(["restored     quay/1", "1 restored, 1 in place, 0 stuck"])
@@ -1386,7 +1392,7 @@ test "restore goes in the report's order, makes folders and leaves a shoot's sub
     delete("2026/quay/1 2026/quay/east/1 x")
     expect run_command("{apply} --confirm-shoot 2026/quay --confirm-shoot 2026/quay/east").exit_code
       == 0
-    scenarios.main_host().run_function(() => io.remove_tree("raw/2026"))
+    remove_tree("raw/2026")
     expect rehearse_and_restore("--shoot 2026/quay --shoot .")
       == prints(["restored     x", "restored     2026/quay/1", "2 restored, 1 in place, 0 stuck"])
     expect files_in("raw") == "2026/quay/1.CR2 x.CR2 y.CR2"
@@ -1395,7 +1401,7 @@ test "restore goes in the report's order, makes folders and leaves a shoot's sub
 
 test "each file comes back from the newest date that it's recognized under" with scenarios {
   with_tool(() => {
-    reject_two()
+    apply_to_quay_1_and_2()
     write_file("held/2027-03-02/quay/1.CR2", "raw newer!")
     set_time("held/2027-03-02/quay/1.CR2", sent_time)
     hold_lookalike("2027-03-03")
@@ -1414,27 +1420,24 @@ table Mishap | message: Str {
 }
 
 fn Mishap.happen(self) {
-  held: Path = "held/{today}/quay/1.xmp"
-  home: Path = "raw/quay/1.xmp"
-  scenarios.main_host().run_function(() => match self {
+  match self {
     :lost_time => {
-      // Under its picture's date, it would go back whatever its time.
-      io.remove(held)
-      io.make_folders("held/2027-02-01/quay")
-      io.save("held/2027-02-01/quay/1.xmp", "sidecar")
+      // Under its main file's date, it would go back whatever its time.
+      remove_file("held/{today}/quay/1.xmp")
+      write_file("held/2027-02-01/quay/1.xmp", "sidecar")
     }
     :other_file => {
-      io.save(home, "SIDECAR")
-      file_details.set_times(home, sent_time, sent_time)
+      write_file("raw/quay/1.xmp", "SIDECAR")
+      set_time("raw/quay/1.xmp", sent_time)
     }
-    :folder => io.make_folders(home)
-    :link_to_it => file_details.make_symlink("../../held/2027-03-01/quay/1.xmp", home)
-  })
+    :folder => make_folders("raw/quay/1.xmp")
+    :link_to_it => make_link("../../held/2027-03-01/quay/1.xmp", "raw/quay/1.xmp")
+  }
 }
 
 test "if one file can't go back, its original is stuck whole, and is spared anyway" with scenarios {
   with_tool(() => {
-    reject_two()
+    apply_to_quay_1_and_2()
     mishap = each(Mishap.all)
     mishap.happen()
     others = files_in("held").words().filter(path => not path.ends_with("/2.CR2")).join(" ")
@@ -1454,7 +1457,7 @@ test "if one file can't go back, its original is stuck whole, and is spared anyw
 
 test "a picture that's in neither tree is stuck, and its sidecar stays held" with scenarios {
   with_tool(() => {
-    reject_two()
+    apply_to_quay_1_and_2()
     remove_file("held/{today}/quay/1.CR2")
     expect rehearse_and_restore("--picture quay/1") == prints(
       ["stuck        quay/1.CR2 is in neither tree", "0 restored, 0 in place, 1 stuck"],
@@ -1466,7 +1469,7 @@ test "a picture that's in neither tree is stuck, and its sidecar stays held" wit
 
 test "a held file whose place has the same bytes is just removed" with scenarios {
   with_tool(() => {
-    reject_two(is_on_another_disk: each(false, true))
+    apply_to_quay_1_and_2(is_on_another_disk: each(false, true))
     write_file("raw/quay/2.CR2", "raw quay/2")
     expect rehearse_and_restore("--picture quay/2")
       == prints(["restored     quay/2", "1 restored, 0 in place, 0 stuck"])
@@ -1477,7 +1480,7 @@ test "a held file whose place has the same bytes is just removed" with scenarios
 
 test "a held file isn't taken for its own copy" with scenarios {
   with_tool(() => {
-    reject_two()
+    apply_to_quay_1_and_2()
     expect run_command("{restore.replace("raw", "held/{today}")} --picture quay/2").exit_code == 1
     expect read_file("held/{today}/quay/2.CR2") == "raw quay/2"
   })
@@ -1490,10 +1493,7 @@ test "an original that never moved is in place, despite an edit, a lookalike or 
     write_file("raw/quay/1.CR2", "retouched")
     write_file("held/2026-02-02", "a file with a date's name")
     hold_lookalike(today)
-    if each(false, true) {
-      scenarios.main_host()
-        .run_function(() => file_details.make_symlink("../out", "held/2026-01-01"))
-    }
+    if each(false, true) { make_link("../out", "held/2026-01-01") }
 
     expect rehearse_and_restore("--shoot quay") == prints(["0 restored, 1 in place, 0 stuck"])
     expect read_file("raw/quay/1.CR2") == "retouched"
@@ -1502,7 +1502,7 @@ test "an original that never moved is in place, despite an edit, a lookalike or 
 
 test "restore changes nothing if a picture, a shoot or a folder isn't there" with scenarios {
   with_tool(() => {
-    reject_two()
+    apply_to_quay_1_and_2()
     before = read_file("batch.json")
     all = "{restore} --shoot quay"
     expect run_command(restore) == refuses("choose originals with --picture, --shoot or --returned")
@@ -1522,7 +1522,7 @@ test "restore takes turns with apply and with another restore" with scenarios {
   with_tool(() => {
     deliver("quay/1 quay/2")
     delete("quay/1")
-    scenarios.main_host().run_function(() => io.make_folders("held"))
+    make_folders("held")
     if each(false, true) { expect run_command(apply).exit_code == 0 }
     one = "{restore} --picture quay/1"
     (first, second) = each((0, 1), (1, 0), (1, 1))
@@ -1538,7 +1538,7 @@ test "restore takes turns with apply and with another restore" with scenarios {
 test "whatever fails in a restore, nothing is lost, and another run finishes the work"
     with scenarios {
   with_tool(() => {
-    reject_two(is_on_another_disk: each(false, true))
+    apply_to_quay_1_and_2(is_on_another_disk: each(false, true))
     set_time("held/{today}/quay/1.CR2", rounded_time)
     command = "{restore} --shoot quay"
     simulate(() => _ = run_command(command))
@@ -1563,19 +1563,17 @@ test "whatever fails in a restore, nothing is lost, and another run finishes the
 
 test "a dry run foresees a folder that can't be made or written" with scenarios {
   with_tool(() => {
-    reject_two(is_on_another_disk: each(false, true))
+    apply_to_quay_1_and_2(is_on_another_disk: each(false, true))
     locked: Path = each("raw/quay", "held/{today}/quay")
-    scenarios.main_host().run_function(() => file_details.chmod(locked, 0o555))
+    set_mode(locked, 0o555)
     totals = "0 restored, 0 in place, 1 stuck"
     expect rehearse_and_restore("--picture quay/1")
       == prints(["stuck        {locked.display()}: access is denied", totals], exit_code: 1)
     expect files_in("raw") == "quay/3.CR2"
 
-    scenarios.main_host().run_function(() => {
-      file_details.chmod(locked, 0o755)
-      io.remove_tree("raw/quay")
-      io.save("raw/quay", "not a folder")
-    })
+    set_mode(locked, 0o755)
+    remove_tree("raw/quay")
+    write_file("raw/quay", "not a folder")
 
     expect rehearse_and_restore("--picture quay/1") == prints(
       ["stuck        quay/1.CR2 would replace a file among the originals", totals],
@@ -1586,7 +1584,7 @@ test "a dry run foresees a folder that can't be made or written" with scenarios 
 
 test "--returned chooses just the held originals that its previews keep" with scenarios {
   with_tool(() => {
-    reject_two()
+    apply_to_quay_1_and_2()
     expect rehearse_and_restore("--returned laptop") == prints(["0 restored, 0 in place, 0 stuck"])
 
     (path, contents) = each(("picks/cover.jpg", "preview quay/1"), ("1.png", "converted"))
@@ -1600,8 +1598,8 @@ test "--returned chooses just the held originals that its previews keep" with sc
 
 test "--returned finishes an interrupted move, and says what's stuck" with scenarios {
   with_tool(() => {
-    reject_two()
-    scenarios.main_host().run_function(() => io.rename("held/{today}/quay/1.CR2", "raw/quay/1.CR2"))
+    apply_to_quay_1_and_2()
+    move_on_disk("held/{today}/quay/1.CR2", "raw/quay/1.CR2")
     mishap = each(Mishap.lost_time, Mishap.other_file)
     mishap.happen()
     write_file("raw/quay/2.CR2", "raw quay/2")
@@ -1678,9 +1676,9 @@ test "an original can be restored if its copy was held already, with another tim
 // Runs apply with the holding tree on another disk, while this file can't be read.
 fn apply_as_far_as(unreadable: Path) {
   hold_on_another_disk()
-  scenarios.main_host().run_function(() => file_details.chmod(unreadable, 0))
+  set_mode(unreadable, 0)
   expect run_command(apply).exit_code == 1
-  scenarios.main_host().run_function(() => file_details.chmod(unreadable, 0o644))
+  set_mode(unreadable, 0o644)
 }
 
 test "a sidecar that's deleted after a move was cut short doesn't keep the others held"
@@ -1781,11 +1779,11 @@ test "whatever became of its sidecars, an original moves and comes back with tho
         write_file("raw/{name}", contents)
         set_time("raw/{name}", sent_time)
       } else if fate is :linked | :new_link {
-        scenarios.main_host().run_function(() => file_details.make_symlink("2.xmp", "raw/{name}"))
+        make_link("2.xmp", "raw/{name}")
       }
     }
 
-    before = originals_now()
+    before = contents_of("raw")
     expect run_command(apply).stdout.ends_with("1 moved to {today}, 0 moved earlier, 0 stuck\n")
     expect run_command(apply).stdout.ends_with("0 moved to {today}, 1 moved earlier, 0 stuck\n")
     expect files_in("raw") == "1.tif 2.CR2 2.xmp"
@@ -1800,19 +1798,13 @@ test "whatever became of its sidecars, an original moves and comes back with tho
       ["{missing}restored     1", "1 restored, 0 in place, 0 stuck"],
       exit_code: Int(not deleted.is_empty()),
     )
-    expect originals_now() == before and files_in("held") == ""
+    expect contents_of("raw") == before and files_in("held") == ""
   })
 }
 
-// Each file and link among the originals, with its time and contents.
-fn originals_now() -> List<(Text, system.FileTime, Text?)> {
-  all_entries()
-    .filter(entry => entry.name.starts_with("raw/") and entry.stat.kind is not :folder)
-    .map(entry => (entry.name, entry.stat.modified, read_file(entry.name)))
-}
-
-// quay/1 is rejected. One of its sidecars was rewritten, one deleted and one added.
-fn reject_after_edits() {
+// The editor rejects quay/1. One of its sidecars was rewritten, one deleted and one added. Nothing
+// has moved yet.
+fn reject_quay_1_after_edits() {
   for name in ["1.pp3", "1.xmp"] { write_file("raw/quay/{name}", "as sent") }
   deliver("quay/1 quay/2")
   delete("quay/1")
@@ -1831,35 +1823,35 @@ fn restored_after_edits() -> CommandResult {
 
 test "a stuck original keeps its sidecars and its record" with scenarios {
   with_tool(() => {
-    reject_after_edits()
+    reject_quay_1_after_edits()
     (tree, path, reason) = each(
       ("raw", "quay/1.CR2", "has changed since the batch went out"),
       ("held/2027-03-01", "quay/1.xmp", "would replace a file in the holding tree"),
       ("held/2027-03-01", "quay/1@square.xmp", "would replace a file in the holding tree"),
     )
     write_file("{tree}/{path}", "another")
-    before = (read_file("batch.json"), originals_now())
+    before = (read_file("batch.json"), contents_of("raw"))
     expect run_command(apply).stdout.lines().last_items(2)
       == ["stuck        {path} {reason}", "0 moved to {today}, 0 moved earlier, 1 stuck"]
-    expect (read_file("batch.json"), originals_now()) == before
+    expect (read_file("batch.json"), contents_of("raw")) == before
   })
 }
 
 test "a sidecar that appears after the move stays behind, under any name" with scenarios {
   with_tool(() => {
-    reject_after_edits()
+    reject_quay_1_after_edits()
     expect run_command(apply).exit_code == 0
     scenarios.move_clock(each(1m, 24h))
     write_file("raw/quay/{each("1.xmp", "1.pp3", "1@wide.xmp")}", each("keywords", "late"))
-    before = (read_file("batch.json"), originals_now())
+    before = (read_file("batch.json"), contents_of("raw"))
     expect run_command(apply).stdout.ends_with(", 1 moved earlier, 0 stuck\n")
-    expect (read_file("batch.json"), originals_now()) == before
+    expect (read_file("batch.json"), contents_of("raw")) == before
   })
 }
 
 test "a sidecar that's lost after the move is missed, and holds nothing back" with scenarios {
   with_tool(() => {
-    reject_after_edits()
+    reject_quay_1_after_edits()
     expect run_command(apply).exit_code == 0
     remove_file("held/{today}/quay/1@square.xmp")
     expect run_command(apply).stdout.ends_with("0 moved to {today}, 1 moved earlier, 0 stuck\n")
@@ -1880,7 +1872,7 @@ test "a record that can't be saved stops apply only if a sidecar has changed" wi
     deliver("quay/1 quay/2")
     delete("quay/1")
     write_file("filed/batch.json", read_file("batch.json") else "")
-    scenarios.main_host().run_function(() => file_details.chmod("filed", 0o555))
+    set_mode("filed", 0o555)
     command = apply.replace("batch.json", "filed/batch.json")
     write_file("raw/quay/1.xmp", "added")
     expect run_command(command).exit_code == 2 and files_in("held") == ""
@@ -1893,15 +1885,15 @@ test "a record that can't be saved stops apply only if a sidecar has changed" wi
 test "wherever apply is cut short, restore puts back all that it moved" with scenarios {
   with_tool(() => {
     if each(false, true) { hold_on_another_disk() }
-    reject_after_edits()
-    before = originals_now()
+    reject_quay_1_after_edits()
+    before = contents_of("raw")
     simulate(() => _ = run_command(apply))
 
-    if originals_now() != before {
+    if contents_of("raw") != before {
       expect run_command("{restore} --picture quay/1") == restored_after_edits()
     }
 
-    expect originals_now() == before
+    expect contents_of("raw") == before
   })
 }
 
@@ -1909,9 +1901,9 @@ test "wherever apply is cut short, another run takes every sidecar, and its reco
     with scenarios {
   with_tool(() => {
     if each(false, true) { hold_on_another_disk() }
-    reject_after_edits()
+    reject_quay_1_after_edits()
     write_file("filed/batch.json", read_file("batch.json") else "")  // No move syncs this folder.
-    before = originals_now()
+    before = contents_of("raw")
     command = apply.replace("batch.json", "filed/batch.json")
     simulate(() => _ = run_command(command))
 
@@ -1920,13 +1912,13 @@ test "wherever apply is cut short, another run takes every sidecar, and its reco
     expect files_in("raw") == "quay/2.CR2"
     expect run_command("{restore.replace("batch.json", "filed/batch.json")} --picture quay/1")
       == restored_after_edits()
-    expect originals_now() == before
+    expect contents_of("raw") == before
   })
 }
 
 test "a move that was cut short is finished with the sidecars as they are by then" with scenarios {
   with_tool(() => {
-    reject_after_edits()
+    reject_quay_1_after_edits()
     apply_as_far_as("raw/quay/1@square.xmp")
     remove_file("raw/quay/1@square.xmp")
     write_file("raw/quay/1.CR2.pp3", "settings")
@@ -1949,23 +1941,21 @@ test "a move that was cut short is finished with the sidecars as they are by the
 test "sidecars follow a picture that an older version moved before it was cut short"
     with scenarios {
   with_tool(() => {
-    reject_after_edits()
+    reject_quay_1_after_edits()
     write_file("raw/quay/1.CR2.pp3", "settings")
-    before = originals_now()
-    scenarios.main_host().run_function(() => {
-      io.make_folders("held/2027-02-01/quay")
-      io.rename("raw/quay/1.CR2", "held/2027-02-01/quay/1.CR2")
-    })
+    before = contents_of("raw")
+    make_folders("held/2027-02-01/quay")
+    move_on_disk("raw/quay/1.CR2", "held/2027-02-01/quay/1.CR2")
 
     expect run_command(apply).exit_code == 0 and files_in("raw") == "quay/2.CR2"
     expect rehearse_and_restore("--picture quay/1") == restored_after_edits()
-    expect originals_now() == before
+    expect contents_of("raw") == before
   })
 }
 
 test "a sidecar that has moved isn't forgotten for a different one of its name" with scenarios {
   with_tool(() => {
-    reject_after_edits()
+    reject_quay_1_after_edits()
     apply_as_far_as("raw/quay/1.CR2")
     scenarios.move_clock(each(1m, 24h))
     write_file("raw/quay/1.xmp", "blank")
@@ -1982,9 +1972,9 @@ test "a sidecar that has moved isn't forgotten for a different one of its name" 
 
 test "recording sidecars loses nothing that another run records" with scenarios {
   with_tool(() => {
-    reject_after_edits()
+    reject_quay_1_after_edits()
     spare("quay/2")
-    scenarios.main_host().run_function(() => io.make_folders("held"))
+    make_folders("held")
     others: List<Text> = [apply, "{release} --picture quay/2", "{restore} --picture quay/1"]
     check_concurrent(apply, others[each(0..3)])
   })
@@ -2045,7 +2035,7 @@ test "send refuses a file that isn't a picture, which could pass for a shoot tha
     export(six)
     name = each("SHA256SUMS", "release.pdf", ".BridgeSort")
     for tree in ["raw", "out"] { write_file("{tree}/quay/{name}", "about {tree}") }
-    expect run_command(send) == refuses("quay/{name} isn't a picture\ncull: nothing was recorded")
+    expect run_command(send) == refuses_to_send(["quay/{name} isn't a picture"])
     expect read_file("batch.json") is none
   })
 }
@@ -2054,12 +2044,11 @@ test "any other refusal comes instead of saying that a file isn't a picture" wit
   with_tool(() => {
     export("quay/1")
     write_file("out/quay/SHA256SUMS", "sums")
-    expect run_command(send)
-      == refuses("quay/SHA256SUMS has no original\ncull: nothing was recorded")
+    expect run_command(send) == refuses_to_send(["quay/SHA256SUMS has no original"])
 
     write_file("raw/quay/SHA256SUMS", "sums")
     write_file("out/quay/SHA256SUMS", "")
-    expect run_command(send) == refuses("quay/SHA256SUMS is empty\ncull: nothing was recorded")
+    expect run_command(send) == refuses_to_send(["quay/SHA256SUMS is empty"])
 
     write_file("out/quay/SHA256SUMS", "sums")
     write_file("batch.json", "earlier")
@@ -2076,26 +2065,26 @@ test "a tail waits if the copy went by bytes, and a name isn't UTF-8" with scena
   })
 }
 
-// quay/4 is rejected, and has these sidecars.
-fn reject_four(sidecars: Str = "4.xmp") {
+// The editor rejects quay/4, which has these sidecars. Nothing has moved yet.
+fn reject_quay_4(sidecars: Str = "4.xmp") {
   for name in sidecars.words() { write_file("raw/quay/{name}", "no keywords") }
   deliver(six)
   delete("quay/4")
 }
 
-const restored_four = "restored     quay/4\n1 restored, 0 in place, 0 stuck"
+const restored_quay_4 = "restored     quay/4\n1 restored, 0 in place, 0 stuck"
 
 test "a sidecar that's keyworded in the holding tree goes back as it is" with scenarios {
   with_tool(() => {
     if each(false, true) { hold_on_another_disk() }
-    reject_four()
+    reject_quay_4()
     expect run_command(apply).exit_code == 0
     keywords = each("keywords: boats, dawn, harbour", "NO KEYWORDS")
     write_file("held/{today}/quay/4.xmp", keywords)
     set_time("held/{today}/quay/4.xmp", sent_time)
     expect run_command(apply).stdout.ends_with("0 moved to {today}, 1 moved earlier, 0 stuck\n")
 
-    expect rehearse_and_restore("--picture quay/4") == prints([restored_four])
+    expect rehearse_and_restore("--picture quay/4") == prints([restored_quay_4])
     expect read_file("raw/quay/4.xmp") == keywords and time_of("raw/quay/4.xmp") == sent_time
     expect files_in("held") == ""
   })
@@ -2103,12 +2092,12 @@ test "a sidecar that's keyworded in the holding tree goes back as it is" with sc
 
 test "a sidecar that another batch moved rewritten goes back" with scenarios {
   with_tool(() => {
-    reject_four()
+    reject_quay_4()
     write_file("other.json", read_file("batch.json") else "")
     write_file("raw/quay/4.xmp", "keywords")
     expect run_command(apply.replace("batch.json", "other.json")).exit_code == 0
     expect run_command(apply).stdout.ends_with("0 moved to {today}, 1 moved earlier, 0 stuck\n")
-    expect rehearse_and_restore("--picture quay/4") == prints([restored_four])
+    expect rehearse_and_restore("--picture quay/4") == prints([restored_quay_4])
     expect read_file("raw/quay/4.xmp") == "keywords"
   })
 }
@@ -2124,7 +2113,7 @@ test "restore names the sidecars that are missing, and puts the rest back" with 
     write_file("held/2026-12-01/quay/2.xmp", "keywords: boats, dawn, harbour")
     write_file("held/2026-11-01/quay/4.xmp", "keywords of some other picture")
     expect run_command(send) == prints(["recorded 4 previews of 4 originals in 1 shoot"])
-    scenarios.main_host().run_function(() => io.remove_tree("raw"))
+    remove_tree("raw")
     write_file("raw/quay/1.CR2", "raw quay/1")
     expect rehearse_and_restore("--shoot quay") == prints(
       [
@@ -2143,8 +2132,8 @@ test "restore names the sidecars that are missing, and puts the rest back" with 
 
 test "a keeper whose sidecar was deleted is in place" with scenarios {
   with_tool(() => {
-    reject_four()
-    scenarios.main_host().run_function(() => io.make_folders("held"))
+    reject_quay_4()
+    make_folders("held")
     remove_file("raw/quay/4.xmp")
     expect rehearse_and_restore("--picture quay/4") == prints(["0 restored, 1 in place, 0 stuck"])
   })
@@ -2159,9 +2148,9 @@ table Stay  | contents: Str? {
   deleted   | none
 }
 
-// Each file below the folder, with its time and contents.
+// Each file and link below the folder, with its time and contents.
 fn contents_of(folder: Str) -> List<(Text, system.FileTime, Text?)> {
-  all_entries().filter(entry => entry.stat.kind is :file).filter_map(entry => {
+  all_entries().filter(entry => entry.stat.kind is not :folder).filter_map(entry => {
     (Text(try entry.name.strip_prefix("{folder}/")), entry.stat.modified, read_file(entry.name))
   })
 }
@@ -2205,7 +2194,7 @@ test "wherever restore is cut short, another run brings back the rewritten sidec
     with scenarios {
   with_tool(() => {
     if each(false, true) { hold_on_another_disk() }
-    reject_four("4.AAE 4.xmp")
+    reject_quay_4("4.AAE 4.xmp")
     expect run_command(apply).exit_code == 0
     for name in ["4.AAE", "4.xmp"] { write_file("held/{today}/quay/{name}", "keywords") }
     expected = (contents_of("raw") + contents_of("held/{today}")).sorted_by(file => file.0)
@@ -2222,7 +2211,7 @@ test "a different file in a rewritten sidecar's place stays there, and stops its
   with_tool(() => {
     write_file("raw/quay/4.xmp", "as sent")
     set_time("raw/quay/4.xmp", sent_time)
-    reject_four(sidecars: "")
+    reject_quay_4(sidecars: "")
     expect run_command(apply).exit_code == 0
     write_file("held/{today}/quay/4.xmp", "keywords")
     write_file("raw/quay/4.xmp", each("as sent", "blank"))
@@ -2242,21 +2231,21 @@ test "a different file in a rewritten sidecar's place stays there, and stops its
 
 test "a rewritten sidecar is among what's to be put back when a preview turns up" with scenarios {
   with_tool(() => {
-    reject_four()
+    reject_quay_4()
     expect run_command(apply).exit_code == 0
     write_file("held/{today}/quay/4.xmp", "keywords")
     copy_to_laptop("quay/4")
     expect run_command(apply).stdout.lines().last()
       == "put back     {today}/quay/4.xmp, since its preview has turned up"
-    expect rehearse_and_restore("--returned laptop") == prints([restored_four])
+    expect rehearse_and_restore("--returned laptop") == prints([restored_quay_4])
   })
 }
 
-const missed_four = "missing      quay/4.xmp\n{restored_four}"
+const missed_quay_4 = "missing      quay/4.xmp\n{restored_quay_4}"
 
 // The holding disk fills up once quay/4.xmp has moved, and a day passes.
-fn part_four_from_its_sidecar() {
-  reject_four()
+fn part_quay_4_from_its_sidecar() {
+  reject_quay_4()
   apply_as_far_as("raw/quay/4.CR2")
   expect files_in("held") == "{today}/quay/4.xmp"
   scenarios.move_clock(24h)
@@ -2264,7 +2253,7 @@ fn part_four_from_its_sidecar() {
 
 test "a sidecar comes back from the first tree, after its picture went to another" with scenarios {
   with_tool(() => {
-    part_four_from_its_sidecar()
+    part_quay_4_from_its_sidecar()
     for totals in [
       "1 moved to 2027-03-02, 0 moved earlier",
       "0 moved to 2027-03-02, 1 moved earlier",
@@ -2273,8 +2262,8 @@ test "a sidecar comes back from the first tree, after its picture went to anothe
     }
 
     expect run_command("{restore.replace("held", "second")} --picture quay/4")
-      == prints([missed_four], exit_code: 1)
-    expect rehearse_and_restore("--picture quay/4") == prints([restored_four])
+      == prints([missed_quay_4], exit_code: 1)
+    expect rehearse_and_restore("--picture quay/4") == prints([restored_quay_4])
     expect read_file("raw/quay/4.xmp") == "no keywords"
   })
 }
@@ -2282,24 +2271,22 @@ test "a sidecar comes back from the first tree, after its picture went to anothe
 test "a sidecar behind a link is no obstacle, and comes back from where the link leads"
     with scenarios {
   with_tool(() => {
-    part_four_from_its_sidecar()
-    scenarios.main_host().run_function(() => {
-      io.make_folders("held/away")
-      io.rename("held/{today}", "held/away/{today}")
-      file_details.make_symlink("away/2027-03-01", "held/{today}")
-    })
+    part_quay_4_from_its_sidecar()
+    make_folders("held/away")
+    move_on_disk("held/{today}", "held/away/{today}")
+    make_link("away/2027-03-01", "held/{today}")
 
     for _ in 0..2 { expect run_command(apply).exit_code == 0 }
-    expect rehearse_and_restore("--picture quay/4") == prints([missed_four], exit_code: 1)
+    expect rehearse_and_restore("--picture quay/4") == prints([missed_quay_4], exit_code: 1)
     expect run_command(apply).exit_code == 0
-    expect run_command("{restore}/away --picture quay/4") == prints([restored_four])
+    expect run_command("{restore}/away --picture quay/4") == prints([restored_quay_4])
     expect read_file("raw/quay/4.xmp") == "no keywords"
   })
 }
 
 test "a picture doesn't move away from a held sidecar that has only lost its time" with scenarios {
   with_tool(() => {
-    part_four_from_its_sidecar()
+    part_quay_4_from_its_sidecar()
     set_time("held/{today}/quay/4.xmp", sent_time)
     is_replaced = each(false, true)
     if is_replaced { write_file("raw/quay/4.xmp", "blank") }
@@ -2309,10 +2296,10 @@ test "a picture doesn't move away from a held sidecar that has only lost its tim
       "is gone, and the held file of its name and size has another time"
     }
 
-    before = (read_file("batch.json"), originals_now())
+    before = (read_file("batch.json"), contents_of("raw"))
     expect run_command(apply).stdout.lines().last_items(2)
       == ["stuck        quay/4.xmp {reason}", "0 moved to 2027-03-02, 0 moved earlier, 1 stuck"]
-    expect (read_file("batch.json"), originals_now()) == before
+    expect (read_file("batch.json"), contents_of("raw")) == before
   })
 }
 
@@ -2333,9 +2320,8 @@ type Event =
 
 type History = List<Event> where it.size <= 8
 
-fn set_mode(path: Str, mode: u32) {
-  if read_file("raw/{path}") is none { return }
-  scenarios.main_host().run_function(() => file_details.chmod("raw/{path}", mode))
+fn Part.set_mode_if_in_place(self, mode: Int) {
+  if read_file("raw/{@path}") is not none { set_mode("raw/{@path}", mode) }
 }
 
 fn restore_from(tree: Tree) {
@@ -2346,11 +2332,7 @@ test "whichever trees it was moved to, and however far, all of an original comes
   history: History,
 ) with scenarios {
   with_tool(() => {
-    for tree in Tree.all {
-      scenarios.main_host().run_function(() => io.make_folders("./{tree.name}"))
-      scenarios.main_host().edit_disk(disk => disk.mount(tree.name))
-    }
-
+    for tree in Tree.all { hold_on_another_disk(tree.name) }
     for name in ["1.pp3", "1.xmp"] { write_file("raw/{name}", "as sent") }
     deliver("1 2")
     delete("1")
@@ -2358,9 +2340,9 @@ test "whichever trees it was moved to, and however far, all of an original comes
     for at, event in history {
       match event {
         :apply(tree, stopped_at) => {
-          if stopped_at is some(part) { set_mode(part.path, 0) }
+          if stopped_at is some(part) { part.set_mode_if_in_place(0) }
           _ = run_command(apply.replace("held", tree.name))
-          if stopped_at is some(part) { set_mode(part.path, 0o644) }
+          if stopped_at is some(part) { part.set_mode_if_in_place(0o644) }
         }
         :restore_and_release(tree) => {
           restore_from(tree)
@@ -2390,7 +2372,7 @@ test "whichever trees it was moved to, and however far, all of an original comes
 test "a new sidecar doesn't take the place of one whose picture has gone to another tree"
     with scenarios {
   with_tool(() => {
-    part_four_from_its_sidecar()
+    part_quay_4_from_its_sidecar()
     command = apply.replace("held", "second")
     expect run_command(command).exit_code == 0
     write_file("raw/quay/4.xmp", "blank")
@@ -2398,17 +2380,17 @@ test "a new sidecar doesn't take the place of one whose picture has gone to anot
 
     remove_file("raw/quay/4.xmp")
     expect run_command("{restore.replace("held", "second")} --picture quay/4")
-      == prints([missed_four], exit_code: 1)
-    expect rehearse_and_restore("--picture quay/4") == prints([restored_four])
+      == prints([missed_quay_4], exit_code: 1)
+    expect rehearse_and_restore("--picture quay/4") == prints([restored_quay_4])
   })
 }
 
 test "a sidecar that was gone, and is back before its picture moves, goes with it" with scenarios {
   with_tool(() => {
-    reject_four()
-    scenarios.main_host().run_function(() => io.rename("raw/quay/4.xmp", "4.xmp"))
+    reject_quay_4()
+    move_on_disk("raw/quay/4.xmp", "4.xmp")
     apply_as_far_as("raw/quay/4.CR2")
-    scenarios.main_host().run_function(() => io.rename("4.xmp", "raw/quay/4.xmp"))
+    move_on_disk("4.xmp", "raw/quay/4.xmp")
     expect run_command(apply).exit_code == 0
     expect files_in("held/{today}/quay") == "4.CR2 4.xmp"
   })
@@ -2416,8 +2398,8 @@ test "a sidecar that was gone, and is back before its picture moves, goes with i
 
 test "a link under a later date doesn't hide a held sidecar" with scenarios {
   with_tool(() => {
-    part_four_from_its_sidecar()
-    scenarios.main_host().run_function(() => file_details.make_symlink("../out", "held/2027-03-02"))
-    expect rehearse_and_restore("--picture quay/4") == prints([restored_four])
+    part_quay_4_from_its_sidecar()
+    make_link("../out", "held/2027-03-02")
+    expect rehearse_and_restore("--picture quay/4") == prints([restored_quay_4])
   })
 }
