@@ -1,107 +1,20 @@
-// These tests run the real main on a simulated machine.
-import file_details
-import io
-import json
+// These tests, and those in scenes/, run the real main on a simulated machine.
 import system
 import server/scenarios {
-  CommandResult, check_all_or_nothing, check_concurrent, read_file, read_file_bytes, remove_file,
-  run_command, write_file,
+  CommandResult, check_all_or_nothing, check_concurrent, read_file, remove_file, run_command,
+  write_file,
 }
-import ./batch { Batch }
 import ./jpegs { Tag }
-
-const send = "send batch.json --previews out --originals raw"
-const arrive = "arrive batch.json --received laptop"
-const review = "review batch.json --returned laptop"
-const apply = "apply batch.json --returned laptop --originals raw --holding held"
-const restore = "restore batch.json --originals raw --holding held"
-const release = "release batch.json"
-const today = "2027-03-01"
-const others_wait = "confirm      the other deletions wait, as a failed copy may have lost her favorites. To reject them anyway, add --partial"
-
-fn with_tool(scene: fn()) { scenarios.run(main, autostart: false, scene) }
-
-// Makes an original and a preview for each name, such as "quay/1", or a further crop for
-// "quay/1@b".
-fn export(names: Str) {
-  for name in names.words() {
-    original = name.cut('@').0
-    write_file("raw/{original}.CR2", "raw {original}")
-    write_file("out/{name}.jpg", "preview {name}")
-  }
+import ./scenes/helpers {
+  apply, apply_as_far_as, arrive, contents_of, copy_to_laptop, delete, deliver, deliver_as_exported,
+  export, files_in, hold_lookalike, hold_on_another_disk, judged, make_folders, make_link,
+  mixed_names, move_on_disk, others_wait, prints, read_record, refuses, rehearse_and_restore,
+  reject_quay_1_after_edits, reject_quay_4, release, remove_tree, rename, restore,
+  restored_after_edits, restored_quay_4, review, send, sent_time, set_mode, set_time, six, spare,
+  time_of, today,
 }
 
-fn copy_to_laptop(names: Str) {
-  for name in names.words() { write_file("laptop/{name}.jpg", "preview {name}") }
-}
-
-// Sends a batch, all of which arrives.
-fn deliver(names: Str) {
-  export(names)
-  expect run_command(send).exit_code == 0
-  copy_to_laptop(names)
-  expect run_command(arrive).exit_code == 0
-}
-
-// Sends what has been exported, and records that all of it arrived. It puts nothing on the laptop.
-fn deliver_as_exported() {
-  expect run_command(send).exit_code == 0
-  expect run_command("arrive batch.json --received out").exit_code == 0
-}
-
-fn rename(from: Str, to: Str) {
-  write_file("laptop/{to}", read_file_bytes("laptop/{from}") else panic("no {from}"))
-  remove_file("laptop/{from}")
-}
-
-// A run that prints these lines.
-fn prints(lines: [Str], exit_code: Int = 0) -> CommandResult {
-  CommandResult { exit_code, stdout: "{lines.join("\n")}\n" }
-}
-
-// The originals that a review with these options gives this verdict.
-fn judged(verdict: Str, options: Str = "") -> Text {
-  lines = run_command("{review} {options}").stdout.lines()
-  lines.filter_map(line => line.strip_prefix("{verdict} ")?.trim()).join(" ")
-}
-
-// The files below a folder of the machine.
-fn files_in(folder: Str) -> Text {
-  paths = scenarios.main_host().edit_disk(disk => disk.files.keys())
-  paths.filter_map(path => path.strip_prefix("{folder}/")).sorted().join(" ")
-}
-
-// Only a folder that exists can be mounted.
-fn hold_on_another_disk(tree: Str = "held") {
-  make_folders("./{tree}")
-  scenarios.main_host().edit_disk(disk => disk.mount(tree))
-}
-
-fn make_folders(path: Path) {
-  scenarios.main_host().run_function(() => io.make_folders(path))
-}
-
-fn make_link(target: Path, at: Path) {
-  scenarios.main_host().run_function(() => file_details.make_symlink(target, at))
-}
-
-fn move_on_disk(from: Path, to: Path) {
-  scenarios.main_host().run_function(() => io.rename(from, to))
-}
-
-fn remove_tree(path: Path) {
-  scenarios.main_host().run_function(() => io.remove_tree(path))
-}
-
-fn set_mode(path: Path, mode: Int) {
-  scenarios.main_host().run_function(() => file_details.chmod(path, mode))
-}
-
-fn delete(names: Str) {
-  for name in names.words() { remove_file("laptop/{name}.jpg") }
-}
-
-fn read_record() -> Batch { json.decode<Batch>(read_file("batch.json") else "") }
+pub fn with_tool(scene: fn()) { scenarios.run(main, autostart: false, scene) }
 
 // Lists each recorded original as its files and then its previews.
 fn recorded() -> List<Text> {
@@ -644,8 +557,6 @@ test "the batch's tail waits if a walk of the tree broke off in pier/a, before p
   })
 }
 
-const mixed_names = "Wharf/C Wharf/D Wharf/E Wharf/a Wharf/b pier/1 pier/2 pier/3 quay/8 quay/9 quay/10 quay/11 quay/12"
-
 test "a tail waits if the copy went by number" with scenarios {
   with_tool(() => {
     deliver(mixed_names)
@@ -980,16 +891,6 @@ test "another file isn't taken for an original, in its place or in the holding t
   })
 }
 
-fn set_time(path: Path, modified: system.FileTime) {
-  scenarios.main_host().run_function(() => file_details.set_times(path, modified, modified))
-}
-
-// Puts another picture in the holding tree, with the path and the size of quay/1.
-fn hold_lookalike(day: Str) {
-  write_file("held/{day}/quay/1.CR2", "RAW QUAY/X")
-  set_time("held/{day}/quay/1.CR2", system.FileTime.from_seconds(1_000_000_000))
-}
-
 test "a vanished original isn't counted as moved because a held file has its size" with scenarios {
   with_tool(() => {
     write_file("raw/quay/1.xmp", "sidecar")
@@ -1177,13 +1078,6 @@ test "a preview that turns up after its original has moved is pointed out" with 
   })
 }
 
-// Marks originals in the record, and moves nothing.
-fn spare(names: Str) {
-  var sent = read_record()
-  for name in names.words() { sent.spared.add(name) }
-  write_file("batch.json", sent.encode())
-}
-
 test "a spared original stays, whatever is confirmed" with scenarios {
   with_tool(() => {
     export("quay/1 quay/2 quay/3 quay/4")
@@ -1281,11 +1175,6 @@ test "a record from before there was sparing opens with nothing spared" with sce
   })
 }
 
-// A run that stops with this error.
-fn refuses(message: Str) -> CommandResult {
-  CommandResult { exit_code: 2, stderr: "cull: {message}\n" }
-}
-
 test "release counts the chosen originals that were spared, which can then move" with scenarios {
   with_tool(() => {
     deliver("1 2 quay/1 quay/2 quay/3 quay/east/1 quay/east/2")
@@ -1336,7 +1225,6 @@ test "whatever fails, a release is recorded whole or not at all" with scenarios 
   })
 }
 
-const sent_time = system.FileTime.from_seconds(1_100_000_000, 500)
 const rounded_time = system.FileTime.from_seconds(1_100_000_002)
 
 // Moves quay/1, which has a sidecar, and quay/2 to the holding tree. quay/3 stays.
@@ -1348,23 +1236,6 @@ fn apply_to_quay_1_and_2(is_on_another_disk: Bool = false) {
   deliver_as_exported()
   copy_to_laptop("quay/3")
   expect run_command(apply).exit_code == 0
-}
-
-// Runs restore, after a dry run that has to answer the same and change nothing.
-fn rehearse_and_restore(options: Str) -> CommandResult {
-  before = (read_file("batch.json"), all_entries())
-  rehearsal = run_command("{restore} {options} --dry-run")
-  expect (read_file("batch.json"), all_entries()) == before
-  expect run_command("{restore} {options}") == rehearsal
-  rehearsal
-}
-
-fn all_entries() -> List<io.Entry> {
-  scenarios.main_host().run_function(() => io.Folder.open_to_read(".").walk(enter: _ => true))
-}
-
-fn time_of(path: Path) -> system.FileTime {
-  scenarios.main_host().run_function(() => io.open(path).stat().modified)
 }
 
 test "a restored original has its recorded time, and stays until it's released" with scenarios {
@@ -1673,14 +1544,6 @@ test "an original can be restored if its copy was held already, with another tim
   })
 }
 
-// Runs apply with the holding tree on another disk, while this file can't be read.
-fn apply_as_far_as(unreadable: Path) {
-  hold_on_another_disk()
-  set_mode(unreadable, 0)
-  expect run_command(apply).exit_code == 1
-  set_mode(unreadable, 0o644)
-}
-
 test "a sidecar that's deleted after a move was cut short doesn't keep the others held"
     with scenarios {
   with_tool(() => {
@@ -1800,25 +1663,6 @@ test "whatever became of its sidecars, an original moves and comes back with tho
     )
     expect contents_of("raw") == before and files_in("held") == ""
   })
-}
-
-// The editor rejects quay/1. One of its sidecars was rewritten, one deleted and one added. Nothing
-// has moved yet.
-fn reject_quay_1_after_edits() {
-  for name in ["1.pp3", "1.xmp"] { write_file("raw/quay/{name}", "as sent") }
-  deliver("quay/1 quay/2")
-  delete("quay/1")
-  remove_file("raw/quay/1.pp3")
-  write_file("raw/quay/1.xmp", "keywords")
-  write_file("raw/quay/1@square.xmp", "crop")
-}
-
-// What restore says of that original, since the deleted sidecar may be in another holding tree.
-fn restored_after_edits() -> CommandResult {
-  prints(
-    ["missing      quay/1.pp3", "restored     quay/1", "1 restored, 0 in place, 0 stuck"],
-    exit_code: 1,
-  )
 }
 
 test "a stuck original keeps its sidecars and its record" with scenarios {
@@ -1980,8 +1824,6 @@ test "recording sidecars loses nothing that another run records" with scenarios 
   })
 }
 
-const six = "quay/1 quay/2 quay/3 quay/4 quay/5 quay/6"
-
 test "a crop keeps its original, although its sidecar has a backup" with scenarios {
   with_tool(() => {
     stray = each("4@square.xmp_original", "4@square.pp3~", "4@square.xml")
@@ -2065,15 +1907,6 @@ test "a tail waits if the copy went by bytes, and a name isn't UTF-8" with scena
   })
 }
 
-// The editor rejects quay/4, which has these sidecars. Nothing has moved yet.
-fn reject_quay_4(sidecars: Str = "4.xmp") {
-  for name in sidecars.words() { write_file("raw/quay/{name}", "no keywords") }
-  deliver(six)
-  delete("quay/4")
-}
-
-const restored_quay_4 = "restored     quay/4\n1 restored, 0 in place, 0 stuck"
-
 test "a sidecar that's keyworded in the holding tree goes back as it is" with scenarios {
   with_tool(() => {
     if each(false, true) { hold_on_another_disk() }
@@ -2146,13 +1979,6 @@ table Stay  | contents: Str? {
   same_size | "AS SENT"
   keyworded | "keywords: boats"
   deleted   | none
-}
-
-// Each file and link below the folder, with its time and contents.
-fn contents_of(folder: Str) -> List<(Text, system.FileTime, Text?)> {
-  all_entries().filter(entry => entry.stat.kind is not :folder).filter_map(entry => {
-    (Text(try entry.name.strip_prefix("{folder}/")), entry.stat.modified, read_file(entry.name))
-  })
 }
 
 test "whatever became of its held sidecars, an original comes back with all that are left" (
