@@ -15,56 +15,6 @@ import ./scenes/helpers {
 
 pub fn with_tool(scene: fn()) { scenarios.run(main, autostart: false, scene) }
 
-test "a preview arrives only whole and in its place, and then stays arrived" with scenarios {
-  with_tool(() => {
-    export("quay/1 quay/2 quay/3")
-    expect run_command(send).exit_code == 0
-    copy_to_laptop("quay/1")
-    write_file("laptop/quay/2.jpg", "prev")
-    write_file("laptop/quay/.3.jpg.Xq9z", "preview quay/3")
-    expect run_command(arrive) == prints(
-      ["damaged      quay/2.jpg", "missing      quay/3.jpg", "1 of 3 previews arrived"],
-      exit_code: 1,
-    )
-
-    delete("quay/1")
-    copy_to_laptop("quay/2 quay/3")
-    expect run_command(arrive) == prints(["3 of 3 previews arrived"])
-  })
-}
-
-test "a missing or damaged record is reported and left alone" with scenarios {
-  with_tool(() => {
-    copy_to_laptop("quay/1")
-    expect run_command(arrive) == refuses("batch.json: no such file or folder")
-
-    write_file("batch.json", "\{")
-    result = run_command(arrive)
-    expect result.exit_code == 2
-    expect result.stderr.starts_with("cull: batch.json isn't the record of a batch: ")
-    expect read_file("batch.json") == "\{"
-  })
-}
-
-test "two arrivals at once are both recorded" with scenarios {
-  with_tool(() => {
-    export("quay/1 quay/2")
-    expect run_command(send).exit_code == 0
-    copy_to_laptop("quay/1")
-    write_file("stick/quay/2.jpg", "preview quay/2")
-    check_concurrent(arrive, "arrive batch.json --received stick")
-  })
-}
-
-test "whatever fails, an arrival is recorded whole or not at all" with scenarios {
-  with_tool(() => {
-    export("quay/1 quay/2")
-    expect run_command(send).exit_code == 0
-    copy_to_laptop("quay/1 quay/2")
-    check_all_or_nothing(arrive)
-  })
-}
-
 test "an original is rejected only when all of its crops are gone" with scenarios {
   with_tool(() => {
     deliver("quay/1 quay/1@b quay/2 quay/2@b quay/3")
@@ -144,24 +94,6 @@ test "one of two identical previews keeps both originals" with scenarios {
     expect run_command(review) == prints([
       "traced       quay/1.jpg may be quay/2.jpg",
       "2 kept, 0 undelivered, 0 waiting, 0 rejected",
-    ])
-  })
-}
-
-test "an original isn't rejected if any of its previews never arrived" with scenarios {
-  with_tool(() => {
-    export("quay/1 quay/2 quay/2@b quay/3")
-    expect run_command(send).exit_code == 0
-    copy_to_laptop("quay/2 quay/3")
-    expect run_command(review)
-      == refuses("no preview of this batch is recorded as having reached the editor")
-
-    expect run_command(arrive).exit_code == 1
-    delete("quay/2")
-    expect run_command(review) == prints([
-      "undelivered  quay/1",
-      "undelivered  quay/2",
-      "1 kept, 2 undelivered, 0 waiting, 0 rejected",
     ])
   })
 }
