@@ -1,4 +1,4 @@
-import system { FileTime }
+import ./listings { listing, previews_at }
 
 const pictures: List<Text> = ["1", "1-2", "st.ives", "Dawn@Pier"]
 
@@ -21,11 +21,6 @@ fn Sidecar.name(self) -> Text {
   }
 }
 
-fn entry(name: Str) -> io.Entry {
-  modified = FileTime.from_seconds(0)
-  io.Entry { name, stat: io.Stat { kind: :file, size: 9, modified, device: 1, inode: 1 } }
-}
-
 fn picture_files(picture: Str) -> List<Text> { ["{picture}.CR2", "{picture}.JPG"] }
 
 fn preview_files(picture: Str) -> List<Text> { ["{picture}.jpg", "{picture}@square.jpg"] }
@@ -34,9 +29,8 @@ test "sidecars go with the picture that they're named after, and never claim a p
   sidecars: List<Sidecar>,
 ) {
   files = pictures.flat_map(picture_files) + sidecars.map(sidecar => sidecar.name())
-  previews =
-    pictures.flat_map(preview_files).map(path => Found { path, size: 9, fingerprint: path })
-  (shoot, unusable) = pair(names.top, previews, Set.of(files).map(name => entry(name)))
+  previews = previews_at(pictures.flat_map(preview_files))
+  (shoot, unusable) = pair(names.top, previews, listing(files))
 
   expect unusable.is_empty() and shoot.originals.map(original => original.name) == pictures
   for at, original in shoot.originals {
@@ -49,7 +43,6 @@ test "sidecars go with the picture that they're named after, and never claim a p
 
 test "a sidecar alone isn't an original" (sidecar: Sidecar) {
   path = "{names.stem(sidecar.name())}.jpg"
-  (_, unusable) =
-    pair(names.top, [Found { path, size: 9, fingerprint: path }], [entry(sidecar.name())])
+  (_, unusable) = pair(names.top, previews_at([path]), listing([sidecar.name()]))
   expect unusable == [Unusable { path, flaw: :no_original }]
 }

@@ -1,18 +1,13 @@
-import system { FileTime }
-import ./survey { Found }
+import ./listings { listing, previews_at }
 
-fn listing(files: Str) -> List<io.Entry> {
-  stat = io.Stat { kind: :file, size: 9, modified: FileTime.from_seconds(0), device: 1, inode: 1 }
-  files.words().map(name => io.Entry { name, stat })
-}
+fn split(files: Str) -> List<Text> { files.words().map(name => Text(name)) }
 
 // The picture's sidecars, if every picture among `sent` went out, and the folder holds `now`.
 fn sidecars_of(picture: Str, sent: Str, now: Str) -> Text {
-  pictures = sent.words().filter(path => not names.is_sidecar(path))
-  previews =
-    pictures.map(path => Found { path: "{names.stem(path)}.jpg", size: 9, fingerprint: path })
-  (shoot, _) = pairing.pair(names.top, previews, listing(sent))
-  found = by_picture(names.top, shoot.originals, listing(now))
+  main_files = split(sent).filter(path => not names.is_sidecar(path))
+  previews = previews_at(main_files.map(path => "{names.stem(path)}.jpg"))
+  (shoot, _) = pairing.pair(names.top, previews, listing(split(sent)))
+  found = by_picture(names.top, shoot.originals, listing(split(now)))
   files = found.get(picture) else return ""
   files.map(file => file.path).join(" ")
 }
@@ -84,11 +79,9 @@ test "whatever stray files are beside it, a picture has just its own previews an
   own = Owner.all.flat_map(owner => owner.sidecars() + ["{owner.stem}.CR2"])
   at_send = own + strays.filter(stray => stray.is_there_at_send).map(stray => stray.name())
   now = own + strays.map(stray => stray.name())
-  previews = Owner.all
-    .flat_map(owner => owner.previews())
-    .map(path => Found { path, size: 9, fingerprint: path })
-  (shoot, _) = pairing.pair(names.top, previews, listing(Set.of(at_send).keys().join(" ")))
-  found = by_picture(names.top, shoot.originals, listing(Set.of(now).keys().join(" ")))
+  previews = previews_at(Owner.all.flat_map(owner => owner.previews()))
+  (shoot, _) = pairing.pair(names.top, previews, listing(at_send))
+  found = by_picture(names.top, shoot.originals, listing(now))
 
   expect shoot.originals.map(original => original.previews.map(preview => preview.path))
     == Owner.all.map(owner => owner.previews())
