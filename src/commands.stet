@@ -246,7 +246,9 @@ fn report_kept_in_holding(destination: Holding, rulings: [Ruling]) -> Bool {
   var lines = List<Text>()
   for ruling in rulings {
     if ruling.verdict is :kept or ruling.is_spared {
-      lines.append(destination.find(ruling.original).map(held => advice(held, ruling.is_spared)))
+      lines.append(
+        destination.list_held(ruling.original).map(held => advice(held, ruling.is_spared))
+      )
     }
   }
 
@@ -255,11 +257,10 @@ fn report_kept_in_holding(destination: Holding, rulings: [Ruling]) -> Bool {
 }
 
 fn advice(held: Held, is_spared: Bool) -> Text {
-  place = "{held.day}/{held.path}"
   reason = if is_spared { "since it is spared" } else { "since its preview has turned up" }
-  if held.is_certain { return report.line("put back", "{place}, {reason}") }
+  if not held.is_lookalike { return report.line("put back", "{held.path}, {reason}") }
 
-  doubt = "{place} may be an original that she kept, but has another time"
+  doubt = "{held.path} may be an original that she kept, but has another time"
   report.line("check", if is_spared { "{doubt}. Check it, {reason}" } else { doubt })
 }
 

@@ -64,7 +64,7 @@ pub fn Holding.plan_move(self, original: Original, beside: [OriginalFile]) -> Or
     } else if fresh.any(other => other.path == file.path) {
       @require_replaceable(file, original)
     } else {
-      files.push(OriginalFile { ..file, was_gone: @locate(file, original) is none })
+      files.push(OriginalFile { ..file, was_gone: @look_in_tree(file, original) is :missing })
     }
   }
 
@@ -82,35 +82,15 @@ pub fn Holding.plan_move(self, original: Original, beside: [OriginalFile]) -> Or
   planned
 }
 
-// Whether none of its recorded files is still to move.
-fn Holding.has_left(self, original: Original) -> Bool {
-  original.files.all(file => @stat_unmoved(file, original) is none)
-}
-
-// Describes what's in the file's old place, unless that only has the name of a sidecar: it's no
-// regular file, or it appeared after the recorded one had moved or gone.
-fn Holding.stat_unmoved(self, file: OriginalFile, original: Original) -> io.Stat? {
-  stat = try @originals.stat(file.path)
-  if not names.is_sidecar(file.path) { return stat }
-  if stat.kind is not :file or file.was_gone { return none }
-
-  is_unchanged = is_as_recorded(file, stat)
-  if is_unchanged and @is_picture_in_place(original) { return stat }
-
-  // An interrupted move leaves the same file in both trees.
-  held = @locate_twin(file, original) else return stat
-  if is_unchanged and held.rewritten_at is none { stat } else { none }
-}
-
-fn Holding.is_picture_in_place(self, original: Original) -> Bool {
-  original.files.any(file => not names.is_sidecar(file.path) and @originals.exists(file.path))
-}
-
 // If an earlier run moved the sidecar, and a different one has taken its place since, `restore`
 // couldn't put both back.
 fn Holding.require_replaceable(self, file: OriginalFile, original: Original) {
-  held = @locate(file, original) else return
-  if not @has_copy_of(file.path, held.day) { fail Stuck { path: file.path, obstacle: :taken } }
+  day = match @look_in_tree(file, original) {
+    :held(found) | :rewritten(found, _) | :lookalike(found) => found
+    :missing | :behind_link(_) | :lost => return
+  }
+
+  if not @has_copy_of(file.path, day) { fail Stuck { path: file.path, obstacle: :taken } }
 }
 
 spec fn is_accounted_for(
@@ -123,12 +103,12 @@ spec fn is_accounted_for(
 }
 
 spec fn is_safe_to_forget(file: OriginalFile) -> Bool {
-  Holding.locate(_, file) returned none or Holding.has_copy_of(_, file.path) returned true
+  Holding.look_in_tree(_, file) returned :missing or Holding.has_copy_of(_, file.path) returned true
 }
 
 spec fn was_sought_in_vain(file: OriginalFile) -> Bool {
   names.is_sidecar(file.path)
-    and any Holding.locate(_, sought) returned none { is_same_version(sought, file) }
+    and any Holding.look_in_tree(_, sought) returned :missing { is_same_version(sought, file) }
 }
 
 spec fn is_same_version(first: OriginalFile, second: OriginalFile) -> Bool {

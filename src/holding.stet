@@ -1,5 +1,5 @@
 // Moves originals to HOLDING/DATE/, each under its old path. No link is followed in either tree.
-part following, restoring
+part following, restoring, whereabouts
 
 import file_details
 import io
@@ -11,7 +11,6 @@ import ./orders { Sorting }
 import ./sidecars
 
 const piece_size = 1 << 20
-const coarsest_time_seconds = 2  // FAT rounds a file's time to this.
 
 pub type Holding {
   originals: io.Folder,
@@ -28,7 +27,7 @@ pub type Holding {
 
 pub table Obstacle | message: Str {
   changed          | "has changed since the batch went out"
-  missing          | "is in neither tree"
+  lost             | "is in neither tree"
   unrecognized     | "is gone, and the held file of its name and size has another time"
   taken            | "would replace a file in the holding tree"
   occupied         | "would replace a file among the originals"
@@ -37,15 +36,6 @@ pub table Obstacle | message: Str {
 pub data Stuck { path: Text, obstacle: Obstacle }
 
 pub fn Stuck.message(self) -> Text { "{@path} {@obstacle.message}" }
-
-// A file in the holding tree with an original's path and size. If its time differs, it's either
-// another picture or a copy that lost its time. A sidecar is also certain if it's with its picture.
-pub data Held {
-  day: Text,
-  path: Text,
-  is_certain: Bool,
-  rewritten_at: FileTime? = none,  // the time of a sidecar that's only known by its picture
-}
 
 // How far one file of a rejected original has got. Only a sidecar can be missing.
 type Progress = pending | moved(day: Text) | missing
@@ -140,45 +130,25 @@ pub fn Holding.move_in(edit self, original: Original) -> Bool {
   not pending.is_empty()
 }
 
-// Returns where in the holding tree the original's files are, for those that have left their place.
-pub fn Holding.find(self, original: Original) -> List<Held> {
-  original.files
-    .filter(file => not @originals.exists(file.path))
-    .filter_map(file => @locate(file, original))
-}
-
-// Returns none for a sidecar that's in neither tree, since that holds nothing back.
-fn Holding.require_held(self, file: OriginalFile, original: Original) -> Held? {
-  held = @locate(file, original) else {
-    if names.is_sidecar(file.path) { return none }
-    fail Stuck { path: file.path, obstacle: :missing }
-  }
-
-  if not held.is_certain { fail Stuck { path: file.path, obstacle: :unrecognized } }
-  held
-}
-
 // Fails if the file keeps its original from moving.
 fn Holding.check_move(self, file: OriginalFile, original: Original) -> Progress {
   if file.was_gone { return :missing }
 
-  stat = @stat_unmoved(file, original) else {
-    held = @require_held(file, original) else return :missing
-    return :moved(held.day)
+  in_place = @look_in_place(file, original)
+  if in_place.has_left {
+    in_tree = @look_in_tree(file, original)
+    in_tree.require_no_obstacle(file.path)
+    return if in_tree.day_held() is some(day) { :moved(day) } else { :missing }
   }
 
-  // The editor judged the picture as it was, and not whatever has taken its place.
-  if not is_as_recorded(file, stat) { fail Stuck { path: file.path, obstacle: :changed } }
+  // The editor judged the original as it was, and not whatever has taken its place.
+  if in_place is :changed { fail Stuck { path: file.path, obstacle: :changed } }
 
   if @tree.exists(@target(file.path)) and not @has_copy_of(file.path, @today) {
     fail Stuck { path: file.path, obstacle: :taken }
   }
 
   :pending
-}
-
-fn is_as_recorded(file: OriginalFile, stat: io.Stat) -> Bool {
-  stat.kind is :file and stat.size == file.size and stat.modified == file.modified
 }
 
 fn Holding.target(self, path: Str) -> Text { "{@today}/{path}" }
@@ -227,58 +197,6 @@ fn has_same_bytes(first: io.File, second: io.File) -> Bool {
   }
 
   true
-}
-
-// Returns the newest file that's certainly this one, or else the newest that may be.
-fn Holding.locate(self, file: OriginalFile, original: Original) -> Held? {
-  claim if succeeds and result is some(held) and held.is_certain {
-    held.path == file.path and was_known_in(@tree, held.day, file, original)
-  }
-
-  var lookalike: Held? = none
-  for day in @days {
-    found = @tree.stat("{day}/{file.path}") catch e {
-      // No link is followed, so a sidecar that's behind one counts as being in another tree.
-      if e.reason is :link and names.is_sidecar(file.path) { continue }
-      fail e
-    }
-
-    stat = found else continue
-    if stat.kind is not :file { continue }
-
-    held = Held { day, path: file.path, is_certain: true }
-    if is_recognized(file, stat) { return held }
-    if names.is_sidecar(file.path) and @holds_picture(original, day) {
-      return Held { ..held, rewritten_at: stat.modified }
-    }
-
-    if lookalike is none and stat.size == file.size {
-      lookalike = Held { ..held, is_certain: false }
-    }
-  }
-
-  lookalike
-}
-
-// Whether one of its files that isn't a sidecar is under this date.
-fn Holding.holds_picture(self, original: Original, day: Str) -> Bool {
-  claim if succeeds and result { was_picture_seen_in(@tree, day, original) }
-
-  for file in original.files {
-    if names.is_sidecar(file.path) { continue }
-    if @tree.stat("{day}/{file.path}") is some(stat) and is_recognized(file, stat) { return true }
-  }
-
-  false
-}
-
-fn is_recognized(file: OriginalFile, held: io.Stat) -> Bool {
-  held.kind is :file and held.size == file.size and is_about(held.modified, file.modified)
-}
-
-fn is_about(found: FileTime, recorded: FileTime) -> Bool {
-  gap = i128(found.seconds) - i128(recorded.seconds)
-  -coarsest_time_seconds <= gap <= coarsest_time_seconds
 }
 
 // The run that moved the file may have stopped before that was safe from a power cut.
@@ -353,41 +271,13 @@ spec fn is_synced(tree: io.Folder, path: Str) -> Bool {
 }
 
 spec fn was_found_held(file: OriginalFile) -> Bool {
-  any Holding.locate(_, sought) returned some(held) { sought == file and held.is_certain }
+  Holding.look_in_tree(_, file) returned :held(_) | :rewritten(_, _)
 }
 
 // It's a sidecar that was found in neither tree, now or when its move was planned.
 spec fn was_missed(file: OriginalFile) -> Bool {
   file.was_gone
     or (names.is_sidecar(file.path)
-      and Holding.stat_unmoved(_, file) returned none
-      and Holding.locate(_, file) returned none)
-}
-
-// The file was under this date as recorded, or it's a sidecar that was there with its picture.
-spec fn was_known_in(tree: io.Folder, day: Str, file: OriginalFile, original: Original) -> Bool {
-  was_seen_in(tree, day, file)
-    or (names.is_sidecar(file.path)
-      and was_picture_seen_in(tree, day, original)
-      and any io.Folder.stat(folder, path) returned some(stat) {
-        identical(folder, tree) and path == "{day}/{file.path}" and stat.kind is :file
-      })
-}
-
-spec fn was_picture_seen_in(tree: io.Folder, day: Str, original: Original) -> Bool {
-  any file in original.files {
-    not names.is_sidecar(file.path) and was_seen_in(tree, day, file)
-  }
-}
-
-// A regular file with the recorded size and time was at the old path under this date. Some disks
-// round a time by as much as two seconds.
-spec fn was_seen_in(tree: io.Folder, day: Str, file: OriginalFile) -> Bool {
-  any io.Folder.stat(folder, path) returned some(stat) {
-    identical(folder, tree)
-      and path == "{day}/{file.path}"
-      and stat.kind is :file
-      and stat.size == file.size
-      and file.modified.seconds - 2 <= stat.modified.seconds <= file.modified.seconds + 2
-  }
+      and Holding.look_in_place(_, file) returned :empty | :not_a_file | :newcomer
+      and Holding.look_in_tree(_, file) returned :missing)
 }

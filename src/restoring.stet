@@ -6,7 +6,10 @@ pub type Restoration =
   | restored(missing: List<Text>)  // These sidecars are in neither tree.
 
 // The files that have to go back, in order, and the paths of the sidecars that can't.
-data Return { pending: List<(OriginalFile, Held)>, missing: List<Text> }
+data Return { pending: List<Homecoming>, missing: List<Text> }
+
+// A held file, its date, and the time that it's to have in its old place.
+data Homecoming { file: OriginalFile, day: Text, modified: FileTime }
 
 fn Return.outcome(self) -> Restoration {
   if @pending.is_empty() { :in_place } else { :restored(@missing) }
@@ -34,10 +37,7 @@ pub fn Holding.move_back(edit self, original: Original) -> Restoration {
 
   plan = @plan_return(original)
   for file in original.files { @prepare_home(file.path) }
-  for (file, held) in plan.pending {
-    @return_file(file, held.day, held.rewritten_at else file.modified)
-  }
-
+  for entry in plan.pending { @return_file(entry.file, entry.day, entry.modified) }
   plan.outcome()
 }
 
@@ -46,52 +46,38 @@ pub fn Holding.would_move_back(self, original: Original) -> Restoration {
   @plan_return(original).outcome()
 }
 
-// Whether it has files to put back or check. Unlike `find`, this counts one whose place isn't
-// empty, as after an interrupted move.
-pub fn Holding.holds_any_of(self, original: Original) -> Bool {
-  original.files.any(file => @locate_twin(file, original) is not none)
-    or not @find(original).is_empty()
-}
-
 // Fails at the first file that keeps the original from going back.
 fn Holding.plan_return(self, original: Original) -> Return {
   claim if succeeds {
     every entry in result.pending {
-      original.files.has(entry.0) and was_known_in(@tree, entry.1.day, entry.0, original)
+      original.files.has(entry.file) and was_known_in(@tree, entry.day, entry.file, original)
     }
   }
 
-  var pending = List<(OriginalFile, Held)>(), missing = List<Text>()
+  var pending = List<Homecoming>(), missing = List<Text>()
   for file in original.files {
-    held = if @originals.stat(file.path) is some(stat) {
-      twin = @locate_twin(file, original) else continue
-      if stat.kind is not :file or not @has_copy_of(file.path, twin.day) {
-        fail Stuck { path: file.path, obstacle: :occupied }
-      }
-
-      twin
-    } else if @require_held(file, original) is some(found) {
-      @require_way_home(file.path)
-      found
-    } else {
-      missing.push(file.path)
+    occupant = @originals.stat(file.path)
+    in_tree = @look_in_tree(file, original)
+    if occupant is none { in_tree.require_no_obstacle(file.path) }
+    day = in_tree.day_held() else {
+      if occupant is none { missing.push(file.path) }
       continue
     }
 
-    require_writable(@tree.subfolder(names.folder_of("{held.day}/{file.path}")))
-    pending.push((file, held))
+    if occupant is none {
+      @require_way_home(file.path)
+    } else if occupant?.kind != :file or not @has_copy_of(file.path, day) {
+      fail Stuck { path: file.path, obstacle: :occupied }
+    }
+
+    require_writable(@tree.subfolder(names.folder_of("{day}/{file.path}")))
+    modified = if in_tree is :rewritten(_, its_own) { its_own } else { file.modified }
+    pending.push(Homecoming { file, day, modified })
   }
 
-  // Sidecars go first, since a rewritten one is only known while its picture is still held.
-  pending.sort_by(((file, _)) => not names.is_sidecar(file.path))
+  // Sidecars go first, since a rewritten one is only known while a main file is still held.
+  pending.sort_by(entry => not names.is_sidecar(entry.file.path))
   Return { pending, missing: missing.sorted_by(path => Sorting.by_bytes.key(path)) }
-}
-
-// Returns the recognized held file, for one whose place isn't empty. That's asked of originals that
-// never moved too, so a link in the holding tree is no error here.
-fn Holding.locate_twin(self, file: OriginalFile, original: Original) -> Held? {
-  held = try (@locate(file, original) catch io.Error { reason: :link, .. } { none })
-  if held.is_certain { held } else { none }
 }
 
 // The file's folder has to be there, or be possible to make.
