@@ -1,5 +1,9 @@
-// Moves originals to HOLDING/DATE/, each under its old path. No link is followed in either tree.
-part following, restoring, whereabouts
+// Moves originals between their own tree and the holding tree, where each file is under a date and
+// its old path: quay/4.CR2 is held as 2027-01-09/quay/4.CR2. No link is followed in either tree.
+//
+// whereabouts.stet says where a recorded file is now. For `apply`, following.stet works out which
+// files an original has by now, and moving.stet moves them out. restoring.stet moves them back.
+part following, moving, restoring, whereabouts
 
 import file_details
 import io
@@ -19,10 +23,12 @@ pub type Holding {
   pub readonly tree_path: Path,
   pub readonly today: Text,
   days: List<Text>,  // the dated folders that were already there, newest first
-  prepared: Set<Text> = Set(),
-  synced: Set<Text> = Set(),
-  homes: Set<Text> = Set(),  // the folders among the originals that are ready for a file to go back
-  _lock: io.Lock,
+  _lock: io.Lock,    // on the originals, so that runs take turns
+
+  // Making and syncing a folder is slow, so these remember what this run has done already.
+  made_folders: Set<Text> = Set(),    // under today's date, for files to move into
+  synced_folders: Set<Text> = Set(),  // in the holding tree, to finish an earlier run's moves
+  ready_homes: Set<Text> = Set(),     // among the originals, for files to go back to
 }
 
 pub table Obstacle | message: Str {
@@ -36,9 +42,6 @@ pub table Obstacle | message: Str {
 pub data Stuck { path: Text, obstacle: Obstacle }
 
 pub fn Stuck.message(self) -> Text { "{@path} {@obstacle.message}" }
-
-// How far one file of a rejected original has got. Only a sidecar can be missing.
-type Progress = pending | moved(day: Text) | missing
 
 // Waits for any other run that's moving the same originals.
 pub fn Holding.open(originals_path: Path, tree_path: Path, today: time.Date) -> Holding {
@@ -64,94 +67,8 @@ pub fn Holding.open(originals_path: Path, tree_path: Path, today: time.Date) -> 
   Holding { originals, originals_path, tree, tree_path, today: "{today}", days, _lock: lock }
 }
 
-// Returns false if an earlier run had moved all of it. Every file is checked before the first one
-// moves, so that an obstacle doesn't part a picture from its sidecar.
-pub fn Holding.move_in(edit self, original: Original) -> Bool {
-  claim before Holding.move_file(_, file) { original.files.has(file) }
-
-  // A file's new place is its old path under the date, whether it's renamed or copied.
-  claim before io.Folder.rename_new(source, from, to, _, into) {
-    original.files.any(file => file.path == from)
-      and to == "{old @today}/{from}"
-      and identical(source, old @originals)
-      and into is some(tree)
-      and identical(tree, old @tree)
-  }
-
-  claim before Holding.copy_across(holding, from, to) {
-    original.files.any(file => file.path == from)
-      and to == "{old @today}/{from}"
-      and holding.originals_path == old @originals_path
-      and holding.tree_path == old @tree_path
-  }
-
-  claim before io.Folder.remove(source, path, _) {
-    identical(source, old @originals) and original.files.any(file => file.path == path)
-  }
-
-  // No file is left behind.
-  claim if succeeds {
-    every file in original.files {
-      Holding.move_file(_, file) returned _ or was_found_held(file) or was_missed(file)
-    }
-  }
-
-  // None of these replaces a file.
-  claim never uses files except [
-    files.read,
-    io.Folder.make_folders,
-    io.Folder.sync,
-    io.Folder.rename_new,
-    Holding.copy_across,
-    Holding.remove_leftover,
-  ]
-
-  var pending = List<OriginalFile>()
-  for at, file in original.files {
-    invariant every done in original.files[..at] {
-      pending.has(done) or was_found_held(done) or was_missed(done)
-    }
-
-    match @check_move(file, original) {
-      :pending => pending.push(file)
-      :moved(day) => @sync_earlier_move(file.path, day)
-      :missing => {}
-    }
-  }
-
-  // Sidecars go first, so that a picture that has moved has left none behind.
-  pending.sort_by(file => not names.is_sidecar(file.path))
-  for at, file in pending {
-    invariant every done in pending[..at] { Holding.move_file(_, done) returned _ }
-
-    @move_file(file)
-  }
-
-  not pending.is_empty()
-}
-
-// Fails if the file keeps its original from moving.
-fn Holding.check_move(self, file: OriginalFile, original: Original) -> Progress {
-  if file.was_gone { return :missing }
-
-  in_place = @look_in_place(file, original)
-  if in_place.has_left {
-    in_tree = @look_in_tree(file, original)
-    in_tree.require_no_obstacle(file.path)
-    return if in_tree.day_held() is some(day) { :moved(day) } else { :missing }
-  }
-
-  // The editor judged the original as it was, and not whatever has taken its place.
-  if in_place is :changed { fail Stuck { path: file.path, obstacle: :changed } }
-
-  if @tree.exists(@target(file.path)) and not @has_copy_of(file.path, @today) {
-    fail Stuck { path: file.path, obstacle: :taken }
-  }
-
-  :pending
-}
-
-fn Holding.target(self, path: Str) -> Text { "{@today}/{path}" }
+// Where a file is in the holding tree, if it moved on that day.
+fn held_path(day: Str, path: Str) -> Text { "{day}/{path}" }
 
 // Whether that day's folder has the same bytes as this original, as after an interrupted move.
 fn Holding.has_copy_of(self, path: Str, day: Str) -> Bool {
@@ -162,13 +79,13 @@ fn Holding.has_copy_of(self, path: Str, day: Str) -> Bool {
     any has_same_bytes(first, second) returned true { first.name == ours and second.name == theirs }
   }
 
-  target = "{day}/{path}"
-  if @tree.stat(target)?.kind != :file { return false }
+  held = held_path(day, path)
+  if @tree.stat(held)?.kind != :file { return false }
 
   // If the day's folder is the tree of originals under another name, the file isn't its own copy.
   home = @originals.stat(names.folder_to_list(names.folder_of(path))) else return false
-  away = @tree.stat(names.folder_of(target)) else return false
-  not home.is_same_file(away) and has_same_bytes(@originals.open(path), @tree.open(target))
+  away = @tree.stat(names.folder_of(held)) else return false
+  not home.is_same_file(away) and has_same_bytes(@originals.open(path), @tree.open(held))
 }
 
 fn has_same_bytes(first: io.File, second: io.File) -> Bool {
@@ -199,85 +116,6 @@ fn has_same_bytes(first: io.File, second: io.File) -> Bool {
   true
 }
 
-// The run that moved the file may have stopped before that was safe from a power cut.
-fn Holding.sync_earlier_move(edit self, path: Str, day: Str) {
-  away = names.folder_of("{day}/{path}")
-  if @synced.has(away) { return }
-
-  @tree.sync(away)
-  home = names.folder_to_list(names.folder_of(path))
-  if @originals.exists(home) { @originals.sync(home) }
-  @synced.add(away)
-}
-
-fn Holding.move_file(edit self, file: OriginalFile) {
-  claim if succeeds {
-    io.Folder.rename_new(_, file.path) returned _ or io.Folder.remove(_, file.path) returned _
-  }
-
-  path = file.path
-  target = @target(path)
-  folder = names.folder_of(target)
-  if not @prepared.has(folder) {
-    @tree.make_folders(folder)
-    @prepared.add(folder)
-  }
-
-  @originals.rename_new(path, target, into: @tree) catch e {
-    if e.reason is not :cross_device | :exists { fail e }
-    if not @tree.exists(target) { @copy_across(path, target) }
-    @remove_leftover(file)
-  }
-}
-
-// The copy appears whole or not at all, and keeps the file's times, and its mode less the umask.
-fn Holding.copy_across(self, path: Str, target: Str) {
-  claim never uses files except [files.read, file_details.copy_new]
-  claim before file_details.copy_new(source, destination, _) {
-    @originals_path.inside(path) == some(source) and @tree_path.inside(target) == some(destination)
-  }
-
-  from = @originals_path.inside(path) else fail @originals.error(path, :invalid)
-  to = @tree_path.inside(target) else fail @tree.error(target, :invalid)
-  file_details.copy_new(from, to)
-}
-
-// Finishes a move once the file is in both trees. Nothing else removes a file from its place.
-fn Holding.remove_leftover(self, file: OriginalFile) {
-  claim before io.Folder.remove(_, removed, _) {
-    last Holding.has_copy_of(_, removed, @today) returned true
-  }
-
-  // The copy and its name are safe from a power cut first.
-  claim before io.Folder.remove(_, removed, _) {
-    is_synced(@tree, @target(removed)) and is_synced(@tree, names.folder_of(@target(removed)))
-  }
-
-  path = file.path
-  if not @has_copy_of(path, @today) { fail Stuck { path, obstacle: :taken } }
-
-  // A copy that was there already may have another time, by which `restore` wouldn't know it.
-  if @tree.stat(@target(path)) is some(held) and not is_about(held.modified, file.modified) {
-    set_time(@tree, @target(path), file.modified)
-  }
-
-  @tree.sync(@target(path))
-  @tree.sync(names.folder_of(@target(path)))
-  @originals.remove(path)
-}
-
 spec fn is_synced(tree: io.Folder, path: Str) -> Bool {
   any io.Folder.sync(folder, synced) returned _ { identical(folder, tree) and synced == path }
-}
-
-spec fn was_found_held(file: OriginalFile) -> Bool {
-  Holding.look_in_tree(_, file) returned :held(_) | :rewritten(_, _)
-}
-
-// It's a sidecar that was found in neither tree, now or when its move was planned.
-spec fn was_missed(file: OriginalFile) -> Bool {
-  file.was_gone
-    or (names.is_sidecar(file.path)
-      and Holding.look_in_place(_, file) returned :empty | :not_a_file | :newcomer
-      and Holding.look_in_tree(_, file) returned :missing)
 }

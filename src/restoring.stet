@@ -70,7 +70,7 @@ fn Holding.plan_return(self, original: Original) -> Return {
       fail Stuck { path: file.path, obstacle: :occupied }
     }
 
-    require_writable(@tree.subfolder(names.folder_of("{day}/{file.path}")))
+    require_writable(@tree.subfolder(names.folder_of(held_path(day, file.path))))
     modified = if in_tree is :rewritten(_, its_own) { its_own } else { file.modified }
     pending.push(Homecoming { file, day, modified })
   }
@@ -101,15 +101,16 @@ fn require_writable(folder: io.Folder) {
 // date that was from, so this syncs the folder under each one that's within reach.
 fn Holding.prepare_home(edit self, path: Str) {
   folder = names.folder_of(path)
-  if @homes.has(folder) { return }
+  if @ready_homes.has(folder) { return }
 
   if folder != names.top { @originals.make_folders(folder) }
   @originals.sync(names.folder_to_list(folder))
   for day in @days {
-    @tree.sync(names.folder_of("{day}/{path}")) catch io.Error { reason: :link | :denied, .. } {}
+    @tree.sync(names.folder_of(held_path(day, path))) catch io.Error { reason: :link
+      | :denied, .. } {}
   }
 
-  @homes.add(folder)
+  @ready_homes.add(folder)
 }
 
 fn Holding.return_file(self, file: OriginalFile, day: Str, modified: FileTime) {
@@ -134,7 +135,7 @@ fn Holding.return_file(self, file: OriginalFile, day: Str, modified: FileTime) {
     Holding.remove_held,
   ]
 
-  source = "{day}/{file.path}"
+  source = held_path(day, file.path)
 
   // The time is set before a rename, since a later run couldn't tell that it was left to do.
   home = @originals.stat(names.folder_to_list(names.folder_of(file.path)))
@@ -186,7 +187,7 @@ fn Holding.remove_held(self, file: OriginalFile, day: Str, modified: FileTime) {
   set_time(@originals, file.path, modified)
   @originals.sync(file.path)
   @originals.sync(names.folder_to_list(names.folder_of(file.path)))
-  @tree.remove("{day}/{file.path}")
+  @tree.remove(held_path(day, file.path))
 }
 
 // Only a file's owner may set its time, so one that's right is left alone.

@@ -80,7 +80,7 @@ fn Holding.look_in_tree(self, file: OriginalFile, original: Original) -> InTree 
 
   var lookalike: Text? = none
   for day in @days {
-    found = @tree.stat("{day}/{file.path}") catch e {
+    found = @tree.stat(held_path(day, file.path)) catch e {
       if e.reason is not :link { fail e }
 
       // No link is followed, so a sidecar that's behind one counts as being in another tree.
@@ -112,7 +112,9 @@ fn Holding.has_main_file_under(self, day: Str, original: Original) -> Bool {
 
   for file in original.files {
     if names.is_sidecar(file.path) { continue }
-    if @tree.stat("{day}/{file.path}") is some(stat) and is_recognized(file, stat) { return true }
+    if @tree.stat(held_path(day, file.path)) is some(stat) and is_recognized(file, stat) {
+      return true
+    }
   }
 
   false
@@ -141,8 +143,11 @@ pub data Held { path: Text, is_lookalike: Bool }
 pub fn Holding.list_held(self, original: Original) -> List<Held> {
   original.files.filter(file => not @originals.exists(file.path)).filter_map(file => {
     match @look_in_tree(file, original) {
-      :held(day) | :rewritten(day, _) => Held { path: "{day}/{file.path}", is_lookalike: false }
-      :lookalike(day) => Held { path: "{day}/{file.path}", is_lookalike: true }
+      :held(day) | :rewritten(day, _) => Held {
+        path: held_path(day, file.path),
+        is_lookalike: false,
+      }
+      :lookalike(day) => Held { path: held_path(day, file.path), is_lookalike: true }
       :behind_link(error) => fail error
       :missing | :lost => none
     }
