@@ -3,7 +3,8 @@
 //
 // whereabouts.stet says where a recorded file is now. For `apply`, following.stet works out which
 // files an original has by now, and moving.stet moves them out. restoring.stet moves them back.
-part following, moving, restoring, whereabouts
+// Both check all of an original first, and then leave each file to transfer.stet.
+part following, moving, restoring, transfer, whereabouts
 
 import file_details
 import io
@@ -13,8 +14,6 @@ import ./batch { Original, OriginalFile }
 import ./names
 import ./orders { Sorting }
 import ./sidecars
-
-const piece_size = 1 << 20
 
 pub type Holding {
   originals: io.Folder,
@@ -69,53 +68,3 @@ pub fn Holding.open(originals_path: Path, tree_path: Path, today: time.Date) -> 
 
 // Where a file is in the holding tree, if it moved on that day.
 fn held_path(day: Str, path: Str) -> Text { "{day}/{path}" }
-
-// Whether that day's folder has the same bytes as this original, as after an interrupted move.
-fn Holding.has_copy_of(self, path: Str, day: Str) -> Bool {
-  claim if succeeds
-      and result
-      and @originals.name_of(path) returns ours
-      and @tree.name_of("{day}/{path}") returns theirs {
-    any has_same_bytes(first, second) returned true { first.name == ours and second.name == theirs }
-  }
-
-  held = held_path(day, path)
-  if @tree.stat(held)?.kind != :file { return false }
-
-  // If the day's folder is the tree of originals under another name, the file isn't its own copy.
-  home = @originals.stat(names.folder_to_list(names.folder_of(path))) else return false
-  away = @tree.stat(names.folder_of(held)) else return false
-  not home.is_same_file(away) and has_same_bytes(@originals.open(path), @tree.open(held))
-}
-
-fn has_same_bytes(first: io.File, second: io.File) -> Bool {
-  claim never uses files except [files.read]
-  claim every ours: List<u8>, theirs: List<u8> {
-    if succeeds and io.holds(first.name, ours) and io.holds(second.name, theirs) {
-      result == (ours == theirs)
-    }
-  }
-
-  size = first.size()
-  if second.size() != size { return false }
-
-  for at in 0..size by piece_size {
-    invariant every ours: List<u8>, theirs: List<u8> {
-      if io.holds(first.name, ours) and io.holds(second.name, theirs) {
-        ours.size == size
-          and theirs.size == size
-          and ours[..min(at, size)] == theirs[..min(at, size)]
-      }
-    }
-
-    length = min(piece_size, size - at)
-    piece = first.read_exact(at, length) else return false
-    if second.read_exact(at, length) != piece { return false }
-  }
-
-  true
-}
-
-spec fn is_synced(tree: io.Folder, path: Str) -> Bool {
-  any io.Folder.sync(folder, synced) returned _ { identical(folder, tree) and synced == path }
-}

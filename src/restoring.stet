@@ -6,10 +6,7 @@ pub type Restoration =
   | restored(missing: List<Text>)  // These sidecars are in neither tree.
 
 // The files that have to go back, in order, and the paths of the sidecars that can't.
-data Return { pending: List<Homecoming>, missing: List<Text> }
-
-// A held file, its date, and the time that it's to have in its old place.
-data Homecoming { file: OriginalFile, day: Text, modified: FileTime }
+data Return { pending: List<Transfer>, missing: List<Text> }
 
 fn Return.outcome(self) -> Restoration {
   if @pending.is_empty() { :in_place } else { :restored(@missing) }
@@ -18,26 +15,29 @@ fn Return.outcome(self) -> Restoration {
 // Every file is checked before the first one moves.
 pub fn Holding.move_back(edit self, original: Original) -> Restoration {
   // Only its recorded files move, each from under a date to its old place.
-  claim before Holding.return_file(holding, file, _) {
-    original.files.has(file)
-      and identical(holding.tree, old @tree)
-      and identical(holding.originals, old @originals)
-      and holding.tree_path == old @tree_path
-      and holding.originals_path == old @originals_path
+  claim before Holding.transfer(holding, transfer) {
+    transfer.direction is :back
+      and original.files.has(transfer.file)
+      and has_same_trees(holding, old self)
   }
 
-  claim before Holding.return_file(_, _, _) { Holding.plan_return(_, original) returned _ }
+  claim before Holding.transfer(_, _) { Holding.plan_return(_, original) returned _ }
   claim never uses files except [
     files.read,
     FileControl.check_write_access_in,
     io.Folder.make_folders,
     io.Folder.sync,
-    Holding.return_file,
+    file_details.set_metadata,
+    Holding.transfer,
   ]
 
   plan = @plan_return(original)
   for file in original.files { @prepare_home(file.path) }
-  for entry in plan.pending { @return_file(entry.file, entry.day, entry.modified) }
+  for transfer in plan.pending {
+    @set_time_ahead(transfer)
+    @transfer(transfer)
+  }
+
   plan.outcome()
 }
 
@@ -49,12 +49,14 @@ pub fn Holding.would_move_back(self, original: Original) -> Restoration {
 // Fails at the first file that keeps the original from going back.
 fn Holding.plan_return(self, original: Original) -> Return {
   claim if succeeds {
-    every entry in result.pending {
-      original.files.has(entry.file) and was_known_in(@tree, entry.day, entry.file, original)
+    every transfer in result.pending {
+      transfer.direction is :back
+        and original.files.has(transfer.file)
+        and was_known_in(@tree, transfer.day, transfer.file, original)
     }
   }
 
-  var pending = List<Homecoming>(), missing = List<Text>()
+  var pending = List<Transfer>(), missing = List<Text>()
   for file in original.files {
     occupant = @originals.stat(file.path)
     in_tree = @look_in_tree(file, original)
@@ -72,11 +74,11 @@ fn Holding.plan_return(self, original: Original) -> Return {
 
     require_writable(@tree.subfolder(names.folder_of(held_path(day, file.path))))
     modified = if in_tree is :rewritten(_, its_own) { its_own } else { file.modified }
-    pending.push(Homecoming { file, day, modified })
+    pending.push(Transfer { direction: :back, file, day, modified })
   }
 
   // Sidecars go first, since a rewritten one is only known while a main file is still held.
-  pending.sort_by(entry => not names.is_sidecar(entry.file.path))
+  pending.sort_by(transfer => not names.is_sidecar(transfer.file.path))
   Return { pending, missing: missing.sorted_by(path => Sorting.by_bytes.key(path)) }
 }
 
@@ -113,87 +115,13 @@ fn Holding.prepare_home(edit self, path: Str) {
   @ready_homes.add(folder)
 }
 
-fn Holding.return_file(self, file: OriginalFile, day: Str, modified: FileTime) {
-  claim before io.Folder.rename_new(folder, from, to, _, into) {
-    from == "{day}/{file.path}"
-      and to == file.path
-      and identical(folder, @tree)
-      and into is some(originals)
-      and identical(originals, @originals)
+// The holding disk may have rounded the file's time. If it's about to be renamed, that's put right
+// first, since a later run couldn't tell that it was left to do. Moving out needs no such step, as
+// a file only leaves its place with the recorded time.
+fn Holding.set_time_ahead(self, transfer: Transfer) {
+  held = transfer.path_in(:holding)
+  home = @originals.stat(names.folder_to_list(names.folder_of(transfer.file.path)))
+  if home?.device == @tree.stat(names.folder_of(held))?.device {
+    set_time(@tree, held, transfer.modified)
   }
-
-  claim before Holding.copy_back(_, from, to) { from == "{day}/{file.path}" and to == file.path }
-  claim before Holding.remove_held(_, removed, under) { removed == file and under == day }
-
-  // None of these replaces a file.
-  claim never uses files except [
-    files.read,
-    io.Folder.sync,
-    io.Folder.rename_new,
-    file_details.set_metadata,
-    Holding.copy_back,
-    Holding.remove_held,
-  ]
-
-  source = held_path(day, file.path)
-
-  // The time is set before a rename, since a later run couldn't tell that it was left to do.
-  home = @originals.stat(names.folder_to_list(names.folder_of(file.path)))
-  if home?.device == @tree.stat(names.folder_of(source))?.device {
-    set_time(@tree, source, modified)
-  }
-
-  @tree.rename_new(source, file.path, into: @originals) catch e {
-    if e.reason is not :cross_device | :exists { fail e }
-    if not @originals.exists(file.path) { @copy_back(source, file.path) }
-    @remove_held(file, day, modified)
-  }
-}
-
-fn Holding.copy_back(self, source: Str, path: Str) {
-  claim never uses files except [files.read, file_details.copy_new]
-  claim before file_details.copy_new(held, home, _) {
-    @tree_path.inside(source) == some(held) and @originals_path.inside(path) == some(home)
-  }
-
-  from = @tree_path.inside(source) else fail @tree.error(source, :invalid)
-  to = @originals_path.inside(path) else fail @originals.error(path, :invalid)
-  file_details.copy_new(from, to)
-}
-
-// Finishes a move once the file is in both trees. Nothing else removes a held file.
-fn Holding.remove_held(self, file: OriginalFile, day: Str, modified: FileTime) {
-  claim before io.Folder.remove(folder, removed, _) {
-    identical(folder, @tree)
-      and removed == "{day}/{file.path}"
-      and last Holding.has_copy_of(_, file.path, day) returned true
-  }
-
-  // The file in its old place, and its name, are safe from a power cut first.
-  claim before io.Folder.remove(_, _, _) {
-    is_synced(@originals, file.path)
-      and is_synced(@originals, names.folder_to_list(names.folder_of(file.path)))
-  }
-
-  claim never uses files except [
-    files.read,
-    io.Folder.sync,
-    file_details.set_metadata,
-    io.Folder.remove,
-  ]
-
-  if not @has_copy_of(file.path, day) { fail Stuck { path: file.path, obstacle: :occupied } }
-
-  set_time(@originals, file.path, modified)
-  @originals.sync(file.path)
-  @originals.sync(names.folder_to_list(names.folder_of(file.path)))
-  @tree.remove(held_path(day, file.path))
-}
-
-// Only a file's owner may set its time, so one that's right is left alone.
-fn set_time(tree: io.Folder, path: Str, modified: FileTime) {
-  if tree.stat(path)?.modified == modified { return }
-
-  file_details.set_metadata(tree, path, modified: modified)
-  tree.sync(path)
 }
