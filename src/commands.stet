@@ -1,6 +1,5 @@
 // The commands. Each one reads what it needs, asks the rules, and prints what happened.
 import io
-import json
 import system
 import time
 import zone
@@ -10,14 +9,13 @@ import ./choice { Choice }
 import ./holding { Held, Holding, Stuck }
 import ./names
 import ./pairing { Unusable }
+import ./records
+import ./refusal { Refusal }
 import ./report
 import ./rules
 import ./survey { Found }
 import ./tracing { Returned }
 import ./verdicts { Confirmations, Ruling }
-
-// A reason to stop that isn't a file error, worded for the user.
-pub data Refusal { message: Text }
 
 pub table Outcome | exit_code: u8 {
   done            | 0
@@ -148,12 +146,9 @@ spec fn are_listed_names_plain() -> Bool {
 
 pub fn arrive(record: Path, received: Path) -> Outcome {
   files = survey.scan(received)
-  var previews = List<Preview>()
-  io.update(record, contents => {
-    var sent = decode(record, contents else fail io.error(record, :missing))
+  previews = records.update(record, (edit sent) => {
     arrival.record(edit sent, files)
-    previews = sent.previews()
-    sent.encode()
+    sent.previews()
   })
 
   present = Set.of(files.map(file => file.path))
@@ -348,11 +343,7 @@ fn record_sidecars(record: Path, moves: [Move]) {
   // An earlier run may have saved them, and stopped before that was safe from a power cut.
   if changes.is_empty() { return io.sync_parent(record) }
 
-  io.update(record, contents => {
-    var sent = decode(record, contents else fail io.error(record, :missing))
-    sent.replace_files(changes)
-    sent.encode()
-  })
+  records.update(record, (edit sent) => sent.replace_files(changes))
 }
 
 // Goes on past an original that can't be moved, and returns false if there was one.
@@ -403,7 +394,7 @@ pub fn restore(
   // Nothing goes back until the record spares it.
   claim before Holding.move_back(_, original) {
     any spare(path, spared) returned _ {
-      path == record and any read_record(from) returned sent {
+      path == record and any records.read(from) returned sent {
         from == record and is_chosen(original, sent, spared)
       }
     }
@@ -430,7 +421,7 @@ pub fn restore(
 
   // The turn begins before the record changes, so no `apply` is at work with an older one.
   var source = Holding.open(originals, tree, today())
-  sent = read_record(record)
+  sent = records.read(record)
   require_known(sent, named)
   var chosen = named.names_in(sent)
   if returned is some(folder) { chosen.add_all(turned_up(source, sent, folder)) }
@@ -460,11 +451,7 @@ fn turned_up(source: Holding, sent: Batch, folder: Path) -> Set<Text> {
 }
 
 fn spare(record: Path, chosen: Set<Text>) {
-  io.update(record, contents => {
-    var sent = decode(record, contents else fail io.error(record, :missing))
-    sent.spared.add_all(chosen)
-    sent.encode()
-  })
+  records.update(record, (edit sent) => sent.spared.add_all(chosen))
 }
 
 // Goes on past an original that's stuck.
@@ -512,14 +499,12 @@ pub fn release(record: Path, named: Choice) -> Outcome {
     fail Refusal { message: "choose originals with --picture or --shoot" }
   }
 
-  var released = 0
-  io.update(record, contents => {
-    var sent = decode(record, contents else fail io.error(record, :missing))
+  released = records.update(record, (edit sent) => {
     require_known(sent, named)
     chosen = named.names_in(sent)
-    released = chosen.count(name => sent.spared.has(name))
+    count = chosen.count(name => sent.spared.has(name))
     sent.spared.remove_all(chosen)
-    sent.encode()
+    count
   })
 
   say("{released} released")
@@ -560,20 +545,12 @@ fn require_known_shoots(sent: Batch, folders: [Text]) {
 }
 
 fn read_delivered(record: Path) -> Batch {
-  sent = read_record(record)
+  sent = records.read(record)
   if not sent.previews().any(preview => preview.has_arrived) {
     fail Refusal { message: "no preview of this batch is recorded as having reached the editor" }
   }
 
   sent
-}
-
-fn read_record(record: Path) -> Batch { decode(record, io.read(record)) }
-
-fn decode(record: Path, contents: [u8]) -> Batch {
-  json.decode_saved<Batch>(contents) catch e {
-    fail Refusal { message: "{record.display()} isn't the record of a batch: {e}" }
-  }
 }
 
 fn require_outside(path: Path, previews: Path, what: Str) {

@@ -4,6 +4,7 @@ import zone
 import ./choice { Choice }
 import ./commands
 import ./holding { Holding }
+import ./refusal { Refusal }
 import ./verdicts { Confirmations }
 
 // Carries an editor's deletions of previews over to the originals.
@@ -133,7 +134,7 @@ fn main() -> u8 {
   command = cli.read<Command>("cull") catch e { return cli.report(e) }
   outcome = run(command) catch e {
     commands.warn(match e {
-      commands.Refusal(refusal) => refusal.message
+      Refusal(refusal) => refusal.message
       io.Error(error) => error.unquoted()
       zone.UnknownZone(unknown) => "{unknown}"
     })
