@@ -4,14 +4,14 @@ import system
 import time
 import zone
 import ./arrival
-import ./batch { Batch, Original, OriginalFile, Preview, Shoot }
+import ./batch { Batch, Original, OriginalFile, Shoot }
 import ./choice { Choice }
-import ./holding { Held, Holding, Stuck }
+import ./holding { Holding, Stuck }
 import ./names
 import ./pairing { Unusable }
 import ./records
 import ./refusal { Refusal }
-import ./report
+import ./report { say }
 import ./rules
 import ./survey { Found }
 import ./tracing { Returned }
@@ -58,18 +58,12 @@ pub fn send(record: Path, previews: Path, originals: Path) -> Outcome {
   if flaws.keys() == [:not_a_picture] and io.exists(record) { fail io.error(record, :exists) }
 
   // A preview that belongs to nothing may be a misnamed crop, which should keep its original.
-  for file in unusable { warn("{file.path} {file.flaw.message}") }
+  for file in unusable { report.warn(report.unusable(file)) }
   if not unusable.is_empty() { fail Refusal { message: "nothing was recorded" } }
 
-  original_count = shoots.sum(shoot => shoot.originals.size)
   sent = Batch { sent_at: Clock.now(), shoots }
   io.save_new(record, sent.encode())
-  say(
-    "recorded {files.size.with_noun("preview", "previews")} of "
-      + "{original_count.with_noun("original", "originals")} in "
-      + sent.shoots.size.with_noun("shoot", "shoots")
-  )
-
+  say(report.recorded(sent))
   :done
 }
 
@@ -151,15 +145,8 @@ pub fn arrive(record: Path, received: Path) -> Outcome {
     sent.previews()
   })
 
-  present = Set.of(files.map(file => file.path))
-  absent = previews.filter(preview => not preview.has_arrived)
-  for preview in absent {
-    say(report.line(if present.has(preview.path) { "damaged" } else { "missing" }, preview.path))
-  }
-
-  arrived = previews.size - absent.size
-  say("{arrived.with_commas()} of {previews.size.with_noun("preview", "previews")} arrived")
-  if absent.is_empty() { :done } else { :needs_attention }
+  for line in report.arrivals(previews, files) { say(line) }
+  if previews.all(preview => preview.has_arrived) { :done } else { :needs_attention }
 }
 
 pub fn review(record: Path, folder: Path, confirmed: Confirmations) -> Outcome {
@@ -242,21 +229,13 @@ fn report_kept_in_holding(destination: Holding, rulings: [Ruling]) -> Bool {
   for ruling in rulings {
     if ruling.verdict is :kept or ruling.is_spared {
       lines.append(
-        destination.list_held(ruling.original).map(held => advice(held, ruling.is_spared))
+        destination.list_held(ruling.original).map(held => report.advice(held, ruling.is_spared))
       )
     }
   }
 
   for line in lines { say(line) }
   not lines.is_empty()
-}
-
-fn advice(held: Held, is_spared: Bool) -> Text {
-  reason = if is_spared { "since it is spared" } else { "since its preview has turned up" }
-  if not held.is_lookalike { return report.line("put back", "{held.path}, {reason}") }
-
-  doubt = "{held.path} may be an original that she kept, but has another time"
-  report.line("check", if is_spared { "{doubt}. Check it, {reason}" } else { doubt })
 }
 
 // A rejected original, and the files that it's to move with or the reason why it can't.
@@ -360,14 +339,14 @@ fn move_rejected(edit destination: Holding, moves: [Move]) -> Bool {
     original = match move.plan {
       :ready(planned) => planned
       :stuck(reason) => {
-        say(report.line("stuck", reason))
+        say(report.stuck(reason))
         stuck += 1
         continue
       }
     }
 
     has_moved = destination.move_in(original) catch e {
-      say(report.line("stuck", match e {
+      say(report.stuck(match e {
         Stuck(file) => file.message()
         io.Error(error) => error.unquoted()
       }))
@@ -379,7 +358,7 @@ fn move_rejected(edit destination: Holding, moves: [Move]) -> Bool {
     if has_moved { moved += 1 } else { earlier += 1 }
   }
 
-  say("{moved} moved to {destination.today}, {earlier} moved earlier, {stuck} stuck")
+  say(report.move_totals(destination.today, moved, earlier, stuck))
   stuck == 0
 }
 
@@ -467,7 +446,7 @@ fn put_back(edit source: Holding, sent: Batch, chosen: Set<Text>, is_dry_run: Bo
       } else {
         source.move_back(original)
       }) catch e {
-        say(report.line("stuck", match e {
+        say(report.stuck(match e {
           Stuck(file) => file.message()
           io.Error(error) => error.unquoted()
         }))
@@ -478,8 +457,7 @@ fn put_back(edit source: Holding, sent: Batch, chosen: Set<Text>, is_dry_run: Bo
 
       match restoration {
         :restored(missing) => {
-          for path in missing { say(report.line("missing", path)) }
-          say(report.line("restored", name))
+          for line in report.restored(name, missing) { say(line) }
           if not missing.is_empty() { is_any_missing = true }
           restored += 1
         }
@@ -488,7 +466,7 @@ fn put_back(edit source: Holding, sent: Batch, chosen: Set<Text>, is_dry_run: Bo
     }
   }
 
-  say("{restored} restored, {in_place} in place, {stuck} stuck")
+  say(report.restore_totals(restored, in_place, stuck))
   if stuck == 0 and not is_any_missing { :done } else { :needs_attention }
 }
 
@@ -507,7 +485,7 @@ pub fn release(record: Path, named: Choice) -> Outcome {
     count
   })
 
-  say("{released} released")
+  say(report.released(released))
   :done
 }
 
@@ -560,8 +538,3 @@ fn require_outside(path: Path, previews: Path, what: Str) {
 }
 
 fn today() -> time.Date { zone.local(system.time_zone()).to_local(Clock.now()).date }
-
-// Names come from other people's disks, so their control characters are escaped.
-fn say(line: Str) { Console.line(system.unquoted_line(line)) }
-
-pub fn warn(message: Str) { Log.line("cull: {system.unquoted_line(message)}") }

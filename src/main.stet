@@ -5,6 +5,7 @@ import ./choice { Choice }
 import ./commands
 import ./holding { Holding }
 import ./refusal { Refusal }
+import ./report
 import ./verdicts { Confirmations }
 
 // Carries an editor's deletions of previews over to the originals.
@@ -133,7 +134,7 @@ fn run(command: Command) -> commands.Outcome {
 fn main() -> u8 {
   command = cli.read<Command>("cull") catch e { return cli.report(e) }
   outcome = run(command) catch e {
-    commands.warn(match e {
+    report.warn(match e {
       Refusal(refusal) => refusal.message
       io.Error(error) => error.unquoted()
       zone.UnknownZone(unknown) => "{unknown}"

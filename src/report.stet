@@ -1,11 +1,43 @@
-// Words the rulings for a person.
+// Words what the commands have found and done, for a person.
 import shlex
-import ./batch { Preview }
+import system
+import ./batch { Batch, Preview }
+import ./holding { Held }
 import ./names
+import ./pairing { Unusable }
+import ./survey { Found }
 import ./tracing { Returned }
 import ./verdicts { Confirmations, Doubt, Ruling }
 
-pub fn line(label: Str, detail: Str) -> Text { "{label.pad_end(12)} {detail}" }
+// Names come from other people's disks, so their control characters are escaped.
+pub fn say(line: Str) { Console.line(system.unquoted_line(line)) }
+
+pub fn warn(message: Str) { Log.line("cull: {system.unquoted_line(message)}") }
+
+fn line(label: Str, detail: Str) -> Text { "{label.pad_end(12)} {detail}" }
+
+pub fn unusable(file: Unusable) -> Text { "{file.path} {file.flaw.message}" }
+
+pub fn recorded(sent: Batch) -> Text {
+  previews = sent.shoots.sum(shoot => shoot.originals.sum(original => original.previews.size))
+  originals = sent.shoots.sum(shoot => shoot.originals.size)
+  "recorded {previews.with_noun("preview", "previews")} of "
+    + "{originals.with_noun("original", "originals")} in "
+    + sent.shoots.size.with_noun("shoot", "shoots")
+}
+
+// A preview that has arrived gets no line.
+pub fn arrivals(previews: [Preview], received: [Found]) -> List<Text> {
+  present = Set.of(received.map(file => file.path))
+  absent = previews.filter(preview => not preview.has_arrived)
+  var lines = absent.map(preview => {
+    line(if present.has(preview.path) { "damaged" } else { "missing" }, preview.path)
+  })
+
+  arrived = previews.size - absent.size
+  lines.push("{arrived.with_commas()} of {previews.size.with_noun("preview", "previews")} arrived")
+  lines
+}
 
 // A preview that came back as it went out gets no line.
 pub fn describe(rulings: [Ruling], returned: Returned, confirmed: Confirmations) -> List<Text> {
@@ -78,3 +110,28 @@ fn totals(rulings: [Ruling]) -> Text {
   rejected = rulings.count(ruling => ruling.verdict is :rejected)
   "{kept} kept, {undelivered} undelivered, {waiting} waiting, {rejected} rejected"
 }
+
+pub fn stuck(reason: Str) -> Text { line("stuck", reason) }
+
+pub fn move_totals(day: Str, moved: Int, earlier: Int, stuck: Int) -> Text {
+  "{moved} moved to {day}, {earlier} moved earlier, {stuck} stuck"
+}
+
+// What to do about a held file of an original that's kept or spared.
+pub fn advice(held: Held, is_spared: Bool) -> Text {
+  reason = if is_spared { "since it is spared" } else { "since its preview has turned up" }
+  if not held.is_lookalike { return line("put back", "{held.path}, {reason}") }
+
+  doubt = "{held.path} may be an original that she kept, but has another time"
+  line("check", if is_spared { "{doubt}. Check it, {reason}" } else { doubt })
+}
+
+pub fn restored(name: Str, missing_sidecars: [Text]) -> List<Text> {
+  missing_sidecars.map(path => line("missing", path)) + [line("restored", name)]
+}
+
+pub fn restore_totals(restored: Int, in_place: Int, stuck: Int) -> Text {
+  "{restored} restored, {in_place} in place, {stuck} stuck"
+}
+
+pub fn released(count: Int) -> Text { "{count} released" }
