@@ -6,7 +6,7 @@ import zone
 import ./arrival
 import ./batch { Batch, Original, OriginalFile, Shoot }
 import ./choice { Choice }
-import ./holding { Holding, Stuck }
+import ./holding { Attempt, Holding, attempt }
 import ./names
 import ./pairing { Unusable }
 import ./records
@@ -174,7 +174,7 @@ pub fn apply(
   // Rule 12. Nothing moves until the record has the files that it moves with.
   claim before Holding.move_in(_, moving) {
     any record_sidecars(path, moves) returned _ {
-      path == record and any move in moves { move.plan is :ready(planned) and planned == moving }
+      path == record and any move in moves { move.plan is :ok(planned) and planned == moving }
     }
   }
 
@@ -239,8 +239,7 @@ fn report_kept_in_holding(destination: Holding, rulings: [Ruling]) -> Bool {
 }
 
 // A rejected original, and the files that it's to move with or the reason why it can't.
-data Move { ruling: Ruling, plan: Plan }
-type Plan = ready(Original) | stuck(Text)
+data Move { ruling: Ruling, plan: Attempt<Original> }
 
 // Lists each shoot's folder once.
 fn plan_moves(destination: Holding, rulings: [Ruling]) -> List<Move> {
@@ -259,20 +258,15 @@ fn plan_moves(destination: Holding, rulings: [Ruling]) -> List<Move> {
   for ruling in rulings {
     if ruling.verdict is not :rejected { continue }
 
-    plan: Plan = {
+    plan = attempt(() => {
       if listed != ruling.shoot {
         shoot = by_shoot.get(ruling.shoot) else panic("every ruling is in its shoot's group")
         beside = destination.list_sidecars(ruling.shoot, shoot.map(each => each.original))
         listed = ruling.shoot
       }
 
-      :ready(destination.plan_move(ruling.original, beside.get(ruling.original.name) else []))
-    } catch e {
-      :stuck(match e {
-        Stuck(file) => file.message()
-        io.Error(error) => error.unquoted()
-      })
-    }
+      destination.plan_move(ruling.original, beside.get(ruling.original.name) else [])
+    })
 
     moves.push(Move { ruling, plan })
   }
@@ -282,7 +276,7 @@ fn plan_moves(destination: Holding, rulings: [Ruling]) -> List<Move> {
 
 // An original is only stuck if its own plan failed, or its own folder couldn't be listed.
 spec fn was_planned(move: Move) -> Bool {
-  if move.plan is :ready(moving) {
+  if move.plan is :ok(moving) {
     any Holding.plan_move(_, original, _) returned planned {
       original == move.ruling.original and planned == moving
     }
@@ -297,15 +291,15 @@ spec fn was_all_planned() -> Bool {
 }
 
 spec fn are_ready(moves: [Move]) -> Bool {
-  every move in moves { move.plan is :ready(_) }
+  every move in moves { move.plan is :ok(_) }
 }
 
 spec fn was_tried(move: Move) -> Bool {
-  move.plan is not :ready(original) or Holding.move_in(_, original) called
+  move.plan is not :ok(original) or Holding.move_in(_, original) called
 }
 
 spec fn changes_files(move: Move) -> Bool {
-  move.plan is :ready(original) and original.files != move.ruling.original.files
+  move.plan is :ok(original) and original.files != move.ruling.original.files
 }
 
 // This comes before any move, so that `restore` knows whatever has moved if the run is cut short.
@@ -314,7 +308,7 @@ fn record_sidecars(record: Path, moves: [Move]) {
 
   var changes = Map<Text, List<OriginalFile>>()
   for move in moves {
-    if move.plan is :ready(original) and original != move.ruling.original {
+    if move.plan is :ok(original) and original != move.ruling.original {
       changes[names.join(move.ruling.shoot, original.name)] = original.files
     }
   }
@@ -336,26 +330,18 @@ fn move_rejected(edit destination: Holding, moves: [Move]) -> Bool {
     invariant stuck >= 0
       and (stuck == 0) == (Holding.move_in never failed and are_ready(moves[..at]))
 
-    original = match move.plan {
-      :ready(planned) => planned
+    outcome: Attempt<Bool> = match move.plan {
+      :ok(original) => attempt(() => destination.move_in(original))
+      :stuck(reason) => :stuck(reason)
+    }
+
+    match outcome {
+      :ok(has_moved) => if has_moved { moved += 1 } else { earlier += 1 }
       :stuck(reason) => {
         say(report.stuck(reason))
         stuck += 1
-        continue
       }
     }
-
-    has_moved = destination.move_in(original) catch e {
-      say(report.stuck(match e {
-        Stuck(file) => file.message()
-        io.Error(error) => error.unquoted()
-      }))
-
-      stuck += 1
-      continue
-    }
-
-    if has_moved { moved += 1 } else { earlier += 1 }
   }
 
   say(report.move_totals(destination.today, moved, earlier, stuck))
@@ -441,27 +427,21 @@ fn put_back(edit source: Holding, sent: Batch, chosen: Set<Text>, is_dry_run: Bo
       name = shoot.name_of(original)
       if not chosen.has(name) { continue }
 
-      restoration = (if is_dry_run {
-        source.would_move_back(original)
-      } else {
-        source.move_back(original)
-      }) catch e {
-        say(report.stuck(match e {
-          Stuck(file) => file.message()
-          io.Error(error) => error.unquoted()
-        }))
-
-        stuck += 1
-        continue
-      }
+      restoration = attempt(() => {
+        if is_dry_run { source.would_move_back(original) } else { source.move_back(original) }
+      })
 
       match restoration {
-        :restored(missing) => {
+        :ok(:restored(missing)) => {
           for line in report.restored(name, missing) { say(line) }
           if not missing.is_empty() { is_any_missing = true }
           restored += 1
         }
-        :in_place => in_place += 1
+        :ok(:in_place) => in_place += 1
+        :stuck(reason) => {
+          say(report.stuck(reason))
+          stuck += 1
+        }
       }
     }
   }

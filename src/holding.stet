@@ -40,7 +40,20 @@ pub table Obstacle | message: Str {
 
 pub data Stuck { path: Text, obstacle: Obstacle }
 
-pub fn Stuck.message(self) -> Text { "{@path} {@obstacle.message}" }
+// What came of a step with one original.
+pub type Attempt<T> = ok(T) | stuck(reason: Text)
+
+// An obstacle or a file error only makes that original stuck, so that a run can go on to the next.
+pub fn attempt<T>(step: fn() -> T fails Stuck | io.Error) -> Attempt<T> {
+  answer = step() catch e {
+    return :stuck(match e {
+      Stuck(file) => "{file.path} {file.obstacle.message}"
+      io.Error(error) => error.unquoted()
+    })
+  }
+
+  :ok(answer)
+}
 
 // Waits for any other run that's moving the same originals.
 pub fn Holding.open(originals_path: Path, tree_path: Path, today: time.Date) -> Holding {
