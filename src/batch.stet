@@ -35,10 +35,8 @@ pub fn Batch.encode(self) -> List<u8> { "{json.pretty(json.encode(self))}\n".int
 // Gives other files to some originals, which are named as in the report.
 pub fn Batch.replace_files(edit self, changes: Map<Text, List<OriginalFile>>) {
   for edit shoot in @shoots {
-    for edit original in shoot.originals {
-      if changes.get(names.join(shoot.folder, original.name)) is some(files) {
-        original.files = files
-      }
+    for at, name in shoot.names() {
+      if changes.get(name) is some(files) { shoot.originals[at].files = files }
     }
   }
 }

@@ -309,7 +309,7 @@ fn record_sidecars(record: Path, moves: [Move]) {
   var changes = Map<Text, List<OriginalFile>>()
   for move in moves {
     if move.plan is :ok(original) and original != move.ruling.original {
-      changes[names.join(move.ruling.shoot, original.name)] = original.files
+      changes[move.ruling.name] = original.files
     }
   }
 

@@ -3,7 +3,6 @@ import shlex
 import system
 import ./batch { Batch, Preview }
 import ./holding { Held }
-import ./names
 import ./pairing { Unusable }
 import ./survey { Found }
 import ./tracing { Returned }
@@ -44,13 +43,12 @@ pub fn describe(rulings: [Ruling], returned: Returned, confirmed: Confirmations)
   var lines = List<Text>(), doubts = Set<(Text, Doubt)>(), shoots_with_moves = Set<Text>()
   is_any_waiting = rulings.any(ruling => ruling.verdict is :waiting(_))
   for ruling in rulings {
-    name = names.join(ruling.shoot, ruling.original.name)
     lines.append(match ruling.verdict {
       :kept => ruling.original.previews.filter_map(preview => describe_trace(preview, returned))
-      :undelivered => [line("undelivered", name)]
-      :waiting(_) => [line("waiting", name)]
-      :rejected => [line("rejected", name)]
-      :spared(_) => [line("spared", name)]
+      :undelivered => [line("undelivered", ruling.name)]
+      :waiting(_) => [line("waiting", ruling.name)]
+      :rejected => [line("rejected", ruling.name)]
+      :spared(_) => [line("spared", ruling.name)]
     })
 
     if ruling.verdict is :waiting(doubt) { doubts.add((ruling.shoot, doubt)) }

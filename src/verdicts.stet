@@ -25,7 +25,13 @@ pub data Confirmations {
   is_partial: Bool = false,  // What's missing was left out on purpose, so no favorites were lost.
 }
 
-pub data Ruling { shoot: Text, original: Original, is_spared: Bool, verdict: Verdict }
+pub data Ruling {
+  shoot: Text,
+  original: Original,
+  name: Text,  // the original's, in the report
+  is_spared: Bool,
+  verdict: Verdict,
+}
 
 // Returns a ruling for each original, in the batch's order.
 pub fn judge(sent: Batch, returned: Returned, confirmed: Confirmations) -> List<Ruling> {
@@ -134,8 +140,9 @@ fn judge_each_alone(sent: Batch, returned: Returned, confirmed: Confirmations) -
 
       prove (verdict is :rejected)
         == rules.is_cleared(original, shoot, sent, returned.files, confirmed)
-      is_spared = sent.spared.has(shoot.name_of(original))
-      ruling = Ruling { shoot: shoot.folder, original, is_spared, verdict }
+      name = shoot.name_of(original)
+      is_spared = sent.spared.has(name)
+      ruling = Ruling { shoot: shoot.folder, original, name, is_spared, verdict }
       prove is_right_alone(ruling, shoot, sent, returned.files, confirmed)
       rulings.push(ruling)
     }
