@@ -4,4 +4,4 @@ stet 55 sha384:26ddffcae810c9e652173bd82c143449b901fbec22662ef3d37be99e9c436ea6b
 limits src/main.stet
   may read $--previews, $--received, $--returned, /etc/localtime, /usr/share/zoneinfo
   may edit $1, $--originals, $--holding
-  only src/commands, src/records, src/survey, src/fingerprint, src/holding may use files
+  only src/commands, src/records, src/folders, src/survey, src/fingerprint, src/holding may use files

@@ -4,8 +4,9 @@ import system
 import time
 import zone
 import ./arrival
-import ./batch { Batch, Original, OriginalFile, Shoot }
+import ./batch { Batch, Original, OriginalFile }
 import ./choice { Choice }
+import ./folders
 import ./holding { Attempt, Holding, attempt }
 import ./names
 import ./pairing { Unusable }
@@ -13,7 +14,7 @@ import ./records
 import ./refusal { Refusal }
 import ./report { say }
 import ./rules
-import ./survey { Found }
+import ./survey
 import ./tracing { Returned }
 import ./verdicts { Confirmations, Ruling }
 
@@ -36,7 +37,7 @@ pub fn send(record: Path, previews: Path, originals: Path) -> Outcome {
   }
 
   claim before Batch.encode(sent) {
-    not are_listed_names_plain() or pairing.share_no_file(sent.shoots)
+    not folders.are_listed_names_plain() or pairing.share_no_file(sent.shoots)
   }
 
   // Rules 3 and 4. Only a picture can show that a shoot or a tail came back.
@@ -51,7 +52,7 @@ pub fn send(record: Path, previews: Path, originals: Path) -> Outcome {
     fail Refusal { message: "there are no previews in that folder" }
   }
 
-  (shoots, unusable) = pair_by_folder(files, tree)
+  (shoots, unusable) = folders.pair(files, tree)
 
   // Any other refusal comes instead of saying that a file isn't a picture, even the save's.
   flaws = Set.of(unusable.map(file => file.flaw))
@@ -65,77 +66,6 @@ pub fn send(record: Path, previews: Path, originals: Path) -> Outcome {
   io.save_new(record, sent.encode())
   say(report.recorded(sent))
   :done
-}
-
-// Returns the shoots in order of name.
-fn pair_by_folder(files: [Found], tree: io.Folder) -> (List<Shoot>, List<Unusable>) {
-  claim if succeeds {
-    every path: Text {
-      result.0.sum(shoot => pairing.times_listed(path, shoot))
-          + result.1.count(file => file.path == path)
-        == files.count(file => file.path == path)
-    }
-  }
-
-  claim if succeeds and are_listed_names_plain() { pairing.share_no_file(result.0) }
-  claim if succeeds {
-    every shoot in result.0 { pairing.are_previews_pictures(shoot) }
-  }
-
-  claim if succeeds {
-    every index in 1..result.0.size { result.0[index - 1].folder < result.0[index].folder }
-  }
-
-  by_folder = files.group_by(file => Text(names.folder_of(file.path)))
-  groups = by_folder.entry_list()
-  var shoots = List<Shoot>(), unusable = List<Unusable>()
-  for at, group in groups {
-    invariant shoots.size == at
-      and every index, shoot in shoots { shoot.folder == groups[index].key }
-    invariant not are_listed_names_plain()
-      or every shoot in shoots { pairing.is_self_contained(shoot) }
-    invariant every path: Text {
-      shoots.sum(shoot => pairing.times_listed(path, shoot))
-          + unusable.count(file => file.path == path)
-        == groups[..at].sum(done => done.value.count(file => file.path == path))
-    }
-
-    beside = tree.list(names.folder_to_list(group.key)) catch io.Error { reason: :missing, .. } {
-      []
-    }
-
-    (shoot, left_over) = pairing.pair(group.key, group.value, beside)
-    shoots.push(shoot)
-    unusable.append(left_over)
-  }
-
-  prove every path: Text {
-    groups.sum(group => group.value.count(file => file.path == path))
-      == files.count(file => file.path == path)
-  } by {
-    sum_by_groups(
-      files,
-      file => Text(names.folder_of(file.path)),
-      by_folder,
-      file => Int(file.path == path),
-    )
-  }
-
-  sorted = shoots.sorted_by(shoot => shoot.folder)
-  prove every index, shoot in sorted {
-    every earlier in sorted[..index] { earlier.folder != shoot.folder }
-  }
-
-  prove not are_listed_names_plain() or every shoot in sorted { pairing.is_self_contained(shoot) }
-  proof pairing.separate_folders_share_no_file(sorted)
-  (sorted, unusable)
-}
-
-// Linux allows no slash in a file's name, but std doesn't claim that of a listing.
-spec fn are_listed_names_plain() -> Bool {
-  every io.Folder.list(_, _) returned entries {
-    every entry in entries { not entry.name.has('/') }
-  }
 }
 
 pub fn arrive(record: Path, received: Path) -> Outcome {
@@ -494,8 +424,8 @@ fn require_known(sent: Batch, named: Choice) {
   require_known_shoots(sent, named.shoots)
 }
 
-fn require_known_shoots(sent: Batch, folders: [Text]) {
-  for folder in folders {
+fn require_known_shoots(sent: Batch, shoots: [Text]) {
+  for folder in shoots {
     if not sent.shoots.any(shoot => shoot.folder == folder) {
       fail Refusal { message: "this batch has no shoot named {folder}" }
     }
