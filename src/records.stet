@@ -19,6 +19,9 @@ pub fn update<T>(record: Path, change: readonly fn(edit Batch) -> T fails Refusa
   answer else panic("an update that succeeds has made its change")
 }
 
+// Makes the latest save safe from a power cut, even if the run that made it was killed.
+pub fn sync(record: Path) { io.sync_parent(record) }
+
 fn decode(record: Path, contents: [u8]) -> Batch {
   json.decode_saved<Batch>(contents) catch e {
     fail Refusal { message: "{record.display()} isn't the record of a batch: {e}" }
