@@ -54,19 +54,27 @@ pub fn send(record: Path, previews: Path, originals: Path) -> Outcome {
   }
 
   (shoots, unusable) = folders.pair(files, tree)
-
-  // Any other refusal comes instead of saying that a file isn't a picture, even the save's.
-  flaws = Set.of(unusable.map(file => file.flaw))
-  if flaws.keys() == [:not_a_picture] and io.exists(record) { fail io.error(record, :exists) }
-
-  // A preview that belongs to nothing may be a misnamed crop, which should keep its original.
-  for file in unusable { report.warn(report.unusable(file)) }
-  if not unusable.is_empty() { fail Refusal { message: "nothing was recorded" } }
+  require_all_usable(unusable, record)
 
   sent = Batch { sent_at: Clock.now(), shoots }
   io.save_new(record, sent.encode())
   say(report.recorded(sent))
   :done
+}
+
+// A preview that belongs to nothing may be a misnamed crop, which should keep its original. So one
+// unusable file stops the whole batch.
+fn require_all_usable(unusable: [Unusable], record: Path) {
+  if unusable.is_empty() { return }
+
+  // Not being a picture is the last of all refusals, after a record that exists. That's otherwise
+  // left for the save to notice, but this run won't get so far.
+  if unusable.all(file => file.flaw is :not_a_picture) and io.exists(record) {
+    fail io.error(record, :exists)
+  }
+
+  for file in unusable { report.warn(report.unusable(file)) }
+  fail Refusal { message: "nothing was recorded" }
 }
 
 pub fn arrive(record: Path, received: Path) -> Outcome {
