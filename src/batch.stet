@@ -13,10 +13,10 @@ pub data OriginalFile {
   path: Text,
   size: Int,
   modified: FileTime,
-  was_gone: Bool = false,  // It's a sidecar that was in neither tree when its picture was to move.
+  was_gone: Bool = false,  // It's a sidecar that was in neither tree when its original was to move.
 }
 
-// One picture. It may have several files, such as a raw file and its sidecar, and several crops.
+// It may have several files, such as a raw file and its sidecar, and several crops.
 pub data Original { name: Text, files: List<OriginalFile>, previews: List<Preview> }
   where not files.is_empty() and not previews.is_empty(), "needs a file and a preview"
 

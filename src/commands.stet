@@ -347,7 +347,7 @@ fn outcome_of(rulings: [Ruling]) -> Outcome {
 
 fn require_known(sent: Batch, named: Choice) {
   known = Set.of(sent.shoots.flat_map(shoot => shoot.names()))
-  for name in named.pictures {
+  for name in named.originals {
     if not known.has(name) {
       fail Refusal { message: "this batch has no picture named {name}" }
     }

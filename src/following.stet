@@ -1,7 +1,7 @@
 // Works out which files move with an original, whose sidecars may have changed since it went out.
 part of holding
 
-// The sidecars that are in a shoot's folder now, by their picture's name.
+// The sidecars that are in a shoot's folder now, by their original's name.
 pub fn Holding.list_sidecars(
   self,
   folder: Str,
@@ -14,7 +14,7 @@ pub fn Holding.list_sidecars(
     []
   }
 
-  sidecars.by_picture(folder, recorded, entries)
+  sidecars.by_original(folder, recorded, entries)
 }
 
 // Returns the original as it's to be recorded and moved, given the sidecars that are beside it.

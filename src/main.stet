@@ -100,7 +100,7 @@ fn Review.confirmations(self) -> Confirmations {
 }
 
 fn Named.choice(self) -> Choice {
-  Choice { pictures: @picture, shoots: without_slashes(@shoot) }
+  Choice { originals: @picture, shoots: without_slashes(@shoot) }
 }
 
 // A shell's completion ends a folder's name with a slash.

@@ -1,5 +1,8 @@
 // What a file's name says about it. A path here is relative to the top of a tree, such as
 // "harbour/IMG_1.jpg".
+//
+// A picture is a file with one of the extensions below. An original is made of main files, which
+// needn't be pictures, and of sidecars.
 import unicode
 import ./rules
 
@@ -44,8 +47,8 @@ pub fn without_crop_label(name: Str) -> Str { name.cut_last('@').0 }
 
 // What's left of a file's name after it's been cropped, converted or respelled. Any @ may begin a
 // crop's label, since the name alone doesn't say whether the original's has one too.
-pub fn picture_name(path: Str) -> Text {
-  claim result == rules.picture_name(path)
+pub fn folded_name(path: Str) -> Text {
+  claim result == rules.folded_name(path)
 
   unicode.fold_simple(unicode.nfd(stem(path).cut('@').0))
 }
@@ -89,7 +92,7 @@ pub fn is_mere_crop(name: Str, pictured: Set<Text>) -> Bool {
   not pictured.has(name) and pictured.has(without_crop_label(name))
 }
 
-// Whether a file among the originals only says something about a picture, as clutter and a raw
+// Whether a file among the originals only says something about an original, as clutter and a raw
 // converter's settings do.
 pub fn is_sidecar(path: Str) -> Bool {
   extension = file_name(path).cut_last('.').1 else ""
@@ -102,8 +105,7 @@ expect is_within("a/b", "a") and is_within("a", top) and not is_within("ab/c", "
 expect stem("v1.2/st.ives.jpg") == "st.ives" and stem("v1.2/plain") == "plain"
 expect without_crop_label("a@square") == "a" and without_crop_label("a-2") == "a-2"
 
-expect picture_name("best/ÉTÉ.2@Square.PNG") == "e\u{301}te\u{301}.2"
-  and picture_name("ete") == "ete"
+expect folded_name("best/ÉTÉ.2@Square.PNG") == "e\u{301}te\u{301}.2" and folded_name("ete") == "ete"
 
 expect ["x/.DS_Store", "._a.jpg", "Thumbs.db", "a.XMP", "brief.txt"].all(path => is_clutter(path))
 expect not ["a.jpg", ".a.jpg.icloud", "keepers.zip", "txt"].any(path => is_clutter(path))

@@ -90,11 +90,11 @@ pub spec fn survives(preview: Preview, files: [Found]) -> Bool {
 // An unknown file has this preview's name, so it may be that preview after an edit.
 pub spec fn has_namesake(preview: Preview, sent: Batch, files: [Found]) -> Bool {
   any file in files {
-    is_unknown(file, sent) and picture_name(file.path) == picture_name(preview.path)
+    is_unknown(file, sent) and folded_name(file.path) == folded_name(preview.path)
   }
 }
 
-pub spec fn picture_name(path: Str) -> [u8] {
+pub spec fn folded_name(path: Str) -> [u8] {
   unicode.folded(unicode.nfd(names.stem(path).cut('@').0))
 }
 
@@ -373,12 +373,12 @@ pub proof fn sparing_moves_no_other(
 
   doubts_ignore_sparing(original, shoot, sent, other, files, confirmed)
   prove every each in sent.shoots {
-    every picture in each.originals {
-      is_in_doubt(picture, each, other, files, confirmed)
-        == is_in_doubt(picture, each, sent, files, confirmed)
+    every one in each.originals {
+      is_in_doubt(one, each, other, files, confirmed)
+        == is_in_doubt(one, each, sent, files, confirmed)
     }
   } by {
-    doubts_ignore_sparing(picture, each, sent, other, files, confirmed)
+    doubts_ignore_sparing(one, each, sent, other, files, confirmed)
   }
 }
 

@@ -4,9 +4,9 @@ import ./batch { Original, OriginalFile }
 import ./names
 import ./pairing
 
-// Groups the sidecars among the folder's entries by their picture's name. `recorded` is all of the
+// Groups the sidecars among the folder's entries by their original's name. `recorded` is all of the
 // shoot's originals, whose files still count after they've moved.
-pub fn by_picture(
+pub fn by_original(
   folder: Str,
   recorded: [Original],
   entries: [io.Entry],

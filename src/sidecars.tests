@@ -2,23 +2,23 @@ import ./listings { listing, previews_at }
 
 fn split(files: Str) -> List<Text> { files.words().map(name => Text(name)) }
 
-// The picture's sidecars, if every picture among `sent` went out, and the folder holds `now`.
-fn sidecars_of(picture: Str, sent: Str, now: Str) -> Text {
+// The original's sidecars, if every original among `sent` went out, and the folder holds `now`.
+fn sidecars_of(original: Str, sent: Str, now: Str) -> Text {
   main_files = split(sent).filter(path => not names.is_sidecar(path))
   previews = previews_at(main_files.map(path => "{names.stem(path)}.jpg"))
   (shoot, _) = pairing.pair(names.top, previews, listing(split(sent)))
-  found = by_picture(names.top, shoot.originals, listing(split(now)))
-  files = found.get(picture) else return ""
+  found = by_original(names.top, shoot.originals, listing(split(now)))
+  files = found.get(original) else return ""
   files.map(file => file.path).join(" ")
 }
 
 test "each kind of sidecar goes with the picture, the file or the crop that it's named after" {
-  picture = each("4", "st.ives", "Dawn@Pier")
+  original = each("4", "st.ives", "Dawn@Pier")
   base = each("", ".CR2", "@square", "@square.jpg", "@1.5")
   sidecar =
-    "{picture}{base}.{each("xmp", "XMP", "txt", "json", "pp3", "arp", "dop", "on1", "acr", "aae")}"
-  now = "{each("{picture}.CR2", "")} {sidecar}"
-  expect sidecars_of(picture, "{picture}.CR2 st.CR2 Dawn.CR2", now) == sidecar
+    "{original}{base}.{each("xmp", "XMP", "txt", "json", "pp3", "arp", "dop", "on1", "acr", "aae")}"
+  now = "{each("{original}.CR2", "")} {sidecar}"
+  expect sidecars_of(original, "{original}.CR2 st.CR2 Dawn.CR2", now) == sidecar
 }
 
 // These aren't sidecars, or aren't named after it.
@@ -41,7 +41,7 @@ expect sidecars_of("4", "4.mov", "4.mov 4@b.mov 4@b.xmp 4@c.xmp") == "4@c.xmp"
 // A record keeps its pairing, although 4@b wouldn't be an original if it were sent now.
 expect sidecars_of("4@b", "4@b.xml", "4.CR2 4@b.xml 4@b.xmp") == "4@b.xmp"
 
-// Files that are neither pictures nor sidecars, and are named after a picture, its file or its
+// Files that are neither pictures nor sidecars, and are named after an original, its file or its
 // crop.
 table Owner | stem: Str {
   plain     | "4"
@@ -81,7 +81,7 @@ test "whatever stray files are beside it, a picture has just its own previews an
   now = own + strays.map(stray => stray.name())
   previews = previews_at(Owner.all.flat_map(owner => owner.previews()))
   (shoot, _) = pairing.pair(names.top, previews, listing(at_send))
-  found = by_picture(names.top, shoot.originals, listing(now))
+  found = by_original(names.top, shoot.originals, listing(now))
 
   expect shoot.originals.map(original => original.previews.map(preview => preview.path))
     == Owner.all.map(owner => owner.previews())

@@ -32,7 +32,7 @@ table Name | stem: Str {
   ten      | "10"
 }
 
-type Pictures = List<(Place, Name)> where it.size <= 12
+type Previews = List<(Place, Name)> where it.size <= 12
 
 table Tool       | order: Order {
   rsync          | :rsync
@@ -101,8 +101,8 @@ fn Tool.walk(self, paths: [Text], habit: Habit) -> List<Text> {
   copied
 }
 
-fn paths_of(pictures: Pictures) -> List<Text> {
-  Set.of(pictures.map(((place, name)) => names.join(place.folder, "{name.stem}.jpg"))).keys()
+fn paths_of(previews: Previews) -> List<Text> {
+  Set.of(previews.map(((place, name)) => names.join(place.folder, "{name.stem}.jpg"))).keys()
 }
 
 // Returns the previews whose originals are rejected unasked. With --partial, one tail can't cover
@@ -126,11 +126,11 @@ fn rejected(delivered: [Text], back: [Text]) -> List<Text> {
 }
 
 test "whichever tool broke off, nothing is rejected if it lost three previews or more" (
-  pictures: Pictures,
+  previews: Previews,
   tool: Tool,
   habit: Habit,
 ) {
-  paths = tool.copy_order(paths_of(pictures), habit)
+  paths = tool.copy_order(paths_of(previews), habit)
   for count in 0..paths.size - 2 { expect rejected(paths, paths[..count]) == [] }
 }
 
@@ -168,7 +168,7 @@ type Paths = List<(Spelling?, Spelling?, Spelling)> where it.size <= 12
 
 test "the keys put a tree in the order that its tool copies it" (
   drawn: Paths,
-  pictures: Pictures,
+  previews: Previews,
   tool: Tool,
   habit: Habit,
 ) {
@@ -177,7 +177,7 @@ test "the keys put a tree in the order that its tool copies it" (
     "{folders.join("")}{spelled(name)}.jpg"
   })
 
-  paths = Set.of(spelled_paths + paths_of(pictures)).keys()
+  paths = Set.of(spelled_paths + paths_of(previews)).keys()
   expect paths.sorted_by(path => tool.order.key(path, habit.sorting))
     == tool.copy_order(paths, habit)
 }
@@ -213,11 +213,11 @@ test "a file manager's order, written out" {
 }
 
 test "deletions that no tool's broken copy would explain are rejected" (
-  pictures: Pictures,
+  previews: Previews,
   deleted: List<(Place, Name)>,
 ) {
-  gone = paths_of(pictures.filter(picture => deleted.has(picture)))
-  paths = paths_of(pictures)
+  gone = paths_of(previews.filter(preview => deleted.has(preview)))
+  paths = paths_of(previews)
   back = paths.filter(path => not gone.has(path))
   copies = Habit.all.flat_map(habit => Tool.all.map(tool => tool.copy_order(paths, habit)))
   for path in gone {

@@ -45,10 +45,10 @@ pub type Returned {
     any file in @files { file.path == path and rules.is_unknown(file, @sent) }
   }
   claim every path in @unknown {
-    any name, _ in @unknown_by_name { name == rules.picture_name(path) }
+    any name, _ in @unknown_by_name { name == rules.folded_name(path) }
   }
   claim every name, path in @unknown_by_name {
-    @unknown.has(path) and rules.picture_name(path) == name
+    @unknown.has(path) and rules.folded_name(path) == name
   }
 
 pub fn Returned.new(sent: Batch, take files: List<Found>) -> Returned {
@@ -82,13 +82,13 @@ fn count_fingerprints(previews: [Preview]) -> Map<Fingerprint, Int> {
 
 fn index_by_name(paths: [Text]) -> Map<Text, Text> {
   claim every path in paths {
-    any name, _ in result { name == rules.picture_name(path) }
+    any name, _ in result { name == rules.folded_name(path) }
   }
 
-  claim every name, path in result { paths.has(path) and rules.picture_name(path) == name }
+  claim every name, path in result { paths.has(path) and rules.folded_name(path) == name }
 
   var index = Map<Text, Text>()
-  for path in paths { index[names.picture_name(path)] = path }
+  for path in paths { index[names.folded_name(path)] = path }
   index
 }
 
@@ -109,9 +109,7 @@ pub fn Returned.trace(self, preview: Preview) -> Trace {
     return if @times_sent.get(preview.fingerprint) == 1 { :moved(path) } else { :uncertain(path) }
   }
 
-  if @unknown_by_name.get(names.picture_name(preview.path)) is some(path) {
-    return :uncertain(path)
-  }
+  if @unknown_by_name.get(names.folded_name(preview.path)) is some(path) { return :uncertain(path) }
 
   :gone
 }

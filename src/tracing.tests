@@ -1,7 +1,7 @@
 import system { FileTime }
 import ./batch { Original, OriginalFile, Shoot }
 
-// A part of a picture's name, and the ways in which a laptop may spell it.
+// A part of an original's name, and the ways in which a laptop may spell it.
 table Piece | spellings: Str {
   word      | "pier Pier PIER"
   number    | "1"
@@ -22,8 +22,8 @@ fn Piece.spelled(self, choice: u8) -> Text {
   spellings[Int(choice) % spellings.size]
 }
 
-fn file_name(picture: Str, label: Label, extension: Extension) -> Text {
-  "{picture}{if label is :no_label { "" } else { "@{label.name}" }}.{extension.name}"
+fn file_name(original: Str, label: Label, extension: Extension) -> Text {
+  "{original}{if label is :no_label { "" } else { "@{label.name}" }}.{extension.name}"
 }
 
 // Traces a preview in a folder that holds just one unknown file.

@@ -19,15 +19,15 @@ data Story {
   is_spared: Bool = false,
 }
 
-data ShootStory { pictures: Pictures, is_shoot_confirmed: Bool, is_tail_confirmed: Bool }
-type Pictures = List<Story> where 1 <= it.size <= 5
+data ShootStory { originals: Stories, is_shoot_confirmed: Bool, is_tail_confirmed: Bool }
+type Stories = List<Story> where 1 <= it.size <= 5
 type Shoots = List<ShootStory> where 1 <= it.size <= 3
 
 fn Story.fates(self) -> List<Fate> {
   copy @crops[..if @has_two_crops { 2 } else { 1 }]
 }
 
-fn ShootStory.fates(self) -> List<Fate> { @pictures.flat_map(picture => picture.fates()) }
+fn ShootStory.fates(self) -> List<Fate> { @originals.flat_map(original => original.fates()) }
 
 table Place.folder(self, shoot: Int) -> Text {
   :before_shoots | _ => "best"
@@ -55,11 +55,11 @@ fn act_out(story: [ShootStory], are_files_confirmed: Bool, is_partial: Bool) -> 
     if shoot.is_tail_confirmed { confirmed.tails.push(folder) }
 
     var originals = List<Original>()
-    for index, picture in shoot.pictures {
+    for index, original in shoot.originals {
       name = "{number}-{index}"
-      if picture.is_spared { spared.add("{folder}/{name}") }
+      if original.is_spared { spared.add("{folder}/{name}") }
       var previews = List<Preview>()
-      for crop, fate in picture.fates() {
+      for crop, fate in original.fates() {
         path = "{folder}/{name}@{crop}.jpg"
         previews.push(Preview { path, fingerprint: path, has_arrived: fate is not :never_arrived })
         new_name = "new{files.size}.jpg"
@@ -70,8 +70,8 @@ fn act_out(story: [ShootStory], are_files_confirmed: Bool, is_partial: Bool) -> 
           :moved | :deleted | :also_deleted | :never_arrived => {}
         }
 
-        if fate is :moved or (picture.is_copied and fate is :left | :renamed) {
-          favorite = names.join(picture.favorites.folder(number), new_name)
+        if fate is :moved or (original.is_copied and fate is :left | :renamed) {
+          favorite = names.join(original.favorites.folder(number), new_name)
           files.push(Found { path: favorite, size: 9, fingerprint: path })
         }
       }
@@ -92,13 +92,13 @@ fn act_out(story: [ShootStory], are_files_confirmed: Bool, is_partial: Bool) -> 
   Scene { sent, files: files.sorted_by(file => file.path), confirmed }
 }
 
-// Walks back from the end of these shoots, and lists each missing preview's (shoot, picture).
+// Walks back from the end of these shoots, and lists each missing preview's (shoot, original).
 fn model_tail(story: [ShootStory], first: Size, last: Size) -> List<(Int, Int)> {
   var run = List<(Int, Int)>()
   for number in reverse first..last + 1 {
     stop: Fate = if story[number].fates().has(:left) { :left } else { :renamed }
-    for index, picture in reverse story[number].pictures {
-      for fate in picture.fates().reversed() {
+    for index, original in reverse story[number].originals {
+      for fate in original.fates().reversed() {
         if fate == stop { return run }
         if fate is :deleted | :also_deleted | :cut_short { run.push((number, index)) }
       }
@@ -115,7 +115,7 @@ fn model_verdict(
   are_files_confirmed: Bool,
 ) -> Verdict {
   shoot = story[number]
-  fates = shoot.pictures[index].fates()
+  fates = shoot.originals[index].fates()
   if fates.any(fate => fate is :left | :renamed | :moved | :cut_short) { return :kept }
   if fates.has(:never_arrived) { return :undelivered }
 
@@ -136,7 +136,7 @@ fn model_verdict(
 test "the rulings match the model" (story: Shoots, are_files_confirmed: Bool, is_partial: Bool) {
   var expected = List<Verdict>()
   for number, shoot in story {
-    for index in 0..shoot.pictures.size {
+    for index in 0..shoot.originals.size {
       expected.push(model_verdict(story, number, index, are_files_confirmed))
     }
   }
@@ -148,8 +148,8 @@ test "the rulings match the model" (story: Shoots, are_files_confirmed: Bool, is
     }
   }
 
-  for at, picture in story.flat_map(shoot => shoot.pictures) {
-    if not picture.is_spared { continue }
+  for at, original in story.flat_map(shoot => shoot.originals) {
+    if not original.is_spared { continue }
 
     if expected[at] is :waiting(doubt) { expected[at] = :spared(doubt) }
     if expected[at] is :rejected { expected[at] = :spared(none) }
@@ -209,7 +209,7 @@ test "wherever she put her favorites, a copy that's in doubt costs her none of t
 test "a copy that breaks off three or more previews from the end rejects nothing" {
   copied = each(0..=9)
   story = List.filled_by(3, number => ShootStory {
-    pictures: List.filled_by(4, index => {
+    originals: List.filled_by(4, index => {
       fate: Fate = if number * 4 + index < copied { :left } else { :deleted }
       Story { crops: [fate, fate], has_two_crops: false }
     }),

@@ -8,13 +8,13 @@ import ./helpers {
   set_time, time_of, today,
 }
 
-// Each picture's previews and its original's files, under names that are easy to mix up.
-table Picture | previews: Str         | files: Str {
-  plain       | "quay/1 quay/1@b"     | "quay/1.CR2 quay/1.JPG quay/1.CR2.xmp"
-  dotted      | "quay/1.5"            | "quay/1.5.CR2 quay/1.5.xmp"
-  labeled     | "quay/1@2x"           | "quay/1@2x.CR2"
-  nested      | "quay/1/1 quay/1/1@b" | "quay/1/1.NEF quay/1/1.json"
-  at_top      | "1"                   | "1.CR2 1.xmp"
+// Each original's previews and its files, under names that are easy to mix up.
+table Sample | previews: Str         | files: Str {
+  plain      | "quay/1 quay/1@b"     | "quay/1.CR2 quay/1.JPG quay/1.CR2.xmp"
+  dotted     | "quay/1.5"            | "quay/1.5.CR2 quay/1.5.xmp"
+  labeled    | "quay/1@2x"           | "quay/1@2x.CR2"
+  nested     | "quay/1/1 quay/1/1@b" | "quay/1/1.NEF quay/1/1.json"
+  at_top     | "1"                   | "1.CR2 1.xmp"
 }
 
 type Edit = leave | delete | rename | hide | never_receive
@@ -66,8 +66,8 @@ test "once every doubt is settled, just the deleted pictures' files move" (edits
   with_tool(() => {
     export("quay/z")
     copy_to_laptop("quay/z")
-    previews = Picture.all.flat_map(picture => picture.previews.words().list())
-    files = Picture.all.flat_map(picture => picture.files.words().list())
+    previews = Sample.all.flat_map(sample => sample.previews.words().list())
+    files = Sample.all.flat_map(sample => sample.files.words().list())
     for path in files { write_file("raw/{path}", path) }
     for at, name in previews {
       write_file("out/{name}.jpg", "preview {name}")
@@ -91,9 +91,9 @@ test "once every doubt is settled, just the deleted pictures' files move" (edits
 
     settled = [".", "quay", "quay/1"].map(name => "--confirm-shoot {name} --confirm-tail {name}")
     expect run_command("{apply} {settled.join(" ")}").exit_code == 0
-    for picture in Picture.all {
-      is_rejected = picture.previews.words().all(name => deleted.has(name))
-      for path in picture.files.words() {
+    for sample in Sample.all {
+      is_rejected = sample.previews.words().all(name => deleted.has(name))
+      for path in sample.files.words() {
         (home, held) = (read_file("raw/{path}"), read_file("held/{today}/{path}"))
         expect if is_rejected {
           home is none and held == path

@@ -20,10 +20,10 @@ fn part_quay_4_from_its_sidecar() {
 
 type Tree = held | second
 
-table Part | path: Str {
-  settings | "1.pp3"
-  keywords | "1.xmp"
-  picture  | "1.CR2"
+table Part  | path: Str {
+  settings  | "1.pp3"
+  keywords  | "1.xmp"
+  main_file | "1.CR2"
 }
 
 type Event =
@@ -273,7 +273,7 @@ test "whichever trees it was moved to, and however far, all of an original comes
           expect run_command("{release} --picture 1") == prints(["1 released"])
         }
         :rewrite_in_place(part) | :delete_in_place(part) => {
-          if part is :picture or read_file("raw/{part.path}") is none { continue }
+          if part is :main_file or read_file("raw/{part.path}") is none { continue }
 
           remove_file("raw/{part.path}")
           if event is :rewrite_in_place(_) {
@@ -286,7 +286,7 @@ test "whichever trees it was moved to, and however far, all of an original comes
       }
     }
 
-    // The picture has to come first, and may be in either tree.
+    // The main file has to come first, and may be in either tree.
     for tree in [Tree.held, :second, :held] { restore_from(tree) }
     for part, contents in expected { expect read_file("raw/{part.path}") == contents }
     expect files_in("held") == "" and files_in("second") == ""
