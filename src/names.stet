@@ -77,21 +77,6 @@ pub fn is_picture(path: Str) -> Bool {
   picture_extensions.has(extension.lower_ascii()) and not is_sidecar(path)
 }
 
-// The names that have a picture among these files.
-pub fn with_pictures(files: [Text]) -> Set<Text> {
-  claim every file in files { not is_picture(file) or result.has(stem(file)) }
-  claim every name in result {
-    any file in files { is_picture(file) and stem(file) == name }
-  }
-
-  Set.of(files.filter(file => is_picture(file)).map(file => Text(stem(file))))
-}
-
-// Where 4 has a picture, 4@square is only an original of its own if it has one too.
-pub fn is_mere_crop(name: Str, pictured: Set<Text>) -> Bool {
-  not pictured.has(name) and pictured.has(without_crop_label(name))
-}
-
 // Whether a file among the originals only says something about an original, as clutter and a raw
 // converter's settings do.
 pub fn is_sidecar(path: Str) -> Bool {

@@ -2,6 +2,7 @@
 import io
 import ./batch { Original, OriginalFile, Preview, Shoot }
 import ./names
+import ./owners { Owners }
 import ./rules
 import ./survey { Found }
 
@@ -19,7 +20,7 @@ pub data Unusable { path: Text, flaw: Flaw }
 pub fn pair(folder: Str, previews: [Found], beside: [io.Entry]) -> (Shoot, List<Unusable>) {
   claim result.0.folder == folder
 
-  // Each original has all of its picture's files and no others, so no two share a file.
+  // Each original has all the files that are named after it and no others, so no two share a file.
   claim every original in result.0.originals {
     are_files_of(original.name, original.files, folder, beside)
   }
@@ -48,11 +49,11 @@ pub fn pair(folder: Str, previews: [Found], beside: [io.Entry]) -> (Shoot, List<
     every preview in original.previews { is_with_its_picture(preview, original.name, beside) }
   }
 
-  pictures = group_into_pictures(folder, beside)
+  (owners, groups) = group_files(folder, beside)
   var originals = Map<Text, Original>(), unusable = List<Unusable>()
   for at, file in previews {
     invariant every name, original in originals {
-      original.name == name and pictures.get(name) == original.files
+      original.name == name and owners.originals.has(name) and groups.get(name) == original.files
     }
 
     invariant every name, original in originals {
@@ -71,7 +72,7 @@ pub fn pair(folder: Str, previews: [Found], beside: [io.Entry]) -> (Shoot, List<
         == previews[..at].count(each => each.path == path)
     }
 
-    (name, preview) = identify(file, pictures) catch flaw {
+    (name, preview) = identify(file, owners) catch flaw {
       unusable.push(Unusable { path: file.path, flaw })
       continue
     }
@@ -79,7 +80,7 @@ pub fn pair(folder: Str, previews: [Found], beside: [io.Entry]) -> (Shoot, List<
     if edit originals.get(name) is some(original) {
       original.previews.push(preview)
     } else {
-      files = pictures.get(name) else panic("identify only returns the name of a picture")
+      files = groups.get(name) else panic("every original has a file")
       originals[name] = Original { name, files, previews: [preview] }
     }
   }
@@ -87,89 +88,77 @@ pub fn pair(folder: Str, previews: [Found], beside: [io.Entry]) -> (Shoot, List<
   (Shoot { folder, originals: originals.values() }, unusable)
 }
 
-// Returns the name of the picture that the file shows. An exact name wins over a crop's.
-fn identify(file: Found, pictures: Map<Text, List<OriginalFile>>) -> (Text, Preview) {
+// Returns the name of the original that the file shows.
+fn identify(file: Found, owners: Owners) -> (Text, Preview) {
   fingerprint = file.fingerprint else fail Flaw.not_a_file
 
   // The editor would delete an empty preview without having seen the picture.
   if file.size == 0 { fail Flaw.empty }
 
-  stem = names.stem(file.path)
-  name = if pictures.has(stem) { stem } else { names.without_crop_label(stem) }
-  if not pictures.has(name) { fail Flaw.no_original }
+  name = owners.original_for(names.stem(file.path))
+  if not owners.originals.has(name) { fail Flaw.no_original }
 
   // Any other file could come back alone, and hide that its shoot is missing.
   if not names.is_picture(file.path) { fail Flaw.not_a_picture }
   (name, Preview { path: file.path, fingerprint })
 }
 
-// IMG_1.CR2, IMG_1.JPG, IMG_1.xmp and IMG_1.CR2.xmp are all files of the picture IMG_1.
-fn group_into_pictures(folder: Str, entries: [io.Entry]) -> Map<Text, List<OriginalFile>> {
-  claim every name, group in result { are_files_of(name, group, folder, entries) }
-  claim every _, group in result { is_more_than_sidecars(group) }
-  claim every name: Text { not has_picture(name, entries) or result.has(name) }
-  claim every name, _ in result {
+// Returns the folder's owners, and its regular files by their base.
+fn group_files(folder: Str, entries: [io.Entry]) -> (Owners, Map<Text, List<OriginalFile>>) {
+  claim every base, group in result.1 { are_files_of(base, group, folder, entries) }
+  claim every name in result.0.originals {
+    result.1.get(name) is some(group) and is_more_than_sidecars(group)
+  }
+
+  claim every name: Text {
+    not has_picture(name, entries) or result.0.originals.has(name)
+  }
+
+  claim every name in result.0.originals {
     has_picture(name, entries) or not has_picture(names.without_crop_label(name), entries)
   }
 
   files = entries.filter(entry => entry.stat.kind is :file)
-  file_names = Set.of(files.map(entry => entry.name))
-  var pictures = Map<Text, List<OriginalFile>>()
+  owners = Owners(files.map(entry => entry.name))
+  var groups = Map<Text, List<OriginalFile>>()
   for at, entry in files {
-    invariant every name, group in pictures {
-      every each in group { is_file_of(name, each, folder, entries) }
+    invariant every base, group in groups {
+      every each in group { is_file_of(base, each, folder, entries) }
     }
 
     invariant every done in files[..at] {
-      pictures.get(picture_of(done.name, entries)) is some(group)
+      groups.get(base_of(done.name, entries)) is some(group)
         and any each in group { records(each, folder, done) }
     }
 
-    stem = names.stem(entry.name)
-    adds_extension = names.is_sidecar(entry.name) and file_names.has(stem)
-    picture = if adds_extension { names.stem(stem) } else { stem }
+    base = owners.base_of(entry.name)
     file = OriginalFile {
       path: names.join(folder, entry.name),
       size: entry.stat.size,
       modified: entry.stat.modified,
     }
 
-    prove file_names.has(stem)
+    spec stem = names.stem(entry.name)
+    prove owners.files.has(stem)
       == any other in entries { other.stat.kind is :file and other.name == stem }
-    prove picture == picture_of(entry.name, entries)
-    pictures.get_or_insert(picture, []).push(file)
-  }
-
-  pictured = names.with_pictures(files.map(entry => entry.name))
-  prove every entry in files {
-    not names.is_picture(entry.name) or pictured.has(names.stem(entry.name))
-  }
-
-  prove every name in pictured { has_picture(name, entries) }
-  prove every name: Text { not has_picture(name, entries) or pictured.has(name) }
-  prove every entry in files {
-    not names.is_picture(entry.name) or picture_of(entry.name, entries) == names.stem(entry.name)
+    prove base == base_of(entry.name, entries)
+    groups.get_or_insert(base, []).push(file)
   }
 
   prove every entry in files {
-    not names.is_picture(entry.name) or not names.is_sidecar(names.join(folder, entry.name))
+    names.is_sidecar(entry.name) or base_of(entry.name, entries) == names.stem(entry.name)
   }
 
   prove every entry in files {
-    not names.is_picture(entry.name)
-      or (pictures.get(names.stem(entry.name)) is some(group) and is_more_than_sidecars(group))
+    names.is_sidecar(entry.name) or not names.is_sidecar(names.join(folder, entry.name))
   }
 
-  prove every name in pictured {
-    pictures.get(name) is some(group) and is_more_than_sidecars(group)
+  prove every entry in files {
+    names.is_sidecar(entry.name)
+      or (groups.get(names.stem(entry.name)) is some(group) and is_more_than_sidecars(group))
   }
 
-  pictures.retain((name, group) => {
-    group.any(file => not names.is_sidecar(file.path)) and not names.is_mere_crop(name, pictured)
-  })
-
-  prove every name in pictured { pictures.has(name) }
-  pictures
+  (owners, groups)
 }
 
 pub spec fn times_listed(path: Str, shoot: Shoot) -> Int {
@@ -218,11 +207,11 @@ pub spec fn are_apart(first: Original, second: Original) -> Bool {
   }
 }
 
-// The preview was read from this folder, hasn't arrived yet, and has the picture's name, perhaps
+// The preview was read from this folder, hasn't arrived yet, and has the original's name, perhaps
 // with a crop's label.
-pub spec fn shows(preview: Preview, picture: Str, found: [Found]) -> Bool {
+pub spec fn shows(preview: Preview, name: Str, found: [Found]) -> Bool {
   stem = names.stem(preview.path)
-  (picture == stem or picture == names.without_crop_label(stem))
+  (name == stem or name == names.without_crop_label(stem))
     and not preview.has_arrived
     and rules.is_in_place(preview, found)
 }
@@ -246,14 +235,14 @@ spec fn has_picture(name: Str, entries: [io.Entry]) -> Bool {
 }
 
 pub spec fn are_files_of(
-  picture: Str,
+  name: Str,
   files: [OriginalFile],
   folder: Str,
   entries: [io.Entry],
 ) -> Bool {
-  (every file in files { is_file_of(picture, file, folder, entries) }) and every entry in entries {
+  (every file in files { is_file_of(name, file, folder, entries) }) and every entry in entries {
     entry.stat.kind is not :file
-      or picture_of(entry.name, entries) != picture
+      or base_of(entry.name, entries) != name
       or any file in files { records(file, folder, entry) }
   }
 }
@@ -262,11 +251,11 @@ pub spec fn is_more_than_sidecars(files: [OriginalFile]) -> Bool {
   any file in files { not names.is_sidecar(file.path) }
 }
 
-spec fn is_file_of(picture: Str, file: OriginalFile, folder: Str, entries: [io.Entry]) -> Bool {
+spec fn is_file_of(name: Str, file: OriginalFile, folder: Str, entries: [io.Entry]) -> Bool {
   any entry in entries {
     entry.stat.kind is :file
       and records(file, folder, entry)
-      and picture_of(entry.name, entries) == picture
+      and base_of(entry.name, entries) == name
   }
 }
 
@@ -277,9 +266,9 @@ pub spec fn records(file: OriginalFile, folder: Str, entry: io.Entry) -> Bool {
     and not file.was_gone
 }
 
-// A file's picture is its name without the extension. A sidecar that adds an extension to another
+// A file's base is its name without the extension. A sidecar that adds an extension to another
 // file's name goes with that file.
-spec fn picture_of(name: Str, entries: [io.Entry]) -> Str {
+spec fn base_of(name: Str, entries: [io.Entry]) -> Str {
   opaque
   stem = names.stem(name)
   is_added = any entry in entries { entry.stat.kind is :file and entry.name == stem }
