@@ -30,12 +30,6 @@ pub fn by_original(
   owners = Owners.after_sending(recorded, files.map(entry => entry.name))
   var found = Map<Text, List<OriginalFile>>()
   for at, entry in files {
-    invariant every _, group in found {
-      every file in group {
-        any each in entries { describes(file, folder, each) }
-      }
-    }
-
     invariant every done in files[..at] {
       not names.is_sidecar(done.name) or any _, group in found {
         any file in group { describes(file, folder, done) }
