@@ -335,3 +335,20 @@ defined in src/rules.stet.
 A batch of 100,000 previews (3 GB, cached) took under 3 seconds and 200 MB to record or review. Moving
 50,000 originals on one disk took 40 seconds, since each move is synced. Looking for sidecars among
 200,000 files adds about half a second to `apply`.
+
+## Finding your way in the source
+
+src/main.stet reads the command line, src/commands.stet has the six commands, and src/report.stet
+words what they print. NOTES.md has the rules, and src/rules.stet states them for the proofs.
+
+| To see | Read, in src/ |
+|-|-|
+| What the record holds, and how it's saved | batch.stet, records.stet |
+| Whose a file or a preview is | owners.stet, which pairing.stet and sidecars.stet ask |
+| Which originals are rejected | verdicts.stet, tracing.stet, tails.stet |
+| Where a recorded file is now | whereabouts.stet |
+| How files move out and back | planning.stet, and holding.stet with the parts that it lists |
+
+The tests in src/scenes/ run the whole program on a simulated machine, with a file for each subject.
+The scripts in test/ run the built program, and one of them runs the example above. To check
+everything, run `stet prove --thorough` and then `stet test --thorough --scripts`.

@@ -1,5 +1,6 @@
 // Moves one file from one tree to the other. Both directions take the same steps, and what's meant
-// to differ between them is in the table of directions.
+// to differ between them is in the table of directions. Each caller first gets the new folder ready
+// in its own way, and `restore` has one step more, `set_time_ahead`.
 part of holding
 
 const piece_size = 1 << 20

@@ -1,7 +1,8 @@
 // Says where a recorded file is now. Nothing here changes a disk.
 //
 // There are two places to look, with `look_in_place` and `look_in_tree`. The second takes a call
-// for each date, so `apply` only makes it if the first leaves a doubt.
+// for each date, so `apply` only makes it if the first leaves a doubt. `restore` always makes it,
+// since it puts back whatever is held, and only needs to know whether the old place is empty.
 //
 // A main file is only known by its path, size and time, and its original is stuck without it. Photo
 // programs add, rewrite and delete sidecars, so those have cases of their own in both answers.
